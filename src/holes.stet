@@ -1,0 +1,55 @@
+// The accepted runs of one hole.
+import ./runs { Interval, Run }
+
+// A run, and where it was logged. `file` is a path below the drop folder.
+pub data Entry { run: Run, file: Text, line: Size }
+
+pub type Hole { pub readonly entries: List<Entry> = [] }
+  // The runs are in order of depth, and each ends at or above the top of every later one.
+  claim every i in 0..@entries.size {
+    every j in i + 1..@entries.size { @entries[i].run.depths.bottom <= @entries[j].run.depths.top }
+  }
+
+pub fn Hole.new() -> Hole { Hole {} }
+
+// No millimetre is counted twice.
+pub proof fn depth_is_in_one_run(hole: Hole, depth: Int, i: Size, j: Size) {
+  require i < hole.entries.size and j < hole.entries.size
+  require hole.entries[i].run.depths.covers(depth) and hole.entries[j].run.depths.covers(depth)
+
+  claim i == j
+}
+
+// Accepts a run and returns none, or else returns the shallowest accepted run that it overlaps.
+pub fn Hole.offer(edit self, entry: Entry) -> Entry? {
+  claim if result is some(earlier) {
+    @entries == old @entries
+      and @entries.has(earlier)
+      and earlier.run.depths.overlaps(entry.run.depths)
+  }
+
+  claim if result is none {
+    not (old @entries).any(earlier => earlier.run.depths.overlaps(entry.run.depths))
+  }
+
+  claim if result is none {
+    every other: Entry {
+      @entries.has(other) == ((old @entries).has(other) or other == entry)
+    }
+  }
+
+  depths = entry.run.depths
+  at = @entries.partition_point(earlier => earlier.run.depths.bottom <= depths.top)
+  if @entries.get(at) is some(next) and next.run.depths.overlaps(depths) { return next }
+  @entries.insert(at, entry)
+  none
+}
+
+// Takes out the runs that came from a file.
+pub fn Hole.withdraw(edit self, file: Str) {
+  claim every entry: Entry {
+    @entries.has(entry) == ((old @entries).has(entry) and entry.file != file)
+  }
+
+  @entries.retain(entry => entry.file != file)
+}
