@@ -1,0 +1,116 @@
+// The accepted runs of every hole, and what a tablet file does to them.
+import ./holes { Entry, Hole }
+import ./runs { Run }
+
+pub data Overlap { refused: Entry, earlier: Entry }
+
+pub type Ledger {
+  // A hole stays here, empty, after its last run is withdrawn.
+  pub readonly holes: Map<Text, Hole> = Map(),
+  // An index, so that replacing a file needn't search every hole.
+  holes_by_file: Map<Text, List<Text>> = Map(),
+}
+  claim every name, hole in @holes {
+    every entry in hole.entries { entry.run.hole == name }
+  }
+  claim every name, hole in @holes {
+    every entry in hole.entries {
+      @holes_by_file.get(entry.file) is some(names) and names.has(name)
+    }
+  }
+
+pub fn Ledger.new() -> Ledger { Ledger {} }
+
+pub spec fn Ledger.has(self, entry: Entry) -> Bool {
+  @holes.get(entry.run.hole) is some(hole) and hole.entries.has(entry)
+}
+
+// Whether this is a true reason to refuse a run.
+pub spec fn Ledger.bears_out(self, overlap: Overlap) -> Bool {
+  @has(overlap.earlier)
+    and overlap.earlier.run.hole == overlap.refused.run.hole
+    and overlap.earlier.run.depths.overlaps(overlap.refused.run.depths)
+}
+
+// The holes in which a file has accepted runs.
+pub fn Ledger.holes_of(self, file: Str) -> List<Text> { @holes_by_file.get(file) else [] }
+
+// Accepts a run and returns none, or else says why it's refused.
+pub fn Ledger.offer(edit self, entry: Entry) -> Overlap? {
+  claim if result is some(overlap) { overlap.refused == entry and @bears_out(overlap) }
+  claim every other: Entry {
+    @has(other) == ((old self).has(other) or (result is none and other == entry))
+  }
+
+  if @holes.get_or_insert(entry.run.hole, Hole.new()).offer(entry) is some(earlier) {
+    return Overlap { refused: entry, earlier }
+  }
+
+  @holes_by_file.get_or_insert(entry.file, []).push_unique(entry.run.hole)
+  none
+}
+
+fn Ledger.withdraw(edit self, file: Str) {
+  claim every entry: Entry {
+    @has(entry) == ((old self).has(entry) and entry.file != file)
+  }
+
+  names = @holes_of(file)
+  for at, name in names {
+    invariant every entry: Entry {
+      @has(entry)
+        == ((old self).has(entry) and not (entry.file == file and names[..at].has(entry.run.hole)))
+    }
+
+    edit hole = @holes.get(name) else panic("holes are never removed")
+    hole.withdraw(file)
+  }
+
+  _ = @holes_by_file.swap_remove(file)
+}
+
+// Replaces a file's runs with those that it has now, and returns the ones that are refused.
+pub fn Ledger.replace_file(edit self, file: Str, entries: [Entry]) -> List<Overlap> {
+  require every entry in entries { entry.file == file }
+
+  // Other files' runs are left alone, and nothing is left of this file's earlier version.
+  claim every entry: Entry {
+    if entry.file != file { @has(entry) == (old self).has(entry) }
+  }
+
+  claim every entry: Entry {
+    if entry.file == file and @has(entry) { entries.has(entry) }
+  }
+
+  // Each run is accepted or reported, and each report names an accepted run that it overlaps.
+  claim every entry in entries {
+    @has(entry) or result.any(overlap => overlap.refused == entry)
+  }
+
+  claim every overlap in result { entries.has(overlap.refused) and @bears_out(overlap) }
+
+  // The runs that were already accepted go first, so that a mistyped line above one of them is
+  // refused, and doesn't take its place.
+  accepted = @runs_of(file)
+  in_turn = entries.sorted_by(entry => not accepted.has(entry.run))
+
+  @withdraw(file)
+  var overlaps = List<Overlap>()
+  for entry in in_turn {
+    if @offer(entry) is some(overlap) { overlaps.push(overlap) }
+  }
+
+  overlaps
+}
+
+fn Ledger.runs_of(self, file: Str) -> Set<Run> {
+  var found = Set<Run>()
+  for name in @holes_of(file) {
+    hole = @holes.get(name) else panic("holes are never removed")
+    for entry in hole.entries {
+      if entry.file == file { found.add(entry.run) }
+    }
+  }
+
+  found
+}
