@@ -8,3 +8,8 @@ pub fn logged(file: Str, hole: Str, top: Millimetres, bottom: Millimetres, line:
     else panic("the piece is as long as what was recovered")
   Entry { run, file, line }
 }
+
+// A tablet's file with these rows.
+pub fn tablet_file(rows: [Str]) -> Text {
+  "hole,from_mm,to_mm,recovered_mm,pieces_mm\n{rows.join("\n")}\n"
+}

@@ -1,0 +1,50 @@
+import ./samples { logged, tablet_file }
+
+fn problem_in(row: Str) -> Problem? { parse("f", tablet_file([row])).bad_rows.first()?.problem }
+
+test "pieces are separated by spaces or semicolons, and there may be none" {
+  sheet = parse("f", tablet_file(["A,0,3000,2900,400 99; 100", "A,3000,6000,0,"]))
+  expect sheet.entries.map(entry => (entry.line, entry.run.recovered, entry.run.sound))
+    == [(2, 2900, 500), (3, 0, 0)]
+}
+
+test "a spreadsheet's export is read, whatever its columns' order and case" {
+  text = "\u{feff}Pieces_mm,Note,HOLE,to_mm,from_mm,recovered_mm\r\n"
+    + ",,,,,\r\n"
+    + "3000,\"hard, grey\", ddh-1 ,3500,500,3000"
+  expect parse("f", text) == Sheet { entries: [logged("f", "DDH-1", 500, 3500, line: 3)] }
+}
+
+test "a bad row is set aside with its cells, and the rows after it are read" {
+  expect parse("f", tablet_file(["a,3.5,6000,0,", "A,0,10,10,10"])) == Sheet {
+    entries: [logged("f", "A", 0, 10, line: 3)],
+    bad_rows: [BadRow { line: 2, hole: "a", top: "3.5", bottom: "6000", problem: :bad_depth }],
+  }
+}
+
+test "each kind of bad row" {
+  expect problem_in(each("A", "A,0,3000,2900,400,500")) == :cell_count
+  expect problem_in("{each("", "A\u{1b}B", "A".repeat(81))},0,10,10,") == :bad_hole
+  expect problem_in(each("A,-1,10,10,", "A,0,,10,", "A,0,9223372036854775808,10,")) == :bad_depth
+  expect problem_in(each("A,10,10,0,", "A,11,10,0,")) == :no_length
+  expect problem_in("A,0,10,ten,") == :bad_recovered
+  expect problem_in("A,0,3000,200,400 -300") == :bad_piece
+  expect problem_in("A,0,3000,500,450 51") == :too_much_core
+}
+
+test "a run may recover more than its length" { expect problem_in("A,0,3000,3050,3050") is none }
+
+test "each kind of bad file" {
+  expect parse("f", "") fails BadFile { reason: "it's empty" }
+  expect parse("f", [0xff]) fails BadFile { reason: "it isn't UTF-8 text" }
+  expect parse("f", "hole,from,to\n") fails BadFile { reason: "it has no from_mm column" }
+  expect parse("f", "hole,Hole\n") fails BadFile { reason: "it has more than one hole column" }
+  expect parse("f", tablet_file(["A,0,10,10,", "A,10,20,10,\"5"])) fails BadFile { .. }
+}
+
+test "damage never causes a panic" (position: u16, new_byte: u8?) {
+  var contents = tablet_file(["A,0,3000,2900,\"400 99\"", "B,5,6,1,1"]).into_bytes()
+  index = Int(position) % contents.size
+  if new_byte is some(byte) { contents[index] = byte } else { contents.truncate(index) }
+  _ = parse("f", contents) catch BadFile(_) { return }
+}
