@@ -1,0 +1,49 @@
+// Recovery and rock quality (RQD), for one run or several.
+import ./runs { Run }
+
+// Lengths in millimetres. They're wide enough for the sum of any number of runs.
+pub type Figures {
+  pub readonly drilled: i128,
+  pub readonly recovered: i128,
+  pub readonly sound: i128,
+}
+  claim 0 < @drilled and 0 <= @sound <= @recovered
+
+pub fn Figures.of(run: Run) -> Figures {
+  claim result.drilled == run.depths.bottom - run.depths.top
+  claim result.recovered == run.recovered and result.sound == run.sound
+
+  Figures { drilled: run.depths.length(), recovered: run.recovered, sound: run.sound }
+}
+
+pub fn Figures.plus(self, other: Figures) -> Figures {
+  Figures {
+    drilled: @drilled + other.drilled,
+    recovered: @recovered + other.recovered,
+    sound: @sound + other.sound,
+  }
+}
+
+// Whether `tenths` is the nearest tenth of a percent to `part` of `whole`, with halves rounded up.
+spec fn is_rounded(tenths: Int, part: Int, whole: Int) -> Bool {
+  (2 * tenths - 1) * whole <= 2000 * part < (2 * tenths + 1) * whole
+}
+
+// In tenths of a percent.
+pub fn Figures.recovery(self) -> i128 {
+  claim is_rounded(result, @recovered, @drilled)
+
+  @share(@recovered)
+}
+
+// In tenths of a percent.
+pub fn Figures.quality(self) -> i128 {
+  claim is_rounded(result, @sound, @drilled)
+  claim 0 <= result <= @recovery()
+
+  @share(@sound)
+}
+
+fn Figures.share(self, part: i128) -> i128 { (2000 * part + @drilled) / (2 * @drilled) }
+
+pub fn percent(tenths: i128) -> Text { "{tenths / 10}.{tenths % 10}" }

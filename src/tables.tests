@@ -1,0 +1,31 @@
+import ./samples { tablet_file }
+import ./tablet
+
+fn rows_for(rows: [Str], file: Str = "f") -> List<Text> {
+  var hole = Hole.new()
+  for entry in tablet.parse(file, tablet_file(rows)).entries { _ = hole.offer(entry) }
+  render(hole).lines()[1..].map(line => copy line)
+}
+
+test "the hole's figures are weighted by length, and leave out depths that aren't logged" {
+  expect rows_for(["A,5000,6000,500,100 99", "A,0,3000,2900,1200 1200 80"])
+    == ["0,3000,2900,2400,96.7,80.0,96.7,80.0,f,3", "5000,6000,500,100,50.0,10.0,85.0,62.5,f,2"]
+}
+
+test "half of a tenth is rounded up" {
+  expect rows_for(["A,0,2000,1999,101"]) == ["0,2000,1999,101,100.0,5.1,100.0,5.1,f,2"]
+}
+
+test "the largest numbers don't overflow" {
+  most = Int.max_value()
+  rows = rows_for(["A,0,1,{most},{most}", "A,1,2,{most},"])
+  expect rows[1] == "1,2,{most},0,{most}00.0,0.0,{most}00.0,461168601842738790350.0,f,3"
+}
+
+test "a file's name can't run as a formula" {
+  expect rows_for(["A,0,10,0,"], file: "=1+1")
+    == [`"0","10","0","0","0.0","0.0","0.0","0.0","'=1+1","2"`]
+}
+
+expect file_name("DDH-01") == "DDH-01.csv"
+expect file_name("../A B") == "..%2FA%20B.csv"
