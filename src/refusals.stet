@@ -1,0 +1,90 @@
+// The log of refusals, which goes both to standard error and to a CSV file.
+import csv
+import logging
+import time
+import ./ledger { Overlap }
+import ./tablet { BadRow }
+
+pub type Refusal =
+  | overlap(Overlap)
+  | bad_row(file: Text, row: BadRow)
+  | bad_file(file: Text, reason: Text)
+
+// Each is a column of the file, and a field of the line on standard error.
+table Detail   | label: LogLine {
+  file         | "file"
+  line         | "line"
+  hole         | "hole"
+  top          | "from_mm"
+  bottom       | "to_mm"
+  reason       | "reason"
+  other_top    | "overlaps_from_mm"
+  other_bottom | "overlaps_to_mm"
+  other_file   | "overlaps_file"
+  other_line   | "overlaps_line"
+}
+
+type Value = text(Text) | number(Int)
+
+fn Refusal.details(self) -> Map<Detail, Value> {
+  pairs: List<(Detail, Value)> = match self {
+    :overlap(Overlap { refused, earlier }) => [
+      (:file, :text(refused.file)),
+      (:line, :number(refused.line)),
+      (:hole, :text(refused.run.hole)),
+      (:top, :number(refused.run.depths.top)),
+      (:bottom, :number(refused.run.depths.bottom)),
+      (:reason, :text("it overlaps an accepted run")),
+      (:other_top, :number(earlier.run.depths.top)),
+      (:other_bottom, :number(earlier.run.depths.bottom)),
+      (:other_file, :text(earlier.file)),
+      (:other_line, :number(earlier.line)),
+    ]
+    :bad_row(file, row) => [
+      (:file, :text(file)),
+      (:line, :number(row.line)),
+      (:hole, :text(row.hole)),
+      (:top, :text(row.top)),
+      (:bottom, :text(row.bottom)),
+      (:reason, :text("{row.problem.message}")),
+    ]
+    :bad_file(file, reason) => [(:file, :text(file)), (:reason, :text(reason))]
+  }
+
+  Map.of_pairs(pairs)
+}
+
+pub fn Refusal.log(self) {
+  var fields = List<(LogLine, LogLine)>()
+  for detail, value in @details() {
+    match value {
+      :text(text) => fields.push((detail.label, "{text}"))
+      :number(number) => fields.push((detail.label, "{number}"))
+    }
+  }
+
+  logging.warn(if self is :bad_file(_, _) { "file refused" } else { "run refused" }, fields)
+}
+
+pub fn csv_header() -> Text {
+  "\u{feff}time,{Detail.all.map(detail => "{detail.label}").join(",")}\n"
+}
+
+pub fn csv_rows(refused: [Refusal], now: Moment) -> Text {
+  var rows = csv.Writer.for_people(',', line_ending: :lf)
+  for refusal in refused {
+    details = refusal.details()
+    rows.write_cell(time.format(now))
+    for detail in Detail.all {
+      match details.get(detail) {
+        some(:text(text)) => rows.write_cell(text)
+        some(:number(number)) => rows.write_cell("{number}")
+        none => rows.write_cell("")
+      }
+    }
+
+    rows.end_row()
+  }
+
+  rows.take_text()
+}
