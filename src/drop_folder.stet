@@ -1,0 +1,32 @@
+// The folder that the tablets sync into, which has a folder for each rig. Files are named by their
+// paths below it.
+import io
+import logging
+
+// Sync tools and editors keep their unfinished files and old versions under such names.
+pub fn is_hidden(path: Str) -> Bool {
+  path.split('/').any(name => name.starts_with(".") or name.starts_with("~"))
+}
+
+pub fn is_tablet_file(path: Str) -> Bool {
+  path.lower_ascii().ends_with(".csv") and not is_hidden(path)
+}
+
+// Lists the tablet files, oldest first, which is the best guess at the order that they landed in.
+pub fn list(top: io.Folder) -> List<Text> {
+  var entries = top.walk(enter: below => not is_hidden(below), on_failure: (below, e) => {
+    logging.error("can't read a folder", [("folder", "{below}"), ("reason", "{e.reason}")])
+  })
+
+  entries.retain(entry => entry.stat.kind is not :folder and is_tablet_file(entry.name))
+  entries.sort_by(entry => entry.stat.modified)
+  entries.map(entry => entry.name)
+}
+
+pub type Reading = whole(contents: List<u8>) | gone | unreadable(reason: Text)
+
+pub fn read(top: io.Folder, file: Str) -> Reading {
+  :whole(top.read(file) catch e {
+    return if e.reason is :missing | :not_folder { :gone } else { :unreadable("{e.reason}") }
+  })
+}
