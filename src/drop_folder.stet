@@ -2,6 +2,7 @@
 // paths below it.
 import io
 import logging
+import ./intake { Version }
 
 // Sync tools and editors keep their unfinished files and old versions under such names.
 pub fn is_hidden(path: Str) -> Bool {
@@ -23,10 +24,18 @@ pub fn list(top: io.Folder) -> List<Text> {
   entries.map(entry => entry.name)
 }
 
-pub type Reading = whole(contents: List<u8>) | gone | unreadable(reason: Text)
+pub type Reading = whole(Version) | gone | unreadable(reason: Text)
 
 pub fn read(top: io.Folder, file: Str) -> Reading {
-  :whole(top.read(file) catch e {
+  :whole(read_version(top, file) catch e {
     return if e.reason is :missing | :not_folder { :gone } else { :unreadable("{e.reason}") }
+  })
+}
+
+fn read_version(top: io.Folder, file: Str) -> Version {
+  opened = top.open(file)
+  opened.fail_if_changed(() => Version {
+    contents: opened.read_all(),
+    modified: opened.stat().modified,
   })
 }

@@ -1,8 +1,10 @@
 // The accepted runs of one hole.
+import json { Json }
 import ./runs { Interval, Run }
 
 // A run, and where it was logged. `file` is a path below the drop folder.
 pub data Entry { run: Run, file: Text, line: Size }
+pub Entry is Json
 
 pub type Hole { pub readonly entries: List<Entry> = [] }
   // The runs are in order of depth, and each ends at or above the top of every later one.

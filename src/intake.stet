@@ -1,9 +1,24 @@
 // What the watcher knows, and what each file that lands does to it. Nothing here uses the system.
+import codec
+import json { Json }
+import sha256
+import system { FileTime }
+import ./holes { Entry }
 import ./ledger { Ledger }
 import ./refusals { Refusal }
 import ./tablet
 
-pub type Intake { pub readonly ledger: Ledger = Ledger.new() }
+// A file as it landed.
+pub data Version { contents: List<u8>, modified: FileTime }
+
+// Tells one version from another. The time is included so that saving a file again, even with the
+// same contents, gives its refused runs another try.
+data Stamp { sha256: Text, modified: FileTime }
+
+pub type Intake {
+  pub readonly ledger: Ledger = Ledger.new(),
+  stamps: Map<Text, Stamp> = Map(),  // the latest version of each file that has been judged
+}
 
 // What some files did, which hasn't been written out yet.
 pub data Outcome {
@@ -12,11 +27,17 @@ pub data Outcome {
   refused: List<Refusal> = [],
 }
 
+pub fn Outcome.is_empty(self) -> Bool { @files.is_empty() and @refused.is_empty() }
+
 pub fn Intake.new() -> Intake { Intake {} }
 
 // Takes in a version of a file. If it makes no sense, the earlier version's runs stay.
-pub fn Intake.receive(edit self, file: Str, contents: [u8], edit outcome: Outcome) {
-  sheet = tablet.parse(file, contents) catch e {
+pub fn Intake.receive(edit self, file: Str, version: Version, edit outcome: Outcome) {
+  stamp = Stamp { sha256: codec.hex(sha256.sha256(version.contents)), modified: version.modified }
+  if @stamps.get(file) == stamp { return }
+  @stamps[file] = stamp
+
+  sheet = tablet.parse(file, version.contents) catch e {
     outcome.refused.push(:bad_file(file, e.reason))
     return
   }
@@ -28,4 +49,25 @@ pub fn Intake.receive(edit self, file: Str, contents: [u8], edit outcome: Outcom
   outcome.files.push(file)
   for row in sheet.bad_rows { outcome.refused.push(:bad_row(file, row)) }
   for overlap in overlaps { outcome.refused.push(:overlap(overlap)) }
+}
+
+data Saved { accepted: List<Entry>, stamps: Map<Text, Stamp> }
+Saved is Json { is_saved = true }
+
+pub data Damaged { reason: Text }
+
+pub fn Intake.encode(self) -> Text {
+  var accepted = List<Entry>()
+  for _, hole in @ledger.holes { accepted.extend(hole.entries) }
+  json.encode(Saved { accepted, stamps: @stamps })
+}
+
+pub fn Intake.decode(source: [u8]) -> Intake {
+  saved = json.decode_saved<Saved>(source) catch e { fail Damaged { reason: "{e}" } }
+  var book = Ledger.new()
+  for entry in saved.accepted {
+    if book.offer(entry) is not none { fail Damaged { reason: "runs overlap in {entry.run.hole}" } }
+  }
+
+  Intake { ledger: book, stamps: saved.stamps }
 }

@@ -4,6 +4,7 @@
 // log of refusals in OUT.
 import cli
 import io
+import ./intake
 import ./output { Output }
 import ./watcher
 
@@ -22,7 +23,16 @@ fn serve(drop: Path, out: Path) -> u8 {
     return io.report(2, "core-intake: the tables in OUT/holes have to be apart from DROP")
   }
 
-  watcher.run(drop, Output.open(out))
+  // The system releases the lock however this process ends, so it's never left stale.
+  io.make_folders(out)
+  _lock = io.lock("{out}/", 0s) catch io.Error { reason: :busy, .. } {
+    return io.report(1, "core-intake: another watcher is using {out.display()}")
+  }
+
+  watcher.run(drop, Output.new(out)) catch intake.Damaged(e) {
+    return io.report(1, "core-intake: ledger.json is damaged: {e.reason}")
+  }
+
   0
 }
 

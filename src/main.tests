@@ -1,6 +1,6 @@
 // These tests run the real main on a simulated machine. The scripts in test/ use a real one.
 import csv
-import server/scenarios { CommandResult, read_file, run_command, write_file }
+import server/scenarios { CommandResult, read_file, remove_file, run_command, wait, write_file }
 import ./samples { tablet_file }
 
 fn with_machine(scene: fn()) {
@@ -65,5 +65,30 @@ test "it won't start without a drop folder, or with its tables inside that" with
       exit_code: 2,
       stderr: "core-intake: the tables in OUT/holes have to be apart from DROP\n",
     }
+  })
+}
+
+test "a restart remembers which run came first, and doesn't log a refusal again" with scenarios {
+  with_machine(() => {
+    sync("rig2/b.csv", ["A,0,3000,0,"])
+    _ = run_command("drop out")
+    sync("rig1/a.csv", ["A,2000,5000,0,"])
+    _ = run_command("drop out")
+    wait(1m)
+    sync("rig2/b.csv", ["A,0,3000,0,", "A,3000,6000,0,"])
+    _ = run_command("drop out")
+    remove_file("out/holes/A.csv")
+    expect run_command("drop out") == CommandResult {}
+    expect depths("A") == ["0 3000", "3000 6000"] and refused() == ["rig1/a.csv 2000 rig2/b.csv"]
+  })
+}
+
+test "a damaged ledger stops the program, and isn't saved over" with scenarios {
+  with_machine(() => {
+    write_file("out/ledger.json", "[")
+    sync("rig1/a.csv", ["A,0,3000,0,"])
+    result = run_command("drop out")
+    expect result.exit_code == 1 and result.stderr.contains("ledger.json is damaged")
+    expect read_file("out/ledger.json") == "["
   })
 }

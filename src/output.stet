@@ -1,35 +1,58 @@
-// The folder that the watcher writes to.
+// The folder that the watcher writes to. ledger.json is the record of what has been accepted, and
+// the tables are made from it.
 import io
 import logging
+import ./holes { Hole }
 import ./intake { Intake, Outcome }
 import ./refusals
 import ./tables
 
 pub type Output { folder: Path }
 
-pub fn tables_in(folder: Path) -> Path { "{folder}/holes" }
+pub fn Output.new(folder: Path) -> Output { Output { folder } }
 
-pub fn Output.open(folder: Path) -> Output {
-  io.make_folders(folder)
-  Output { folder }
+pub fn tables_in(folder: Path) -> Path { "{folder}/holes" }
+fn Output.table_path(self, hole: Str) -> Path { "{tables_in(@folder)}/{tables.file_name(hole)}" }
+fn Output.ledger_path(self) -> Path { "{@folder}/ledger.json" }
+
+// Reads what the last run saved, and writes any table that it didn't get to.
+pub fn Output.load(self) -> Intake {
+  saved = io.read(@ledger_path()) catch io.Error { reason: :missing, .. } { return Intake.new() }
+  state = Intake.decode(saved)
+  for name, hole in state.ledger.holes { @write_table(name, hole) }
+  state
 }
 
+// Saving the ledger is the step that counts. After a crash before it, the files are judged again.
+// After a crash behind it, `load` writes the tables. So what `load` couldn't make up for comes
+// first: logging the refusals, and removing the tables of holes that the ledger no longer has.
 pub fn Output.publish(self, state: Intake, outcome: Outcome) {
+  if outcome.is_empty() { return }
+
+  for refusal in outcome.refused { refusal.log() }
   if not outcome.refused.is_empty() {
     rows = refusals.csv_rows(outcome.refused, Clock.now())
     io.append_lines("{@folder}/refusals.csv", rows, header: refusals.csv_header())
   }
 
-  for name in outcome.holes { @write_table(state, name) }
+  for name in outcome.holes {
+    if state.ledger.holes[name].entries.is_empty() { io.remove(@table_path(name)) }
+  }
+
+  io.save(@ledger_path(), state.encode())
+
+  for name in outcome.holes {
+    hole = state.ledger.holes[name]
+    if not hole.entries.is_empty() { @write_table(name, hole) }
+  }
 
   for file in outcome.files { logging.info("file taken in", [("file", "{file}")]) }
-  for refusal in outcome.refused { refusal.log() }
 }
 
-fn Output.write_table(self, state: Intake, name: Str) {
-  hole = state.ledger.holes.get(name) else panic("holes are never removed")
-  path: Path = "{tables_in(@folder)}/{tables.file_name(name)}"
-  if hole.entries.is_empty() { return io.remove(path) }
+fn Output.write_table(self, name: Str, hole: Hole) {
+  text = tables.render(hole)
+  path = @table_path(name)
+  if io.exists(path) and io.read(path) == text.bytes { return }
   io.make_folders(tables_in(@folder))
-  io.save(path, tables.render(hole))
+  io.save(path, text)
 }

@@ -1,4 +1,5 @@
 // One run of core: where it is, how much came up, and how much of that is sound.
+import json { Json }
 
 pub type Millimetres = Int where it >= 0
 
@@ -7,6 +8,7 @@ const min_sound_piece = 100
 
 // The depths include `top` but not `bottom`.
 pub data Interval { top: Millimetres, bottom: Millimetres } where top < bottom
+pub Interval is Json
 
 pub spec fn Interval.covers(self, depth: Int) -> Bool { @top <= depth < @bottom }
 
@@ -30,6 +32,8 @@ pub type Run {
   pub readonly sound: Millimetres,  // the total length of the pieces that count toward RQD
 }
   claim @sound <= @recovered
+
+pub Run is Json
 
 // Returns none if the pieces add up to more than was recovered.
 pub fn Run.measure(
