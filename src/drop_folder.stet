@@ -2,6 +2,7 @@
 // paths below it.
 import io
 import logging
+import system
 import ./intake { Version }
 
 // Sync tools and editors keep their unfinished files and old versions under such names.
@@ -15,13 +16,17 @@ pub fn is_tablet_file(path: Str) -> Bool {
 
 // Lists the tablet files, oldest first, which is the best guess at the order that they landed in.
 pub fn list(top: io.Folder) -> List<Text> {
-  var entries = top.walk(enter: below => not is_hidden(below), on_failure: (below, e) => {
-    logging.error("can't read a folder", [("folder", "{below}"), ("reason", "{e.reason}")])
-  })
-
+  var entries = top.walk(
+    enter: below => not is_hidden(below),
+    on_failure: (below, e) => log_unreadable(below, e.reason),
+  )
   entries.retain(entry => entry.stat.kind is not :folder and is_tablet_file(entry.name))
   entries.sort_by(entry => entry.stat.modified)
   entries.map(entry => entry.name)
+}
+
+pub fn log_unreadable(folder: Str, reason: system.FsError) {
+  logging.error("can't read a folder", [("folder", "{folder}"), ("reason", "{reason}")])
 }
 
 pub type Reading = whole(Version) | gone | unreadable(reason: Text)

@@ -1,9 +1,11 @@
 // core-intake DROP OUT
 //
-// Takes in the tablet files in the rigs' folders below DROP, and keeps a table for each hole and a
-// log of refusals in OUT.
+// Watches the rigs' folders below DROP for tablet files, and keeps a table for each hole and a log
+// of refusals in OUT.
 import cli
 import io
+import sockets
+import tasks
 import ./intake
 import ./output { Output }
 import ./watcher
@@ -38,5 +40,17 @@ fn serve(drop: Path, out: Path) -> u8 {
 
 fn main() -> u8 {
   options = cli.read<Options>("core-intake") catch e { return cli.report(e) }
-  serve(options.drop.path(), options.out.path()) catch e { io.report(1, "core-intake: {e}") }
+  (exit_code, received) = sockets.until_signal([:int, :term, :hup], 30s, () => {
+    serve(options.drop.path(), options.out.path()) catch e {
+      // A signal also makes file calls fail, which isn't worth reporting.
+      if e.reason is :canceled and tasks.is_canceled() {
+        0
+      } else {
+        io.report(1, "core-intake: {e}")
+      }
+    }
+  })
+
+  if received is some(signal) { Signals.exit_with_signal(signal) }
+  exit_code
 }

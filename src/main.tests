@@ -1,6 +1,9 @@
 // These tests run the real main on a simulated machine. The scripts in test/ use a real one.
 import csv
-import server/scenarios { CommandResult, read_file, remove_file, run_command, wait, write_file }
+import tasks
+import server/scenarios {
+  CommandResult, HostProcess, read_file, remove_file, run_command, start_command, wait, write_file,
+}
 import ./samples { tablet_file }
 
 fn with_machine(scene: fn()) {
@@ -13,6 +16,22 @@ fn with_machine(scene: fn()) {
 }
 
 fn sync(file: Str, rows: [Str]) { write_file("drop/{file}", tablet_file(rows)) }
+
+fn start_watcher() -> HostProcess {
+  process = start_command("drop out")
+  wait(1s)
+  process
+}
+
+// Runs the watcher for long enough to catch up, and returns what it logged.
+fn catch_up() -> Text {
+  process = start_watcher()
+  process.signal(:term)
+  expect process.wait_for_exit(1s) == 143
+  process.stderr()
+}
+
+const watching = "info: watching folder=\"drop\"\n"
 
 // Some columns of an output file, with one text for each row. A missing file has no rows.
 fn columns(path: Str, names: [Str]) -> List<Text> {
@@ -35,7 +54,7 @@ test "files from two rigs make a table for each hole, and a log of refusals" wit
   with_machine(() => {
     sync("rig1/a.csv", ["A,0,3000,2900,1200 1200 80", "B,0,1500,1000,600 600"])
     sync("rig2/b.CSV", ["a,2999,6000,0,", "a,3000,4000,500,100 99"])
-    expect run_command("drop out").exit_code == 0
+    _ = catch_up()
     expect read_file("out/holes/A.csv") == """
       \u{feff}from_mm,to_mm,recovered_mm,sound_mm,recovery_pct,rqd_pct,hole_recovery_pct,hole_rqd_pct,file,line
       0,3000,2900,2400,96.7,80.0,96.7,80.0,rig1/a.csv,2
@@ -53,7 +72,7 @@ test "temporary files, old versions and other kinds of file are ignored" with sc
       sync("rig1/{name}", ["A,0,10,0,"])
     }
 
-    expect run_command("drop out") == CommandResult {}
+    expect catch_up() == watching
     expect depths("A").is_empty() and refused().is_empty()
   })
 }
@@ -71,14 +90,14 @@ test "it won't start without a drop folder, or with its tables inside that" with
 test "a restart remembers which run came first, and doesn't log a refusal again" with scenarios {
   with_machine(() => {
     sync("rig2/b.csv", ["A,0,3000,0,"])
-    _ = run_command("drop out")
+    _ = catch_up()
     sync("rig1/a.csv", ["A,2000,5000,0,"])
-    _ = run_command("drop out")
+    _ = catch_up()
     wait(1m)
     sync("rig2/b.csv", ["A,0,3000,0,", "A,3000,6000,0,"])
-    _ = run_command("drop out")
+    _ = catch_up()
     remove_file("out/holes/A.csv")
-    expect run_command("drop out") == CommandResult {}
+    expect catch_up() == watching
     expect depths("A") == ["0 3000", "3000 6000"] and refused() == ["rig1/a.csv 2000 rig2/b.csv"]
   })
 }
@@ -90,5 +109,43 @@ test "a damaged ledger stops the program, and isn't saved over" with scenarios {
     result = run_command("drop out")
     expect result.exit_code == 1 and result.stderr.contains("ledger.json is damaged")
     expect read_file("out/ledger.json") == "["
+  })
+}
+
+test "the tables follow the files as they land, and as they're replaced" with scenarios {
+  with_machine(() => {
+    process = start_watcher()
+    sync("rig1/a.csv", ["A,0,3000,0,", "AA,3000,6000,0,"])
+    wait(1s)
+    expect depths("A") == ["0 3000"] and depths("AA") == ["3000 6000"]
+
+    sync("rig1/a.csv", ["A,0,3000,0,", "A,3000,6000,0,"])
+    wait(1s)
+    expect depths("A") == ["0 3000", "3000 6000"] and read_file("out/holes/AA.csv") is none
+    expect refused().is_empty()
+
+    table = read_file("out/holes/A.csv")
+    sync("rig3/new.csv", ["A,5999,9000,0,"])
+    wait(1s)
+    expect read_file("out/holes/A.csv") == table and refused() == ["rig3/new.csv 5999 rig1/a.csv"]
+    expect process.stderr().contains(`run refused file="rig3/new.csv" line=2 hole="A" from_mm=5999`)
+  })
+}
+
+test "of two rigs that log the same depths at once, one is accepted and one refused"
+    with scenarios {
+  with_machine(() => {
+    _ = start_watcher()
+    _ = tasks.map_index(2, rig => sync("rig{rig + 1}/a.csv", ["A,0,3000,0,"]))
+    wait(1s)
+    expect depths("A") == ["0 3000"] and refused().size == 1
+  })
+}
+
+test "a second watcher can't use the same output folder" with scenarios {
+  with_machine(() => {
+    _ = start_watcher()
+    expect run_command("drop out")
+      == CommandResult { exit_code: 1, stderr: "core-intake: another watcher is using out\n" }
   })
 }

@@ -1,19 +1,67 @@
-// Takes the files from the drop folder, and writes out what they do.
+// The event loop. It takes in the files as they land, and writes out what they do.
+import file_watch
 import io
+import logging
+import system
+import tasks
+import unix
 import ./drop_folder
-import ./intake { Outcome }
+import ./intake { Intake, Outcome }
 import ./output { Output }
 
+type Watcher {
+  drop: Path,
+  out: Output,
+  state: Intake,
+  landed: Set<Text> = Set(),  // the files to look at, in the order that they came
+}
+
+// Runs until the task is canceled.
 pub fn run(drop: Path, out: Output) {
-  var state = out.load(), outcome = Outcome {}
-  top = io.Folder.open_to_read(drop)
-  for file in drop_folder.list(top) {
+  // The watch begins before the first listing, so that no file can land unseen between the two.
+  var watch = file_watch.watch_tree_filtered(drop, [], is_skipped)
+  var watcher = Watcher { drop, out, state: out.load() }
+  watcher.look_at_all()
+  logging.info("watching", [("folder", "{drop.display()}")])
+
+  while not tasks.is_canceled() {
+    // A stop waits for this, or the next start could log the same refusals again.
+    tasks.uncanceled(forever, () => watcher.take_in())
+    for change in watch.next_skipping(is_skipped) else [] { watcher.note(change) }
+  }
+}
+
+fn is_skipped(path: [u8], is_folder: Bool) -> Bool {
+  name = system.decode_file_name(path)
+  if is_folder { drop_folder.is_hidden(name) } else { not drop_folder.is_tablet_file(name) }
+}
+
+fn Watcher.look_at_all(edit self) {
+  @landed.extend(drop_folder.list(io.Folder.open_to_read(@drop)))
+}
+
+fn Watcher.note(edit self, change: unix.Change) {
+  name = system.decode_file_name(change.name)
+  match change.kind {
+    :events_lost => @look_at_all()
+    :watch_ended => fail io.error(@drop, :missing)
+    :unreadable => drop_folder.log_unreadable(name, :denied)
+    :closed_after_write | :moved_here => if not change.is_folder { @landed.add(name) }
+    :created | :written | :metadata_changed | :moved_away | :removed => {}
+  }
+}
+
+fn Watcher.take_in(edit self) {
+  // This is opened afresh each time, since Linux doesn't report the removal of an open folder.
+  top = io.Folder.open_to_read(@drop)
+  var outcome = Outcome {}
+  for file in replace(edit @landed, Set()) {
     match drop_folder.read(top, file) {
-      :whole(version) => state.receive(file, version, edit outcome)
+      :whole(version) => @state.receive(file, version, edit outcome)
       :unreadable(reason) => outcome.refused.push(:bad_file(file, reason))
       :gone => {}
     }
   }
 
-  out.publish(state, outcome)
+  @out.publish(@state, outcome)
 }

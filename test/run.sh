@@ -1,8 +1,73 @@
 #!/bin/sh
-# Tests the built program, $PROGRAM, with real files. It runs in an empty folder.
+# Tests the built program, $PROGRAM, with real files and signals. It runs in an empty folder.
 set -eu
 
-mkdir -p drop/rig1
-printf 'hole,from_mm,to_mm,recovered_mm,pieces_mm\nA,0,3000,2900,1200 1200 80\n' > drop/rig1/a.csv
-"$PROGRAM" drop out
-grep -qx '0,3000,2900,2400,96.7,80.0,96.7,80.0,rig1/a.csv,2' out/holes/A.csv
+header=hole,from_mm,to_mm,recovered_mm,pieces_mm
+
+# wait_for TEST...: waits up to twenty seconds for the test to pass.
+wait_for() {
+  for _ in $(seq 400); do
+    if "$@"; then return; fi
+    sleep 0.05
+  done
+  echo "still not true: $*"
+  cat log
+  exit 1
+}
+
+# rows ROW...: prints a tablet file.
+rows() { printf '%s\n' "$header" "$@"; }
+
+# has_depths HOLE DEPTHS: whether the hole's table has just these runs, such as "0,10 10,20".
+has_depths() {
+  test -e "out/holes/$1.csv" && test "$(sed 1d "out/holes/$1.csv" | cut -d, -f1,2 | paste -sd' ')" = "$2"
+}
+
+start() {
+  : > log
+  "$PROGRAM" drop out 2>> log &
+  watcher=$!
+  wait_for grep -q watching log
+}
+
+# expect_exit CODE
+expect_exit() {
+  code=0
+  wait $watcher || code=$?
+  test $code = "$1"
+}
+
+mkdir -p drop/rig1 drop/rig2
+trap 'kill -KILL $watcher 2> /dev/null || true' EXIT
+start
+
+# A file is written in place, and then replaced by a rename.
+rows 'A,0,3000,2900,1200 1200 80' > drop/rig1/a.csv
+wait_for grep -qsx '0,3000,2900,2400,96.7,80.0,96.7,80.0,rig1/a.csv,2' out/holes/A.csv
+rows A,0,3000,0, A,3000,6000,0, > drop/rig1/.a.csv.tmp
+mv drop/rig1/.a.csv.tmp drop/rig1/a.csv
+wait_for has_depths A '0,3000 3000,6000'
+
+# A new rig's file overlaps it.
+mkdir drop/rig3
+rows A,5999,9000,0, A,6000,9000,0, > drop/rig3/b.csv
+wait_for has_depths A '0,3000 3000,6000 6000,9000'
+grep -q ',rig3/b.csv,2,A,5999,9000,.*,3000,6000,rig1/a.csv,3$' out/refusals.csv
+
+# The longest name for a table, from a file whose own name isn't UTF-8.
+rows "$(printf '/%.0s' $(seq 80)),0,10,0," > "drop/rig2/$(printf '\377').csv"
+wait_for has_depths "$(printf '%%2F%.0s' $(seq 80))" 0,10
+
+# A restart picks up what landed meanwhile, and nothing else.
+kill -TERM $watcher
+expect_exit 143
+rows B,0,10,0, > drop/rig2/c.csv
+start
+wait_for has_depths B 0,10
+test "$(wc -l < out/refusals.csv)" = 2
+
+# It doesn't carry on once there's nothing to watch.
+rm -r drop
+wait_for grep -q 'no such file or folder' log
+expect_exit 1
+trap - EXIT
