@@ -29,18 +29,26 @@ pub fn log_unreadable(folder: Str, reason: system.FsError) {
   logging.error("can't read a folder", [("folder", "{folder}"), ("reason", "{reason}")])
 }
 
-pub type Reading = whole(Version) | gone | unreadable(reason: Text)
+pub type Reading = whole(Version) | unfinished | gone | unreadable(reason: Text)
 
-pub fn read(top: io.Folder, file: Str) -> Reading {
-  :whole(read_version(top, file) catch e {
-    return if e.reason is :missing | :not_folder { :gone } else { :unreadable("{e.reason}") }
-  })
+// `seems_finished` is only used if Linux can't say whether the file is still open for writing.
+pub fn read(top: io.Folder, file: Str, seems_finished: Bool) -> Reading {
+  try_read(top, file, seems_finished) catch e {
+    match e.reason {
+      :missing | :not_folder | :is_folder => :gone
+      :changed | :busy => :unfinished
+      else => :unreadable("{e.reason}")
+    }
+  }
 }
 
-fn read_version(top: io.Folder, file: Str) -> Version {
-  opened = top.open(file)
-  opened.fail_if_changed(() => Version {
-    contents: opened.read_all(),
-    modified: opened.stat().modified,
-  })
+fn try_read(top: io.Folder, file: Str, seems_finished: Bool) -> Reading {
+  before = top.stat(file) else return :gone
+  is_being_written = top.is_open_for_writing(file) else (not seems_finished)
+  if is_being_written { return :unfinished }
+  contents = top.read(file)
+
+  // A writer may have opened it since the test above.
+  if top.stat(file) != before { return :unfinished }
+  :whole(Version { contents, modified: before.modified })
 }

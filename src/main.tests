@@ -1,8 +1,10 @@
 // These tests run the real main on a simulated machine. The scripts in test/ use a real one.
 import csv
+import io
 import tasks
 import server/scenarios {
-  CommandResult, HostProcess, read_file, remove_file, run_command, start_command, wait, write_file,
+  CommandResult, HostProcess, main_host, read_file, remove_file, run_command, start_command, wait,
+  write_file,
 }
 import ./samples { tablet_file }
 
@@ -147,5 +149,28 @@ test "a second watcher can't use the same output folder" with scenarios {
     _ = start_watcher()
     expect run_command("drop out")
       == CommandResult { exit_code: 1, stderr: "core-intake: another watcher is using out\n" }
+  })
+}
+
+test "half of a replacement changes nothing while it's still open" with scenarios {
+  with_machine(() => {
+    sync("rig1/a.csv", ["A,0,3000,0,", "A,3000,6000,0,"])
+    _ = start_watcher()
+    main_host()
+      .run_function(
+        () => {
+          file = io.open_to_write("drop/rig1/a.csv")
+          file.resize(0)
+          file.add(tablet_file(["A,0,3000,0,"]))
+          wait(2m)
+          expect depths("A") == ["0 3000", "3000 6000"]
+          file.add("A,3000,5000,0,\n")
+        } catch e {
+          panic("{e}")
+        }
+      )
+
+    wait(1s)
+    expect depths("A") == ["0 3000", "3000 5000"] and refused().is_empty()
   })
 }

@@ -5,16 +5,15 @@ import logging
 import system
 import tasks
 import unix
+import ./arrivals { Arrivals }
 import ./drop_folder
 import ./intake { Intake, Outcome }
 import ./output { Output }
 
-type Watcher {
-  drop: Path,
-  out: Output,
-  state: Intake,
-  landed: Set<Text> = Set(),  // the files to look at, in the order that they came
-}
+// How often to look again at a file that was unfinished.
+const retry_time = 200ms
+
+type Watcher { drop: Path, out: Output, state: Intake, waiting: Arrivals = Arrivals.new() }
 
 // Runs until the task is canceled.
 pub fn run(drop: Path, out: Output) {
@@ -27,7 +26,9 @@ pub fn run(drop: Path, out: Output) {
   while not tasks.is_canceled() {
     // A stop waits for this, or the next start could log the same refusals again.
     tasks.uncanceled(forever, () => watcher.take_in())
-    for change in watch.next_skipping(is_skipped) else [] { watcher.note(change) }
+    patience = if watcher.waiting.is_empty() { forever } else { retry_time }
+    changes = tasks.limit_waits(patience, () => watch.next_skipping(is_skipped))
+    for change in changes else [] { watcher.note(change) }
   }
 }
 
@@ -37,17 +38,21 @@ fn is_skipped(path: [u8], is_folder: Bool) -> Bool {
 }
 
 fn Watcher.look_at_all(edit self) {
-  @landed.extend(drop_folder.list(io.Folder.open_to_read(@drop)))
+  for file in drop_folder.list(io.Folder.open_to_read(@drop)) { @waiting.add(file) }
 }
 
 fn Watcher.note(edit self, change: unix.Change) {
   name = system.decode_file_name(change.name)
+  is_file = not change.is_folder
   match change.kind {
     :events_lost => @look_at_all()
     :watch_ended => fail io.error(@drop, :missing)
     :unreadable => drop_folder.log_unreadable(name, :denied)
-    :closed_after_write | :moved_here => if not change.is_folder { @landed.add(name) }
-    :created | :written | :metadata_changed | :moved_away | :removed => {}
+    :created | :written => if is_file { @waiting.add_written(name, Clock.monotonic()) }
+    :closed_after_write | :moved_here => if is_file { @waiting.add_closed(name) }
+    // It may have a new time, or have become readable.
+    :metadata_changed => if is_file { @waiting.add(name) }
+    :moved_away | :removed => {}
   }
 }
 
@@ -55,13 +60,16 @@ fn Watcher.take_in(edit self) {
   // This is opened afresh each time, since Linux doesn't report the removal of an open folder.
   top = io.Folder.open_to_read(@drop)
   var outcome = Outcome {}
-  for file in replace(edit @landed, Set()) {
-    match drop_folder.read(top, file) {
+  @waiting.drain(Clock.monotonic(), (file, seems_finished) => {
+    match drop_folder.read(top, file, seems_finished) {
       :whole(version) => @state.receive(file, version, edit outcome)
       :unreadable(reason) => outcome.refused.push(:bad_file(file, reason))
       :gone => {}
+      :unfinished => return false
     }
-  }
+
+    true
+  })
 
   @out.publish(@state, outcome)
 }

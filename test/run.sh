@@ -54,6 +54,38 @@ rows A,5999,9000,0, A,6000,9000,0, > drop/rig3/b.csv
 wait_for has_depths A '0,3000 3000,6000 6000,9000'
 grep -q ',rig3/b.csv,2,A,5999,9000,.*,3000,6000,rig1/a.csv,3$' out/refusals.csv
 
+# A replacement stalls halfway. The old runs stay until it's closed, and other files go past it.
+exec 3> drop/rig1/a.csv
+rows A,0,3000,0, >&3
+touch drop/rig1/a.csv
+rows C,0,10,0, > drop/rig2/meanwhile.csv
+wait_for has_depths C 0,10
+has_depths A '0,3000 3000,6000 6000,9000'
+echo A,3000,5000,0, >&3
+exec 3>&-
+wait_for has_depths A '0,3000 3000,5000 6000,9000'
+
+# Touching a file gives its refused run another try. It now clears the run above, but it
+# can't displace the one below it in its own file.
+touch drop/rig3/b.csv
+wait_for grep -q ',rig3/b.csv,2,A,5999,9000,.*,6000,9000,rig3/b.csv,3$' out/refusals.csv
+
+# Some SFTP servers put a file in place by a hard link.
+rows D,0,10,0, > drop/rig2/.upload
+ln drop/rig2/.upload drop/rig2/linked.csv
+rm drop/rig2/.upload
+wait_for has_depths D 0,10
+
+# A pipe isn't waited for, and a symbolic link isn't followed.
+rows E,0,10,0, > outside.csv
+ln -s ../../outside.csv link.csv
+mkfifo pipe.csv
+mv link.csv pipe.csv drop/rig2
+wait_for grep -q rig2/link.csv out/refusals.csv
+wait_for grep -q rig2/pipe.csv out/refusals.csv
+test ! -e out/holes/E.csv
+rm drop/rig2/link.csv drop/rig2/pipe.csv
+
 # The longest name for a table, from a file whose own name isn't UTF-8.
 rows "$(printf '/%.0s' $(seq 80)),0,10,0," > "drop/rig2/$(printf '\377').csv"
 wait_for has_depths "$(printf '%%2F%.0s' $(seq 80))" 0,10
@@ -61,10 +93,11 @@ wait_for has_depths "$(printf '%%2F%.0s' $(seq 80))" 0,10
 # A restart picks up what landed meanwhile, and nothing else.
 kill -TERM $watcher
 expect_exit 143
+cp out/refusals.csv refusals.before
 rows B,0,10,0, > drop/rig2/c.csv
 start
 wait_for has_depths B 0,10
-test "$(wc -l < out/refusals.csv)" = 2
+cmp out/refusals.csv refusals.before
 
 # It doesn't carry on once there's nothing to watch.
 rm -r drop
