@@ -29,6 +29,11 @@ pub fn log_unreadable(folder: Str, reason: system.FsError) {
   logging.error("can't read a folder", [("folder", "{folder}"), ("reason", "{reason}")])
 }
 
+// A file that can't be looked up may still be there.
+pub fn is_gone(top: io.Folder, file: Str) -> Bool {
+  not (top.exists(file) catch _ { true })
+}
+
 pub type Reading = whole(Version) | unfinished | gone | unreadable(reason: Text)
 
 // `seems_finished` is only used if Linux can't say whether the file is still open for writing.

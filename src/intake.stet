@@ -4,7 +4,7 @@ import json { Json }
 import sha256
 import system { FileTime }
 import ./holes { Entry }
-import ./ledger { Ledger }
+import ./ledger { Ledger, Overlap }
 import ./refusals { Refusal }
 import ./tablet
 
@@ -32,7 +32,14 @@ pub fn Outcome.is_empty(self) -> Bool { @files.is_empty() and @refused.is_empty(
 pub fn Intake.new() -> Intake { Intake {} }
 
 // Takes in a version of a file. If it makes no sense, the earlier version's runs stay.
-pub fn Intake.receive(edit self, file: Str, version: Version, edit outcome: Outcome) {
+// `is_gone` says whether another file has left the drop folder.
+pub fn Intake.receive(
+  edit self,
+  file: Str,
+  version: Version,
+  edit outcome: Outcome,
+  is_gone: fn(Str) -> Bool,
+) {
   stamp = Stamp { sha256: codec.hex(sha256.sha256(version.contents)), modified: version.modified }
   if @stamps.get(file) == stamp { return }
   @stamps[file] = stamp
@@ -43,12 +50,28 @@ pub fn Intake.receive(edit self, file: Str, version: Version, edit outcome: Outc
   }
 
   outcome.holes.extend(@ledger.holes_of(file))
-  overlaps = @ledger.replace_file(file, sheet.entries)
+  var overlaps = @ledger.replace_file(file, sheet.entries)
+
+  // Without this, a renamed file would be refused for overlapping itself under its old name.
+  if @twins_among(overlaps, file).first_where(twin => is_gone(twin)) is some(old_name) {
+    @ledger.rename_file(old_name, file)
+    _ = @stamps.swap_remove(old_name)
+    outcome.holes.extend(@ledger.holes_of(file))
+    overlaps = @ledger.replace_file(file, sheet.entries)
+  }
+
   outcome.holes.extend(@ledger.holes_of(file))
 
   outcome.files.push(file)
   for row in sheet.bad_rows { outcome.refused.push(:bad_row(file, row)) }
   for overlap in overlaps { outcome.refused.push(:overlap(overlap)) }
+}
+
+// The other files that are in this one's way, and that last had the same contents as it has.
+fn Intake.twins_among(self, overlaps: [Overlap], file: Str) -> List<Text> {
+  others = Set.of(overlaps.map(overlap => overlap.earlier.file))
+  others.keys()
+    .filter(other => other != file and @stamps.get(other)?.sha256 == @stamps[file].sha256)
 }
 
 data Saved { accepted: List<Entry>, stamps: Map<Text, Stamp> }

@@ -1,6 +1,5 @@
 // The accepted runs of every hole, and what a tablet file does to them.
 import ./holes { Entry, Hole }
-import ./runs { Run }
 
 pub data Overlap { refused: Entry, earlier: Entry }
 
@@ -91,7 +90,7 @@ pub fn Ledger.replace_file(edit self, file: Str, entries: [Entry]) -> List<Overl
 
   // The runs that were already accepted go first, so that a mistyped line above one of them is
   // refused, and doesn't take its place.
-  accepted = @runs_of(file)
+  accepted = Set.of(@entries_of(file).map(entry => entry.run))
   in_turn = entries.sorted_by(entry => not accepted.has(entry.run))
 
   @withdraw(file)
@@ -103,13 +102,20 @@ pub fn Ledger.replace_file(edit self, file: Str, entries: [Entry]) -> List<Overl
   overlaps
 }
 
-fn Ledger.runs_of(self, file: Str) -> Set<Run> {
-  var found = Set<Run>()
+// Gives one file's accepted runs to another.
+pub fn Ledger.rename_file(edit self, old_name: Str, new_name: Str) {
+  moving = @entries_of(old_name)
+  @withdraw(old_name)
+  for entry in moving {
+    if @offer(Entry { ..entry, file: new_name }) is not none { panic("its depths were just freed") }
+  }
+}
+
+fn Ledger.entries_of(self, file: Str) -> List<Entry> {
+  var found = List<Entry>()
   for name in @holes_of(file) {
     hole = @holes.get(name) else panic("holes are never removed")
-    for entry in hole.entries {
-      if entry.file == file { found.add(entry.run) }
-    }
+    found.append(hole.entries.filter(entry => entry.file == file))
   }
 
   found

@@ -62,7 +62,8 @@ fn Watcher.take_in(edit self) {
   var outcome = Outcome {}
   @waiting.drain(Clock.monotonic(), (file, seems_finished) => {
     match drop_folder.read(top, file, seems_finished) {
-      :whole(version) => @state.receive(file, version, edit outcome)
+      :whole(version) =>
+        @state.receive(file, version, edit outcome, other => drop_folder.is_gone(top, other))
       :unreadable(reason) => outcome.refused.push(:bad_file(file, reason))
       :gone => {}
       :unfinished => return false

@@ -86,6 +86,14 @@ wait_for grep -q rig2/pipe.csv out/refusals.csv
 test ! -e out/holes/E.csv
 rm drop/rig2/link.csv drop/rig2/pipe.csv
 
+# Renaming a rig's folder carries its runs along, and deleting a file leaves them.
+mv drop/rig1 drop/north
+wait_for grep -q '^3000,5000,.*,north/a.csv,3$' out/holes/A.csv
+rm drop/rig3/b.csv
+rows A,0,3000,0, A,3000,6000,0, > drop/north/a.csv
+wait_for has_depths A '0,3000 3000,6000 6000,9000'
+if grep north/ out/refusals.csv; then exit 1; fi
+
 # The longest name for a table, from a file whose own name isn't UTF-8.
 rows "$(printf '/%.0s' $(seq 80)),0,10,0," > "drop/rig2/$(printf '\377').csv"
 wait_for has_depths "$(printf '%%2F%.0s' $(seq 80))" 0,10
