@@ -1,10 +1,11 @@
 // These tests run the real main on a simulated machine. The scripts in test/ use a real one.
 import csv
+import file_details
 import io
 import tasks
 import server/scenarios {
-  CommandResult, HostProcess, main_host, read_file, remove_file, run_command, start_command, wait,
-  write_file,
+  CommandResult, HostProcess, main_host, power_loss, set_disk_fault, read_file, remove_file,
+  run_command, start_command, wait, write_file,
 }
 import ./samples { tablet_file }
 
@@ -173,4 +174,62 @@ test "half of a replacement changes nothing while it's still open" with scenario
     wait(1s)
     expect depths("A") == ["0 3000", "3000 5000"] and refused().is_empty()
   })
+}
+
+test "a crash, a power cut or a failing disk loses no run and no refusal" with scenarios {
+  with_machine(() => {
+    sync("rig1/a.csv", ["A,0,3000,0,", "TYPO,3000,6000,0,"])
+    sync("rig2/cleared.csv", ["A,9000,12000,0,"])
+    _ = catch_up()
+    remove_file("drop/rig2/cleared.csv")  // From here on, only the ledger knows its run.
+    sync("rig1/a.csv", ["A,0,3000,0,", "A,3000,6000,0,", "B,0,10,0,"])
+    sync("rig1/late.csv", ["A,8000,9001,0,"])
+    main_host().run_function(() => io.sync_tree("drop") catch e { panic("{e}") })
+
+    simulate(() => {
+      process = start_watcher()
+      process.signal(:kill)
+      _ = process.wait_for_exit(1m)
+    })
+
+    _ = catch_up()
+    power_loss()
+    expect depths("A") == ["0 3000", "3000 6000", "9000 12000"] and depths("B") == ["0 10"]
+    expect read_file("out/holes/TYPO.csv") is none
+    log = read_file("out/refusals.csv") else ""
+    expect log.contains(
+      "late.csv,2,A,8000,9001,it overlaps an accepted run,9000,12000,rig2/cleared.csv,2\n"
+    )
+  })
+}
+
+test "a full disk stops the watcher with a message, and the next start catches up" with scenarios {
+  with_machine(() => {
+    sync("rig1/a.csv", ["A,0,3000,0,"])
+    set_disk_fault(:full)
+    result = run_command("drop out")
+    expect result.exit_code == 1 and result.stderr.contains("core-intake: ")
+    set_disk_fault(:ok)
+    _ = catch_up()
+    expect depths("A") == ["0 3000"]
+  })
+}
+
+test "a file that can't be read is logged, keeps its runs, and is read once it can be"
+    with scenarios {
+  with_machine(() => {
+    sync("rig1/a.csv", ["A,0,3000,0,"])
+    _ = catch_up()
+    sync("rig1/a.csv", ["A,0,4000,0,"])
+    set_mode("drop/rig1/a.csv", 0)
+    _ = start_watcher()
+    expect depths("A") == ["0 3000"] and refused() == ["rig1/a.csv"]
+    set_mode("drop/rig1/a.csv", 0o644)
+    wait(1s)
+    expect depths("A") == ["0 4000"]
+  })
+}
+
+fn set_mode(path: Path, mode: Int) {
+  main_host().run_function(() => file_details.chmod(path, mode) catch e { panic("{e}") })
 }

@@ -15,10 +15,12 @@ pub fn tables_in(folder: Path) -> Path { "{folder}/holes" }
 fn Output.table_path(self, hole: Str) -> Path { "{tables_in(@folder)}/{tables.file_name(hole)}" }
 fn Output.ledger_path(self) -> Path { "{@folder}/ledger.json" }
 
-// Reads what the last run saved, and writes any table that it didn't get to.
+// Reads what the last run saved, and writes the tables again. That run may have been cut short, so
+// even a file that looks right may not have reached the disk.
 pub fn Output.load(self) -> Intake {
   saved = io.read(@ledger_path()) catch io.Error { reason: :missing, .. } { return Intake.new() }
   state = Intake.decode(saved)
+  io.sync(@folder)
   for name, hole in state.ledger.holes { @write_table(name, hole) }
   state
 }
@@ -50,9 +52,6 @@ pub fn Output.publish(self, state: Intake, outcome: Outcome) {
 }
 
 fn Output.write_table(self, name: Str, hole: Hole) {
-  text = tables.render(hole)
-  path = @table_path(name)
-  if io.exists(path) and io.read(path) == text.bytes { return }
   io.make_folders(tables_in(@folder))
-  io.save(path, text)
+  io.save(@table_path(name), tables.render(hole))
 }

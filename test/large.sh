@@ -1,0 +1,45 @@
+#!/bin/sh
+# Lands a large camp's season at once: 500 holes of 200 runs, in 20,000 files. The watcher is paused
+# meanwhile, so that Linux's queue of changes overflows. It runs in an empty folder.
+set -eu
+
+# wait_for TEST...: waits up to two minutes for the test to pass.
+wait_for() {
+  for _ in $(seq 1200); do
+    if "$@"; then return; fi
+    sleep 0.1
+  done
+  echo "still not true: $*"
+  tail log
+  exit 1
+}
+
+has_taken_in() { test "$(grep -c 'file taken in' log)" = "$1"; }
+
+mkdir -p drop/rig0 drop/rig1 drop/rig2 drop/rig3
+"$PROGRAM" drop out 2> log &
+watcher=$!
+trap 'kill -KILL $watcher' EXIT
+wait_for grep -qs watching log
+
+kill -STOP $watcher
+awk 'BEGIN {
+  for (hole = 0; hole < 500; hole++) for (shift = 0; shift < 40; shift++) {
+    file = "drop/rig" hole % 4 "/" hole "-" shift ".csv"
+    print "hole,from_mm,to_mm,recovered_mm,pieces_mm" > file
+    for (run = shift * 5; run < shift * 5 + 5; run++) {
+      print "H" hole "," run * 3000 "," (run + 1) * 3000 ",2850,900 99 600 100 500 80" > file
+    }
+    close(file)
+  }
+}'
+kill -CONT $watcher
+wait_for has_taken_in 20000
+
+test "$(cat out/holes/*.csv | grep -c ',2850,2100,95.0,70.0,95.0,70.0,')" = 100000
+test ! -e out/refusals.csv
+
+# One more file still lands, and is checked against all that.
+printf 'hole,from_mm,to_mm,recovered_mm,pieces_mm\nH7,599999,603000,0,\n' > drop/rig0/late.csv
+wait_for has_taken_in 20001
+grep -q ',H7,599999,603000,.*,597000,600000,rig3/7-39.csv,6$' out/refusals.csv
