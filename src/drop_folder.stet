@@ -20,6 +20,14 @@ pub fn list(top: io.Folder) -> List<Text> {
     enter: below => not is_hidden(below),
     on_failure: (below, e) => log_unreadable(below, e.reason),
   )
+
+  // Nothing else would show that a linked rig's files are being missed.
+  for entry in entries {
+    if entry.stat.kind is :link and not entry.name.contains("/") and not is_hidden(entry.name) {
+      logging.warn("a link isn't followed", [("link", "{entry.name}")])
+    }
+  }
+
   entries.retain(entry => entry.stat.kind is not :folder and is_tablet_file(entry.name))
   entries.sort_by(entry => entry.stat.modified)
   entries.map(entry => entry.name)

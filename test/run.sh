@@ -103,7 +103,9 @@ kill -TERM $watcher
 expect_exit 143
 cp out/refusals.csv refusals.before
 rows B,0,10,0, > drop/rig2/c.csv
+ln -s rig2 drop/rig4
 start
+grep -q 'followed link="rig4"' log
 wait_for has_depths B 0,10
 cmp out/refusals.csv refusals.before
 
