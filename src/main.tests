@@ -233,3 +233,31 @@ test "a file that can't be read is logged, keeps its runs, and is read once it c
 fn set_mode(path: Path, mode: Int) {
   main_host().run_function(() => file_details.chmod(path, mode) catch e { panic("{e}") })
 }
+
+test "another user's file is read at its close, or else after a quiet minute" with scenarios {
+  with_machine(() => {
+    sync("rig1/a.csv", ["A,0,3000,0,"])
+    sync("rig1/.upload", ["B,0,10,0,"])
+    main_host().edit_disk(disk => disk.user = 1000)  // Now Linux won't say who has those two open.
+    _ = start_watcher()
+    main_host()
+      .run_function(
+        () => {
+          file_details.make_hard_link("drop/rig1/.upload", "drop/rig1/b.csv")
+          file = io.open_to_write("drop/rig1/a.csv")
+          file.resize(0)
+          file.add(tablet_file([]))
+          wait(30s)
+          expect depths("A") == ["0 3000"]
+          file.add("A,0,4000,0,\n")
+        } catch e {
+          panic("{e}")
+        }
+      )
+
+    wait(1s)
+    expect depths("A") == ["0 4000"] and depths("B").is_empty()
+    wait(30s)
+    expect depths("B") == ["0 10"]
+  })
+}
