@@ -17,6 +17,9 @@ pub fn Figures.of(run: Run) -> Figures {
 }
 
 pub fn Figures.plus(self, other: Figures) -> Figures {
+  claim result.drilled == @drilled + other.drilled
+  claim result.recovered == @recovered + other.recovered and result.sound == @sound + other.sound
+
   Figures {
     drilled: @drilled + other.drilled,
     recovered: @recovered + other.recovered,

@@ -104,6 +104,14 @@ pub fn Ledger.replace_file(edit self, file: Str, entries: [Entry]) -> List<Overl
 
 // Gives one file's accepted runs to another.
 pub fn Ledger.rename_file(edit self, old_name: Str, new_name: Str) {
+  claim every entry: Entry {
+    if entry.file != old_name and (old self).has(entry) { @has(entry) }
+  }
+
+  claim every entry: Entry {
+    if entry.file == old_name and (old self).has(entry) { @has(Entry { ..entry, file: new_name }) }
+  }
+
   moving = @entries_of(old_name)
   @withdraw(old_name)
   for entry in moving {
@@ -112,8 +120,15 @@ pub fn Ledger.rename_file(edit self, old_name: Str, new_name: Str) {
 }
 
 fn Ledger.entries_of(self, file: Str) -> List<Entry> {
+  claim every entry: Entry { result.has(entry) == (@has(entry) and entry.file == file) }
+
+  names = @holes_of(file)
   var found = List<Entry>()
-  for name in @holes_of(file) {
+  for at, name in names {
+    invariant every entry: Entry {
+      found.has(entry) == (@has(entry) and entry.file == file and names[..at].has(entry.run.hole))
+    }
+
     hole = @holes.get(name) else panic("holes are never removed")
     found.append(hole.entries.filter(entry => entry.file == file))
   }
