@@ -12,3 +12,25 @@
 4. Replacing a file replaces that file's runs, and leaves every other file's runs alone.
 5. Every refusal is in the log, with the hole, the depths and the run that it overlaps.
 6. A restart or a power cut loses no accepted run, and doesn't change which run came first.
+
+## Other rules
+Files
+- Any `.csv` file below DROP counts, at any depth, unless its name or a folder's begins with `.` or `~`. Other files are ignored.
+- Symbolic links aren't followed. A linked tablet file is refused, and a linked rig folder gets a warning at the start.
+- A file isn't read while it's open for writing. If it's another user's, the watcher waits for its close, or for a minute without a write. Such a file that's already half written when the watcher first sees its folder is read as it stands, and again at its close.
+- Files are judged in the order that they land. Those that landed while the watcher was off go by their modification times.
+- A file that's empty, unreadable, not CSV or without the five columns is refused whole, and its earlier runs stay.
+- A file that has the same contents as one that's gone is taken to be that file renamed, and takes over its runs. One that's renamed and edited before the watcher sees it is a new file, so withdraw the old name's runs first.
+
+Runs
+- Columns may be in any order and any case. Other columns, blank rows and spaces around a cell are ignored.
+- A bad row is refused by itself, and the file's other rows still count. If it was an edit of an accepted run, that run is gone until the row is mended.
+- Within a file, the runs that were accepted before and haven't changed keep their place. The rest are judged from the first line down.
+- Depths can't be negative, and a run has to be at least 1 mm long.
+- A hole's name is put in capitals, so `ddh-1` is `DDH-1`. It may have up to 80 bytes, so that it fits in its table's name, where anything but ASCII letters, digits and `-._~` is percent-encoded.
+
+Output
+- A hole's figures are weighted by length, and leave out depths that no run covers. Halves round up.
+- A hole with no runs has no table.
+- A file's refusals are logged each time that it lands, with the time in UTC. A restart doesn't repeat them, except for a file that still can't be opened, or one that a crash interrupted.
+- The watcher exits with 1 if it can't write to OUT, if another watcher is using OUT, if the ledger is damaged or if DROP is missing. The next start catches up. It exits with 2 for a wrong command line, or if OUT/holes and DROP aren't apart.
