@@ -44,7 +44,7 @@ pub fn is_gone(top: io.Folder, file: Str) -> Bool {
 
 pub type Reading = whole(Version) | unfinished | gone | unreadable(reason: Text)
 
-// `seems_finished` is only used if Linux can't say whether the file is still open for writing.
+// `seems_finished` decides when Linux can't say whether the file is still open for writing.
 pub fn read(top: io.Folder, file: Str, seems_finished: Bool) -> Reading {
   try_read(top, file, seems_finished) catch e {
     match e.reason {
@@ -58,7 +58,9 @@ pub fn read(top: io.Folder, file: Str, seems_finished: Bool) -> Reading {
 fn try_read(top: io.Folder, file: Str, seems_finished: Bool) -> Reading {
   before = top.stat(file) else return :gone
   is_being_written = top.is_open_for_writing(file) else (not seems_finished)
-  if is_being_written { return :unfinished }
+
+  // Linux reports a new file a moment before it counts as open, while it's still empty.
+  if is_being_written or (before.size == 0 and not seems_finished) { return :unfinished }
   contents = top.read(file)
 
   // A writer may have opened it since the test above.

@@ -261,3 +261,25 @@ test "another user's file is read at its close, or else after a quiet minute" wi
     expect depths("B") == ["0 10"]
   })
 }
+
+test "a file that has only just been created isn't refused for being empty" with scenarios {
+  with_machine(() => {
+    write_file("drop/rig1/.empty", "")
+    _ = start_watcher()
+
+    // A link makes a new name that nobody has open or has closed.
+    main_host()
+      .run_function(
+        () => {
+          file_details.make_hard_link("drop/rig1/.empty", "drop/rig1/a.csv")
+        } catch e {
+          panic("{e}")
+        }
+      )
+
+    wait(1s)
+    sync("rig1/a.csv", ["A,0,10,0,"])
+    wait(1s)
+    expect depths("A") == ["0 10"] and refused().is_empty()
+  })
+}
