@@ -17,8 +17,15 @@ pub type Ledger {
       @holes_by_file.get(entry.file) is some(names) and names.has(name)
     }
   }
+  claim every _, names in @holes_by_file {
+    every name in names { @holes.has(name) }
+  }
 
-pub fn Ledger.new() -> Ledger { Ledger {} }
+pub fn Ledger.new() -> Ledger {
+  claim every entry: Entry { not result.has(entry) }
+
+  Ledger {}
+}
 
 pub spec fn Ledger.has(self, entry: Entry) -> Bool {
   @holes.get(entry.run.hole) is some(hole) and hole.entries.has(entry)
@@ -32,7 +39,15 @@ pub spec fn Ledger.bears_out(self, overlap: Overlap) -> Bool {
 }
 
 // The holes in which a file has accepted runs.
-pub fn Ledger.holes_of(self, file: Str) -> List<Text> { @holes_by_file.get(file) else [] }
+pub fn Ledger.holes_of(self, file: Str) -> List<Text> {
+  claim every entry: Entry {
+    if @has(entry) and entry.file == file { result.has(entry.run.hole) }
+  }
+
+  claim every name in result { @holes.has(name) }
+
+  @holes_by_file.get(file) else []
+}
 
 // Accepts a run and returns none, or else says why it's refused.
 pub fn Ledger.offer(edit self, entry: Entry) -> Overlap? {
@@ -104,12 +119,25 @@ pub fn Ledger.replace_file(edit self, file: Str, entries: [Entry]) -> List<Overl
 
 // Gives one file's accepted runs to another.
 pub fn Ledger.rename_file(edit self, old_name: Str, new_name: Str) {
+  // No run is lost.
   claim every entry: Entry {
     if entry.file != old_name and (old self).has(entry) { @has(entry) }
   }
 
   claim every entry: Entry {
     if entry.file == old_name and (old self).has(entry) { @has(Entry { ..entry, file: new_name }) }
+  }
+
+  // No run is added, and the old name keeps none.
+  claim every entry: Entry {
+    if @has(entry) {
+      (old self).has(entry)
+        or (entry.file == new_name and (old self).has(Entry { ..entry, file: old_name }))
+    }
+  }
+
+  claim every entry: Entry {
+    if @has(entry) and old_name != new_name { entry.file != old_name }
   }
 
   moving = @entries_of(old_name)

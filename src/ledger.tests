@@ -65,3 +65,13 @@ test "matches a model that marks each millimetre" (landings: List<(Name, List<Ro
     expect Set.of(book.all()) == Set.of(model) and book.all().size == model.size
   }
 }
+
+test "a rename moves one file's runs in every hole, and adds them to those that the new name has" {
+  var book = Ledger.new()
+  _ = book.replace_file("a", [logged("a", "A", 0, 10), logged("a", "B", 0, 10)])
+  _ = book.replace_file("b", [logged("b", "A", 10, 20)])
+  _ = book.replace_file("c", [logged("c", "A", 20, 30)])
+  book.rename_file("a", "b")
+  expect book.all().map(entry => entry.file) == ["b", "b", "c", "b"]
+  expect book.holes_of("a").is_empty() and book.holes_of("b") == ["A", "B"]
+}
