@@ -1,5 +1,6 @@
 // The accepted runs of every hole, and what a tablet file does to them.
 import ./holes { Entry, Hole }
+import ./runs { Run }
 
 pub data Overlap { refused: Entry, earlier: Entry }
 
@@ -31,6 +32,11 @@ pub spec fn Ledger.has(self, entry: Entry) -> Bool {
   @holes.get(entry.run.hole) is some(hole) and hole.entries.has(entry)
 }
 
+// Whether a run is accepted, from any line of a file.
+pub spec fn Ledger.has_run(self, file: Str, run: Run) -> Bool {
+  any entry: Entry { @has(entry) and entry.file == file and entry.run == run }
+}
+
 // Whether this is a true reason to refuse a run.
 pub spec fn Ledger.bears_out(self, overlap: Overlap) -> Bool {
   @has(overlap.earlier)
@@ -52,6 +58,7 @@ pub fn Ledger.holes_of(self, file: Str) -> List<Text> {
 // Accepts a run and returns none, or else says why it's refused.
 pub fn Ledger.offer(edit self, entry: Entry) -> Overlap? {
   claim if result is some(overlap) { overlap.refused == entry and @bears_out(overlap) }
+  claim if result is none { not (old self).has(entry) }
   claim every other: Entry {
     @has(other) == ((old self).has(other) or (result is none and other == entry))
   }
@@ -103,18 +110,68 @@ pub fn Ledger.replace_file(edit self, file: Str, entries: [Entry]) -> List<Overl
 
   claim every overlap in result { entries.has(overlap.refused) and @bears_out(overlap) }
 
-  // The runs that were already accepted go first, so that a mistyped line above one of them is
-  // refused, and doesn't take its place.
-  accepted = Set.of(@entries_of(file).map(entry => entry.run))
-  in_turn = entries.sorted_by(entry => not accepted.has(entry.run))
+  // No run is both accepted and reported, or reported twice.
+  claim every entry in entries {
+    Int(@has(entry)) + result.count(overlap => overlap.refused == entry) == entries.count_of(entry)
+  }
 
+  // An accepted run that's still in the file is never lost, whatever has been typed around it.
+  claim every entry in entries {
+    if (old self).has_run(file, entry.run) { @has_run(file, entry.run) }
+  }
+
+  in_turn = @unchanged_first(file, entries)
   @withdraw(file)
   var overlaps = List<Overlap>()
-  for entry in in_turn {
-    if @offer(entry) is some(overlap) { overlaps.push(overlap) }
+  for at, entry in in_turn {
+    invariant every other: Entry {
+      if other.file != file { @has(other) == (old self).has(other) }
+    }
+
+    invariant every other: Entry {
+      if other.file == file and @has(other) { in_turn[..at].has(other) }
+    }
+
+    invariant every other: Entry {
+      if other.file == file {
+        Int(@has(other)) + overlaps.count(overlap => overlap.refused == other)
+          == in_turn[..at].count_of(other)
+      }
+    }
+
+    invariant every done in in_turn[..at] {
+      if (old self).has_run(file, done.run) { @has_run(file, done.run) }
+    }
+
+    if @offer(entry) is some(overlap) {
+      // Two runs that were both accepted can't overlap, so only its own repeat is in such a run's
+      // way.
+      prove if (old self).has_run(file, entry.run) {
+        overlap.earlier.file == file and overlap.earlier.run == entry.run
+      } by {
+        prove overlap.earlier.file != file or (old self).has_run(file, overlap.earlier.run)
+      }
+
+      overlaps.push(overlap)
+    }
   }
 
   overlaps
+}
+
+// The runs that were already accepted go first, so that a mistyped line above one of them is
+// refused, and doesn't take its place.
+fn Ledger.unchanged_first(self, file: Str, entries: [Entry]) -> List<Entry> {
+  claim is_permutation(result, entries)
+  claim every j in 0..result.size {
+    every i in 0..j {
+      if @has_run(file, result[j].run) { @has_run(file, result[i].run) }
+    }
+  }
+
+  accepted = Set.of(@entries_of(file).map(entry => entry.run))
+  prove every entry in entries { accepted.has(entry.run) == @has_run(file, entry.run) }
+  entries.sorted_by(entry => not accepted.has(entry.run))
 }
 
 // Gives one file's accepted runs to another.
