@@ -28,27 +28,69 @@ pub data Sheet { entries: List<Entry> = [], bad_rows: List<BadRow> = [] }
 pub data BadFile { reason: Text }
 
 // The position of each column, and how many there are, including those that aren't used.
-data Columns { hole: Int, top: Int, bottom: Int, recovered: Int, pieces: Int, count: Size }
+pub data Columns { hole: Int, top: Int, bottom: Int, recovered: Int, pieces: Int, count: Size }
+
+// A row below the header, without the spaces around its cells.
+pub data Row { line: Size, cells: List<Text> }
+
+pub fn Row.is_blank(self) -> Bool { @cells.all(cell => cell.is_empty()) }
+
+// A file that has been split into cells.
+pub data Grid { columns: Columns, rows: List<Row> }
 
 pub fn parse(file: Str, contents: [u8]) -> Sheet {
-  text = contents.utf8() else fail BadFile { reason: "it isn't UTF-8 text" }
-  read_rows(file, text) catch csv.ParseError(e) { fail BadFile { reason: "{e}" } }
+  claim if split(contents) returns grid { succeeds and result == grid.to_sheet(file) }
+  claim if split(contents) fails BadFile(_) { fails }
+  claim if succeeds {
+    every entry in result.entries { entry.file == file }
+  }
+
+  split(contents).to_sheet(file)
 }
 
-fn read_rows(file: Str, text: Str) -> Sheet {
-  var reader = csv.reader(text, ','), sheet = Sheet {}
+pub fn split(contents: [u8]) -> Grid {
+  text = contents.utf8() else fail BadFile { reason: "it isn't UTF-8 text" }
+  split_text(text) catch csv.ParseError(e) { fail BadFile { reason: "{e}" } }
+}
+
+fn split_text(text: Str) -> Grid {
+  var reader = csv.reader(text, ','), rows = List<Row>()
   if not reader.next() { fail BadFile { reason: "it's empty" } }
   columns = Columns.find(reader.row)
 
   while reader.next() {
-    cells = reader.row.map(cell => copy unicode.trim(cell))
-    if cells.all(cell => cell.is_empty()) { continue }
-    run = columns.parse_run(cells) catch problem {
-      sheet.bad_rows.push(columns.bad_row(cells, reader.line, problem))
+    rows.push(Row { line: reader.line, cells: reader.row.map(cell => copy unicode.trim(cell)) })
+  }
+
+  Grid { columns, rows }
+}
+
+pub fn Grid.to_sheet(self, file: Str) -> Sheet {
+  // Each row that isn't blank becomes one run or one bad row, and nothing else does.
+  claim result.entries.size + result.bad_rows.size == @rows.count(row => not row.is_blank())
+  claim every row in @rows {
+    row.is_blank()
+      or result.entries.any(entry => entry.line == row.line)
+      or result.bad_rows.any(bad => bad.line == row.line)
+  }
+
+  claim every row in @rows {
+    if not row.is_blank() and @columns.parse_run(row.cells) returns run {
+      result.entries.has(Entry { run, file, line: row.line })
+    }
+  }
+
+  claim every entry in result.entries { entry.file == file }
+
+  var sheet = Sheet {}
+  for row in @rows {
+    if row.is_blank() { continue }
+    run = @columns.parse_run(row.cells) catch problem {
+      sheet.bad_rows.push(@columns.bad_row(row.cells, row.line, problem))
       continue
     }
 
-    sheet.entries.push(Entry { run, file, line: reader.line })
+    sheet.entries.push(Entry { run, file, line: row.line })
   }
 
   sheet

@@ -48,3 +48,53 @@ test "damage never causes a panic" (position: u16, new_byte: u8?) {
   if new_byte is some(byte) { contents[index] = byte } else { contents.truncate(index) }
   _ = parse("f", contents) catch BadFile(_) { return }
 }
+
+test "a row that stops before the hole's column is still reported" {
+  expect parse("f", "from_mm,to_mm,recovered_mm,pieces_mm,hole\n5\n").bad_rows
+    == [BadRow { line: 2, hole: "", top: "5", bottom: "", problem: :cell_count }]
+}
+
+// Lengths around the 100 mm that makes a piece count.
+type Length = Int where 0 <= it <= 400
+type Pieces = List<Length> where it.size <= 4
+type Typed = run(top: Length, bottom: Length, recovered: Length, pieces: Pieces) | blank | commas
+type Shift = Int where 0 <= it <= 5
+
+test "each row is a run with its own numbers, or a bad row, under its own line number" (
+  rows: List<Typed>,
+  shift: Shift,
+  is_crlf: Bool,
+) {
+  var lines = List<Text>()
+  lines.push(rotated(["hole", "from_mm", "to_mm", "recovered_mm", "pieces_mm", "note"], shift))
+  var good = List<(Int, Int, Int, Int, Int)>(), bad = List<(Int, Problem)>()
+  for row in rows {
+    line = lines.size + 1
+    match row {
+      :blank => lines.push("")
+      :commas => lines.push(" ,,,,,")
+      :run(top, bottom, recovered, pieces) => {
+        typed = pieces.map(piece => "{piece}").join(" ")
+        lines.push(rotated(["a", "{top}", " {bottom}", "{recovered} ", typed, `"1,2"`], shift))
+        if bottom <= top {
+          bad.push((line, :no_length))
+        } else if pieces.sum() > recovered {
+          bad.push((line, :too_much_core))
+        } else {
+          good.push((line, top, bottom, recovered, pieces.filter(piece => piece > 99).sum()))
+        }
+      }
+    }
+  }
+
+  sheet = parse("f", lines.join(if is_crlf { "\r\n" } else { "\n" }))
+  expect sheet.bad_rows.map(row => (Int(row.line), row.problem)) == bad
+  expect sheet.entries.map(numbers) == good
+}
+
+fn rotated(cells: [Text], shift: Shift) -> Text { (cells[shift..] + cells[..shift]).join(",") }
+
+fn numbers(entry: Entry) -> (Int, Int, Int, Int, Int) {
+  run = entry.run
+  (entry.line, run.depths.top, run.depths.bottom, run.recovered, run.sound)
+}
