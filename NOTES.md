@@ -20,7 +20,8 @@ Files
 - A file isn't read while it's open for writing. If it's another user's, the watcher waits for its close, or for a minute without a write. Such a file that's already half written when the watcher first sees its folder is read as it stands, and again at its close.
 - Files are judged in the order that they land. Those that landed while the watcher was off go by their modification times.
 - A file that's empty, unreadable, not CSV or without the five columns is refused whole, and its earlier runs stay.
-- A file that has the same contents as one that's gone is taken to be that file renamed, and takes over its runs. One that's renamed and edited before the watcher sees it is a new file, so withdraw the old name's runs first.
+- A file that has the same contents as one that's gone is taken to be that file renamed, and takes over its runs, or those of all such files. One that's renamed and edited before the watcher sees it is a new file, so withdraw the old name's runs first. One that's refused whole takes over nothing.
+- A file that has gone and left no runs is forgotten, so it's judged afresh if it comes back. One that left runs under its name, and comes back with the same contents and time, isn't.
 
 Runs
 - Columns may be in any order and any case. Other columns, blank rows and spaces around a cell are ignored.

@@ -53,9 +53,13 @@ pub fn Intake.receive(
   var overlaps = @ledger.replace_file(file, sheet.entries)
 
   // Without this, a renamed file would be refused for overlapping itself under its old name.
-  if @twins_among(overlaps, file).first_where(twin => is_gone(twin)) is some(old_name) {
-    @ledger.rename_file(old_name, file)
-    _ = @stamps.swap_remove(old_name)
+  old_names = @twins_among(overlaps, file).filter(twin => is_gone(twin))
+  if not old_names.is_empty() {
+    for old_name in old_names {
+      @ledger.rename_file(old_name, file)
+      _ = @stamps.swap_remove(old_name)
+    }
+
     outcome.holes.extend(@ledger.holes_of(file))
     overlaps = @ledger.replace_file(file, sheet.entries)
   }
@@ -65,6 +69,12 @@ pub fn Intake.receive(
   outcome.files.push(file)
   for row in sheet.bad_rows { outcome.refused.push(:bad_row(file, row)) }
   for overlap in overlaps { outcome.refused.push(:overlap(overlap)) }
+}
+
+// Forgets the files that have gone and left no runs, so that one is judged if it comes back. By
+// then it may have had runs accepted under another name.
+pub fn Intake.forget_gone(edit self, is_gone: fn(Str) -> Bool) {
+  @stamps.retain((file, _) => @ledger.has_file(file) or not is_gone(file))
 }
 
 // The other files that are in this one's way, and that last had the same contents as it has.

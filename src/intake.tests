@@ -1,3 +1,4 @@
+import ./model { Camp, HoleName, Name, Step }
 import ./samples { tablet_file }
 
 fn Intake.land(edit self, file: Str, contents: Str, second: Int = 0, gone: [Str] = []) -> Outcome {
@@ -50,6 +51,18 @@ test "a renamed file keeps its runs, and can be renamed back" {
   }
 }
 
+test "a renamed file keeps its runs even if a deleted twin has some too" {
+  var state = Intake.new()
+  contents = tablet_file(["A,0,10,0,", "A,10,20,0,"])
+  _ = state.land("typo", tablet_file(["A,10,20,0,"]))
+  _ = state.land("a", contents)
+  _ = state.land("typo", tablet_file([]))
+  _ = state.land("b", contents)
+  expect state.files_in("A") == ["a", "b"]
+  expect state.land("c", contents, gone: ["a", "b"]).refused.is_empty()
+  expect state.files_in("A") == ["c", "c"]
+}
+
 test "neither a copy nor a different file takes over a file's runs" {
   var state = Intake.new()
   _ = state.land("a", tablet_file(["A,0,10,0,"]))
@@ -65,5 +78,64 @@ test "what's saved reads back, unless it has been edited to break a rule" {
   expect Intake.decode(saved).encode() == saved
   for (was, now) in [(`"top":1000`, `"top":999`), (`"sound":700`, `"sound":901`), ("]", "")] {
     expect Intake.decode(saved.replace(was, now)) fails Damaged { .. }
+  }
+}
+
+test "a few landings, renames, deletions and restarts agree with the model" (steps: List<Step>) {
+  expect_agreement(steps)
+}
+
+test "a long story agrees with the model" (seed: u64) {
+  expect_agreement(model.long_story(seed, 200))
+}
+
+fn expect_agreement(steps: [Step]) {
+  var state = Intake.new(), camp = Camp {}
+  for step in steps {
+    before = HoleName.all.map(hole => state.runs_in(hole))
+    var outcome = Outcome {}
+    if camp.apply(step) is some(name) { state.read(camp, [name], edit outcome) }
+    if step is :restart {
+      state = Intake.decode(state.encode())
+      state.read(camp, camp.files.keys(), edit outcome)
+      expect outcome.is_empty()
+    }
+
+    for hole in HoleName.all {
+      expect state.runs_in(hole) == camp.runs_in(hole)
+        .map(run => (run.file.path(), run.line, run.row.top(), run.row.bottom(), run.row.sound()))
+      expect state.runs_in(hole) == before[Int(hole)] or outcome.holes.has(hole.text())
+    }
+
+    expect outcome.refused.map(place_of).sorted_by(place => place.1 else 0)
+      == camp.refused.map(refusal => (refusal.file.path(), refusal.line))
+  }
+}
+
+// Takes in some of the model's files, as the watcher would.
+fn Intake.read(edit self, camp: Camp, names: [Name], edit outcome: Outcome) {
+  present = camp.files.keys().map(name => name.path())
+  @forget_gone(file => not present.has(file))
+  for name in names {
+    file = camp.files[name]
+    modified = FileTime.from_seconds(file.time)
+    version = Version { contents: file.contents.text().into_bytes(), modified }
+    @receive(name.path(), version, edit outcome, other => not present.has(other))
+  }
+}
+
+fn Intake.runs_in(self, name: HoleName) -> List<(Text, Int, Int, Int, Int)> {
+  hole = @ledger.holes.get(name.text()) else return []
+  hole.entries.map(entry => {
+    depths = entry.run.depths
+    (copy entry.file, Int(entry.line), Int(depths.top), Int(depths.bottom), Int(entry.run.sound))
+  })
+}
+
+fn place_of(refusal: Refusal) -> (Text, Int?) {
+  match refusal {
+    :overlap(overlap) => (overlap.refused.file, overlap.refused.line)
+    :bad_row(file, row) => (file, row.line)
+    :bad_file(file, _) => (file, none)
   }
 }

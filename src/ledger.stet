@@ -55,6 +55,8 @@ pub fn Ledger.holes_of(self, file: Str) -> List<Text> {
   @holes_by_file.get(file) else []
 }
 
+pub fn Ledger.has_file(self, file: Str) -> Bool { @holes_by_file.has(file) }
+
 // Accepts a run and returns none, or else says why it's refused.
 pub fn Ledger.offer(edit self, entry: Entry) -> Overlap? {
   claim if result is some(overlap) { overlap.refused == entry and @bears_out(overlap) }

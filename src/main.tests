@@ -135,6 +135,32 @@ test "the tables follow the files as they land, and as they're replaced" with sc
   })
 }
 
+fn rename(from: Str, to: Str) {
+  main_host()
+    .run_function(() => io.Folder.open_to_edit("drop").rename(from, to) catch e { panic("{e}") })
+}
+
+test "a refused file that gets in under another name can be renamed back, and then corrected"
+    with scenarios {
+  with_machine(() => {
+    _ = start_watcher()
+    for (file, row) in [("typo", "A,0,15,0,"), ("a", "A,10,20,0,"), ("typo", "A,0,10,0,")] {
+      sync("rig1/{file}.csv", [row])
+      wait(1s)
+    }
+
+    for (from, to) in [("a", "b"), ("b", "a")] {
+      rename("rig1/{from}.csv", "rig1/{to}.csv")
+      wait(1s)
+      expect columns("out/holes/A.csv", ["file"]) == ["rig1/typo.csv", "rig1/{to}.csv"]
+    }
+
+    sync("rig1/a.csv", ["A,10,25,0,"])
+    wait(1s)
+    expect depths("A") == ["0 10", "10 25"] and refused() == ["rig1/a.csv 10 rig1/typo.csv"]
+  })
+}
+
 test "of two rigs that log the same depths at once, one is accepted and one refused"
     with scenarios {
   with_machine(() => {

@@ -59,6 +59,8 @@ fn Watcher.note(edit self, change: unix.Change) {
 fn Watcher.take_in(edit self) {
   // This is opened afresh each time, since Linux doesn't report the removal of an open folder.
   top = io.Folder.open_to_read(@drop)
+  @state.forget_gone(file => drop_folder.is_gone(top, file))
+
   var outcome = Outcome {}
   @waiting.drain(Clock.monotonic(), (file, seems_finished) => {
     match drop_folder.read(top, file, seems_finished) {

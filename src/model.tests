@@ -1,0 +1,169 @@
+// A slow, plain version of the rules in SPEC.md and NOTES.md, to compare the program with. It
+// shares no code with the program, and finds overlaps by marking each millimetre.
+import random
+import ./samples { tablet_file }
+
+// There are few names and depths, so that files and runs often meet.
+pub type Name = a | b | c
+pub type HoleName = h | k
+pub type Place = Int where 0 <= it <= 3
+pub type Core = sound | broken | too_much
+
+// A run of 100 or 200 mm, which recovered 100 mm.
+pub data Row { hole: HoleName, place: Place, is_long: Bool, core: Core }
+pub type Rows = List<Row> where it.size <= 4
+pub type Contents = rows(Rows) | nonsense
+
+pub type Step =
+  | save(Name, Contents)
+  | duplicate(from: Name, to: Name)
+  | touch(Name)
+  | rename(from: Name, to: Name)
+  | delete(Name)
+  | restart
+
+pub fn Name.path(self) -> Text {
+  if self is :c { "rig2/c.csv" } else { "rig1/{@name}.csv" }
+}
+
+pub fn HoleName.text(self) -> Text { @name.upper_ascii() }
+
+pub fn Row.top(self) -> Int { @place * 100 }
+
+pub fn Row.bottom(self) -> Int {
+  @top() + if @is_long { 200 } else { 100 }
+}
+
+pub fn Row.sound(self) -> Int {
+  if @core is :sound { 100 } else { 0 }
+}
+
+fn Row.millimetres(self) -> List<Int> { List.filled_by(@bottom() - @top(), i => @top() + i) }
+
+fn Row.text(self) -> Text {
+  pieces = match @core {
+    :sound => "100"
+    :broken => "99 1"
+    :too_much => "100 1"
+  }
+
+  "{@hole.name},{@top()},{@bottom()},100,{pieces}"
+}
+
+pub fn Contents.text(self) -> Text {
+  :rows(rows) = self else return "nonsense"
+  lines = rows.map(row => row.text())
+  tablet_file(lines.map(line => line[..]))
+}
+
+// Each write has a time of its own, which a rename keeps.
+pub data File { contents: Contents, time: Int }
+
+pub data Logged { file: Name, line: Int, row: Row }
+
+// A row's refusal has its line, and a whole file's has none.
+pub data Refused { file: Name, line: Int? }
+
+pub data Camp {
+  files: Map<Name, File> = Map(),
+  accepted: List<Logged> = [],
+  refused: List<Refused> = [],  // by the latest step, from the first line down
+  judged: Map<Name, File> = Map(),
+  time: Int = 0,
+}
+
+// Returns the file that the step made land, if any did.
+pub fn Camp.apply(edit self, step: Step) -> Name? {
+  @time += 1
+  @refused.clear()
+  landed = try @change_files(step)
+  @judge(landed)
+  landed
+}
+
+fn Camp.change_files(edit self, step: Step) -> Name? {
+  (name, file) = match step {
+    :save(name, contents) => (name, File { contents, time: @time })
+    :duplicate(from, to) => (to, File { ..try @files.get(from), time: @time })
+    :touch(name) => (name, File { ..try @files.get(name), time: @time })
+    :rename(from, to) if from != to => (to, try @files.swap_remove(from))
+    :delete(name) => {
+      _ = @files.swap_remove(name)
+      return none
+    }
+    :rename(_, _) | :restart => return none
+  }
+
+  @files[name] = file
+  name
+}
+
+fn Camp.judge(edit self, name: Name) {
+  file = @files[name]
+
+  // It has come back just as it left, and its runs are still under this name.
+  if @judged.get(name) == file and @accepted.any(run => run.file == name) { return }
+  @judged[name] = file
+
+  :rows(rows) = file.contents else {
+    @refused.push(Refused { file: name, line: none })
+    return
+  }
+
+  is_old_name = Name.all.map(
+    other => other == name
+      or (not @files.has(other) and @judged.get(other)?.contents == file.contents)
+  )
+  kept = @accepted.filter(run => is_old_name[Int(run.file)]).map(run => run.row)
+  @accepted.retain(run => not is_old_name[Int(run.file)])
+
+  for is_kept in [true, false] {
+    for at, row in rows {
+      if kept.has(row) != is_kept { continue }
+      if row.core is :too_much or @is_taken(row) {
+        @refused.push(Refused { file: name, line: at + 2 })
+      } else {
+        @accepted.push(Logged { file: name, line: at + 2, row })
+      }
+    }
+  }
+
+  @refused.sort_by(refusal => refusal.line else 0)
+}
+
+fn Camp.is_taken(self, row: Row) -> Bool {
+  taken = Set.of(@runs_in(row.hole).flat_map(run => run.row.millimetres()))
+  row.millimetres().any(depth => taken.has(depth))
+}
+
+pub fn Camp.runs_in(self, hole: HoleName) -> List<Logged> {
+  @accepted.filter(run => run.row.hole == hole).sorted_by(run => run.row.top())
+}
+
+// Generated lists of steps are short, and seldom rename a file that has a history. These aren't.
+pub fn long_story(seed: u64, size: Size) -> List<Step> {
+  var rng = random.new(seed), steps = List<Step>()
+  for _ in 0..size {
+    (name, other) = (Name.all[rng.below(3)], Name.all[rng.below(3)])
+    steps.push(match rng.below(16) {
+      0..=4 => :save(name, :rows(List.filled_by(rng.below(4), _ => any_row(edit rng))))
+      5 => :save(name, :nonsense)
+      6 | 7 => :duplicate(name, other)
+      8 => :touch(name)
+      9..=13 => :rename(name, other)
+      14 => :delete(name)
+      else => :restart
+    })
+  }
+
+  steps
+}
+
+fn any_row(edit rng: random.Rng) -> Row {
+  Row {
+    hole: if rng.below(4) == 0 { :k } else { :h },
+    place: rng.below(4),
+    is_long: rng.below(2) == 0,
+    core: if rng.below(8) == 0 { :too_much } else { Core.all[rng.below(2)] },
+  }
+}
