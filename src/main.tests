@@ -2,11 +2,13 @@
 import csv
 import file_details
 import io
+import random
 import tasks
 import server/scenarios {
   CommandResult, HostProcess, main_host, power_loss, set_disk_fault, read_file, remove_file,
   run_command, start_command, wait, write_file,
 }
+import ./model { Camp, HoleName, Name, Step }
 import ./samples { tablet_file }
 
 fn with_machine(scene: fn()) {
@@ -308,4 +310,84 @@ test "a file that has only just been created isn't refused for being empty" with
     wait(1s)
     expect depths("A") == ["0 10"] and refused().is_empty()
   })
+}
+
+// What happens to the watcher around a step.
+type Downtime = stays_up | stopped | killed | power_cut
+
+test "through landings, renames, deletions and restarts, the files in OUT agree with the model" (
+  seed: u64,
+) with scenarios {
+  with_machine(() => {
+    var process = start_watcher(), camp = Camp {}, rng = random.new(seed)
+    for step in model.long_story(seed, 25) {
+      downtime =
+        Downtime.all[if step is :restart or rng.below(4) == 0 { 1 + rng.below(3) } else { 0 }]
+      interrupt(process, downtime)
+      logged_before = refused().size
+      act_out(step)
+      _ = camp.apply(step)
+      if downtime is :stays_up { wait(1s) } else { process = start_watcher() }
+
+      for hole in HoleName.all {
+        table = read_file("out/holes/{hole.text()}.csv")
+        expect (table is none) == camp.runs_in(hole).is_empty()
+        if table is some(text) {
+          expect text.lines()[1..].join("\n") == camp.table(hole).join("\n")
+        }
+      }
+
+      expect columns("out/refusals.csv", ["file", "line"])[logged_before..].sorted()
+        == camp.refused.map(refusal => refusal.text())
+      expect_true_overlaps(camp, logged_before)
+    }
+  })
+}
+
+fn interrupt(process: HostProcess, downtime: Downtime) {
+  match downtime {
+    :stays_up => return
+    :stopped => process.signal(:term)
+    :killed => process.signal(:kill)
+    :power_cut => {
+      main_host().run_function(() => io.sync_tree("drop") catch e { panic("{e}") })
+      power_loss()
+    }
+  }
+
+  _ = process.wait_for_exit(1s)
+}
+
+fn act_out(step: Step) {
+  match step {
+    :save(name, contents) => write_file("drop/{name.path()}", contents.text())
+    :duplicate(from, to) => save_again(from, to)
+    :touch(name) => save_again(name, name)
+    :rename(from, to) => if from != to and read_file("drop/{from.path()}") is not none {
+      rename(from.path(), to.path())
+    }
+    :delete(name) => remove_file("drop/{name.path()}")
+    :restart => {}
+  }
+}
+
+fn save_again(from: Name, to: Name) {
+  if read_file("drop/{from.path()}") is some(text) { write_file("drop/{to.path()}", text) }
+}
+
+// Each new overlap in the log gives the refused row's hole and depths, and an accepted run that
+// shares a millimetre with it.
+fn expect_true_overlaps(camp: Camp, first: Int) {
+  names: List<Str> = [
+    "file", "line", "hole", "from_mm", "to_mm",
+    "overlaps_file", "overlaps_line", "overlaps_from_mm", "overlaps_to_mm",
+  ]
+  log = columns("out/refusals.csv", names)[first..]
+  for refusal in camp.refused {
+    some(row) = refusal.overlapping else continue
+    start = "{refusal.text()} {row.hole.text()} {row.top()} {row.bottom()}"
+    expect camp.in_the_way_of(row).any(
+      run => log.has("{start} {run.file.path()} {run.line} {run.row.top()} {run.row.bottom()}")
+    )
+  }
 }

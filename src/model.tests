@@ -62,7 +62,11 @@ pub data File { contents: Contents, time: Int }
 pub data Logged { file: Name, line: Int, row: Row }
 
 // A row's refusal has its line, and a whole file's has none.
-pub data Refused { file: Name, line: Int? }
+pub data Refused { file: Name, line: Int?, overlapping: Row? = none }
+
+pub fn Refused.text(self) -> Text {
+  if @line is some(line) { "{@file.path()} {line}" } else { @file.path() }
+}
 
 pub data Camp {
   files: Map<Name, File> = Map(),
@@ -120,8 +124,10 @@ fn Camp.judge(edit self, name: Name) {
   for is_kept in [true, false] {
     for at, row in rows {
       if kept.has(row) != is_kept { continue }
-      if row.core is :too_much or @is_taken(row) {
+      if row.core is :too_much {
         @refused.push(Refused { file: name, line: at + 2 })
+      } else if not @in_the_way_of(row).is_empty() {
+        @refused.push(Refused { file: name, line: at + 2, overlapping: row })
       } else {
         @accepted.push(Logged { file: name, line: at + 2, row })
       }
@@ -131,13 +137,31 @@ fn Camp.judge(edit self, name: Name) {
   @refused.sort_by(refusal => refusal.line else 0)
 }
 
-fn Camp.is_taken(self, row: Row) -> Bool {
-  taken = Set.of(@runs_in(row.hole).flat_map(run => run.row.millimetres()))
-  row.millimetres().any(depth => taken.has(depth))
+pub fn Camp.in_the_way_of(self, row: Row) -> List<Logged> {
+  wanted = Set.of(row.millimetres())
+  @runs_in(row.hole).filter(run => run.row.millimetres().any(depth => wanted.has(depth)))
 }
 
 pub fn Camp.runs_in(self, hole: HoleName) -> List<Logged> {
   @accepted.filter(run => run.row.hole == hole).sorted_by(run => run.row.top())
+}
+
+// The lines of a hole's table, below the header.
+pub fn Camp.table(self, hole: HoleName) -> List<Text> {
+  runs = @runs_in(hole)
+  List.filled_by(runs.size, at => {
+    Logged { file, line, row } = runs[at]
+    so_far = runs[..at + 1].map(run => run.row)
+    lengths = "{row.top()},{row.bottom()},100,{row.sound()}"
+    "{lengths},{figures([row])},{figures(so_far)},{file.path()},{line}"
+  })
+}
+
+fn figures(rows: [Row]) -> Text {
+  drilled = F64(rows.sum(row => row.millimetres().size))
+  [100 * rows.size, rows.sum(row => row.sound())]
+    .map(length => (F64(length) / drilled * 100.0).to_fixed(1))
+    .join(",")
 }
 
 // Generated lists of steps are short, and seldom rename a file that has a history. These aren't.
