@@ -6,7 +6,7 @@ import system { FileTime }
 import ./holes { Entry }
 import ./ledger { Ledger, Overlap }
 import ./refusals { Refusal }
-import ./tablet
+import ./tablet { BadFile, BadRow }
 
 // A file as it landed.
 pub data Version { contents: List<u8>, modified: FileTime }
@@ -14,6 +14,10 @@ pub data Version { contents: List<u8>, modified: FileTime }
 // Tells one version from another. The time is included so that saving a file again, even with the
 // same contents, gives its refused runs another try.
 data Stamp { sha256: Text, modified: FileTime }
+
+fn Stamp.of(version: Version) -> Stamp {
+  Stamp { sha256: codec.hex(sha256.sha256(version.contents)), modified: version.modified }
+}
 
 pub type Intake {
   pub readonly ledger: Ledger = Ledger.new(),
@@ -31,6 +35,24 @@ pub fn Outcome.is_empty(self) -> Bool { @files.is_empty() and @refused.is_empty(
 
 pub fn Intake.new() -> Intake { Intake {} }
 
+// Whether writing this out shows all that has changed from one ledger to the other.
+pub spec fn Outcome.covers(self, before: Ledger, after: Ledger) -> Bool {
+  every entry: Entry {
+    if before.has(entry) != after.has(entry) { @holes.has(entry.run.hole) and @files.size > 0 }
+  }
+}
+
+// Whether a run is among the refusals, with an accepted run that it really overlaps.
+pub spec fn Outcome.refuses(self, entry: Entry, book: Ledger) -> Bool {
+  @refused.any(
+    refusal => refusal is :overlap(overlap) and overlap.refused == entry and book.bears_out(overlap)
+  )
+}
+
+pub spec fn Intake.has_judged(self, file: Str, version: Version) -> Bool {
+  @stamps.get(file) == Stamp.of(version)
+}
+
 // Takes in a version of a file. If it makes no sense, the earlier version's runs stay.
 // `is_gone` says whether another file has left the drop folder.
 pub fn Intake.receive(
@@ -40,7 +62,48 @@ pub fn Intake.receive(
   edit outcome: Outcome,
   is_gone: fn(Str) -> Bool,
 ) {
-  stamp = Stamp { sha256: codec.hex(sha256.sha256(version.contents)), modified: version.modified }
+  spec is_new = not (old self).has_judged(file, version)
+
+  // A version is judged once.
+  claim @has_judged(file, version)
+  claim if not is_new {
+    identical(self, old self) and identical(outcome, old outcome)
+  }
+
+  // A file that makes no sense is refused, and changes no run.
+  claim if is_new and tablet.parse(file, version.contents) fails BadFile(bad) {
+    identical(@ledger, old @ledger)
+      and outcome.refused == (old outcome).refused + [:bad_file(file, bad.reason)]
+  }
+
+  // Otherwise its runs replace its earlier ones, and each of its rows is accepted or refused.
+  claim if is_new and tablet.parse(file, version.contents) returns sheet {
+    @ledger.has_only(file, sheet.entries)
+      and (every entry in sheet.entries { @ledger.has(entry) or outcome.refuses(entry, @ledger) })
+      and every row in sheet.bad_rows { outcome.refused.has(:bad_row(file, row)) }
+  }
+
+  // No other file gains a run, and only one that had the same contents and is gone can lose one.
+  claim every entry: Entry {
+    if entry.file != file and @ledger.has(entry) != (old @ledger).has(entry) {
+      (old @ledger).has(entry)
+        and (old @stamps).get(entry.file)?.sha256 == Stamp.of(version).sha256
+        and has_left(entry.file, _) returned true
+    }
+  }
+
+  // Neither saving a file again nor renaming it loses a run that's still in it.
+  claim if tablet.parse(file, version.contents) returns sheet {
+    @ledger.keeps_runs(old @ledger, file, sheet.entries)
+  }
+
+  // No table goes stale, and nothing that an earlier file put in the outcome is dropped.
+  claim outcome.covers(old @ledger, @ledger)
+  claim outcome.holes.has_all((old outcome).holes)
+  claim (old outcome).files.is_prefix_of(outcome.files)
+  claim (old outcome).refused.is_prefix_of(outcome.refused)
+
+  stamp = Stamp.of(version)
   if @stamps.get(file) == stamp { return }
   @stamps[file] = stamp
 
@@ -49,36 +112,118 @@ pub fn Intake.receive(
     return
   }
 
-  outcome.holes.extend(@ledger.holes_of(file))
-  var overlaps = @ledger.replace_file(file, sheet.entries)
+  overlaps = @take_runs(file, sheet.entries, edit outcome.holes, is_gone)
+  outcome.add(file, sheet.bad_rows, overlaps)
+}
 
-  // Without this, a renamed file would be refused for overlapping itself under its old name.
-  old_names = @twins_among(overlaps, file).filter(twin => is_gone(twin))
-  if not old_names.is_empty() {
-    for old_name in old_names {
-      @ledger.rename_file(old_name, file)
-      _ = @stamps.swap_remove(old_name)
-    }
+// Replaces a file's runs, and adds the holes that this touches to `holes`.
+fn Intake.take_runs(
+  edit self,
+  file: Str,
+  entries: [Entry],
+  edit holes: Set<Text>,
+  is_gone: fn(Str) -> Bool,
+) -> List<Overlap> {
+  require every entry in entries { entry.file == file }
 
-    outcome.holes.extend(@ledger.holes_of(file))
-    overlaps = @ledger.replace_file(file, sheet.entries)
+  claim @stamps.get(file) == (old @stamps).get(file)
+  claim @ledger.has_only(file, entries)
+  claim @ledger.keeps_runs(old @ledger, file, entries)
+  claim every entry in entries {
+    @ledger.has(entry) or result.any(overlap => overlap.refused == entry)
   }
 
-  outcome.holes.extend(@ledger.holes_of(file))
+  claim every overlap in result { @ledger.bears_out(overlap) }
+  claim every entry: Entry {
+    if entry.file != file and @ledger.has(entry) != (old @ledger).has(entry) {
+      (old @ledger).has(entry)
+        and (old @stamps).get(entry.file)?.sha256 == (old @stamps).get(file)?.sha256
+        and has_left(entry.file, _) returned true
+    }
+  }
 
-  outcome.files.push(file)
-  for row in sheet.bad_rows { outcome.refused.push(:bad_row(file, row)) }
-  for overlap in overlaps { outcome.refused.push(:overlap(overlap)) }
+  claim holes.has_all(old holes)
+  claim every entry: Entry {
+    if @ledger.has(entry) != (old @ledger).has(entry) { holes.has(entry.run.hole) }
+  }
+
+  holes.extend(@ledger.holes_of(file))
+  var overlaps = @ledger.replace_file(file, entries)
+
+  // Without this, a renamed file would be refused for overlapping itself under its old name.
+  old_names = @twins_among(overlaps, file).filter(twin => has_left(twin, is_gone))
+  if not old_names.is_empty() {
+    @take_over(old_names, file)
+    holes.extend(@ledger.holes_of(file))
+    overlaps = @ledger.replace_file(file, entries)
+  }
+
+  holes.extend(@ledger.holes_of(file))
+  overlaps
+}
+
+// A claim can't speak of a callback's answers, so it speaks of this function's.
+fn has_left(file: Str, is_gone: fn(Str) -> Bool) -> Bool { is_gone(file) }
+
+fn Intake.take_over(edit self, old_names: [Text], file: Str) {
+  require not old_names.has(file)
+
+  claim @stamps.get(file) == (old @stamps).get(file)
+  claim every entry: Entry {
+    if entry.file != file {
+      @ledger.has(entry) == ((old @ledger).has(entry) and not old_names.has(entry.file))
+    }
+  }
+
+  claim every entry: Entry {
+    if (old @ledger).has(entry) and (entry.file == file or old_names.has(entry.file)) {
+      @ledger.has(Entry { ..entry, file })
+    }
+  }
+
+  for at, old_name in old_names {
+    invariant every entry: Entry {
+      if entry.file != file {
+        @ledger.has(entry) == ((old @ledger).has(entry) and not old_names[..at].has(entry.file))
+      }
+    }
+
+    invariant every entry: Entry {
+      if (old @ledger).has(entry) and (entry.file == file or old_names[..at].has(entry.file)) {
+        @ledger.has(Entry { ..entry, file })
+      }
+    }
+
+    @ledger.rename_file(old_name, file)
+    _ = @stamps.swap_remove(old_name)
+  }
+}
+
+fn Outcome.add(edit self, file: Str, bad_rows: [BadRow], overlaps: [Overlap]) {
+  claim identical(@holes, old @holes) and @files == old @files + [file]
+  claim (old @refused).is_prefix_of(@refused)
+  claim every row in bad_rows { @refused.has(:bad_row(file, row)) }
+  claim every overlap in overlaps { @refused.has(:overlap(overlap)) }
+
+  @files.push(file)
+  for row in bad_rows { @refused.push(:bad_row(file, row)) }
+  for overlap in overlaps { @refused.push(:overlap(overlap)) }
 }
 
 // Forgets the files that have gone and left no runs, so that one is judged if it comes back. By
 // then it may have had runs accepted under another name.
 pub fn Intake.forget_gone(edit self, is_gone: fn(Str) -> Bool) {
+  claim identical(@ledger, old @ledger)
+
   @stamps.retain((file, _) => @ledger.has_file(file) or not is_gone(file))
 }
 
 // The other files that are in this one's way, and that last had the same contents as it has.
 fn Intake.twins_among(self, overlaps: [Overlap], file: Str) -> List<Text> {
+  claim every twin in result {
+    twin != file and @stamps.get(twin)?.sha256 == @stamps.get(file)?.sha256
+  }
+
   others = Set.of(overlaps.map(overlap => overlap.earlier.file))
   others.keys()
     .filter(other => other != file and @stamps.get(other)?.sha256 == @stamps[file].sha256)

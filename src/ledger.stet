@@ -44,6 +44,22 @@ pub spec fn Ledger.bears_out(self, overlap: Overlap) -> Bool {
     and overlap.earlier.run.depths.overlaps(overlap.refused.run.depths)
 }
 
+// Whether each run that a file has is one of these.
+pub spec fn Ledger.has_only(self, file: Str, entries: [Entry]) -> Bool {
+  every entry: Entry {
+    if entry.file == file and @has(entry) { entries.has(entry) }
+  }
+}
+
+// Whether each run that was accepted, and is among `entries`, is still in place or is now `file`'s.
+pub spec fn Ledger.keeps_runs(self, before: Ledger, file: Str, entries: [Entry]) -> Bool {
+  every entry: Entry {
+    if before.has(entry) and entries.any(row => row.run == entry.run) {
+      @has(entry) or @has_run(file, entry.run)
+    }
+  }
+}
+
 // The holes in which a file has accepted runs.
 pub fn Ledger.holes_of(self, file: Str) -> List<Text> {
   claim every entry: Entry {
