@@ -4,7 +4,7 @@ import io
 import logging
 import ./holes { Hole }
 import ./intake { Intake, Outcome }
-import ./refusals
+import ./refusals { Refusal }
 import ./tables
 
 pub type Output { folder: Path }
@@ -18,6 +18,10 @@ fn Output.ledger_path(self) -> Path { "{@folder}/ledger.json" }
 // Reads what the last run saved, and writes the tables again. That run may have been cut short, so
 // even a file that looks right may not have reached the disk.
 pub fn Output.load(self) -> Intake {
+  claim if succeeds {
+    every name, hole in result.ledger.holes { Output.write_table(_, name, hole) returned _ }
+  }
+
   saved = io.read(@ledger_path()) catch io.Error { reason: :missing, .. } { return Intake.new() }
   state = Intake.decode(saved)
   io.sync(@folder)
@@ -29,19 +33,35 @@ pub fn Output.load(self) -> Intake {
 // After a crash behind it, `load` writes the tables. So what `load` couldn't make up for comes
 // first: logging the refusals, and removing the tables of holes that the ledger no longer has.
 pub fn Output.publish(self, state: Intake, outcome: Outcome) {
-  if outcome.is_empty() { return }
-
-  for refusal in outcome.refused { refusal.log() }
-  if not outcome.refused.is_empty() {
-    rows = refusals.csv_rows(outcome.refused, Clock.now())
-    io.append_lines("{@folder}/refusals.csv", rows, header: refusals.csv_header())
+  claim before Output.save_ledger(_, saved) {
+    identical(saved, state)
+      and (outcome.refused.is_empty() or Output.log_refusals(_, outcome.refused) returned _)
+      and every name in outcome.holes {
+        if state.ledger.holes.get(name) is some(hole) and hole.entries.is_empty() {
+          io.remove(@table_path(name), _) returned _
+        }
+      }
   }
+
+  // No table shows a run that a crash could still take back.
+  claim before Output.write_table(_, _, _) { Output.save_ledger returned _ }
+
+  claim if succeeds and not outcome.is_empty() {
+    Output.save_ledger returned _ and every name in outcome.holes {
+      if state.ledger.holes.get(name) is some(hole) and not hole.entries.is_empty() {
+        Output.write_table(_, name, hole) returned _
+      }
+    }
+  }
+
+  if outcome.is_empty() { return }
+  if not outcome.refused.is_empty() { @log_refusals(outcome.refused) }
 
   for name in outcome.holes {
     if state.ledger.holes[name].entries.is_empty() { io.remove(@table_path(name)) }
   }
 
-  io.save(@ledger_path(), state.encode())
+  @save_ledger(state)
 
   for name in outcome.holes {
     hole = state.ledger.holes[name]
@@ -51,7 +71,32 @@ pub fn Output.publish(self, state: Intake, outcome: Outcome) {
   for file in outcome.files { logging.info("file taken in", [("file", "{file}")]) }
 }
 
+fn Output.log_refusals(self, refused: [Refusal]) {
+  claim if succeeds {
+    every refusal in refused { Refusal.log(refusal) returned _ }
+  }
+
+  claim if succeeds { io.append_lines returned _ }
+  claim before io.append_lines(_, lines, _, _) {
+    any refusals.csv_rows(listed, _) returned rows { listed == refused and lines == rows }
+  }
+
+  for refusal in refused { refusal.log() }
+  rows = refusals.csv_rows(refused, Clock.now())
+  io.append_lines("{@folder}/refusals.csv", rows, header: refusals.csv_header())
+}
+
+fn Output.save_ledger(self, state: Intake) {
+  claim if succeeds { io.save(@ledger_path(), state.encode(), true) returned _ }
+
+  io.save(@ledger_path(), state.encode())
+}
+
 fn Output.write_table(self, name: Str, hole: Hole) {
+  claim if succeeds {
+    io.save(@table_path(name), tables.render(hole), true) returned _
+  }
+
   io.make_folders(tables_in(@folder))
   io.save(@table_path(name), tables.render(hole))
 }

@@ -57,12 +57,21 @@ fn Watcher.note(edit self, change: unix.Change) {
 }
 
 fn Watcher.take_in(edit self) {
+  // Whatever a round of files changes is written out.
+  claim if succeeds {
+    any Output.publish(_, state, outcome) returned _ {
+      identical(state, @state) and outcome.covers(old @state.ledger, @state.ledger)
+    }
+  }
+
   // This is opened afresh each time, since Linux doesn't report the removal of an open folder.
   top = io.Folder.open_to_read(@drop)
   @state.forget_gone(file => drop_folder.is_gone(top, file))
 
   var outcome = Outcome {}
   @waiting.drain(Clock.monotonic(), (file, seems_finished) => {
+    invariant outcome.covers(old @state.ledger, @state.ledger)
+
     match drop_folder.read(top, file, seems_finished) {
       :whole(version) =>
         @state.receive(file, version, edit outcome, other => drop_folder.is_gone(top, other))
