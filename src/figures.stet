@@ -49,4 +49,23 @@ pub fn Figures.quality(self) -> i128 {
 
 fn Figures.share(self, part: i128) -> i128 { (2000 * part + @drilled) / (2 * @drilled) }
 
-pub fn percent(tenths: i128) -> Text { "{tenths / 10}.{tenths % 10}" }
+// Whether a text is a number with one decimal place, which comes to this many tenths.
+spec fn reads_as(text: [u8], tenths: Int) -> Bool {
+  text.size >= 3
+    and text[text.size - 2] == '.'
+    and '0' <= text[text.size - 1] <= '9'
+    and parsed_int(text[..text.size - 2]) is some(units)
+    and 10 * units + Int(text[text.size - 1]) - 48 == tenths
+}
+
+// Whether a text gives `part` of `whole` as a percentage, to the nearest tenth.
+pub spec fn is_percentage(text: [u8], part: Int, whole: Int) -> Bool {
+  any tenths: i128 { is_rounded(tenths, part, whole) and reads_as(text, tenths) }
+}
+
+pub fn percent(tenths: i128) -> Text {
+  require tenths >= 0
+  claim reads_as(result, tenths)
+
+  "{tenths / 10}.{tenths % 10}"
+}

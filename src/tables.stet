@@ -1,7 +1,7 @@
 // A hole's running table, as a CSV file for a spreadsheet.
 import csv
-import ./figures { Figures, percent }
-import ./holes { Hole }
+import ./figures { Figures, is_percentage, percent }
+import ./holes { Entry, Hole }
 
 const header: List<Text> = [
   "from_mm", "to_mm", "recovered_mm", "sound_mm", "recovery_pct", "rqd_pct",
@@ -11,29 +11,72 @@ const header: List<Text> = [
 // Percent-encoding gives each hole a name of its own, even one that has a slash.
 pub fn file_name(hole: Str) -> Text { "{hole.percent_encode()}.csv" }
 
+// Whether some figures are the totals of these runs.
+spec fn is_total(figures: Figures, entries: [Entry]) -> Bool {
+  figures.drilled == entries.sum(entry => entry.run.depths.bottom - entry.run.depths.top)
+    and figures.recovered == entries.sum(entry => entry.run.recovered)
+    and figures.sound == entries.sum(entry => entry.run.sound)
+}
+
+// Whether a row has the right cell under each heading, given the hole's totals down to it.
+spec fn is_row(cells: [Text], entry: Entry, so_far: Figures) -> Bool {
+  run = entry.run
+  length = run.depths.bottom - run.depths.top
+  cells.size == 10
+    and parsed_int(cells[0]) == run.depths.top
+    and parsed_int(cells[1]) == run.depths.bottom
+    and parsed_int(cells[2]) == run.recovered
+    and parsed_int(cells[3]) == run.sound
+    and is_percentage(cells[4], run.recovered, length)
+    and is_percentage(cells[5], run.sound, length)
+    and is_percentage(cells[6], so_far.recovered, so_far.drilled)
+    and is_percentage(cells[7], so_far.sound, so_far.drilled)
+    and cells[8] == entry.file
+    and parsed_int(cells[9]) == entry.line
+}
+
 // A row for each run, with its own figures and those of the hole down to it.
 pub fn render(hole: Hole) -> Text {
+  claim write_run.calls.size == hole.entries.size
+  claim before write_run(_, entry, so_far) {
+    done = write_run.calls.size
+    done < hole.entries.size
+      and entry == hole.entries[done]
+      and is_total(so_far, hole.entries[..done + 1])
+  }
+
   var table = csv.Writer.for_people(',', line_ending: :lf)
   table.write_row(header)
   var above: Figures? = none
-  for entry in hole.entries {
-    run = entry.run
-    own = Figures.of(run)
+  for at, entry in hole.entries {
+    invariant write_run.calls.size == at
+    invariant if above is some(total) { is_total(total, hole.entries[..at]) } else { at == 0 }
+
+    own = Figures.of(entry.run)
     so_far = if above is some(total) { total.plus(own) } else { own }
     above = so_far
-    table.write_row([
-      "{run.depths.top}",
-      "{run.depths.bottom}",
-      "{run.recovered}",
-      "{run.sound}",
-      percent(own.recovery()),
-      percent(own.quality()),
-      percent(so_far.recovery()),
-      percent(so_far.quality()),
-      entry.file,
-      "{entry.line}",
-    ])
+    write_run(edit table, entry, so_far)
   }
 
   "\u{feff}{table.take_text()}"  // Without this mark, Excel garbles accented letters.
+}
+
+fn write_run(edit table: csv.Writer, entry: Entry, so_far: Figures) {
+  claim csv.Writer.write_row.calls.size == 1
+  claim before csv.Writer.write_row(_, cells) { is_row(cells, entry, so_far) }
+
+  run = entry.run
+  own = Figures.of(run)
+  table.write_row([
+    "{run.depths.top}",
+    "{run.depths.bottom}",
+    "{run.recovered}",
+    "{run.sound}",
+    percent(own.recovery()),
+    percent(own.quality()),
+    percent(so_far.recovery()),
+    percent(so_far.quality()),
+    entry.file,
+    "{entry.line}",
+  ])
 }

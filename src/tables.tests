@@ -29,3 +29,19 @@ test "a file's name can't run as a formula" {
 
 expect file_name("DDH-01") == "DDH-01.csv"
 expect file_name("../A B") == "..%2FA%20B.csv"
+
+test "the running figures carry on down the hole, and aren't just those of the last two runs" {
+  expect rows_for(["A,0,1000,1000,1000", "A,1000,2000,0,", "A,2000,3000,1,", "A,3000,6000,3,"]) == [
+    "0,1000,1000,1000,100.0,100.0,100.0,100.0,f,2",
+    "1000,2000,0,0,0.0,0.0,50.0,50.0,f,3",
+    "2000,3000,1,0,0.1,0.0,33.4,33.3,f,4",
+    "3000,6000,3,0,0.1,0.0,16.7,16.7,f,5",
+  ]
+}
+
+// Two holes mustn't share a table, and a table mustn't be saved outside its folder.
+test "a table's name is one file's, and gives back its hole's" (hole: Text) {
+  name = file_name(hole)
+  expect not name.contains("/") and name.size <= 3 * hole.size + 4
+  expect name.trim_suffix(".csv").percent_decode() == hole
+}
