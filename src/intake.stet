@@ -234,13 +234,31 @@ Saved is Json { is_saved = true }
 
 pub data Damaged { reason: Text }
 
+// Whether what's saved has just this intake's runs and stamps.
+spec fn Saved.is_of(self, state: Intake) -> Bool {
+  @stamps == state.stamps and every entry: Entry { @accepted.has(entry) == state.ledger.has(entry) }
+}
+
 pub fn Intake.encode(self) -> Text {
+  claim any json.encode<Saved>(saved) returned text { saved.is_of(self) and result == text }
+
   var accepted = List<Entry>()
-  for _, hole in @ledger.holes { accepted.extend(hole.entries) }
+  for _, hole in @ledger.holes {
+    invariant every entry: Entry {
+      accepted.has(entry) == (@ledger.has(entry) and not _rest.has(entry.run.hole))
+    }
+
+    accepted.extend(hole.entries)
+  }
+
   json.encode(Saved { accepted, stamps: @stamps })
 }
 
 pub fn Intake.decode(source: [u8]) -> Intake {
+  claim if succeeds {
+    json.decode_saved<Saved>(source) returns saved and saved.is_of(result)
+  }
+
   saved = json.decode_saved<Saved>(source) catch e { fail Damaged { reason: "{e}" } }
   var book = Ledger.new()
   for entry in saved.accepted {

@@ -1,3 +1,4 @@
+import system
 import ./model { Camp, HoleName, Name, Step }
 import ./samples { tablet_file }
 
@@ -138,4 +139,17 @@ fn place_of(refusal: Refusal) -> (Text, Int?) {
     :bad_row(file, row) => (file, row.line)
     :bad_file(file, _) => (file, none)
   }
+}
+
+test "the largest numbers, odd names and times far from now survive a restart" {
+  most = Int.max_value()
+  contents = tablet_file(["é/..,0,{most},{most},{most}"])
+  name = each("a", "\"a\"\n\\", system.decode_file_name([0xff]))
+  second = each(Int.min_value(), -1, most)
+  var state = Intake.new()
+  _ = state.land(name, contents, second)
+
+  var restarted = Intake.decode(state.encode())
+  expect restarted.ledger.holes == state.ledger.holes and restarted.files_in("É/..") == [name]
+  expect restarted.land(name, contents, second).is_empty()
 }
