@@ -21,6 +21,7 @@ Files
 - Files are judged in the order that they land. Those that landed while the watcher was off go by their modification times.
 - A file that's empty, unreadable, not CSV or without the five columns is refused whole, and its earlier runs stay.
 - A file that has the same contents as one that's gone is taken to be that file renamed, and takes over its runs, or those of all such files. One that's renamed and edited before the watcher sees it is a new file, so withdraw the old name's runs first. One that's refused whole takes over nothing.
+- If the old name can't be looked up, the file is treated as a copy, and is judged again at the next start. An old name that only a link leads to counts as gone.
 - A file that has gone and left no runs is forgotten, so it's judged afresh if it comes back. One that left runs under its name, and comes back with the same contents and time, isn't.
 
 Runs
@@ -33,5 +34,5 @@ Runs
 Output
 - A hole's figures are weighted by length, and leave out depths that no run covers. Halves round up.
 - A hole with no runs has no table.
-- A file's refusals are logged each time that it lands, with the time in UTC. A restart doesn't repeat them, except for a file that still can't be opened, or one that a crash interrupted.
+- A file's refusals are logged each time that it lands, with the time in UTC. A restart doesn't repeat them, except for a file that still can't be opened, one whose old name couldn't be looked up, or one that a crash interrupted.
 - The watcher exits with 1 if it can't write to OUT, if another watcher is using OUT, if the ledger is damaged or if DROP is missing. The next start catches up. It exits with 2 for a wrong command line, or if OUT/holes and DROP aren't apart.

@@ -37,9 +37,13 @@ pub fn log_unreadable(folder: Str, reason: system.FsError) {
   logging.error("can't read a folder", [("folder", "{folder}"), ("reason", "{reason}")])
 }
 
-// A file that can't be looked up may still be there.
-pub fn is_gone(top: io.Folder, file: Str) -> Bool {
-  not (top.exists(file) catch _ { true })
+// Returns none if the file can't be looked up. One that only a link leads to has gone.
+pub fn is_gone(top: io.Folder, file: Str) -> Bool? {
+  is_there = top.exists(file) catch e {
+    return if e.reason is :link { true } else { none }
+  }
+
+  not is_there
 }
 
 pub type Reading = whole(Version) | unfinished | gone | unreadable(reason: Text)

@@ -12,8 +12,8 @@ import ./tablet { BadFile, BadRow }
 pub data Version { contents: List<u8>, modified: FileTime }
 
 // Tells one version from another. The time is included so that saving a file again, even with the
-// same contents, gives its refused runs another try.
-data Stamp { sha256: Text, modified: FileTime }
+// same contents, gives its refused runs another try. It's none if the file has to be judged again.
+data Stamp { sha256: Text, modified: FileTime? }
 
 fn Stamp.of(version: Version) -> Stamp {
   Stamp { sha256: codec.hex(sha256.sha256(version.contents)), modified: version.modified }
@@ -208,6 +208,14 @@ fn Outcome.add(edit self, file: Str, bad_rows: [BadRow], overlaps: [Overlap]) {
   @files.push(file)
   for row in bad_rows { @refused.push(:bad_row(file, row)) }
   for overlap in overlaps { @refused.push(:overlap(overlap)) }
+}
+
+// Has a file judged again when it's next read, even if it hasn't changed.
+pub fn Intake.reopen(edit self, file: Str) {
+  claim identical(@ledger, old @ledger)
+  claim every version: Version { not @has_judged(file, version) }
+
+  if edit @stamps.get(file) is some(stamp) { stamp.modified = none }
 }
 
 // Forgets the files that have gone and left no runs, so that one is judged if it comes back. By

@@ -3,6 +3,7 @@ import csv
 import file_details
 import io
 import random
+import sim
 import tasks
 import server/scenarios {
   CommandResult, HostProcess, main_host, power_loss, set_disk_fault, read_file, remove_file,
@@ -89,6 +90,12 @@ test "it won't start without a drop folder, or with its tables inside that" with
       exit_code: 2,
       stderr: "core-intake: the tables in OUT/holes have to be apart from DROP\n",
     }
+  })
+}
+
+test "a wrong command line exits with 2" with scenarios {
+  with_machine(() => {
+    expect run_command(each("drop", "drop out more")).exit_code == 2
   })
 }
 
@@ -228,6 +235,51 @@ test "a crash, a power cut or a failing disk loses no run and no refusal" with s
     expect log.contains(
       "late.csv,2,A,8000,9001,it overlaps an accepted run,9000,12000,rig2/cleared.csv,2\n"
     )
+  })
+}
+
+// Starts the watcher on a renamed file amid faults, and then lets it catch up.
+fn expect_rename_survives(except: List<sim.FaultKind>) {
+  sync("rig1/a.csv", ["A,0,3000,0,", "B,0,10,0,"])
+  _ = catch_up()
+  rename("rig1/a.csv", "rig2/b.csv")
+  main_host().run_function(() => io.sync_tree("drop") catch e { panic("{e}") })
+
+  simulate(except: except, () => {
+    process = start_watcher()
+    process.signal(:kill)
+    _ = process.wait_for_exit(1m)
+  })
+
+  _ = catch_up()
+  power_loss()
+  expect columns("out/holes/A.csv", ["to_mm", "file"]) == ["3000 rig2/b.csv"]
+  expect columns("out/holes/B.csv", ["to_mm", "file"]) == ["10 rig2/b.csv"]
+}
+
+test "a renamed file gets its runs despite a crash, a power cut or a failing disk" with scenarios {
+  with_machine(() => expect_rename_survives([]))
+}
+
+// A failing disk can get the file refused for a while, as unreadable or as a copy.
+test "a crash or a power cut doesn't get a renamed file refused" with scenarios {
+  with_machine(() => {
+    expect_rename_survives([:error])
+    expect refused().is_empty()
+  })
+}
+
+test "a file whose old name can't be looked up is judged again at the next start" with scenarios {
+  with_machine(() => {
+    sync("rig1/a.csv", ["A,0,3000,0,"])
+    _ = catch_up()
+    rename("rig1/a.csv", "rig2/b.csv")
+    set_mode("drop/rig1", 0)
+    _ = catch_up()
+    expect refused() == ["rig2/b.csv 0 rig1/a.csv"]
+    set_mode("drop/rig1", 0o755)
+    _ = catch_up()
+    expect columns("out/holes/A.csv", ["file"]) == ["rig2/b.csv"] and refused().size == 1
   })
 }
 

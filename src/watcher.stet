@@ -66,15 +66,24 @@ fn Watcher.take_in(edit self) {
 
   // This is opened afresh each time, since Linux doesn't report the removal of an open folder.
   top = io.Folder.open_to_read(@drop)
-  @state.forget_gone(file => drop_folder.is_gone(top, file))
+  @state.forget_gone(file => drop_folder.is_gone(top, file) == true)
 
   var outcome = Outcome {}
   @waiting.drain(Clock.monotonic(), (file, seems_finished) => {
     invariant outcome.covers(old @state.ledger, @state.ledger)
 
     match drop_folder.read(top, file, seems_finished) {
-      :whole(version) =>
-        @state.receive(file, version, edit outcome, other => drop_folder.is_gone(top, other))
+      :whole(version) => {
+        var is_sure = true
+        @state.receive(file, version, edit outcome, other => {
+          answer = drop_folder.is_gone(top, other)
+          if answer is none { is_sure = false }
+          answer == true
+        })
+
+        // It may have been renamed, and so been refused for overlapping itself.
+        if not is_sure { @state.reopen(file) }
+      }
       :unreadable(reason) => outcome.refused.push(:bad_file(file, reason))
       :gone => {}
       :unfinished => return false

@@ -43,3 +43,19 @@ test ! -e out/refusals.csv
 printf 'hole,from_mm,to_mm,recovered_mm,pieces_mm\nH7,599999,603000,0,\n' > drop/rig0/late.csv
 wait_for has_taken_in 20001
 grep -q ',H7,599999,603000,.*,597000,600000,rig3/7-39.csv,6$' out/refusals.csv
+
+# A restart reads all that back, and finds a rig's 5,000 files under a new name, though a link has
+# been left at the old one.
+kill -TERM $watcher
+wait $watcher || test $? = 143
+cat out/holes/*.csv | sed 's,rig3/,north/,' > tables.expected
+cp out/refusals.csv refusals.expected
+rm -r out/holes
+mv drop/rig3 drop/north
+ln -s north drop/rig3
+: > log
+"$PROGRAM" drop out 2>> log &
+watcher=$!
+wait_for has_taken_in 5000
+cat out/holes/*.csv | cmp - tables.expected
+cmp out/refusals.csv refusals.expected

@@ -94,6 +94,12 @@ rows A,0,3000,0, A,3000,6000,0, > drop/north/a.csv
 wait_for has_depths A '0,3000 3000,6000 6000,9000'
 if grep north/ out/refusals.csv; then exit 1; fi
 
+# Removing one rig's folder leaves its runs too, and the other rigs are still watched.
+rmdir drop/rig3
+rows F,0,10,0, > drop/rig2/f.csv
+wait_for has_depths F 0,10
+has_depths A '0,3000 3000,6000 6000,9000'
+
 # The longest name for a table, from a file whose own name isn't UTF-8.
 rows "$(printf '/%.0s' $(seq 80)),0,10,0," > "drop/rig2/$(printf '\377').csv"
 wait_for has_depths "$(printf '%%2F%.0s' $(seq 80))" 0,10
