@@ -1,6 +1,7 @@
 # Notes
 
 ## Open questions
+- **Do the tablets ever rename a file and reuse its name,** as by moving today.csv to day1.csv and starting a new today.csv? If both happen before the watcher looks, that's just like a backup copy followed by a correction, and for now it's taken for one. So day1.csv is refused, the new today.csv withdraws the old runs, and they're missing from the tables until day1.csv is touched. The other choice would let a backup bring back runs that were corrected.
 - **Should deleting a file withdraw its runs?** The spec only speaks of replacing one. For now the runs stay, so that tidying a drop folder can't empty a table.
 - **Should a refused run get in by itself once the run in its way is corrected?** For now it doesn't, since a refused run "changes nothing". It's judged again when its own file next lands.
 - **Should a run that recovers more than its length be refused?** The spec doesn't say so, and it happens when a stub from the last run comes up. For now it's accepted, and shows over 100%.

@@ -114,6 +114,33 @@ test "a restart remembers which run came first, and doesn't log a refusal again"
   })
 }
 
+test "files that landed while the watcher was off are judged oldest first" with scenarios {
+  with_machine(() => {
+    (first, second) = each(("rig1/a.csv", "rig2/b.csv"), ("rig2/b.csv", "rig1/a.csv"))
+    sync(first, ["A,0,3000,0,"])
+    wait(1m)
+    sync(second, ["A,2000,5000,0,"])
+    _ = catch_up()
+    expect depths("A") == ["0 3000"] and refused() == ["{second} 2000 {first}"]
+  })
+}
+
+// See the open questions in NOTES.md.
+test "a renamed file whose old name is already used again is refused, until it's saved again"
+    with scenarios {
+  with_machine(() => {
+    sync("rig1/today.csv", ["A,0,3000,0,"])
+    _ = catch_up()
+    rename("rig1/today.csv", "rig1/day1.csv")
+    sync("rig1/today.csv", ["A,3000,6000,0,"])
+    _ = start_watcher()
+    expect depths("A") == ["3000 6000"] and refused() == ["rig1/day1.csv 0 rig1/today.csv"]
+    sync("rig1/day1.csv", ["A,0,3000,0,"])
+    wait(1s)
+    expect depths("A") == ["0 3000", "3000 6000"]
+  })
+}
+
 test "a damaged ledger stops the program, and isn't saved over" with scenarios {
   with_machine(() => {
     write_file("out/ledger.json", "[")
