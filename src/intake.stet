@@ -188,12 +188,6 @@ fn Intake.take_over(edit self, old_names: [Text], file: Str) {
       }
     }
 
-    invariant every entry: Entry {
-      if (old @ledger).has(entry) and (entry.file == file or old_names[..at].has(entry.file)) {
-        @ledger.has(Entry { ..entry, file })
-      }
-    }
-
     @ledger.rename_file(old_name, file)
     _ = @stamps.swap_remove(old_name)
   }

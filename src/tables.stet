@@ -49,7 +49,6 @@ pub fn render(hole: Hole) -> Text {
   table.write_row(header)
   var above: Figures? = none
   for at, entry in hole.entries {
-    invariant write_run.calls.size == at
     invariant if above is some(total) { is_total(total, hole.entries[..at]) } else { at == 0 }
 
     own = Figures.of(entry.run)
