@@ -40,13 +40,30 @@ A tablet file is UTF-8 CSV, named `*.csv`, with the five columns above. Lengths 
 - **To withdraw a file's runs,** replace it with just the header. Deleting it leaves them in the tables.
 
 ## What's proved
+Runs and figures
 - No millimetre of a hole is in two accepted runs. A run that's refused for an overlap leaves the accepted runs as they were.
 - A valid run is only left out if it shares a millimetre with an accepted run of the same hole, and its refusal then names such a run.
 - A run's pieces are refused exactly when they add up to more than was recovered, and its sound length is the total of those of at least 100 mm.
 - Recovery and RQD are right to the nearest tenth of a percent, and RQD never exceeds recovery, for one run or for several together.
-- Replacing a file's runs leaves it no run that isn't in the new version, and leaves every other file's runs alone. Moving them to a new name loses none.
+
+When a new version of a file is taken in
+- Each row that isn't blank is accepted or among the refusals. Splitting the file into rows, and reading a row's cells as a run, are only tested.
+- The file keeps no run that isn't in the new version, and loses none that still is. A file that's refused whole changes no run.
+- No other file gains a run. Another file can only lose one if it was found to be gone and its contents had the same hash, and the new file then has that run if it lists it.
+- Moving runs to a new name loses none, adds none and leaves the old name none. That a rename is always recognised is only tested.
+
+What's written, unless the watcher stops first
+- After each round of files, every hole whose runs changed has its table saved again, or removed if it has no runs. A start saves the table of every hole in the ledger.
+- A table has one row for each run, in order. Each cell reads back as the right number or file, and the `hole_` percentages are those of all the runs down to that row. The headings, the CSV quoting and the table's file name are only tested.
+- The refusals that are handed over for writing go to both logs before the ledger is saved, and a round's tables are saved after it. Handing them over, and what a line of the log says, are only tested.
+- The ledger is saved with just the accepted runs, and a start that succeeds has just the runs that it read. That the JSON reads back is only tested.
 
 ## What's only tested
-The proofs cover the figures and the ledger in memory. All that leads in and out is only tested: reading the CSV, noticing files and waiting until they're whole, recognising a rename, which of two overlapping runs in one file wins, and writing the tables and the log. So is recovery from a crash, a power cut or a failing disk, on a simulated machine. The scripts in test/ run the built program on real files, up to 100,000 runs in 20,000 files.
+Besides the jobs named above, these are only tested: noticing files and waiting until they're whole, telling a new version from one that was already judged, the order in which files and new rows are judged, and recovery from a crash, a power cut or a failing disk.
 
-A saved ledger is checked at each start, and the watcher stops if its runs overlap or have more sound core than was recovered.
+- src/model.tests is a slow, plain version of the rules. Generated sequences of saves, copies, renames, deletions and restarts are compared with it after each step, both in memory and by the tables and the log that the whole program writes on a simulated machine.
+- Crashes, power cuts and disk errors are tried on that machine too, during a replacement and during a rename.
+- The scripts in test/ run the built program on real files, up to 100,000 runs in 20,000 files, and restart it on those.
+
+## What's checked as it runs
+A saved ledger is checked at each start, and the watcher stops if its runs overlap or have more sound core than was recovered. The proofs don't rule out a panic, such as from running out of memory, which also stops the watcher.

@@ -46,7 +46,7 @@ pub fn Output.publish(self, state: Intake, outcome: Outcome) {
   // No table shows a run that a crash could still take back.
   claim before Output.write_table(_, _, _) { Output.save_ledger returned _ }
 
-  claim if succeeds and not outcome.is_empty() {
+  claim if succeeds and outcome.files.size + outcome.refused.size > 0 {
     Output.save_ledger returned _ and every name in outcome.holes {
       if state.ledger.holes.get(name) is some(hole) and not hole.entries.is_empty() {
         Output.write_table(_, name, hole) returned _

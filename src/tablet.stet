@@ -33,7 +33,11 @@ pub data Columns { hole: Int, top: Int, bottom: Int, recovered: Int, pieces: Int
 // A row below the header, without the spaces around its cells.
 pub data Row { line: Size, cells: List<Text> }
 
-pub fn Row.is_blank(self) -> Bool { @cells.all(cell => cell.is_empty()) }
+pub fn Row.is_blank(self) -> Bool {
+  claim result == every cell in @cells { cell.size == 0 }
+
+  @cells.all(cell => cell.is_empty())
+}
 
 // A file that has been split into cells.
 pub data Grid { columns: Columns, rows: List<Row> }
