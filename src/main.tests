@@ -125,19 +125,65 @@ test "files that landed while the watcher was off are judged oldest first" with 
   })
 }
 
-// See the open questions in NOTES.md.
-test "a renamed file whose old name is already used again is refused, until it's saved again"
-    with scenarios {
+test "a renamed file keeps its runs though its old name is used again" with scenarios {
   with_machine(() => {
     sync("rig1/today.csv", ["A,0,3000,0,"])
     _ = catch_up()
     rename("rig1/today.csv", "rig1/day1.csv")
+    if each(false, true) { sync("rig1/day1.csv", ["A,0,3000,0,", "B,0,10,0,"]) }
     sync("rig1/today.csv", ["A,3000,6000,0,"])
+    _ = catch_up()
+    expect columns("out/holes/A.csv", ["to_mm", "file"])
+      == ["3000 rig1/day1.csv", "6000 rig1/today.csv"]
+    expect refused().is_empty()
+  })
+}
+
+test "a renamed file keeps its runs while a new file is still being written under its old name"
+    with scenarios {
+  with_machine(() => {
+    sync("rig1/today.csv", ["A,0,3000,0,"])
     _ = start_watcher()
-    expect depths("A") == ["3000 6000"] and refused() == ["rig1/day1.csv 0 rig1/today.csv"]
-    sync("rig1/day1.csv", ["A,0,3000,0,"])
+    pause = each(0s, 100ms, 3s)
+    act(() => {
+      io.rename("drop/rig1/today.csv", "drop/rig1/day1.csv", durable: false)
+      file = io.open_to_write("drop/rig1/today.csv", durable: false)
+      wait(pause)
+      file.add(tablet_file(["A,3000,6000,0,"]))
+    })
+
     wait(1s)
-    expect depths("A") == ["0 3000", "3000 6000"]
+    expect depths("A") == ["0 3000", "3000 6000"] and refused().is_empty()
+  })
+}
+
+// Does something to the machine's files.
+fn act(deed: fn() fails io.Error) {
+  main_host().run_function(() => deed() catch e { panic("{e}") })
+}
+
+test "two rigs' folders can swap names" with scenarios {
+  with_machine(() => {
+    sync("rig1/a.csv", ["A,0,3000,0,"])
+    sync("rig2/a.csv", ["B,0,10,0,"])
+    _ = catch_up()
+    for (from, to) in [("rig1", "spare"), ("rig2", "rig1"), ("spare", "rig2")] { rename(from, to) }
+    _ = catch_up()
+    expect columns("out/holes/A.csv", ["file"]) == ["rig2/a.csv"]
+    expect columns("out/holes/B.csv", ["file"]) == ["rig1/a.csv"] and refused().is_empty()
+  })
+}
+
+test "a run isn't refused for a typo that has been corrected in a file that's read after it"
+    with scenarios {
+  with_machine(() => {
+    sync("rig1/a.csv", ["A,0,30000,0,"])
+    _ = catch_up()
+    sync("rig2/b.csv", ["A,3000,6000,0,"])
+    wait(1m)
+    sync("rig1/a.csv", ["A,0,3000,0,"])
+    _ = catch_up()
+    expect depths("A") == ["0 3000", "3000 6000"] and refused().is_empty()
   })
 }
 
