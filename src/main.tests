@@ -469,6 +469,48 @@ test "through landings, renames, deletions and restarts, the files in OUT agree 
   })
 }
 
+// This doesn't say which of two overlapping runs wins, since the order of such changes is lost.
+test "after many changes at once, a run is only left out for one that's in the tables" (seed: u64)
+    with scenarios {
+  with_machine(() => {
+    var process = start_watcher(), camp = Camp {}, rng = random.new(seed)
+    for burst in model.long_story(seed, 30).chunks(5) {
+      is_paused = rng.below(2) == 0
+      if is_paused { process.signal(:stop) } else { interrupt(process, :stopped) }
+      logged_before = refused().size
+      for step in burst {
+        wait(1s)
+        act_out(step)
+        _ = camp.apply(step)
+      }
+
+      if is_paused { process.signal(:cont) } else { process = start_watcher() }
+      wait(1s)
+      expect_runs_accounted_for(camp, logged_before)
+    }
+  })
+}
+
+// Each new overlap in the log names a run in the tables, and each row of each file is in one or the
+// other.
+fn expect_runs_accounted_for(camp: Camp, first: Int) {
+  place: List<Str> = ["file", "line", "from_mm", "to_mm"]
+  accepted = HoleName.all.flat_map(hole => columns("out/holes/{hole.text()}.csv", place))
+  other: List<Str> = ["overlaps_file", "overlaps_line", "overlaps_from_mm", "overlaps_to_mm"]
+  for run in columns("out/refusals.csv", other)[first..] {
+    expect run.is_empty() or accepted.has(run)
+  }
+
+  logged = columns("out/refusals.csv", place)
+  for name, file in camp.files {
+    :rows(rows) = file.contents else continue
+    for at, row in rows {
+      run = "{name.path()} {at + 2} {row.top()} {row.bottom()}"
+      expect accepted.has(run) or logged.has(run)
+    }
+  }
+}
+
 fn interrupt(process: HostProcess, downtime: Downtime) {
   match downtime {
     :stays_up => return
