@@ -1,9 +1,11 @@
 # Notes
 
 ## Open questions
-- **Do the tablets ever rename a file and reuse its name,** as by moving today.csv to day1.csv and starting a new today.csv? If both happen before the watcher looks, that's just like a backup copy followed by a correction, and for now it's taken for one. So day1.csv is refused, the new today.csv withdraws the old runs, and they're missing from the tables until day1.csv is touched. The other choice would let a backup bring back runs that were corrected.
+- **Do the tablets ever rename a file and reuse its name,** as by moving today.csv to day1.csv and starting a new today.csv? That can look just like a backup followed by a correction, and no rule suits both. For now:
+  - If the two files land together, today.csv's rows go first, and day1.csv gets every run that still fits. So a typo in the new today.csv can displace one of day1.csv's runs, which is logged. And a backup that lands with a correction brings back a run that the correction deleted or moved to another hole.
+  - If day1.csv lands earlier and isn't recognised as a rename, because today.csv is still there or rows were added, its old rows are refused. The new today.csv then withdraws them, and **they're missing from the tables until day1.csv is touched.** The other choice is to hand a withdrawn run to any file that still lists it, which would let every backup bring runs back.
 - **Should deleting a file withdraw its runs?** The spec only speaks of replacing one. For now the runs stay, so that tidying a drop folder can't empty a table.
-- **Should a refused run get in by itself once the run in its way is corrected?** For now it doesn't, since a refused run "changes nothing". It's judged again when its own file next lands.
+- **Should a refused run get in by itself once the run in its way is corrected?** For now it doesn't, since a refused run "changes nothing". It's judged again when its own file next lands. Only a correction that lands together with it lets it in.
 - **Should a run that recovers more than its length be refused?** The spec doesn't say so, and it happens when a stub from the last run comes up. For now it's accepted, and shows over 100%.
 
 ## Rules that must always hold
@@ -20,6 +22,7 @@ Files
 - Symbolic links aren't followed. A linked tablet file is refused, and a linked rig folder gets a warning at the start.
 - A file isn't read while it's open for writing. If it's another user's, the watcher waits for its close, or for a minute without a write. Such a file that's already half written when the watcher first sees its folder is read as it stands, and again at its close.
 - Files are judged in the order that they land. Those that landed while the watcher was off go by their modification times.
+- A run isn't refused for one that's withdrawn by a file that lands together with it. That means while the watcher is off or busy, or within 0.2 s, or within 5 s if that file is already being written. So an overlap between two files can hold up the log and the tables for that long.
 - A file that's empty, unreadable, not CSV or without the five columns is refused whole, and its earlier runs stay.
 - A file that has the same contents as one that's gone is taken to be that file renamed, and takes over its runs, or those of all such files. One that's renamed and edited before the watcher sees it is a new file, so withdraw the old name's runs first. One that's refused whole takes over nothing.
 - If the old name can't be looked up, the file is treated as a copy, and is judged again at the next start. An old name that only a link leads to counts as gone.

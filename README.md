@@ -59,9 +59,10 @@ What's written, unless the watcher stops first
 - The ledger is saved with just the accepted runs, and a start that succeeds has just the runs that it read. That the JSON reads back is only tested.
 
 ## What's only tested
-Besides the jobs named above, these are only tested: noticing files and waiting until they're whole, telling a new version from one that was already judged, the order in which files and new rows are judged, and recovery from a crash, a power cut or a failing disk.
+Besides the jobs named above, these are only tested: noticing files and waiting until they're whole, telling a new version from one that was already judged, the order in which files and new rows are judged, giving a run another try when a file that landed with it makes room, and recovery from a crash, a power cut or a failing disk.
 
 - src/model.tests is a slow, plain version of the rules. Generated sequences of saves, copies, renames, deletions and restarts are compared with it after each step, both in memory and by the tables and the log that the whole program writes on a simulated machine.
+- After bursts of such steps, each overlap in the log has to name a run that's in the tables, and each row has to be in one or the other.
 - Crashes, power cuts and disk errors are tried on that machine too, during a replacement and during a rename.
 - The scripts in test/ run the built program on real files, up to 100,000 runs in 20,000 files, and restart it on those.
 

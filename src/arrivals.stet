@@ -13,6 +13,7 @@ pub type Arrivals {
 
 pub fn Arrivals.new() -> Arrivals { Arrivals {} }
 pub fn Arrivals.is_empty(self) -> Bool { @last_write.is_empty() }
+pub fn Arrivals.has(self, file: Str) -> Bool { @last_write.has(file) }
 
 // Adds a file without changing what's known about its writes.
 pub fn Arrivals.add(edit self, file: Str) {

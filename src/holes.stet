@@ -22,6 +22,13 @@ pub proof fn depth_is_in_one_run(hole: Hole, depth: Int, i: Size, j: Size) {
   claim i == j
 }
 
+pub fn Hole.is_accepted(self, entry: Entry) -> Bool {
+  claim result == @entries.has(entry)
+
+  top = entry.run.depths.top
+  @entries.get(@entries.partition_point(other => other.run.depths.bottom <= top)) == entry
+}
+
 // Accepts a run and returns none, or else returns the shallowest accepted run that it overlaps.
 pub fn Hole.offer(edit self, entry: Entry) -> Entry? {
   claim if result is some(earlier) {

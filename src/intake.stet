@@ -33,6 +33,49 @@ pub data Outcome {
 
 pub fn Outcome.is_empty(self) -> Bool { @files.is_empty() and @refused.is_empty() }
 
+// The files whose runs got another file's refused.
+pub fn Outcome.files_in_the_way(self) -> Set<Text> {
+  var files = Set<Text>()
+  for refusal in @refused {
+    :overlap(Overlap { refused, earlier }) = refusal else continue
+    if earlier.file != refused.file { _ = files.add(earlier.file) }
+  }
+
+  files
+}
+
+// The files that had a run refused for one that's no longer accepted.
+pub fn Outcome.files_to_retry(self, book: Ledger) -> Set<Text> {
+  claim every refusal in @refused {
+    if refusal is :overlap(overlap) { book.has(overlap.earlier) or result.has(refusal.file()) }
+  }
+
+  var files = Set<Text>()
+  for refusal in @refused {
+    if refusal is :overlap(overlap) and not book.is_accepted(overlap.earlier) {
+      _ = files.add(refusal.file())
+    }
+  }
+
+  files
+}
+
+// Adds what some more files did. If one's runs were judged again, only its new refusals count.
+pub fn Outcome.merge(edit self, later: Outcome) {
+  claim @files == old @files + later.files
+  claim @holes.has_all(old @holes) and @holes.has_all(later.holes)
+  claim every refusal: Refusal {
+    is_kept = (old @refused).has(refusal) and not later.files.has(refusal.file())
+    @refused.has(refusal) == (is_kept or later.refused.has(refusal))
+  }
+
+  judged_again = Set.of(later.files)
+  @refused.retain(refusal => not judged_again.has(refusal.file()))
+  @refused.extend(later.refused)
+  @files.extend(later.files)
+  @holes.add_all(later.holes)
+}
+
 pub fn Intake.new() -> Intake { Intake {} }
 
 // Whether writing this out shows all that has changed from one ledger to the other.

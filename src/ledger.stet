@@ -71,6 +71,13 @@ pub fn Ledger.holes_of(self, file: Str) -> List<Text> {
   @holes_by_file.get(file) else []
 }
 
+// A quick form of `has`.
+pub fn Ledger.is_accepted(self, entry: Entry) -> Bool {
+  claim result == @has(entry)
+
+  @holes.get(entry.run.hole) is some(hole) and hole.is_accepted(entry)
+}
+
 pub fn Ledger.has_file(self, file: Str) -> Bool { @holes_by_file.has(file) }
 
 // Accepts a run and returns none, or else says why it's refused.

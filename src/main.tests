@@ -157,6 +157,36 @@ test "a renamed file keeps its runs while a new file is still being written unde
   })
 }
 
+test "a stalled sync holds up the refusal of a run in its way for just five seconds"
+    with scenarios {
+  with_machine(() => {
+    sync("rig1/a.csv", ["A,0,3000,0,"])
+    _ = start_watcher()
+    act(() => {
+      stalled = io.open_to_write("drop/rig1/a.csv")
+      stalled.add("A,3000,")
+      sync("rig2/b.csv", ["A,2000,5000,0,"])
+      wait(5.5s)
+      expect refused() == ["rig2/b.csv 2000 rig1/a.csv"]
+    })
+  })
+}
+
+// See the open questions in NOTES.md.
+test "a correction wins over a backup, whose withdrawn runs only count if both land together"
+    with scenarios {
+  with_machine(() => {
+    sync("rig1/a.csv", ["A,0,30000,0,", "TYPO,0,10,0,"])
+    _ = catch_up()
+    sync("rig1/backup.csv", ["A,0,30000,0,", "TYPO,0,10,0,"])
+    land_together = each(false, true)
+    if land_together { wait(1m) } else { _ = catch_up() }
+    sync("rig1/a.csv", ["A,0,3000,0,"])
+    _ = catch_up()
+    expect depths("A") == ["0 3000"] and depths("TYPO").size == Int(land_together)
+  })
+}
+
 // Does something to the machine's files.
 fn act(deed: fn() fails io.Error) {
   main_host().run_function(() => deed() catch e { panic("{e}") })

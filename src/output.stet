@@ -68,7 +68,7 @@ pub fn Output.publish(self, state: Intake, outcome: Outcome) {
     if not hole.entries.is_empty() { @write_table(name, hole) }
   }
 
-  for file in outcome.files { logging.info("file taken in", [("file", "{file}")]) }
+  for file in Set.of(outcome.files) { logging.info("file taken in", [("file", "{file}")]) }
 }
 
 fn Output.log_refusals(self, refused: [Refusal]) {

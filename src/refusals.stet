@@ -10,6 +10,13 @@ pub type Refusal =
   | bad_row(file: Text, row: BadRow)
   | bad_file(file: Text, reason: Text)
 
+pub fn Refusal.file(self) -> Str {
+  match self {
+    :overlap(overlap) => overlap.refused.file
+    :bad_row(file, _) | :bad_file(file, _) => file
+  }
+}
+
 // Each is a column of the file, and a field of the line on standard error.
 table Detail   | label: LogLine {
   file         | "file"

@@ -13,23 +13,37 @@ import ./output { Output }
 // How often to look again at a file that was unfinished.
 const retry_time = 200ms
 
-type Watcher { drop: Path, out: Output, state: Intake, waiting: Arrivals = Arrivals.new() }
+// How long an overlap waits to be logged, in case the file in its way is being replaced. It waits
+// longer if that file is known to be unfinished.
+const grace_time = 200ms
+const unfinished_grace_time = 5s
+
+type Watcher {
+  drop: Path,
+  watch: file_watch.TreeWatch,
+  out: Output,
+  state: Intake,
+  waiting: Arrivals = Arrivals.new(),
+}
 
 // Runs until the task is canceled.
 pub fn run(drop: Path, out: Output) {
   // The watch begins before the first listing, so that no file can land unseen between the two.
-  var watch = file_watch.watch_tree_filtered(drop, [], is_skipped)
-  var watcher = Watcher { drop, out, state: out.load() }
+  watch = file_watch.watch_tree_filtered(drop, [], is_skipped)
+  var watcher = Watcher { drop, watch, out, state: out.load() }
   watcher.look_at_all()
   logging.info("watching", [("folder", "{drop.display()}")])
 
   while not tasks.is_canceled() {
     // A stop waits for this, or the next start could log the same refusals again.
     tasks.uncanceled(forever, () => watcher.take_in())
-    patience = if watcher.waiting.is_empty() { forever } else { retry_time }
-    changes = tasks.limit_waits(patience, () => watch.next_skipping(is_skipped))
-    for change in changes else [] { watcher.note(change) }
+    watcher.wait_for_changes(if watcher.waiting.is_empty() { forever } else { retry_time })
   }
+}
+
+fn Watcher.wait_for_changes(edit self, patience: Duration) {
+  changes = tasks.limit_waits(patience, () => @watch.next_skipping(is_skipped))
+  for change in changes else [] { @note(change) }
 }
 
 fn is_skipped(path: [u8], is_folder: Bool) -> Bool {
@@ -56,6 +70,7 @@ fn Watcher.note(edit self, change: unix.Change) {
   }
 }
 
+// Judges a round of files, and writes out what they did.
 fn Watcher.take_in(edit self) {
   // Whatever a round of files changes is written out.
   claim if succeeds {
@@ -63,6 +78,37 @@ fn Watcher.take_in(edit self) {
       identical(state, @state) and outcome.covers(old @state.ledger, @state.ledger)
     }
   }
+
+  var outcome = @judge_waiting()
+  start = Clock.monotonic()
+  loop {
+    invariant outcome.covers(old @state.ledger, @state.ledger)
+
+    // A file may be read before the one that makes room for it, as when today.csv is renamed and
+    // a new today.csv is started.
+    to_retry = outcome.files_to_retry(@state.ledger)
+    for file in to_retry {
+      @state.reopen(file)
+      @waiting.add(file)
+    }
+
+    if not to_retry.is_empty() { outcome.merge(@judge_waiting()) }
+    if Clock.monotonic() - start >= @grace_for(outcome) { break }
+    @wait_for_changes(retry_time)
+    outcome.merge(@judge_waiting())
+  }
+
+  @out.publish(@state, outcome)
+}
+
+fn Watcher.grace_for(self, outcome: Outcome) -> Duration {
+  in_the_way = outcome.files_in_the_way()
+  if in_the_way.is_empty() { return 0s }
+  if in_the_way.any(file => @waiting.has(file)) { unfinished_grace_time } else { grace_time }
+}
+
+fn Watcher.judge_waiting(edit self) -> Outcome {
+  claim if succeeds { result.covers(old @state.ledger, @state.ledger) }
 
   // This is opened afresh each time, since Linux doesn't report the removal of an open folder.
   top = io.Folder.open_to_read(@drop)
@@ -92,5 +138,5 @@ fn Watcher.take_in(edit self) {
     true
   })
 
-  @out.publish(@state, outcome)
+  outcome
 }
