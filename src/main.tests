@@ -125,6 +125,36 @@ test "files that landed while the watcher was off are judged oldest first" with 
   })
 }
 
+test "a slow sync that began first doesn't displace a file that landed before it" with scenarios {
+  with_machine(() => {
+    process = start_watcher()
+    act(() => {
+      slow = io.open_to_write("drop/rig1/slow.csv")
+      wait(1s)
+      process.signal(:stop)
+      sync("rig2/quick.csv", ["A,0,3000,0,"])
+      wait(1s)
+      slow.add(tablet_file(["A,2000,5000,0,"]))
+    })
+
+    process.signal(:cont)
+    wait(1s)
+    expect depths("A") == ["0 3000"] and refused() == ["rig1/slow.csv 2000 rig2/quick.csv"]
+  })
+}
+
+test "the files in a new folder are judged oldest first, and not by name" with scenarios {
+  with_machine(() => {
+    _ = start_watcher()
+    sync(".new/shift9.csv", ["A,0,3000,0,"])
+    wait(1m)
+    sync(".new/shift10.csv", ["A,2000,5000,0,"])
+    rename(".new", "rig3")
+    wait(1s)
+    expect depths("A") == ["0 3000"] and refused() == ["rig3/shift10.csv 2000 rig3/shift9.csv"]
+  })
+}
+
 test "a renamed file keeps its runs though its old name is used again" with scenarios {
   with_machine(() => {
     sync("rig1/today.csv", ["A,0,3000,0,"])
