@@ -155,6 +155,64 @@ test "the files in a new folder are judged oldest first, and not by name" with s
   })
 }
 
+type Delivery = written | begun_early | renamed_in | linked_in | in_new_folder
+type Attention = idle | busy | off
+
+test "files are judged in the order that they land, however they come" (
+  deliveries: [Delivery; 4],
+  attention: Attention,
+  seed: u64,
+) with scenarios {
+  with_machine(() => {
+    var process = start_watcher(), names = ["a", "b", "c", "d"], rng = random.new(seed)
+    rng.shuffle(edit names)
+    match attention {
+      :idle => {}
+      :busy => process.signal(:stop)
+      :off => interrupt(process, :stopped)
+    }
+
+    var landed = List<Text>()
+    act(() => { landed = deliver(names, deliveries) })
+    if attention is :off { _ = start_watcher() } else { process.signal(:cont) }
+    wait(1s)
+    expect columns("out/holes/A.csv", ["file"]) + columns("out/refusals.csv", ["file"]) == landed
+  })
+}
+
+// Lands the same run in each file, a second apart, and returns their paths in that order.
+fn deliver(names: [Str], deliveries: [Delivery]) -> List<Text> {
+  contents = tablet_file(["A,0,10,0,"])
+  var begun = List<io.File>(), landed = List<Text>()
+  for at, name in reverse names {
+    if deliveries[at] is :begun_early { begun.push(io.open_to_write("drop/rig1/{name}.csv")) }
+  }
+
+  var folder = "new0"
+  for at, name in names {
+    wait(1s)
+    landed.push("{if deliveries[at] is :in_new_folder { folder } else { "rig1" }}/{name}.csv")
+    match deliveries[at] {
+      :written => write_file("drop/rig1/{name}.csv", contents)
+      :begun_early => (begun.pop() else panic("it was opened above")).add(contents)
+      :renamed_in => io.save("drop/rig1/{name}.csv", contents)
+      :linked_in => {
+        write_file("drop/.{name}", contents)
+        file_details.make_hard_link("drop/.{name}", "drop/rig1/{name}.csv")
+      }
+      :in_new_folder => {
+        write_file("drop/.upload/{name}.csv", contents)
+        if deliveries.get(at + 1) != :in_new_folder {
+          io.rename("drop/.upload", "drop/{folder}")
+          folder = "new{at + 1}"
+        }
+      }
+    }
+  }
+
+  landed
+}
+
 test "a renamed file keeps its runs though its old name is used again" with scenarios {
   with_machine(() => {
     sync("rig1/today.csv", ["A,0,3000,0,"])
