@@ -6,27 +6,45 @@
 // How long to wait for a close that may never come, as when a file is only linked into place.
 const quiet_time = 1m
 
-pub type Arrivals {
-  // In the order that they came. A file has a time if it has been written since it was last closed.
-  last_write: Map<Text, MonotonicTime?> = Map(),
+// A file's turn comes when it lands, and not when its sync begins. Saving it again doesn't lose it
+// that turn.
+data Arrival {
+  turn: Int,
+  has_landed: Bool,
+  last_write: MonotonicTime?,  // none if it has been closed since
 }
 
+pub type Arrivals { files: Map<Text, Arrival> = Map(), next_turn: Int = 0 }
+
 pub fn Arrivals.new() -> Arrivals { Arrivals {} }
-pub fn Arrivals.is_empty(self) -> Bool { @last_write.is_empty() }
-pub fn Arrivals.has(self, file: Str) -> Bool { @last_write.has(file) }
+pub fn Arrivals.is_empty(self) -> Bool { @files.is_empty() }
+pub fn Arrivals.has(self, file: Str) -> Bool { @files.has(file) }
 
 // Adds a file without changing what's known about its writes.
 pub fn Arrivals.add(edit self, file: Str) {
-  if not @last_write.has(file) { @last_write[file] = none }
+  if not @has(file) { @note(file, none) }
 }
 
-pub fn Arrivals.add_written(edit self, file: Str, now: MonotonicTime) { @last_write[file] = now }
-pub fn Arrivals.add_closed(edit self, file: Str) { @last_write[file] = none }
+pub fn Arrivals.add_written(edit self, file: Str, now: MonotonicTime) { @note(file, now) }
+pub fn Arrivals.add_closed(edit self, file: Str) { @note(file, none) }
 
-// Calls `is_done` with each file and whether it seems finished, and keeps those that aren't done.
+fn Arrivals.note(edit self, file: Str, last_write: MonotonicTime?) {
+  if edit @files.get(file) is some(arrival) and arrival.has_landed {
+    arrival.last_write = last_write
+    return
+  }
+
+  @files[file] = Arrival { turn: @next_turn, has_landed: last_write is none, last_write }
+  @next_turn += 1
+}
+
+// Calls `is_done` with each file in turn and whether it seems finished, and keeps those that aren't
+// done.
 pub fn Arrivals.drain(edit self, now: MonotonicTime, is_done: fn(Str, Bool) -> Bool) {
-  for file, written in replace(edit @last_write, Map()) {
-    seems_finished = if written is some(time) { now - time >= quiet_time } else { true }
-    if not is_done(file, seems_finished) { @last_write[file] = written }
+  files = replace(edit @files, Map())
+  for file in files.keys().sorted_by(name => files[name].turn) {
+    arrival = files[file]
+    seems_finished = if arrival.last_write is some(time) { now - time >= quiet_time } else { true }
+    if not is_done(file, seems_finished) { @files[file] = Arrival { ..arrival, has_landed: false } }
   }
 }

@@ -33,6 +33,12 @@ pub fn list(top: io.Folder) -> List<Text> {
   entries.map(entry => entry.name)
 }
 
+// If a file can't be looked up, any time will do, since reading it deals with that.
+pub fn modified(top: io.Folder, file: Str) -> system.FileTime {
+  stat = top.stat(file) catch _ { none }
+  stat?.modified else system.FileTime.from_seconds(0)
+}
+
 pub fn log_unreadable(folder: Str, reason: system.FsError) {
   logging.error("can't read a folder", [("folder", "{folder}"), ("reason", "{reason}")])
 }

@@ -132,7 +132,7 @@ test "a slow sync that began first doesn't displace a file that landed before it
       slow = io.open_to_write("drop/rig1/slow.csv")
       wait(1s)
       process.signal(:stop)
-      sync("rig2/quick.csv", ["A,0,3000,0,"])
+      write_in_turn("drop/rig2/quick.csv", tablet_file(["A,0,3000,0,"]))
       wait(1s)
       slow.add(tablet_file(["A,2000,5000,0,"]))
     })
@@ -142,6 +142,9 @@ test "a slow sync that began first doesn't displace a file that landed before it
     expect depths("A") == ["0 3000"] and refused() == ["rig1/slow.csv 2000 rig2/quick.csv"]
   })
 }
+
+// A paused program hears of a `write_file` late, and not in its place among the other changes.
+fn write_in_turn(path: Path, contents: Str) { io.open_to_write(path).add(contents) }
 
 test "the files in a new folder are judged oldest first, and not by name" with scenarios {
   with_machine(() => {
@@ -193,7 +196,7 @@ fn deliver(names: [Str], deliveries: [Delivery]) -> List<Text> {
     wait(1s)
     landed.push("{if deliveries[at] is :in_new_folder { folder } else { "rig1" }}/{name}.csv")
     match deliveries[at] {
-      :written => write_file("drop/rig1/{name}.csv", contents)
+      :written => write_in_turn("drop/rig1/{name}.csv", contents)
       :begun_early => (begun.pop() else panic("it was opened above")).add(contents)
       :renamed_in => io.save("drop/rig1/{name}.csv", contents)
       :linked_in => {

@@ -42,8 +42,22 @@ pub fn run(drop: Path, out: Output) {
 }
 
 fn Watcher.wait_for_changes(edit self, patience: Duration) {
-  changes = tasks.limit_waits(patience, () => @watch.next_skipping(is_skipped))
-  for change in changes else [] { @note(change) }
+  // If the process was held up, the time can run out although some changes are ready.
+  changes = @next_changes(patience) else @next_changes(20ms) else []
+  for group in changes.chunks_by(change => change.was_listed) {
+    // What's in a new folder is listed by name, and not as it landed.
+    in_turn = if group[0].was_listed { @oldest_first(group) } else { copy group }
+    for change in in_turn { @note(change) }
+  }
+}
+
+fn Watcher.next_changes(edit self, patience: Duration) -> List<unix.Change>? {
+  tasks.limit_waits(patience, () => @watch.next_skipping(is_skipped))
+}
+
+fn Watcher.oldest_first(self, changes: [unix.Change]) -> List<unix.Change> {
+  top = io.Folder.open_to_read(@drop)
+  changes.sorted_by(change => drop_folder.modified(top, system.decode_file_name(change.name)))
 }
 
 fn is_skipped(path: [u8], is_folder: Bool) -> Bool {
