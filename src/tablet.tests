@@ -15,6 +15,13 @@ test "a spreadsheet's export is read, whatever its columns' order and case" {
   expect parse("f", text) == Sheet { entries: [logged("f", "DDH-1", 500, 3500, line: 3)] }
 }
 
+test "a blank row above the header is ignored, as it is below" {
+  blank = each(",,,,", " ")
+  expect parse("f", "{blank}\n" + tablet_file(["A,0,10,10,10"]))
+    == Sheet { entries: [logged("f", "A", 0, 10, line: 3)] }
+  expect parse("f", blank) fails BadFile { reason: "it's empty" }
+}
+
 test "a bad row is set aside with its cells, and the rows after it are read" {
   expect parse("f", tablet_file(["a,3.5,6000,0,", "A,0,10,10,10"])) == Sheet {
     entries: [logged("f", "A", 0, 10, line: 3)],
