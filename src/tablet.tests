@@ -64,22 +64,30 @@ test "a row that stops before the hole's column is still reported" {
 // Lengths around the 100 mm that makes a piece count.
 type Length = Int where 0 <= it <= 400
 type Pieces = List<Length> where it.size <= 4
-type Typed = run(top: Length, bottom: Length, recovered: Length, pieces: Pieces) | blank | commas
+
+table Blank | typed: Str {
+  empty     | ""
+  spaces    | " \t"
+  commas    | " ,,,,,"
+  quotes    | `"",""`
+}
+
+type Typed = run(top: Length, bottom: Length, recovered: Length, pieces: Pieces) | blank(Blank)
 type Shift = Int where 0 <= it <= 5
 
 test "each row is a run with its own numbers, or a bad row, under its own line number" (
   rows: List<Typed>,
+  blanks_above: List<Blank>,
   shift: Shift,
   is_crlf: Bool,
 ) {
-  var lines = List<Text>()
+  var lines = blanks_above.map(blank => copy blank.typed)
   lines.push(rotated(["hole", "from_mm", "to_mm", "recovered_mm", "pieces_mm", "note"], shift))
   var good = List<(Int, Int, Int, Int, Int)>(), bad = List<(Int, Problem)>()
   for row in rows {
     line = lines.size + 1
     match row {
-      :blank => lines.push("")
-      :commas => lines.push(" ,,,,,")
+      :blank(blank) => lines.push(blank.typed)
       :run(top, bottom, recovered, pieces) => {
         typed = pieces.map(piece => "{piece}").join(" ")
         lines.push(rotated(["a", "{top}", " {bottom}", "{recovered} ", typed, `"1,2"`], shift))
