@@ -30,7 +30,7 @@ pub data BadFile { reason: Text }
 // The position of each column, and how many there are, including those that aren't used.
 pub data Columns { hole: Int, top: Int, bottom: Int, recovered: Int, pieces: Int, count: Size }
 
-// A row below the header, without the spaces around its cells.
+// A row, without the spaces around its cells.
 pub data Row { line: Size, cells: List<Text> }
 
 pub fn Row.is_blank(self) -> Bool {
@@ -39,7 +39,7 @@ pub fn Row.is_blank(self) -> Bool {
   @cells.all(cell => cell.is_empty())
 }
 
-// A file that has been split into cells.
+// A file that has been split into cells. Its rows are those below the header.
 pub data Grid { columns: Columns, rows: List<Row> }
 
 pub fn parse(file: Str, contents: [u8]) -> Sheet {
@@ -59,14 +59,17 @@ pub fn split(contents: [u8]) -> Grid {
 
 fn split_text(text: Str) -> Grid {
   var reader = csv.reader(text, ','), rows = List<Row>()
-  if not reader.next() { fail BadFile { reason: "it's empty" } }
-  columns = Columns.find(reader.row)
-
+  var columns: Columns? = none
   while reader.next() {
-    rows.push(Row { line: reader.line, cells: reader.row.map(cell => copy unicode.trim(cell)) })
+    row = Row { line: reader.line, cells: reader.row.map(cell => copy unicode.trim(cell)) }
+    if columns is not none {
+      rows.push(row)
+    } else if not row.is_blank() {
+      columns = Columns.find(row.cells)
+    }
   }
 
-  Grid { columns, rows }
+  Grid { columns: columns else fail BadFile { reason: "it's empty" }, rows }
 }
 
 pub fn Grid.to_sheet(self, file: Str) -> Sheet {
