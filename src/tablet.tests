@@ -39,6 +39,11 @@ test "each kind of bad row" {
   expect problem_in("A,0,3000,500,450 51") == :too_much_core
 }
 
+test "a character that can't be seen doesn't make a second hole of the same name" {
+  name = each("\u{feff}DDH 1", "DDH\u{200b} 1", "DDH 1\u{ad}", "DDH\u{a0}1")
+  expect problem_in("{name},0,10,10,") == :bad_hole
+}
+
 test "a run may recover more than its length" { expect problem_in("A,0,3000,3050,3050") is none }
 
 test "each kind of bad file" {
