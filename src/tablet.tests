@@ -44,6 +44,21 @@ test "a character that can't be seen doesn't make a second hole of the same name
   expect problem_in("{name},0,10,10,") == :bad_hole
 }
 
+test "no invisible character or kind of space tells two holes apart" {
+  property = each("Default_Ignorable_Code_Point", "White_Space", "Format", "Control")
+  for range in (unicode.property_ranges(property) else panic("Unicode has it")).chunks(2) {
+    for code in range[0]..=range[1] {
+      mark = Char.of(u32(code)) else panic("none of these is a surrogate")
+      if hole_name("A{mark}B") is some(name) { expect name == "AB" or name == "A B" }
+    }
+  }
+}
+
+test "a hole's name may have spaces, signs, accents and letters of any script" {
+  name = each("DDH 01/A (2)", "ÑUÑOA-7", "СКВ-12", "钻孔3", "छेद-4")
+  expect hole_name(name) == name
+}
+
 test "a run may recover more than its length" { expect problem_in("A,0,3000,3050,3050") is none }
 
 test "each kind of bad file" {
