@@ -33,7 +33,7 @@ Runs
 - A bad row is refused by itself, and the file's other rows still count. If it was an edit of an accepted run, that run is gone until the row is mended.
 - Within a file, the runs that were accepted before and haven't changed keep their place. The rest are judged from the first line down.
 - Depths can't be negative, and a run has to be at least 1 mm long.
-- A hole's name is put in capitals, so `ddh-1` is `DDH-1`. It may have up to 80 bytes, so that it fits in its table's name, where anything but ASCII letters, digits and `-._~` is percent-encoded.
+- A hole's name is put in capitals, so `ddh-1` is `DDH-1`. It may have up to 80 bytes, so that it fits in its table's name, where anything but ASCII letters, digits and `-._~` is percent-encoded. A name with a character that can't be seen, or with a no-break or other special space inside it, is refused. Other differences, such as `DDH-1` and `DDH-01`, make separate holes.
 
 Output
 - A hole's figures are weighted by length, and leave out depths that no run covers. Halves round up.

@@ -11,7 +11,7 @@ const piece_separators = ascii_set(" ;")
 
 pub table Problem | message: LogLine {
   cell_count      | "the row doesn't have one cell for each column"
-  bad_hole        | "the hole's name is blank, too long or unprintable"
+  bad_hole        | "the hole's name is blank or too long, or has a hidden character"
   bad_depth       | "a depth isn't a whole number of millimetres"
   no_length       | "to_mm isn't deeper than from_mm"
   bad_recovered   | "recovered_mm isn't a whole number of millimetres"
@@ -154,8 +154,13 @@ fn Columns.bad_row(self, cells: [Text], line: Size, problem: Problem) -> BadRow 
 fn hole_name(typed: Str) -> Text? {
   name = unicode.upper(unicode.name_key(typed))
   if name.is_empty() or name.size > max_hole_bytes { return none }
-  if name.chars.any(letter => letter.is_unsafe_to_print()) { return none }
+  if not name.chars.all(is_visible) { return none }
   name
+}
+
+// Any other character could make a second hole whose name looks the same. A plain space counts.
+fn is_visible(letter: Char) -> Bool {
+  unicode.is_printable(letter) and not unicode.is_default_ignorable(letter)
 }
 
 fn millimetres(typed: Str) -> Millimetres? { Millimetres.of(try typed.parse_digits(10)) }
