@@ -53,10 +53,10 @@ When a new version of a file is taken in
 - Moving runs to a new name loses none, adds none and leaves the old name none. That a rename is always recognised is only tested.
 
 What's written, unless the watcher stops first
-- After each round of files, every hole whose runs changed has its table saved again, or removed if it has no runs. A start saves the table of every hole in the ledger.
+- After each round of files, every hole whose runs changed has its table saved again, or removed if it has no runs, and no other table is removed. A start saves the table of every hole in the ledger.
 - A table has one row for each run, in order. Each cell reads back as the right number or file, and the `hole_` percentages are those of all the runs down to that row. The headings, the CSV quoting and the table's file name are only tested.
 - The refusals that are handed over for writing go to both logs before the ledger is saved, and a round's tables are saved after it. Handing them over, and what a line of the log says, are only tested.
-- The ledger is saved with just the accepted runs, and a start that succeeds has just the runs that it read. That the JSON reads back is only tested.
+- The ledger is saved with just the accepted runs, and a start that succeeds has just the runs that it read. It only starts afresh if ledger.json is missing. That the JSON reads back is only tested.
 
 ## What's only tested
 Besides the jobs named above, these are only tested: noticing files and waiting until they're whole, telling a new version from one that was already judged, the order in which files and new rows are judged, giving a run another try when a file that landed with it makes room, and recovery from a crash, a power cut or a failing disk.

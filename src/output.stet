@@ -14,12 +14,24 @@ pub fn Output.new(folder: Path) -> Output { Output { folder } }
 pub fn tables_in(folder: Path) -> Path { "{folder}/holes" }
 fn Output.table_path(self, hole: Str) -> Path { "{tables_in(@folder)}/{tables.file_name(hole)}" }
 fn Output.ledger_path(self) -> Path { "{@folder}/ledger.json" }
+fn Output.log_path(self) -> Path { "{@folder}/refusals.csv" }
 
 // Reads what the last run saved, and writes the tables again. That run may have been cut short, so
 // even a file that looks right may not have reached the disk.
 pub fn Output.load(self) -> Intake {
   claim if succeeds {
     every name, hole in result.ledger.holes { Output.write_table(_, name, hole) returned _ }
+  }
+
+  // It only starts afresh if the ledger is missing, and not if it's unreadable or damaged.
+  claim if succeeds {
+    io.read(@ledger_path(), _) failed io.Error { reason: :missing, .. }
+      or any io.read(path, _) returned contents {
+        identical(path, @ledger_path())
+          and any Intake.decode(source) returned decoded {
+            source == contents and identical(result, decoded)
+          }
+      }
   }
 
   saved = io.read(@ledger_path()) catch io.Error { reason: :missing, .. } { return Intake.new() }
@@ -41,6 +53,15 @@ pub fn Output.publish(self, state: Intake, outcome: Outcome) {
           io.remove(@table_path(name), _) returned _
         }
       }
+  }
+
+  // Nothing is removed but the table of a hole that has no runs.
+  claim before io.remove(path, _) {
+    any name in outcome.holes {
+      identical(path, @table_path(name))
+        and state.ledger.holes.get(name) is some(hole)
+        and hole.entries.is_empty()
+    }
   }
 
   // No table shows a run that a crash could still take back.
@@ -76,14 +97,14 @@ fn Output.log_refusals(self, refused: [Refusal]) {
     every refusal in refused { Refusal.log(refusal) returned _ }
   }
 
-  claim if succeeds { io.append_lines returned _ }
+  claim if succeeds { io.append_lines(@log_path(), _, _, _) returned _ }
   claim before io.append_lines(_, lines, _, _) {
     any refusals.csv_rows(listed, _) returned rows { listed == refused and lines == rows }
   }
 
   for refusal in refused { refusal.log() }
   rows = refusals.csv_rows(refused, Clock.now())
-  io.append_lines("{@folder}/refusals.csv", rows, header: refusals.csv_header())
+  io.append_lines(@log_path(), rows, header: refusals.csv_header())
 }
 
 fn Output.save_ledger(self, state: Intake) {

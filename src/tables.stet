@@ -45,6 +45,10 @@ pub fn render(hole: Hole) -> Text {
       and is_total(so_far, hole.entries[..done + 1])
   }
 
+  claim csv.Writer.take_text.calls.size == 1
+  claim before csv.Writer.take_text(_) { write_run.calls.size == hole.entries.size }
+  claim any csv.Writer.take_text(_) returned text { result == "\u{feff}{text}" }
+
   var table = csv.Writer.for_people(',', line_ending: :lf)
   table.write_row(header)
   var above: Figures? = none
