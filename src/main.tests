@@ -504,6 +504,22 @@ test "a file that can't be read is logged, keeps its runs, and is read once it c
   })
 }
 
+test "a file is read once its folder can be, without another refusal" with scenarios {
+  with_machine(() => {
+    process = start_watcher()
+    process.signal(:stop)
+    act(() => write_in_turn("drop/rig1/a.csv", tablet_file(["A,0,3000,0,"])))
+    set_mode("drop/rig1", 0)
+    process.signal(:cont)
+    wait(1s)
+    sync("rig2/b.csv", ["B,0,10,0,"])
+    wait(1s)
+    set_mode("drop/rig1", 0o755)
+    wait(1s)
+    expect depths("A") == ["0 3000"] and refused() == ["rig1/a.csv"]
+  })
+}
+
 fn set_mode(path: Path, mode: Int) {
   main_host().run_function(() => file_details.chmod(path, mode) catch e { panic("{e}") })
 }
