@@ -520,6 +520,21 @@ test "a file is read once its folder can be, without another refusal" with scena
   })
 }
 
+test "once a disk's errors have passed, a watcher that's still running catches up" with scenarios {
+  with_machine(() => {
+    process = start_watcher()
+    simulate(() => {
+      sync("rig1/a.csv", ["A,0,3000,0,"])
+      wait(1s)
+    })
+
+    if process.wait_for_exit(1s) is not none { _ = start_watcher() }
+    sync("rig2/b.csv", ["B,0,10,0,"])
+    wait(1s)
+    expect depths("A") == ["0 3000"] and depths("B") == ["0 10"]
+  })
+}
+
 fn set_mode(path: Path, mode: Int) {
   main_host().run_function(() => file_details.chmod(path, mode) catch e { panic("{e}") })
 }
