@@ -23,7 +23,7 @@ Files
 - A file isn't read while it's open for writing. If it's another user's, the watcher waits for its close, or for a minute without a write. Such a file that's already half written when the watcher first sees its folder is read as it stands, and again at its close.
 - Files are judged in the order that they land. Those that landed while the watcher was off go by their modification times. So do the files that a new folder already has when the watcher sees it, which land together.
 - A run isn't refused for one that's withdrawn by a file that lands together with it. That means while the watcher is off or busy, or within 0.2 s, or within 5 s if that file is already being written. So an overlap between two files can hold up the log and the tables for that long.
-- A file that's empty, unreadable, not CSV or without the five columns is refused whole, and its earlier runs stay.
+- A file that's empty, unreadable, not CSV or without the five columns is refused whole, and its earlier runs stay. An unreadable one is tried again whenever anything that's watched changes.
 - A file that has the same contents as one that's gone is taken to be that file renamed, and takes over its runs, or those of all such files. One that's renamed and edited before the watcher sees it is a new file, so withdraw the old name's runs first. One that's refused whole takes over nothing.
 - If the old name can't be looked up, the file is treated as a copy, and is judged again at the next start. An old name that only a link leads to counts as gone.
 - A file that has gone and left no runs is forgotten, so it's judged afresh if it comes back. One that left runs under its name, and comes back with the same contents and time, isn't.

@@ -521,6 +521,7 @@ test "a file is read once its folder can be, without another refusal" with scena
 }
 
 test "once a disk's errors have passed, a watcher that's still running catches up" with scenarios {
+  sim.set_max_delay(10ms)  // Otherwise the watcher can be held up for longer than this waits.
   with_machine(() => {
     process = start_watcher()
     simulate(() => {

@@ -24,6 +24,7 @@ type Watcher {
   out: Output,
   state: Intake,
   waiting: Arrivals = Arrivals.new(),
+  unreadable: Set<Text> = Set(),  // these have been refused, and wait until they can be read
 }
 
 // Runs until the task is canceled.
@@ -128,6 +129,12 @@ fn Watcher.judge_waiting(edit self) -> Outcome {
   top = io.Folder.open_to_read(@drop)
   @state.forget_gone(file => drop_folder.is_gone(top, file) == true)
 
+  // Nothing is reported about a file when its folder is mended, or a disk's error passes.
+  for file in replace(edit @unreadable, Set()) {
+    is_unreadable = drop_folder.read(top, file, seems_finished: true) is :unreadable(_)
+    if is_unreadable { _ = @unreadable.add(file) } else { @waiting.add(file) }
+  }
+
   var outcome = Outcome {}
   @waiting.drain(Clock.monotonic(), (file, seems_finished) => {
     invariant outcome.covers(old @state.ledger, @state.ledger)
@@ -144,7 +151,10 @@ fn Watcher.judge_waiting(edit self) -> Outcome {
         // It may have been renamed, and so been refused for overlapping itself.
         if not is_sure { @state.reopen(file) }
       }
-      :unreadable(reason) => outcome.refused.push(:bad_file(file, reason))
+      :unreadable(reason) => {
+        outcome.refused.push(:bad_file(file, reason))
+        _ = @unreadable.add(file)
+      }
       :gone => {}
       :unfinished => return false
     }
