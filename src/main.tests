@@ -23,6 +23,11 @@ fn with_machine(scene: fn()) {
 
 fn sync(file: Str, rows: [Str]) { write_file("drop/{file}", tablet_file(rows)) }
 
+// Does something to the machine's files.
+fn act(deed: fn() fails io.Error) {
+  main_host().run_function(() => deed() catch e { panic("{e}") })
+}
+
 fn start_watcher() -> HostProcess {
   process = start_command("drop out")
   wait(1s)
@@ -278,11 +283,6 @@ test "a correction wins over a backup, whose withdrawn runs only count if both l
   })
 }
 
-// Does something to the machine's files.
-fn act(deed: fn() fails io.Error) {
-  main_host().run_function(() => deed() catch e { panic("{e}") })
-}
-
 test "two rigs' folders can swap names" with scenarios {
   with_machine(() => {
     sync("rig1/a.csv", ["A,0,3000,0,"])
@@ -338,10 +338,7 @@ test "the tables follow the files as they land, and as they're replaced" with sc
   })
 }
 
-fn rename(from: Str, to: Str) {
-  main_host()
-    .run_function(() => io.Folder.open_to_edit("drop").rename(from, to) catch e { panic("{e}") })
-}
+fn rename(from: Str, to: Str) { act(() => io.Folder.open_to_edit("drop").rename(from, to)) }
 
 test "a refused file that gets in under another name can be renamed back, and then corrected"
     with scenarios {
@@ -386,19 +383,14 @@ test "half of a replacement changes nothing while it's still open" with scenario
   with_machine(() => {
     sync("rig1/a.csv", ["A,0,3000,0,", "A,3000,6000,0,"])
     _ = start_watcher()
-    main_host()
-      .run_function(
-        () => {
-          file = io.open_to_write("drop/rig1/a.csv")
-          file.resize(0)
-          file.add(tablet_file(["A,0,3000,0,"]))
-          wait(2m)
-          expect depths("A") == ["0 3000", "3000 6000"]
-          file.add("A,3000,5000,0,\n")
-        } catch e {
-          panic("{e}")
-        }
-      )
+    act(() => {
+      file = io.open_to_write("drop/rig1/a.csv")
+      file.resize(0)
+      file.add(tablet_file(["A,0,3000,0,"]))
+      wait(2m)
+      expect depths("A") == ["0 3000", "3000 6000"]
+      file.add("A,3000,5000,0,\n")
+    })
 
     wait(1s)
     expect depths("A") == ["0 3000", "3000 5000"] and refused().is_empty()
@@ -413,7 +405,7 @@ test "a crash, a power cut or a failing disk loses no run and no refusal" with s
     remove_file("drop/rig2/cleared.csv")  // From here on, only the ledger knows its run.
     sync("rig1/a.csv", ["A,0,3000,0,", "A,3000,6000,0,", "B,0,10,0,"])
     sync("rig1/late.csv", ["A,8000,9001,0,"])
-    main_host().run_function(() => io.sync_tree("drop") catch e { panic("{e}") })
+    act(() => io.sync_tree("drop"))
 
     simulate(() => {
       process = start_watcher()
@@ -437,7 +429,7 @@ fn expect_rename_survives(except: List<sim.FaultKind>) {
   sync("rig1/a.csv", ["A,0,3000,0,", "B,0,10,0,"])
   _ = catch_up()
   rename("rig1/a.csv", "rig2/b.csv")
-  main_host().run_function(() => io.sync_tree("drop") catch e { panic("{e}") })
+  act(() => io.sync_tree("drop"))
 
   simulate(except: except, () => {
     process = start_watcher()
@@ -536,9 +528,7 @@ test "once a disk's errors have passed, a watcher that's still running catches u
   })
 }
 
-fn set_mode(path: Path, mode: Int) {
-  main_host().run_function(() => file_details.chmod(path, mode) catch e { panic("{e}") })
-}
+fn set_mode(path: Path, mode: Int) { act(() => file_details.chmod(path, mode)) }
 
 test "another user's file is read at its close, or else after a quiet minute" with scenarios {
   with_machine(() => {
@@ -546,20 +536,15 @@ test "another user's file is read at its close, or else after a quiet minute" wi
     sync("rig1/.upload", ["B,0,10,0,"])
     main_host().edit_disk(disk => disk.user = 1000)  // Now Linux won't say who has those two open.
     _ = start_watcher()
-    main_host()
-      .run_function(
-        () => {
-          file_details.make_hard_link("drop/rig1/.upload", "drop/rig1/b.csv")
-          file = io.open_to_write("drop/rig1/a.csv")
-          file.resize(0)
-          file.add(tablet_file([]))
-          wait(30s)
-          expect depths("A") == ["0 3000"]
-          file.add("A,0,4000,0,\n")
-        } catch e {
-          panic("{e}")
-        }
-      )
+    act(() => {
+      file_details.make_hard_link("drop/rig1/.upload", "drop/rig1/b.csv")
+      file = io.open_to_write("drop/rig1/a.csv")
+      file.resize(0)
+      file.add(tablet_file([]))
+      wait(30s)
+      expect depths("A") == ["0 3000"]
+      file.add("A,0,4000,0,\n")
+    })
 
     wait(1s)
     expect depths("A") == ["0 4000"] and depths("B").is_empty()
@@ -574,14 +559,9 @@ test "a file that has only just been created isn't refused for being empty" with
     _ = start_watcher()
 
     // A link makes a new name that nobody has open or has closed.
-    main_host()
-      .run_function(
-        () => {
-          file_details.make_hard_link("drop/rig1/.empty", "drop/rig1/a.csv")
-        } catch e {
-          panic("{e}")
-        }
-      )
+    act(() => {
+      file_details.make_hard_link("drop/rig1/.empty", "drop/rig1/a.csv")
+    })
 
     wait(1s)
     sync("rig1/a.csv", ["A,0,10,0,"])
@@ -670,7 +650,7 @@ fn interrupt(process: HostProcess, downtime: Downtime) {
     :stopped => process.signal(:term)
     :killed => process.signal(:kill)
     :power_cut => {
-      main_host().run_function(() => io.sync_tree("drop") catch e { panic("{e}") })
+      act(() => io.sync_tree("drop"))
       power_loss()
     }
   }

@@ -100,6 +100,16 @@ rows F,0,10,0, > drop/rig2/f.csv
 wait_for has_depths F 0,10
 has_depths A '0,3000 3000,6000 6000,9000'
 
+# A tablet puts the day's file aside, and starts a new one under the same name.
+rows G,0,10,0, > drop/rig2/today.csv
+wait_for has_depths G 0,10
+kill -STOP $watcher
+mv drop/rig2/today.csv drop/rig2/day1.csv
+rows G,10,20,0, > drop/rig2/today.csv
+kill -CONT $watcher
+wait_for has_depths G '0,10 10,20'
+if grep day1.csv out/refusals.csv; then exit 1; fi
+
 # The longest name for a table, from a file whose own name isn't UTF-8.
 rows "$(printf '/%.0s' $(seq 80)),0,10,0," > "drop/rig2/$(printf '\377').csv"
 wait_for has_depths "$(printf '%%2F%.0s' $(seq 80))" 0,10
