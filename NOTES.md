@@ -2,8 +2,11 @@
 
 ## Open questions
 - **Do the tablets ever rename a file and reuse its name,** as by moving today.csv to day1.csv and starting a new today.csv? That can look just like a backup followed by a correction, and no rule suits both. For now:
-  - If the two files land together, today.csv's rows go first, and day1.csv gets every run that still fits. So a typo in the new today.csv can displace one of day1.csv's runs, which is logged. And a backup that lands with a correction brings back a run that the correction deleted or moved to another hole.
-  - If day1.csv lands earlier and isn't recognised as a rename, because today.csv is still there or rows were added, its old rows are refused. The new today.csv then withdraws them, and **they're missing from the tables until day1.csv is touched.** The other choice is to hand a withdrawn run to any file that still lists it, which would let every backup bring runs back.
+  - If the two files land together, today.csv's rows go first, and day1.csv is judged as a new file. So a typo in the new today.csv can displace one of day1.csv's runs, which is logged. And a backup that lands with a correction brings back a run that the correction deleted or moved to another hole.
+  - If day1.csv lands earlier and isn't recognised as a rename, because today.csv is still there, even if empty or unreadable, or because rows were added, its old rows are refused. The new today.csv then withdraws them, and **they're missing from the tables until day1.csv is touched.** The other choice is to hand a withdrawn run to any file that still lists it, which would let every backup bring runs back.
+- **Should a file take over the runs of one that's gone, if it lists them all?** For now its contents have to be just the same, when it lands. So a file stays refused for overlapping its old name if it's renamed and added to, renamed while it's refused whole, or copied and then deleted and edited. Saving just the header under the old name, and touching the file, mends that.
+- **Will the watcher run as the user that owns the tablet files?** If not, Linux won't say whether one is still being written. One that's half written at a start is then read as it stands, and until its close the runs in its missing half are withdrawn, so another file's typo can take their place. The other choice is to make such files wait a minute at each start.
+- **Should a start remove tables that the ledger doesn't know?** There can be some after an older ledger.json is restored. For now they stay, out of date, since one may be the only record of its runs.
 - **Should deleting a file withdraw its runs?** The spec only speaks of replacing one. For now the runs stay, so that tidying a drop folder can't empty a table.
 - **Should a refused run get in by itself once the run in its way is corrected?** For now it doesn't, since a refused run "changes nothing". It's judged again when its own file next lands. Only a correction that lands together with it lets it in.
 - **Should a run that recovers more than its length be refused?** The spec doesn't say so, and it happens when a stub from the last run comes up. For now it's accepted, and shows over 100%.
@@ -39,4 +42,5 @@ Output
 - A hole's figures are weighted by length, and leave out depths that no run covers. Halves round up.
 - A hole with no runs has no table.
 - A file's refusals are logged each time that it lands, with the time in UTC. A restart doesn't repeat them, except for a file that still can't be opened, one whose old name couldn't be looked up, or one that a crash interrupted.
+- While another program holds an `flock` on refusals.csv, the watcher stops at its next refusal, and carries on once that's released.
 - The watcher exits with 1 if it can't write to OUT, if another watcher is using OUT, if the ledger is damaged or if DROP is missing. The next start catches up. It exits with 2 for a wrong command line, or if OUT/holes and DROP aren't apart.

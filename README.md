@@ -33,7 +33,7 @@ A tablet file is UTF-8 CSV, named `*.csv`, with the five columns above. Lengths 
 |-|-|
 | `holes/HOLE.csv` | The hole's runs by depth. `sound_mm` is the total of the pieces of at least 100 mm. Recovery and RQD are percentages of the run's length, and the `hole_` columns cover all the runs down to that row. |
 | `refusals.csv` | Each refusal, with its file, line, hole, depths and reason, and the run that it overlaps. These go to standard error too. |
-| `ledger.json` | The record of what has been accepted. Back it up, and don't edit it. |
+| `ledger.json` | The record of what has been accepted. Back it up, and don't edit it. If you restore it, move `holes/` aside, or old tables may be left there. |
 
 - **To correct a run,** replace its file. The file's new runs take the place of its old ones.
 - **To retry a refused run** once the run in its way is corrected, save its file again or `touch` it.
@@ -55,7 +55,7 @@ When a new version of a file is taken in
 What's written, unless the watcher stops first
 - After each round of files, every hole whose runs changed has its table saved again, or removed if it has no runs, and no other table is removed. A start saves the table of every hole in the ledger.
 - A table has one row for each run, in order. Each cell reads back as the right number or file, and the `hole_` percentages are those of all the runs down to that row. The headings, the CSV quoting and the table's file name are only tested.
-- The refusals that are handed over for writing go to both logs before the ledger is saved, and a round's tables are saved after it. Handing them over, and what a line of the log says, are only tested.
+- The refusals that are handed over for writing go to both logs before the ledger is saved, and a round's tables are saved after it. Handing them over, the log's file name and what a line of the log says are only tested. If a file lands twice before they're written, only its later refusals need be logged.
 - The ledger is saved with just the accepted runs, and a start that succeeds has just the runs that it read. It only starts afresh if ledger.json is missing. That the JSON reads back is only tested.
 
 ## What's only tested
@@ -63,7 +63,7 @@ Besides the jobs named above, these are only tested: noticing files and waiting 
 
 - src/model.tests is a slow, plain version of the rules. Generated sequences of saves, copies, renames, deletions and restarts are compared with it after each step, both in memory and by the tables and the log that the whole program writes on a simulated machine.
 - After bursts of such steps, each overlap in the log has to name a run that's in the tables, and each row has to be in one or the other.
-- Crashes, power cuts and disk errors are tried on that machine too, during a replacement and during a rename.
+- Crashes, power cuts and disk errors are tried on that machine too, during a replacement, during a rename and as a file lands.
 - The scripts in test/ run the built program on real files, up to 100,000 runs in 20,000 files, and restart it on those.
 
 ## What's checked as it runs
