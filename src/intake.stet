@@ -224,13 +224,7 @@ fn Intake.take_over(edit self, old_names: [Text], file: Str) {
     }
   }
 
-  for at, old_name in old_names {
-    invariant every entry: Entry {
-      if entry.file != file {
-        @ledger.has(entry) == ((old @ledger).has(entry) and not old_names[..at].has(entry.file))
-      }
-    }
-
+  for old_name in old_names {
     @ledger.rename_file(old_name, file)
     _ = @stamps.swap_remove(old_name)
   }

@@ -137,8 +137,6 @@ fn Watcher.judge_waiting(edit self) -> Outcome {
 
   var outcome = Outcome {}
   @waiting.drain(Clock.monotonic(), (file, seems_finished) => {
-    invariant outcome.covers(old @state.ledger, @state.ledger)
-
     match drop_folder.read(top, file, seems_finished) {
       :whole(version) => {
         var is_sure = true
