@@ -45,6 +45,7 @@ pub fn render(hole: Hole) -> Text {
       and is_total(so_far, hole.entries[..done + 1])
   }
 
+  claim csv.Writer.write_row.calls.size == 1 + hole.entries.size
   claim csv.Writer.take_text.calls.size == 1
   claim before csv.Writer.take_text(_) { write_run.calls.size == hole.entries.size }
   claim any csv.Writer.take_text(_) returned text { result == "\u{feff}{text}" }
