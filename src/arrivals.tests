@@ -9,18 +9,18 @@ fn Arrivals.take_finished(edit self, now: MonotonicTime) -> List<Text> {
 }
 
 test "a file waits for its close, even through a rescan, and holds up no other" {
-  var waiting = Arrivals.new(), now = Clock.monotonic()
-  waiting.add_written("slow", now)
-  for file in ["z", "slow", "a"] { waiting.add(file) }
-  expect waiting.take_finished(now) == ["z", "a"]
-  waiting.add_closed("slow")
-  expect waiting.take_finished(now) == ["slow"] and waiting.is_empty()
+  var arrivals = Arrivals.new(), now = Clock.monotonic()
+  arrivals.add_written("slow", now)
+  for file in ["z", "slow", "a"] { arrivals.add(file) }
+  expect arrivals.take_finished(now) == ["z", "a"]
+  arrivals.add_closed("slow")
+  expect arrivals.take_finished(now) == ["slow"] and arrivals.is_empty()
 }
 
 test "with no close, a file waits for a minute after its last write" {
-  var waiting = Arrivals.new(), start = Clock.monotonic()
-  waiting.add_written("a", start)
-  waiting.add_written("a", start + 30s)
-  expect waiting.take_finished(start + 89s).is_empty()
-  expect waiting.take_finished(start + 90s) == ["a"]
+  var arrivals = Arrivals.new(), start = Clock.monotonic()
+  arrivals.add_written("a", start)
+  arrivals.add_written("a", start + 30s)
+  expect arrivals.take_finished(start + 89s).is_empty()
+  expect arrivals.take_finished(start + 90s) == ["a"]
 }

@@ -23,7 +23,7 @@ type Watcher {
   watch: file_watch.TreeWatch,
   out: Output,
   state: Intake,
-  waiting: Arrivals = Arrivals.new(),
+  arrivals: Arrivals = Arrivals.new(),
   unreadable: Set<Text> = Set(),  // these have been refused, and wait until they can be read
 }
 
@@ -38,7 +38,7 @@ pub fn run(drop: Path, out: Output) {
   while not tasks.is_canceled() {
     // A stop waits for this, or the next start could log the same refusals again.
     tasks.uncanceled(forever, () => watcher.take_in())
-    watcher.wait_for_changes(if watcher.waiting.is_empty() { forever } else { retry_time })
+    watcher.wait_for_changes(if watcher.arrivals.is_empty() { forever } else { retry_time })
   }
 }
 
@@ -67,7 +67,7 @@ fn is_skipped(path: [u8], is_folder: Bool) -> Bool {
 }
 
 fn Watcher.look_at_all(edit self) {
-  for file in drop_folder.list(io.Folder.open_to_read(@drop)) { @waiting.add(file) }
+  for file in drop_folder.list(io.Folder.open_to_read(@drop)) { @arrivals.add(file) }
 }
 
 fn Watcher.note(edit self, change: unix.Change) {
@@ -77,10 +77,10 @@ fn Watcher.note(edit self, change: unix.Change) {
     :events_lost => @look_at_all()
     :watch_ended => fail io.error(@drop, :missing)
     :unreadable => drop_folder.log_unreadable(name, :denied)
-    :created | :written => if is_file { @waiting.add_written(name, Clock.monotonic()) }
-    :closed_after_write | :moved_here => if is_file { @waiting.add_closed(name) }
+    :created | :written => if is_file { @arrivals.add_written(name, Clock.monotonic()) }
+    :closed_after_write | :moved_here => if is_file { @arrivals.add_closed(name) }
     // It may have a new time, or have become readable.
-    :metadata_changed => if is_file { @waiting.add(name) }
+    :metadata_changed => if is_file { @arrivals.add(name) }
     :moved_away | :removed => {}
   }
 }
@@ -94,7 +94,7 @@ fn Watcher.take_in(edit self) {
     }
   }
 
-  var outcome = @judge_waiting()
+  var outcome = @judge_arrivals()
   start = Clock.monotonic()
   loop {
     invariant outcome.covers(old @state.ledger, @state.ledger)
@@ -104,13 +104,13 @@ fn Watcher.take_in(edit self) {
     to_retry = outcome.files_to_retry(@state.ledger)
     for file in to_retry {
       @state.reopen(file)
-      @waiting.add(file)
+      @arrivals.add(file)
     }
 
-    if not to_retry.is_empty() { outcome.merge(@judge_waiting()) }
+    if not to_retry.is_empty() { outcome.merge(@judge_arrivals()) }
     if Clock.monotonic() - start >= @grace_for(outcome) { break }
     @wait_for_changes(retry_time)
-    outcome.merge(@judge_waiting())
+    outcome.merge(@judge_arrivals())
   }
 
   @out.publish(@state, outcome)
@@ -119,10 +119,10 @@ fn Watcher.take_in(edit self) {
 fn Watcher.grace_for(self, outcome: Outcome) -> Duration {
   in_the_way = outcome.files_in_the_way()
   if in_the_way.is_empty() { return 0s }
-  if in_the_way.any(file => @waiting.has(file)) { unfinished_grace_time } else { grace_time }
+  if in_the_way.any(file => @arrivals.has(file)) { unfinished_grace_time } else { grace_time }
 }
 
-fn Watcher.judge_waiting(edit self) -> Outcome {
+fn Watcher.judge_arrivals(edit self) -> Outcome {
   claim if succeeds { result.covers(old @state.ledger, @state.ledger) }
 
   // This is opened afresh each time, since Linux doesn't report the removal of an open folder.
@@ -132,11 +132,11 @@ fn Watcher.judge_waiting(edit self) -> Outcome {
   // Nothing is reported about a file when its folder is mended, or a disk's error passes.
   for file in replace(edit @unreadable, Set()) {
     is_unreadable = drop_folder.read(top, file, seems_finished: true) is :unreadable(_)
-    if is_unreadable { _ = @unreadable.add(file) } else { @waiting.add(file) }
+    if is_unreadable { _ = @unreadable.add(file) } else { @arrivals.add(file) }
   }
 
   var outcome = Outcome {}
-  @waiting.drain(Clock.monotonic(), (file, seems_finished) => {
+  @arrivals.drain(Clock.monotonic(), (file, seems_finished) => {
     match drop_folder.read(top, file, seems_finished) {
       :whole(version) => {
         var is_sure = true
