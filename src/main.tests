@@ -691,3 +691,100 @@ fn expect_true_overlaps(camp: Camp, first: Int) {
     )
   }
 }
+
+const run_a = "H,0,3000,2900,2000"
+const run_b = "H,3000,6000,2900,2000"
+const run_c = "H,6000,9000,2900,2000"
+
+// Lands a file in rig1, and gives the watcher a second to take it in.
+fn land(name: Str, rows: [Str]) {
+  sync("rig1/{name}.csv", rows)
+  wait(1s)
+}
+
+// Hole H's runs, and where each came from.
+fn sources() -> List<Text> {
+  columns("out/holes/H.csv", ["from_mm", "to_mm", "file", "line"])
+}
+
+// What standard error says of each waiting run that got in.
+fn got_in(process: HostProcess) -> List<Text> {
+  process.stderr().lines().filter_map(line => copy try line.strip_prefix("info: run got in "))
+}
+
+test "a copy's runs get in when the original is started afresh" with scenarios {
+  with_machine(() => {
+    var process = start_watcher()
+    land("today", [run_a, run_b])
+    land("day1", [run_a, run_b])
+    downtime = each(Downtime.all)
+    interrupt(process, downtime)
+    land("today", [run_c])
+    if downtime is not :stays_up { process = start_watcher() }
+
+    expect sources()
+      == ["0 3000 rig1/day1.csv 2", "3000 6000 rig1/day1.csv 3", "6000 9000 rig1/today.csv 2"]
+    expect refused() == ["rig1/day1.csv 0 rig1/today.csv", "rig1/day1.csv 3000 rig1/today.csv"]
+    expect got_in(process) == [
+      `file="rig1/day1.csv" line=2 hole="H" from_mm=0 to_mm=3000`,
+      `file="rig1/day1.csv" line=3 hole="H" from_mm=3000 to_mm=6000`,
+    ]
+  })
+}
+
+// Monday's 6000 is mistyped as 60000, which gets both of Tuesday's runs refused.
+fn land_typo_and_next_day() {
+  land("mon", [run_a, "H,3000,60000,2900,2000"])
+  land("tue", [run_c, "H,9000,12000,1500,600"])
+  expect refused().size == 2
+}
+
+test "the runs that a typo kept out get in once it's mended" with scenarios {
+  with_machine(() => {
+    _ = start_watcher()
+    land_typo_and_next_day()
+    land("mon", [run_a, run_b])
+    expect sources().size == 4 and refused().size == 2
+    table = read_file("out/holes/H.csv") else ""
+    expect table.ends_with("\n9000,12000,1500,600,50.0,20.0,85.0,55.0,rig1/tue.csv,3\n")
+  })
+}
+
+test "a run stops waiting when its file is deleted, or is refused whole" with scenarios {
+  with_machine(() => {
+    _ = start_watcher()
+    land_typo_and_next_day()
+    is_deleted = each(true, false)
+    if is_deleted { remove_file("drop/rig1/tue.csv") } else { write_file("drop/rig1/tue.csv", "a") }
+    wait(1s)
+    land("mon", [run_a, run_b])
+    expect depths("H") == ["0 3000", "3000 6000"] and refused().size == 2 + Int(not is_deleted)
+  })
+}
+
+test "runs wait over a restart, and the oldest file's get in first" with scenarios {
+  with_machine(() => {
+    process = start_watcher()
+    land("a", ["H,0,9000,2900,2000"])
+    land("z", [run_b])
+    land("b", ["H,4000,7000,2900,2000", "H,7000,9000,1900,1000"])
+    interrupt(process, each(:stopped, :killed, :power_cut))
+    _ = start_watcher()
+    land("a", [run_a])
+    expect sources() == ["0 3000 rig1/a.csv 2", "3000 6000 rig1/z.csv 2", "7000 9000 rig1/b.csv 3"]
+    expect columns("out/refusals.csv", ["overlaps_from_mm", "overlaps_to_mm"])
+      == ["0 9000", "0 9000", "0 9000"]
+  })
+}
+
+test "the rows of a file that has just landed go ahead of a waiting run" with scenarios {
+  with_machine(() => {
+    _ = start_watcher()
+    land("a", ["H,0,9000,2900,2000"])
+    land("b", [run_b])
+    land("a", [run_a, "H,3000,5000,1900,1000"])
+    expect sources() == ["0 3000 rig1/a.csv 2", "3000 5000 rig1/a.csv 3"] and refused().size == 1
+    land("a", [run_a])
+    expect sources() == ["0 3000 rig1/a.csv 2", "3000 6000 rig1/b.csv 2"] and refused().size == 1
+  })
+}
