@@ -583,6 +583,7 @@ test "through landings, renames, deletions and restarts, the files in OUT agree 
         Downtime.all[if step is :restart or rng.below(4) == 0 { 1 + rng.below(3) } else { 0 }]
       interrupt(process, downtime)
       logged_before = refused().size
+      reported_before = if downtime is :stays_up { got_in(process).size } else { 0 }
       act_out(step)
       _ = camp.apply(step)
       if downtime is :stays_up { wait(1s) } else { process = start_watcher() }
@@ -598,8 +599,14 @@ test "through landings, renames, deletions and restarts, the files in OUT agree 
       expect columns("out/refusals.csv", ["file", "line"])[logged_before..].sorted()
         == camp.refused.map(refusal => refusal.text())
       expect_true_overlaps(camp, logged_before)
+      expect got_in(process)[reported_before..] == camp.got_in.map(report_of)
     }
   })
+}
+
+fn report_of(run: model.Logged) -> Text {
+  place = "file=\"{run.file.path()}\" line={run.line} hole=\"{run.row.hole.text()}\""
+  "{place} from_mm={run.row.top()} to_mm={run.row.bottom()}"
 }
 
 // This doesn't say which of two overlapping runs wins, since the order of such changes is lost.
@@ -620,8 +627,22 @@ test "after many changes at once, a run is only left out for one that's in the t
       if is_paused { process.signal(:cont) } else { process = start_watcher() }
       wait(1s)
       expect_runs_accounted_for(camp, logged_before)
+      expect_no_run_missing(camp)
     }
   })
+}
+
+// Each valid run that a file lists is in its hole's table, or overlaps a run that is.
+fn expect_no_run_missing(camp: Camp) {
+  for _, file in camp.files {
+    :rows(rows) = file.contents else continue
+    for row in rows.filter(row => row.core is not :too_much) {
+      expect depths(row.hole.text()).any(run => {
+        ends = run.words().map(word => word.to_int() else panic("depths are numbers"))
+        ends[0] < row.bottom() and row.top() < ends[1]
+      })
+    }
+  }
 }
 
 // Each new overlap in the log names a run in the tables, and each row of each file is in one or the

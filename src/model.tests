@@ -72,6 +72,7 @@ pub data Camp {
   files: Map<Name, File> = Map(),
   accepted: List<Logged> = [],
   refused: List<Refused> = [],  // by the latest step, from the first line down
+  got_in: List<Logged> = [],    // the waiting runs that the latest step let in, in turn
   judged: Map<Name, File> = Map(),
   time: Int = 0,
 }
@@ -80,8 +81,10 @@ pub data Camp {
 pub fn Camp.apply(edit self, step: Step) -> Name? {
   @time += 1
   @refused.clear()
-  landed = try @change_files(step)
-  @judge(landed)
+  @got_in.clear()
+  landed = @change_files(step)
+  if landed is some(name) { @judge(name) }
+  @let_waiting_runs_in()
   landed
 }
 
@@ -135,6 +138,19 @@ fn Camp.judge(edit self, name: Name) {
   }
 
   @refused.sort_by(refusal => refusal.line else 0)
+}
+
+// Every valid row of every file has another try. One that's accepted is in its own way.
+fn Camp.let_waiting_runs_in(edit self) {
+  for name in @files.keys().sorted_by(name => (@files[name].time, name.path())) {
+    :rows(rows) = @files[name].contents else continue
+    for at, row in rows {
+      if row.core is :too_much or not @in_the_way_of(row).is_empty() { continue }
+      run = Logged { file: name, line: at + 2, row }
+      @accepted.push(run)
+      @got_in.push(run)
+    }
+  }
 }
 
 pub fn Camp.in_the_way_of(self, row: Row) -> List<Logged> {
