@@ -3,7 +3,7 @@
 import io
 import logging
 import system
-import ./intake { Version }
+import ./tablet { Version }
 
 // Sync tools and editors keep their unfinished files and old versions under such names.
 pub fn is_hidden(path: Str) -> Bool {
@@ -50,6 +50,13 @@ pub fn is_gone(top: io.Folder, file: Str) -> Bool? {
   }
 
   not is_there
+}
+
+// Whether a file is there as this version. It's false too if the file can't be read.
+pub fn has_version(top: io.Folder, file: Str, version: Version) -> Bool {
+  (top.stat(file)?.modified == version.modified and top.read(file) == version.contents) catch _ {
+    false
+  }
 }
 
 pub type Reading = whole(Version) | unfinished | gone | unreadable(reason: Text)

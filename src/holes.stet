@@ -29,6 +29,13 @@ pub fn Hole.is_accepted(self, entry: Entry) -> Bool {
   @entries.get(@entries.partition_point(other => other.run.depths.bottom <= top)) == entry
 }
 
+pub fn Hole.has_room_for(self, depths: Interval) -> Bool {
+  claim result == not @entries.any(other => other.run.depths.overlaps(depths))
+
+  at = @entries.partition_point(other => other.run.depths.bottom <= depths.top)
+  not (@entries.get(at) is some(next) and next.run.depths.overlaps(depths))
+}
+
 // Accepts a run and returns none, or else returns the shallowest accepted run that it overlaps.
 pub fn Hole.offer(edit self, entry: Entry) -> Entry? {
   claim if result is some(earlier) {

@@ -6,13 +6,11 @@ import system { FileTime }
 import ./holes { Entry }
 import ./ledger { Ledger, Overlap }
 import ./refusals { Refusal }
-import ./tablet { BadFile, BadRow }
-
-// A file as it landed.
-pub data Version { contents: List<u8>, modified: FileTime }
+import ./tablet { BadFile, BadRow, Version }
+import ./waitlist { Waitlist }
 
 // Tells one version from another. The time is included so that saving a file again, even with the
-// same contents, gives its refused runs another try. It's none if the file has to be judged again.
+// same contents, counts as a landing. It's none if the file has to be judged again.
 data Stamp { sha256: Text, modified: FileTime? }
 
 fn Stamp.of(version: Version) -> Stamp {
@@ -22,6 +20,7 @@ fn Stamp.of(version: Version) -> Stamp {
 pub type Intake {
   pub readonly ledger: Ledger = Ledger.new(),
   stamps: Map<Text, Stamp> = Map(),  // the latest version of each file that has been judged
+  waiting: Waitlist = Waitlist.new(),
 }
 
 // What some files did, which hasn't been written out yet.
@@ -29,9 +28,12 @@ pub data Outcome {
   files: List<Text> = [],    // the files whose runs were replaced
   holes: Set<Text> = Set(),  // the holes whose tables may have changed
   refused: List<Refusal> = [],
+  got_in: List<Entry> = [],  // the waiting runs that were accepted
 }
 
-pub fn Outcome.is_empty(self) -> Bool { @files.is_empty() and @refused.is_empty() }
+pub fn Outcome.is_empty(self) -> Bool {
+  @files.is_empty() and @refused.is_empty() and @got_in.is_empty()
+}
 
 // The files whose runs got another file's refused.
 pub fn Outcome.files_in_the_way(self) -> Set<Text> {
@@ -62,7 +64,7 @@ pub fn Outcome.files_to_retry(self, book: Ledger) -> Set<Text> {
 
 // Adds what some more files did. If one's runs were judged again, only its new refusals count.
 pub fn Outcome.merge(edit self, later: Outcome) {
-  claim @files == old @files + later.files
+  claim @files == old @files + later.files and @got_in == old @got_in + later.got_in
   claim @holes.has_all(old @holes) and @holes.has_all(later.holes)
   claim every refusal: Refusal {
     is_kept = (old @refused).has(refusal) and not later.files.has(refusal.file())
@@ -73,6 +75,7 @@ pub fn Outcome.merge(edit self, later: Outcome) {
   @refused.retain(refusal => not judged_again.has(refusal.file()))
   @refused.extend(later.refused)
   @files.extend(later.files)
+  @got_in.extend(later.got_in)
   @holes.add_all(later.holes)
 }
 
@@ -81,7 +84,9 @@ pub fn Intake.new() -> Intake { Intake {} }
 // Whether writing this out shows all that has changed from one ledger to the other.
 pub spec fn Outcome.covers(self, before: Ledger, after: Ledger) -> Bool {
   every entry: Entry {
-    if before.has(entry) != after.has(entry) { @holes.has(entry.run.hole) and @files.size > 0 }
+    if before.has(entry) != after.has(entry) {
+      @holes.has(entry.run.hole) and @files.size + @got_in.size > 0
+    }
   }
 }
 
@@ -110,7 +115,20 @@ pub fn Intake.receive(
   // A version is judged once.
   claim @has_judged(file, version)
   claim if not is_new {
-    identical(self, old self) and identical(outcome, old outcome)
+    identical(@ledger, old @ledger) and @stamps == old @stamps and identical(outcome, old outcome)
+  }
+
+  // Whether or not it's new, the file's waiting runs are those that it lists and that aren't
+  // accepted. No other file's change.
+  claim every entry: Entry {
+    @waiting.has(entry)
+      == if entry.file == file {
+        tablet.parse(file, version.contents) returns sheet
+          and sheet.entries.has(entry)
+          and not @ledger.has(entry)
+      } else {
+        (old @waiting).has(entry)
+      }
   }
 
   // A file that makes no sense is refused, and changes no run.
@@ -147,16 +165,33 @@ pub fn Intake.receive(
   claim (old outcome).refused.is_prefix_of(outcome.refused)
 
   stamp = Stamp.of(version)
-  if @stamps.get(file) == stamp { return }
+  has_landed = @stamps.get(file) != stamp
   @stamps[file] = stamp
 
   sheet = tablet.parse(file, version.contents) catch e {
-    outcome.refused.push(:bad_file(file, e.reason))
+    if has_landed { outcome.refused.push(:bad_file(file, e.reason)) }
+    @waiting.set(file, version, [])
     return
   }
 
-  overlaps = @take_runs(file, sheet.entries, edit outcome.holes, is_gone)
-  outcome.add(file, sheet.bad_rows, overlaps)
+  if has_landed {
+    overlaps = @take_runs(file, sheet.entries, edit outcome.holes, is_gone)
+    outcome.add(file, sheet.bad_rows, overlaps)
+  }
+
+  @waiting.set(file, version, sheet.entries.filter(entry => not @ledger.is_accepted(entry)))
+}
+
+// Accepts the waiting runs that there's room for. `is_current` says whether a file is still in the
+// drop folder as that version. If it isn't, its runs don't wait until it's received again.
+pub fn Intake.let_waiting_runs_in(edit self, is_current: fn(Str, Version) -> Bool) -> Outcome {
+  claim result.covers(old @ledger, @ledger)
+  claim every entry: Entry {
+    @ledger.has(entry) == ((old @ledger).has(entry) or result.got_in.has(entry))
+  }
+
+  got_in = @waiting.let_in(edit @ledger, is_current)
+  Outcome { holes: Set.of(got_in.map(entry => entry.run.hole)), got_in }
 }
 
 // Replaces a file's runs, and adds the holes that this touches to `holes`.
@@ -255,6 +290,7 @@ pub fn Intake.forget_gone(edit self, is_gone: fn(Str) -> Bool) {
   claim identical(@ledger, old @ledger)
 
   @stamps.retain((file, _) => @ledger.has_file(file) or not is_gone(file))
+  @waiting.keep_files(file => @stamps.has(file))
 }
 
 // The other files that are in this one's way, and that last had the same contents as it has.

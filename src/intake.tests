@@ -6,6 +6,7 @@ fn Intake.land(edit self, file: Str, contents: Str, second: Int = 0, gone: [Str]
   var outcome = Outcome {}
   version = Version { contents: contents.bytes, modified: FileTime.from_seconds(second) }
   @receive(file, version, edit outcome, other => gone.has(other))
+  outcome.merge(@let_waiting_runs_in((other, _) => not gone.has(other)))
   outcome
 }
 
@@ -20,12 +21,12 @@ test "a version is judged once, and new contents count even if the time is the s
   expect state.land("a", tablet_file(["B,0,10,0,"])).holes == Set.of(["A", "B"])
 }
 
-test "a refused run stays out until its own file is saved again" {
+test "a refused run gets in once there's room, without its file being saved again" {
   var state = Intake.new()
   _ = state.land("a", tablet_file(["A,0,100,0,"]))
   _ = state.land("b", tablet_file(["A,10,20,0,"]))
-  _ = state.land("a", tablet_file(["A,0,10,0,"]))
-  expect state.files_in("A") == ["a"]
+  expect state.land("a", tablet_file(["A,0,10,0,"])).got_in.size == 1
+  expect state.files_in("A") == ["a", "b"]
   expect state.land("b", tablet_file(["A,10,20,0,"]), second: 1).refused.is_empty()
   expect state.files_in("A") == ["a", "b"]
 }
@@ -57,7 +58,7 @@ test "a renamed file keeps its runs even if a deleted twin has some too" {
   contents = tablet_file(["A,0,10,0,", "A,10,20,0,"])
   _ = state.land("typo", tablet_file(["A,10,20,0,"]))
   _ = state.land("a", contents)
-  _ = state.land("typo", tablet_file([]))
+  _ = state.land("typo", tablet_file([]), gone: ["a"])
   _ = state.land("b", contents)
   expect state.files_in("A") == ["a", "b"]
   expect state.land("c", contents, gone: ["a", "b"]).refused.is_empty()
@@ -110,6 +111,8 @@ fn expect_agreement(steps: [Step]) {
 
     expect outcome.refused.map(place_of).sorted_by(place => place.1 else 0)
       == camp.refused.map(refusal => (refusal.file.path(), refusal.line))
+    expect outcome.got_in.map(entry => (copy entry.file, Int(entry.line)))
+      == camp.got_in.map(run => (run.file.path(), run.line))
   }
 }
 
@@ -123,6 +126,8 @@ fn Intake.read(edit self, camp: Camp, names: [Name], edit outcome: Outcome) {
     version = Version { contents: file.contents.text().into_bytes(), modified }
     @receive(name.path(), version, edit outcome, other => not present.has(other))
   }
+
+  outcome.merge(@let_waiting_runs_in((file, _) => present.has(file)))
 }
 
 fn Intake.runs_in(self, name: HoleName) -> List<(Text, Int, Int, Int, Int)> {

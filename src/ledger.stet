@@ -44,6 +44,13 @@ pub spec fn Ledger.bears_out(self, overlap: Overlap) -> Bool {
     and overlap.earlier.run.depths.overlaps(overlap.refused.run.depths)
 }
 
+// Whether some accepted run shares a millimetre with this one.
+pub spec fn Ledger.blocks(self, run: Run) -> Bool {
+  any other: Entry {
+    @has(other) and other.run.hole == run.hole and other.run.depths.overlaps(run.depths)
+  }
+}
+
 // Whether each run that a file has is one of these.
 pub spec fn Ledger.has_only(self, file: Str, entries: [Entry]) -> Bool {
   every entry: Entry {
@@ -76,6 +83,13 @@ pub fn Ledger.is_accepted(self, entry: Entry) -> Bool {
   claim result == @has(entry)
 
   @holes.get(entry.run.hole) is some(hole) and hole.is_accepted(entry)
+}
+
+pub fn Ledger.has_room_for(self, run: Run) -> Bool {
+  claim result == not @blocks(run)
+
+  hole = @holes.get(run.hole) else return true
+  hole.has_room_for(run.depths)
 }
 
 pub fn Ledger.has_file(self, file: Str) -> Bool { @holes_by_file.has(file) }

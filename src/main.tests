@@ -268,9 +268,7 @@ test "a stalled sync holds up the refusal of a run in its way for just five seco
   })
 }
 
-// See the open questions in NOTES.md.
-test "a correction wins over a backup, whose withdrawn runs only count if both land together"
-    with scenarios {
+test "a correction wins over a backup, which brings back a run that was removed" with scenarios {
   with_machine(() => {
     sync("rig1/a.csv", ["A,0,30000,0,", "TYPO,0,10,0,"])
     _ = catch_up()
@@ -279,7 +277,7 @@ test "a correction wins over a backup, whose withdrawn runs only count if both l
     if land_together { wait(1m) } else { _ = catch_up() }
     sync("rig1/a.csv", ["A,0,3000,0,"])
     _ = catch_up()
-    expect depths("A") == ["0 3000"] and depths("TYPO").size == Int(land_together)
+    expect depths("A") == ["0 3000"] and depths("TYPO") == ["0 10"]
   })
 }
 
@@ -344,13 +342,15 @@ test "a refused file that gets in under another name can be renamed back, and th
     with scenarios {
   with_machine(() => {
     _ = start_watcher()
-    for (file, row) in [("typo", "A,0,15,0,"), ("a", "A,10,20,0,"), ("typo", "A,0,10,0,")] {
-      sync("rig1/{file}.csv", [row])
-      wait(1s)
-    }
+    land("typo", ["A,0,15,0,"])
+    land("a", ["A,10,20,0,"])
 
-    for (from, to) in [("a", "b"), ("b", "a")] {
-      rename("rig1/{from}.csv", "rig1/{to}.csv")
+    // If it were there when the typo is mended, it would get in under its own name.
+    rename("rig1/a.csv", "rig1/.aside")
+    land("typo", ["A,0,10,0,"])
+
+    for (from, to) in [(".aside", "b"), ("b.csv", "a")] {
+      rename("rig1/{from}", "rig1/{to}.csv")
       wait(1s)
       expect columns("out/holes/A.csv", ["file"]) == ["rig1/typo.csv", "rig1/{to}.csv"]
     }

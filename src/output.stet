@@ -2,7 +2,7 @@
 // the tables are made from it.
 import io
 import logging
-import ./holes { Hole }
+import ./holes { Entry, Hole }
 import ./intake { Intake, Outcome }
 import ./refusals { Refusal }
 import ./tables
@@ -43,11 +43,13 @@ pub fn Output.load(self) -> Intake {
 
 // Saving the ledger is the step that counts. After a crash before it, the files are judged again.
 // After a crash behind it, `load` writes the tables. So what `load` couldn't make up for comes
-// first: logging the refusals, and removing the tables of holes that the ledger no longer has.
+// first: logging the refusals and the runs that got in, and removing the tables of holes that the
+// ledger no longer has.
 pub fn Output.publish(self, state: Intake, outcome: Outcome) {
   claim before Output.save_ledger(_, saved) {
     identical(saved, state)
       and (outcome.refused.is_empty() or Output.log_refusals(_, outcome.refused) returned _)
+      and (every entry in outcome.got_in { log_got_in(entry) returned _ })
       and every name in outcome.holes {
         if state.ledger.holes.get(name) is some(hole) and hole.entries.is_empty() {
           io.remove(@table_path(name), _) returned _
@@ -67,7 +69,7 @@ pub fn Output.publish(self, state: Intake, outcome: Outcome) {
   // No table shows a run that a crash could still take back.
   claim before Output.write_table(_, _, _) { Output.save_ledger returned _ }
 
-  claim if succeeds and outcome.files.size + outcome.refused.size > 0 {
+  claim if succeeds and outcome.files.size + outcome.refused.size + outcome.got_in.size > 0 {
     Output.save_ledger returned _ and every name in outcome.holes {
       if state.ledger.holes.get(name) is some(hole) and not hole.entries.is_empty() {
         Output.write_table(_, name, hole) returned _
@@ -77,6 +79,7 @@ pub fn Output.publish(self, state: Intake, outcome: Outcome) {
 
   if outcome.is_empty() { return }
   if not outcome.refused.is_empty() { @log_refusals(outcome.refused) }
+  for entry in outcome.got_in { log_got_in(entry) }
 
   for name in outcome.holes {
     if state.ledger.holes[name].entries.is_empty() { io.remove(@table_path(name)) }
@@ -105,6 +108,16 @@ fn Output.log_refusals(self, refused: [Refusal]) {
   for refusal in refused { refusal.log() }
   rows = refusals.csv_rows(refused, Clock.now())
   io.append_lines(@log_path(), rows, header: refusals.csv_header())
+}
+
+fn log_got_in(entry: Entry) {
+  logging.info("run got in", [
+    ("file", "{entry.file}"),
+    ("line", "{entry.line}"),
+    ("hole", "{entry.run.hole}"),
+    ("from_mm", "{entry.run.depths.top}"),
+    ("to_mm", "{entry.run.depths.bottom}"),
+  ])
 }
 
 fn Output.save_ledger(self, state: Intake) {

@@ -1,5 +1,6 @@
 // Reads a tablet's file, which is CSV with a row for each run.
 import csv
+import system { FileTime }
 import unicode
 import ./holes { Entry }
 import ./runs { Interval, Millimetres, Run }
@@ -8,6 +9,9 @@ import ./runs { Interval, Millimetres, Run }
 const max_hole_bytes = 80
 
 const piece_separators = ascii_set(" ;")
+
+// A file as it landed.
+pub data Version { contents: List<u8>, modified: FileTime }
 
 pub table Problem | message: LogLine {
   cell_count      | "the row doesn't have one cell for each column"

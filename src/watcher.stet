@@ -113,7 +113,21 @@ fn Watcher.take_in(edit self) {
     outcome.merge(@judge_arrivals())
   }
 
+  outcome.merge(@let_waiting_runs_in())
   @out.publish(@state, outcome)
+}
+
+fn Watcher.let_waiting_runs_in(edit self) -> Outcome {
+  claim if succeeds { result.covers(old @state.ledger, @state.ledger) }
+
+  top = io.Folder.open_to_read(@drop)
+  @state.let_waiting_runs_in((file, version) => {
+    // The file may have gone, or have changed before the watcher has heard of it. It's read again,
+    // so that its runs go on waiting if this was only a passing error.
+    is_current = drop_folder.has_version(top, file, version)
+    if not is_current and not @unreadable.has(file) { @arrivals.add(file) }
+    is_current
+  })
 }
 
 fn Watcher.grace_for(self, outcome: Outcome) -> Duration {

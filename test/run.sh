@@ -65,7 +65,7 @@ echo A,3000,5000,0, >&3
 exec 3>&-
 wait_for has_depths A '0,3000 3000,5000 6000,9000'
 
-# Touching a file gives its refused run another try. It now clears the run above, but it
+# Touching a file has its refused run judged and logged again. It now clears the run above, but it
 # can't displace the one below it in its own file.
 touch drop/rig3/b.csv
 wait_for grep -q ',rig3/b.csv,2,A,5999,9000,.*,6000,9000,rig3/b.csv,3$' out/refusals.csv

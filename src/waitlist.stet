@@ -1,0 +1,147 @@
+// The runs that were refused only for an overlap, and that wait for room. They aren't saved, since
+// each start reads every file, and they're the runs there that the ledger doesn't have.
+import ./holes { Entry }
+import ./ledger { Ledger }
+import ./tablet { Version }
+
+// A file's waiting runs, from the first line down, and the version that lists them.
+data Listing { version: Version, entries: List<Entry> }
+
+pub type Waitlist { files: Map<Text, Listing> = Map() }
+  claim every file, listing in @files {
+    every entry in listing.entries { entry.file == file }
+  }
+
+pub fn Waitlist.new() -> Waitlist { Waitlist {} }
+
+pub spec fn Waitlist.has(self, entry: Entry) -> Bool {
+  @files.get(entry.file) is some(listing) and listing.entries.has(entry)
+}
+
+// Replaces a file's waiting runs.
+pub fn Waitlist.set(edit self, file: Str, version: Version, take entries: List<Entry>) {
+  require every entry in entries { entry.file == file }
+
+  claim every entry: Entry {
+    @has(entry) == if entry.file == file { (old entries).has(entry) } else { (old self).has(entry) }
+  }
+
+  if entries.is_empty() {
+    _ = @files.swap_remove(file)
+  } else {
+    @files[file] = Listing { version, entries }
+  }
+}
+
+pub fn Waitlist.keep_files(edit self, is_kept: fn(Str) -> Bool) {
+  @files.retain((file, _) => is_kept(file))
+}
+
+// Accepts the runs that there's room for, and returns them. `is_current` says whether a file is
+// still in the drop folder as that version. If it isn't, its runs stop waiting.
+pub fn Waitlist.let_in(
+  edit self,
+  edit book: Ledger,
+  is_current: fn(Str, Version) -> Bool,
+) -> List<Entry> {
+  // No run is pushed out, and none gets in but a waiting one whose file was found unchanged.
+  claim every entry: Entry {
+    book.has(entry) == ((old book).has(entry) or result.has(entry))
+  }
+
+  claim every entry in result {
+    (old self).has(entry) and is_unchanged(entry.file, _, _) returned true
+  }
+
+  // Each other run goes on waiting unless its file has changed, and there's no room for it.
+  claim every entry: Entry {
+    if (old self).has(entry) {
+      result.has(entry) or @has(entry) or is_unchanged(entry.file, _, _) returned false
+    }
+  }
+
+  claim every entry: Entry {
+    if @has(entry) { (old self).has(entry) and book.blocks(entry.run) }
+  }
+
+  in_turn = @files_with_room(book)
+  var got_in = List<Entry>()
+  for at, file in in_turn {
+    invariant every entry: Entry {
+      book.has(entry) == ((old book).has(entry) or got_in.has(entry))
+    }
+
+    invariant every entry in got_in {
+      (old self).has(entry) and is_unchanged(entry.file, _, _) returned true
+    }
+
+    invariant every entry: Entry {
+      if (old self).has(entry) {
+        got_in.has(entry) or @has(entry) or is_unchanged(entry.file, _, _) returned false
+      }
+    }
+
+    invariant every entry: Entry {
+      if @has(entry) {
+        (old self).has(entry) and (book.blocks(entry.run) or in_turn[at..].has(entry.file))
+      }
+    }
+
+    // An older file may have taken the room, which saves reading this one.
+    if not has_room(@files[file].entries, book) { continue }
+    Listing { version, entries } = @files.swap_remove(file) else panic("it was just looked at")
+    if not is_unchanged(file, version, is_current) { continue }
+    (accepted, left) = offer_each(entries, edit book)
+    got_in.append(accepted)
+    @set(file, version, left)
+  }
+
+  got_in
+}
+
+// Offers each run in turn, and returns those that are accepted and those that aren't.
+fn offer_each(entries: [Entry], edit book: Ledger) -> (List<Entry>, List<Entry>) {
+  claim every entry: Entry {
+    book.has(entry) == ((old book).has(entry) or result.0.has(entry))
+  }
+
+  claim every entry: Entry {
+    entries.has(entry) == (result.0.has(entry) or result.1.has(entry))
+  }
+
+  claim every entry in result.1 { book.blocks(entry.run) }
+
+  var accepted = List<Entry>(), left = List<Entry>()
+  for entry in entries {
+    if book.offer(entry) is none { accepted.push(entry) } else { left.push(entry) }
+  }
+
+  (accepted, left)
+}
+
+// The oldest file comes first, and then they go by path.
+fn Waitlist.files_with_room(self, book: Ledger) -> List<Text> {
+  claim every entry: Entry {
+    if @has(entry) { book.blocks(entry.run) or result.has(entry.file) }
+  }
+
+  var files = List<Text>()
+  for file, listing in @files {
+    invariant every name, other in @files {
+      _rest.has(name) or files.has(name) or every entry in other.entries { book.blocks(entry.run) }
+    }
+
+    if has_room(listing.entries, book) { files.push(file) }
+  }
+
+  files.sorted_by(file => (@files[file].version.modified, file[..]))
+}
+
+fn has_room(entries: [Entry], book: Ledger) -> Bool {
+  entries.any(entry => book.has_room_for(entry.run))
+}
+
+// A claim can't speak of a callback's answers, so it speaks of this function's.
+fn is_unchanged(file: Str, version: Version, is_current: fn(Str, Version) -> Bool) -> Bool {
+  is_current(file, version)
+}
