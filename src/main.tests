@@ -4,6 +4,7 @@ import file_details
 import io
 import random
 import sim
+import system
 import tasks
 import server/scenarios {
   CommandResult, HostProcess, main_host, power_loss, set_disk_fault, read_file, remove_file,
@@ -807,5 +808,156 @@ test "the rows of a file that has just landed go ahead of a waiting run" with sc
     expect sources() == ["0 3000 rig1/a.csv 2", "3000 5000 rig1/a.csv 3"] and refused().size == 1
     land("a", [run_a])
     expect sources() == ["0 3000 rig1/a.csv 2", "3000 6000 rig1/b.csv 2"] and refused().size == 1
+  })
+}
+
+fn set_modified(path: Path, second: Int) {
+  time = system.FileTime.from_seconds(second)
+  act(() => file_details.set_times(path, time, time))
+}
+
+test "waiting runs go by their files' times and then paths, and not by when they landed"
+    with scenarios {
+  with_machine(() => {
+    process = start_watcher()
+    land("typo", ["H,0,9000,0,"])
+    (seconds, winner) = each(([1, 2, 3], "c"), ([3, 2, 1], "b"), ([2, 2, 2], "a"), ([1, 2, 1], "b"))
+    for at, name in ["c", "a", "b"] {
+      sync(".upload", [run_b])
+      set_modified("drop/.upload", seconds[at])
+      rename(".upload", "rig1/{name}.csv")
+      wait(1s)
+    }
+
+    if each(false, true) {
+      interrupt(process, :stopped)
+      _ = start_watcher()
+    }
+
+    land("typo", [])
+    expect sources() == ["3000 6000 rig1/{winner}.csv 2"] and refused().size == 3
+  })
+}
+
+// The program wrote this before runs could wait. It had refused both of day1.csv's runs, and
+// today.csv has since dropped the first.
+const old_ledger = `{"accepted":[{"run":{"hole":"H","depths":{"top":3000,"bottom":6000},`
+  + `"recovered":2900,"sound":2000},"file":"rig1/today.csv","line":2}],"stamps":{"rig1/day1.csv":`
+  + `{"sha256":"e97876e1e59e7becb7d7fdd3bea0b6b66f3bc252b35e21790a44b1cbb0e3a25e",`
+  + `"modified":"1700000000000000000"}}}`
+
+test "a run that a ledger from before waiting left out gets in at the start" with scenarios {
+  with_machine(() => {
+    sync("rig1/day1.csv", [run_a, run_b])
+    set_modified("drop/rig1/day1.csv", 1_700_000_000)
+    write_file("out/ledger.json", old_ledger)
+    report = `info: run got in file="rig1/day1.csv" line=2 hole="H" from_mm=0 to_mm=3000`
+    expect catch_up() == "{watching}{report}\n"
+    expect catch_up() == watching
+    expect sources() == ["0 3000 rig1/day1.csv 2", "3000 6000 rig1/today.csv 2"]
+    expect refused().is_empty()
+  })
+}
+
+type Absence = moved_out | folder_moved_out | unreadable | folder_unreadable
+
+test "a run doesn't get in while its file is away or unreadable, and does once it's back"
+    with scenarios {
+  with_machine(() => {
+    process = start_watcher()
+    land("typo", ["H,0,6000,0,"])
+    sync("rig2/b.csv", [run_b, run_c])
+    wait(1s)
+    absence = each(Absence.all)
+    match absence {
+      :moved_out => rename("rig2/b.csv", ".away")
+      :folder_moved_out => rename("rig2", ".away")
+      :unreadable => set_mode("drop/rig2/b.csv", 0)
+      :folder_unreadable => set_mode("drop/rig2", 0)
+    }
+
+    wait(1s)
+    land("typo", [run_a])
+    expect depths("H") == ["0 3000", "6000 9000"]
+    expect refused().size == if absence is :unreadable | :folder_unreadable { 2 } else { 1 }
+    if each(false, true) {
+      interrupt(process, :stopped)
+      _ = start_watcher()
+    }
+
+    logged = refused()
+    match absence {
+      :moved_out => rename(".away", "rig2/b.csv")
+      :folder_moved_out => rename(".away", "rig2")
+      :unreadable => set_mode("drop/rig2/b.csv", 0o644)
+      :folder_unreadable => set_mode("drop/rig2", 0o755)
+    }
+
+    wait(1s)
+    expect depths("H") == ["0 3000", "3000 6000", "6000 9000"] and refused() == logged
+  })
+}
+
+test "a run doesn't get in from a version that's being written over" with scenarios {
+  with_machine(() => {
+    process = start_watcher()
+    land_typo_and_next_day()
+    act(() => {
+      file = io.open_to_write("drop/rig1/tue.csv")
+      file.resize(0)
+      land("mon", [run_a, run_b])
+      expect depths("H") == ["0 3000", "3000 6000"]
+      file.add(tablet_file(["H,6000,8000,0,"]))
+    })
+
+    wait(1s)
+    expect depths("H") == ["0 3000", "3000 6000", "6000 8000"] and got_in(process).is_empty()
+  })
+}
+
+test "a file that's held open doesn't keep its waiting runs out" with scenarios {
+  with_machine(() => {
+    _ = start_watcher()
+    land_typo_and_next_day()
+    act(() => {
+      _file = io.open_to_write("drop/rig1/tue.csv")
+      land("mon", [run_a, run_b])
+      expect depths("H").size == 4
+    })
+  })
+}
+
+test "a waiting run gets in despite a crash, a power cut or a failing disk" with scenarios {
+  with_machine(() => {
+    first = start_watcher()
+    land_typo_and_next_day()
+    interrupt(first, :stopped)
+    land("mon", [run_a, run_b])
+    act(() => io.sync_tree("drop"))
+
+    simulate(() => {
+      process = start_watcher()
+      process.signal(:kill)
+      _ = process.wait_for_exit(1m)
+    })
+
+    _ = catch_up()
+    power_loss()
+    expect depths("H") == ["0 3000", "3000 6000", "6000 9000", "9000 12000"]
+  })
+}
+
+test "a disk error that passes doesn't stop a run waiting" with scenarios {
+  sim.set_max_delay(10ms)  // Otherwise the watcher can be held up for longer than this waits.
+  with_machine(() => {
+    process = start_watcher()
+    land_typo_and_next_day()
+    act(() => io.sync_tree("drop"))
+    simulate(() => land("mon", [run_a, run_b]))
+    if process.wait_for_exit(1s) is not none { _ = start_watcher() }
+
+    // A power cut may have undone the correction.
+    land("mon", [run_a, run_b])
+    expect depths("H") == ["0 3000", "3000 6000", "6000 9000", "9000 12000"]
   })
 }
