@@ -961,3 +961,38 @@ test "a disk error that passes doesn't stop a run waiting" with scenarios {
     expect depths("H") == ["0 3000", "3000 6000", "6000 9000", "9000 12000"]
   })
 }
+
+fn delete(name: Str) {
+  remove_file("drop/rig1/{name}.csv")
+  wait(1s)
+}
+
+test "a file that's renamed and added to takes over its runs, and can be corrected" with scenarios {
+  with_machine(() => {
+    _ = start_watcher()
+    land("today", [run_a])
+    delete("today")
+    land("day1", [run_a, run_b])
+    expect sources() == ["0 3000 rig1/day1.csv 2", "3000 6000 rig1/day1.csv 3"]
+    land("day1", ["H,0,3000,2500,1000", run_b])
+    table = read_file("out/holes/H.csv") else ""
+    expect table.lines()[1] == "0,3000,2500,1000,83.3,33.3,83.3,33.3,rig1/day1.csv,2"
+    expect refused().is_empty()
+  })
+}
+
+test "a gone file's other runs stay in the way, until a header is saved under its name"
+    with scenarios {
+  with_machine(() => {
+    _ = start_watcher()
+    land("old", [run_a, run_b, run_c])
+    delete("old")
+    land("new", [run_a, "H,3000,6000,2500,1000"])
+    expect sources()
+      == ["0 3000 rig1/new.csv 2", "3000 6000 rig1/old.csv 3", "6000 9000 rig1/old.csv 4"]
+    land("old", [])
+    expect sources() == ["0 3000 rig1/new.csv 2", "3000 6000 rig1/new.csv 3"]
+    expect columns("out/refusals.csv", ["file", "line", "overlaps_file", "overlaps_line"])
+      == ["rig1/new.csv 3 rig1/old.csv 3"]
+  })
+}
