@@ -585,8 +585,8 @@ test "through landings, renames, deletions and restarts, the files in OUT agree 
       interrupt(process, downtime)
       logged_before = refused().size
       reported_before = if downtime is :stays_up { got_in(process).size } else { 0 }
-      act_out(step)
       _ = camp.apply(step)
+      act_out(step, camp)
       if downtime is :stays_up { wait(1s) } else { process = start_watcher() }
 
       for hole in HoleName.all {
@@ -606,8 +606,8 @@ test "through landings, renames, deletions and restarts, the files in OUT agree 
 }
 
 fn report_of(run: model.Logged) -> Text {
-  place = "file=\"{run.file.path()}\" line={run.line} hole=\"{run.row.hole.text()}\""
-  "{place} from_mm={run.row.top()} to_mm={run.row.bottom()}"
+  source = "file=\"{run.file.path()}\" line={run.line} hole=\"{run.row.hole.text()}\""
+  "{source} from_mm={run.row.top()} to_mm={run.row.bottom()}"
 }
 
 // This doesn't say which of two overlapping runs wins, since the order of such changes is lost.
@@ -619,16 +619,25 @@ test "after many changes at once, a run is only left out for one that's in the t
       is_paused = rng.below(2) == 0
       if is_paused { process.signal(:stop) } else { interrupt(process, :stopped) }
       logged_before = refused().size
+      runs_before = accepted_runs()
+      var landed = Set<Name>()
       for step in burst {
         wait(1s)
-        act_out(step)
-        _ = camp.apply(step)
+        if camp.apply(step) is some(name) { _ = landed.add(name) }
+        act_out(step, camp)
       }
 
       if is_paused { process.signal(:cont) } else { process = start_watcher() }
       wait(1s)
       expect_runs_accounted_for(camp, logged_before)
       expect_no_run_missing(camp)
+
+      // A file that's still there as it was has lost no run to another.
+      for name in camp.files.keys().filter(name => not landed.has(name)) {
+        for run in runs_before.filter(run => run.starts_with(name.path())) {
+          expect accepted_runs().has(run)
+        }
+      }
     }
   })
 }
@@ -646,17 +655,22 @@ fn expect_no_run_missing(camp: Camp) {
   }
 }
 
+const place_columns: List<Str> = ["file", "line", "from_mm", "to_mm"]
+
+fn accepted_runs() -> List<Text> {
+  HoleName.all.flat_map(hole => columns("out/holes/{hole.text()}.csv", place_columns))
+}
+
 // Each new overlap in the log names a run in the tables, and each row of each file is in one or the
 // other.
 fn expect_runs_accounted_for(camp: Camp, first: Int) {
-  place: List<Str> = ["file", "line", "from_mm", "to_mm"]
-  accepted = HoleName.all.flat_map(hole => columns("out/holes/{hole.text()}.csv", place))
+  accepted = accepted_runs()
   other: List<Str> = ["overlaps_file", "overlaps_line", "overlaps_from_mm", "overlaps_to_mm"]
   for run in columns("out/refusals.csv", other)[first..] {
     expect run.is_empty() or accepted.has(run)
   }
 
-  logged = columns("out/refusals.csv", place)
+  logged = columns("out/refusals.csv", place_columns)
   for name, file in camp.files {
     :rows(rows) = file.contents else continue
     for at, row in rows {
@@ -680,13 +694,18 @@ fn interrupt(process: HostProcess, downtime: Downtime) {
   _ = process.wait_for_exit(1s)
 }
 
-fn act_out(step: Step) {
+// The model has already taken the step.
+fn act_out(step: Step, camp: Camp) {
   match step {
     :save(name, contents) => write_file("drop/{name.path()}", contents.text())
     :duplicate(from, to) => save_again(from, to)
     :touch(name) => save_again(name, name)
     :rename(from, to) => if from != to and read_file("drop/{from.path()}") is not none {
       rename(from.path(), to.path())
+    }
+    :rename_and_edit(from, to, _, _) => if read_file("drop/{from.path()}") is not none {
+      remove_file("drop/{from.path()}")
+      write_file("drop/{to.path()}", camp.files[to].contents.text())
     }
     :delete(name) => remove_file("drop/{name.path()}")
     :restart => {}

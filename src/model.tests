@@ -19,6 +19,7 @@ pub type Step =
   | duplicate(from: Name, to: Name)
   | touch(Name)
   | rename(from: Name, to: Name)
+  | rename_and_edit(from: Name, to: Name, first: Row, dropped: Place)
   | delete(Name)
   | restart
 
@@ -54,6 +55,15 @@ pub fn Contents.text(self) -> Text {
   :rows(rows) = self else return "nonsense"
   lines = rows.map(row => row.text())
   tablet_file(lines.map(line => line[..]))
+}
+
+// Drops the row at some position, if there is one, and puts a new row above the rest.
+fn Contents.edited(self, first: Row, dropped: Place) -> Contents {
+  :rows(rows) = self else return :rows([first])
+  var left = copy rows[..]
+  if dropped < left.size { _ = left.remove(dropped) }
+  left.insert(0, first)
+  :rows(left)
 }
 
 // Each write has a time of its own, which a rename keeps.
@@ -94,6 +104,10 @@ fn Camp.change_files(edit self, step: Step) -> Name? {
     :duplicate(from, to) => (to, File { ..try @files.get(from), time: @time })
     :touch(name) => (name, File { ..try @files.get(name), time: @time })
     :rename(from, to) if from != to => (to, try @files.swap_remove(from))
+    :rename_and_edit(from, to, first, dropped) => {
+      file = try @files.swap_remove(from)
+      (to, File { contents: file.contents.edited(first, dropped), time: @time })
+    }
     :delete(name) => {
       _ = @files.swap_remove(name)
       return none
@@ -108,7 +122,7 @@ fn Camp.change_files(edit self, step: Step) -> Name? {
 fn Camp.judge(edit self, name: Name) {
   file = @files[name]
 
-  // It has come back just as it left, and its runs are still under this name.
+  // It has come back just as it left, and all its runs are still under this name.
   if @judged.get(name) == file and @accepted.any(run => run.file == name) { return }
   @judged[name] = file
 
@@ -117,12 +131,12 @@ fn Camp.judge(edit self, name: Name) {
     return
   }
 
-  is_old_name = Name.all.map(
-    other => other == name
-      or (not @files.has(other) and @judged.get(other)?.contents == file.contents)
-  )
-  kept = @accepted.filter(run => is_old_name[Int(run.file)]).map(run => run.row)
-  @accepted.retain(run => not is_old_name[Int(run.file)])
+  // It takes over each run that it lists unchanged, if that run's file is gone.
+  taken = @accepted.filter(run => not @files.has(run.file) and rows.has(run.row))
+  for run in taken { _ = @judged.swap_remove(run.file) }
+
+  kept = (@accepted.filter(run => run.file == name) + taken).map(run => run.row)
+  @accepted.retain(run => run.file != name and not taken.has(run))
 
   for is_kept in [true, false] {
     for at, row in rows {
@@ -185,13 +199,14 @@ pub fn long_story(seed: u64, size: Size) -> List<Step> {
   var rng = random.new(seed), steps = List<Step>()
   for _ in 0..size {
     (name, other) = (Name.all[rng.below(3)], Name.all[rng.below(3)])
-    steps.push(match rng.below(16) {
+    steps.push(match rng.below(19) {
       0..=4 => :save(name, :rows(List.filled_by(rng.below(4), _ => any_row(edit rng))))
       5 => :save(name, :nonsense)
       6 | 7 => :duplicate(name, other)
       8 => :touch(name)
       9..=13 => :rename(name, other)
-      14 => :delete(name)
+      14..=16 => :rename_and_edit(name, other, any_row(edit rng), rng.below(4))
+      17 => :delete(name)
       else => :restart
     })
   }
