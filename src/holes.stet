@@ -22,11 +22,15 @@ pub proof fn depth_is_in_one_run(hole: Hole, depth: Int, i: Size, j: Size) {
   claim i == j
 }
 
-pub fn Hole.is_accepted(self, entry: Entry) -> Bool {
-  claim result == @entries.has(entry)
+// Finds an accepted run, whichever file and line it came from.
+pub fn Hole.find(self, run: Run) -> read Entry? {
+  claim every entry: Entry {
+    (result == entry) == (@entries.has(entry) and entry.run == run)
+  }
 
-  top = entry.run.depths.top
-  @entries.get(@entries.partition_point(other => other.run.depths.bottom <= top)) == entry
+  top = run.depths.top
+  entry = try @entries.get(@entries.partition_point(other => other.run.depths.bottom <= top))
+  if entry.run == run { entry } else { none }
 }
 
 pub fn Hole.has_room_for(self, depths: Interval) -> Bool {

@@ -6,6 +6,7 @@ import system { FileTime }
 import ./holes { Entry }
 import ./ledger { Ledger, Overlap }
 import ./refusals { Refusal }
+import ./runs { Run }
 import ./tablet { BadFile, BadRow, Version }
 import ./waitlist { Waitlist }
 
@@ -144,12 +145,21 @@ pub fn Intake.receive(
       and every row in sheet.bad_rows { outcome.refused.has(:bad_row(file, row)) }
   }
 
-  // No other file gains a run, and only one that had the same contents and is gone can lose one.
+  // No other file gains a run, and one only loses a run if it's gone and this file now has it.
   claim every entry: Entry {
     if entry.file != file and @ledger.has(entry) != (old @ledger).has(entry) {
       (old @ledger).has(entry)
-        and (old @stamps).get(entry.file)?.sha256 == Stamp.of(version).sha256
+        and @ledger.has_run(file, entry.run)
         and has_left(entry.file, _) returned true
+    }
+  }
+
+  // A run that it lists only stays with another file if that one wasn't found to be gone.
+  claim if is_new and tablet.parse(file, version.contents) returns sheet {
+    every entry: Entry {
+      if entry.file != file and @ledger.has(entry) and is_listed(entry.run, sheet.entries) {
+        has_left(entry.file, _) returned false
+      }
     }
   }
 
@@ -215,8 +225,14 @@ fn Intake.take_runs(
   claim every entry: Entry {
     if entry.file != file and @ledger.has(entry) != (old @ledger).has(entry) {
       (old @ledger).has(entry)
-        and (old @stamps).get(entry.file)?.sha256 == (old @stamps).get(file)?.sha256
+        and @ledger.has_run(file, entry.run)
         and has_left(entry.file, _) returned true
+    }
+  }
+
+  claim every entry: Entry {
+    if entry.file != file and @ledger.has(entry) and is_listed(entry.run, entries) {
+      has_left(entry.file, _) returned false
     }
   }
 
@@ -225,43 +241,54 @@ fn Intake.take_runs(
     if @ledger.has(entry) != (old @ledger).has(entry) { holes.has(entry.run.hole) }
   }
 
+  @take_over(file, Set.of(entries.map(entry => entry.run)), is_gone)
   holes.extend(@ledger.holes_of(file))
-  var overlaps = @ledger.replace_file(file, entries)
-
-  // Without this, a renamed file would be refused for overlapping itself under its old name.
-  old_names = @twins_among(overlaps, file).filter(twin => has_left(twin, is_gone))
-  if not old_names.is_empty() {
-    @take_over(old_names, file)
-    holes.extend(@ledger.holes_of(file))
-    overlaps = @ledger.replace_file(file, entries)
-  }
-
+  overlaps = @ledger.replace_file(file, entries)
   holes.extend(@ledger.holes_of(file))
   overlaps
 }
 
+spec fn is_listed(run: Run, entries: [Entry]) -> Bool { entries.any(entry => entry.run == run) }
+
 // A claim can't speak of a callback's answers, so it speaks of this function's.
 fn has_left(file: Str, is_gone: fn(Str) -> Bool) -> Bool { is_gone(file) }
 
-fn Intake.take_over(edit self, old_names: [Text], file: Str) {
-  require not old_names.has(file)
-
+// Gives a file those of these runs whose own files have gone. Without this, a renamed file would be
+// refused for overlapping itself under its old name.
+fn Intake.take_over(edit self, file: Str, runs: Set<Run>, is_gone: fn(Str) -> Bool) {
   claim @stamps.get(file) == (old @stamps).get(file)
   claim every entry: Entry {
-    if entry.file != file {
-      @ledger.has(entry) == ((old @ledger).has(entry) and not old_names.has(entry.file))
+    if (old @ledger).has(entry) and not @ledger.has(entry) {
+      entry.file != file
+        and runs.has(entry.run)
+        and @ledger.has(Entry { ..entry, file })
+        and has_left(entry.file, _) returned true
     }
   }
 
   claim every entry: Entry {
-    if (old @ledger).has(entry) and (entry.file == file or old_names.has(entry.file)) {
-      @ledger.has(Entry { ..entry, file })
+    if entry.file != file and @ledger.has(entry) {
+      (old @ledger).has(entry)
+        and (not runs.has(entry.run) or has_left(entry.file, _) returned false)
     }
   }
 
-  for old_name in old_names {
-    @ledger.rename_file(old_name, file)
-    _ = @stamps.swap_remove(old_name)
+  holders = @ledger.files_with(runs)
+  for other in holders {
+    invariant every entry: Entry {
+      if entry.file != file and @ledger.has(entry) {
+        (old @ledger).has(entry)
+          and (not runs.has(entry.run)
+            or _rest.has(entry.file)
+            or has_left(entry.file, _) returned false)
+      }
+    }
+
+    if other == file or not has_left(other, is_gone) { continue }
+    @ledger.hand_over(other, file, runs)
+
+    // If it comes back, it has to be judged afresh for the loss of these runs to be logged.
+    _ = @stamps.swap_remove(other)
   }
 }
 
@@ -291,17 +318,6 @@ pub fn Intake.forget_gone(edit self, is_gone: fn(Str) -> Bool) {
 
   @stamps.retain((file, _) => @ledger.has_file(file) or not is_gone(file))
   @waiting.keep_files(file => @stamps.has(file))
-}
-
-// The other files that are in this one's way, and that last had the same contents as it has.
-fn Intake.twins_among(self, overlaps: [Overlap], file: Str) -> List<Text> {
-  claim every twin in result {
-    twin != file and @stamps.get(twin)?.sha256 == @stamps.get(file)?.sha256
-  }
-
-  others = Set.of(overlaps.map(overlap => overlap.earlier.file))
-  others.keys()
-    .filter(other => other != file and @stamps.get(other)?.sha256 == @stamps[file].sha256)
 }
 
 data Saved { accepted: List<Entry>, stamps: Map<Text, Stamp> }

@@ -73,6 +73,31 @@ test "neither a copy nor a different file takes over a file's runs" {
   expect state.files_in("A") == ["a"]
 }
 
+test "a run is only taken over if its hole, depths and lengths are all unchanged" {
+  var state = Intake.new()
+  _ = state.land("old", tablet_file(["A,0,1000,900,300 400 50"]))
+  row = each(
+    "B,0,1000,900,700",
+    "A,1,1000,900,700",
+    "A,0,999,900,700",
+    "A,0,1000,901,700",
+    "A,0,1000,900,701",
+    "a,0,1000,900,700",
+  )
+
+  _ = state.land("new", tablet_file([row]), gone: ["old"])
+  expect state.files_in("A") == [if row == "a,0,1000,900,700" { "new" } else { "old" }]
+}
+
+test "a file that comes back as it left is refused for a run that was taken over meanwhile" {
+  var state = Intake.new()
+  contents = tablet_file(["A,0,10,0,", "A,10,20,0,"])
+  _ = state.land("old", contents)
+  _ = state.land("new", tablet_file(["A,0,10,0,"]), gone: ["old"])
+  expect state.land("old", contents).refused.map(place_of) == [("old", 2)]
+  expect state.files_in("A") == ["new", "old"]
+}
+
 test "what's saved reads back, unless it has been edited to break a rule" {
   var state = Intake.new()
   _ = state.land("a", tablet_file(["A,0,1000,900,700", "A,1000,2000,0,"]))

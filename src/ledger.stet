@@ -82,7 +82,33 @@ pub fn Ledger.holes_of(self, file: Str) -> List<Text> {
 pub fn Ledger.is_accepted(self, entry: Entry) -> Bool {
   claim result == @has(entry)
 
-  @holes.get(entry.run.hole) is some(hole) and hole.is_accepted(entry)
+  @find(entry.run) == entry
+}
+
+// Finds an accepted run, whichever file and line it came from.
+fn Ledger.find(self, run: Run) -> read Entry? {
+  claim every entry: Entry { (result == entry) == (@has(entry) and entry.run == run) }
+
+  hole = try @holes.get(run.hole)
+  hole.find(run)
+}
+
+// The files that any of these runs were accepted from.
+pub fn Ledger.files_with(self, runs: Set<Run>) -> Set<Text> {
+  claim every entry: Entry {
+    if @has(entry) and runs.has(entry.run) { result.has(entry.file) }
+  }
+
+  var files = Set<Text>()
+  for run in runs {
+    invariant every entry: Entry {
+      if @has(entry) and runs.has(entry.run) { _rest.has(entry.run) or files.has(entry.file) }
+    }
+
+    if @find(run) is some(entry) { _ = files.add(entry.file) }
+  }
+
+  files
 }
 
 pub fn Ledger.has_room_for(self, run: Run) -> Bool {
@@ -213,18 +239,20 @@ fn Ledger.unchanged_first(self, file: Str, entries: [Entry]) -> List<Entry> {
   entries.sorted_by(entry => not accepted.has(entry.run))
 }
 
-// Gives one file's accepted runs to another.
-pub fn Ledger.rename_file(edit self, old_name: Str, new_name: Str) {
+// Gives one file's accepted runs to another, if they're among `runs`.
+pub fn Ledger.hand_over(edit self, old_name: Str, new_name: Str, runs: Set<Run>) {
   // No run is lost.
   claim every entry: Entry {
-    if entry.file != old_name and (old self).has(entry) { @has(entry) }
+    if (old self).has(entry) {
+      if entry.file == old_name and runs.has(entry.run) {
+        @has(Entry { ..entry, file: new_name })
+      } else {
+        @has(entry)
+      }
+    }
   }
 
-  claim every entry: Entry {
-    if entry.file == old_name and (old self).has(entry) { @has(Entry { ..entry, file: new_name }) }
-  }
-
-  // No run is added, and the old name keeps none.
+  // No run is added, and the old name keeps none of those.
   claim every entry: Entry {
     if @has(entry) {
       (old self).has(entry)
@@ -233,13 +261,14 @@ pub fn Ledger.rename_file(edit self, old_name: Str, new_name: Str) {
   }
 
   claim every entry: Entry {
-    if @has(entry) and old_name != new_name { entry.file != old_name }
+    if @has(entry) and old_name != new_name and runs.has(entry.run) { entry.file != old_name }
   }
 
-  moving = @entries_of(old_name)
+  held = @entries_of(old_name)
   @withdraw(old_name)
-  for entry in moving {
-    if @offer(Entry { ..entry, file: new_name }) is not none { panic("its depths were just freed") }
+  for entry in held {
+    file = if runs.has(entry.run) { new_name } else { old_name }
+    if @offer(Entry { ..entry, file }) is not none { panic("its depths were just freed") }
   }
 }
 

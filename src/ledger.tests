@@ -66,12 +66,12 @@ test "matches a model that marks each millimetre" (landings: List<(Name, List<Ro
   }
 }
 
-test "a rename moves one file's runs in every hole, and adds them to those that the new name has" {
+test "runs are handed over in every hole, and join those that the new name has" {
   var book = Ledger.new()
   _ = book.replace_file("a", [logged("a", "A", 0, 10), logged("a", "B", 0, 10)])
   _ = book.replace_file("b", [logged("b", "A", 10, 20)])
   _ = book.replace_file("c", [logged("c", "A", 20, 30)])
-  book.rename_file("a", "b")
+  book.hand_over("a", "b", Set.of(book.all().map(entry => entry.run)))
   expect book.all().map(entry => entry.file) == ["b", "b", "c", "b"]
   expect book.holes_of("a").is_empty() and book.holes_of("b") == ["A", "B"]
 }
