@@ -22,7 +22,11 @@ pub type Intake {
   pub readonly ledger: Ledger = Ledger.new(),
   stamps: Map<Text, Stamp> = Map(),  // the latest version of each file that has been judged
   waiting: Waitlist = Waitlist.new(),
+  may_have_room: Bool = false,  // saves trying every waiting run whenever a new file lands
 }
+  claim @may_have_room or every entry: Entry {
+    if @waiting.has(entry) { @ledger.blocks(entry.run) }
+  }
 
 // What some files did, which hasn't been written out yet.
 pub data Outcome {
@@ -184,6 +188,8 @@ pub fn Intake.receive(
     return
   }
 
+  // Replacing a file's runs can make room. So can the time since an old version was judged.
+  if @ledger.has_file(file) or not has_landed { @may_have_room = true }
   if has_landed {
     overlaps = @take_runs(file, sheet.entries, edit outcome.holes, is_gone)
     outcome.add(file, sheet.bad_rows, overlaps)
@@ -200,7 +206,13 @@ pub fn Intake.let_waiting_runs_in(edit self, is_current: fn(Str, Version) -> Boo
     @ledger.has(entry) == ((old @ledger).has(entry) or result.got_in.has(entry))
   }
 
+  claim every entry: Entry {
+    if @waiting.has(entry) { @ledger.blocks(entry.run) }
+  }
+
+  if not @may_have_room { return Outcome {} }
   got_in = @waiting.let_in(edit @ledger, is_current)
+  @may_have_room = false
   Outcome { holes: Set.of(got_in.map(entry => entry.run.hole)), got_in }
 }
 
@@ -213,6 +225,7 @@ fn Intake.take_runs(
   is_gone: fn(Str) -> Bool,
 ) -> List<Overlap> {
   require every entry in entries { entry.file == file }
+  require @may_have_room or not @ledger.has_file(file)
 
   claim @stamps.get(file) == (old @stamps).get(file)
   claim @ledger.has_only(file, entries)

@@ -118,7 +118,13 @@ pub fn Ledger.has_room_for(self, run: Run) -> Bool {
   hole.has_room_for(run.depths)
 }
 
-pub fn Ledger.has_file(self, file: Str) -> Bool { @holes_by_file.has(file) }
+pub fn Ledger.has_file(self, file: Str) -> Bool {
+  claim every entry: Entry {
+    if @has(entry) and entry.file == file { result }
+  }
+
+  @holes_by_file.has(file)
+}
 
 // Accepts a run and returns none, or else says why it's refused.
 pub fn Ledger.offer(edit self, entry: Entry) -> Overlap? {

@@ -20,7 +20,7 @@ pub spec fn Waitlist.has(self, entry: Entry) -> Bool {
 
 // Replaces a file's waiting runs.
 pub fn Waitlist.set(edit self, file: Str, version: Version, take entries: List<Entry>) {
-  require every entry in entries { entry.file == file }
+  proved require every entry in entries { entry.file == file }
 
   claim every entry: Entry {
     @has(entry) == if entry.file == file { (old entries).has(entry) } else { (old self).has(entry) }
@@ -34,6 +34,10 @@ pub fn Waitlist.set(edit self, file: Str, version: Version, take entries: List<E
 }
 
 pub fn Waitlist.keep_files(edit self, is_kept: fn(Str) -> Bool) {
+  claim every entry: Entry {
+    if @has(entry) { (old self).has(entry) }
+  }
+
   @files.retain((file, _) => is_kept(file))
 }
 
@@ -53,13 +57,14 @@ pub fn Waitlist.let_in(
     (old self).has(entry) and is_unchanged(entry.file, _, _) returned true
   }
 
-  // Each other run goes on waiting unless its file has changed, and there's no room for it.
+  // Each other run goes on waiting, unless its file has changed.
   claim every entry: Entry {
     if (old self).has(entry) {
       result.has(entry) or @has(entry) or is_unchanged(entry.file, _, _) returned false
     }
   }
 
+  // No run is left waiting if there's room for it.
   claim every entry: Entry {
     if @has(entry) { (old self).has(entry) and book.blocks(entry.run) }
   }
