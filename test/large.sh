@@ -59,3 +59,20 @@ watcher=$!
 wait_for has_taken_in 5000
 cat out/holes/*.csv | cmp - tables.expected
 cmp out/refusals.csv refusals.expected
+
+# A backup of those 5,000 files waits over a restart, and gets in when the originals are cleared.
+rm drop/rig0/late.csv  # It has waited longer, so it would get in first.
+cp -r drop/north backup
+mv backup drop
+wait_for has_taken_in 10000
+kill -TERM $watcher
+wait $watcher || test $? = 143
+cp out/refusals.csv refusals.expected
+for file in drop/north/*.csv; do echo hole,from_mm,to_mm,recovered_mm,pieces_mm > "$file"; done
+: > log
+"$PROGRAM" drop out 2>> log &
+watcher=$!
+wait_for has_taken_in 5000
+test "$(grep -c 'run got in' log)" = 25000
+cat out/holes/*.csv | sed 's,backup/,north/,' | cmp - tables.expected
+cmp out/refusals.csv refusals.expected

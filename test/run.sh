@@ -110,6 +110,21 @@ kill -CONT $watcher
 wait_for has_depths G '0,10 10,20'
 if grep day1.csv out/refusals.csv; then exit 1; fi
 
+# It copies the day's file instead, and the copy's run waits until the original is started afresh.
+cp drop/rig2/today.csv drop/rig2/day2.csv
+wait_for grep -q rig2/day2.csv out/refusals.csv
+rows G,20,30,0, > drop/rig2/today.csv
+wait_for has_depths G '0,10 10,20 20,30'
+grep -q 'run got in file="rig2/day2.csv" line=2 hole="G" from_mm=10 to_mm=20' log
+
+# It renames the day's file as it adds a run, and then corrects the first.
+rm drop/rig2/today.csv
+rows G,20,30,0, G,30,40,0, > drop/rig2/day3.csv
+wait_for has_depths G '0,10 10,20 20,30 30,40'
+rows G,20,25,0, G,30,40,0, > drop/rig2/day3.csv
+wait_for has_depths G '0,10 10,20 20,25 30,40'
+if grep day3.csv out/refusals.csv; then exit 1; fi
+
 # The longest name for a table, from a file whose own name isn't UTF-8.
 rows "$(printf '/%.0s' $(seq 80)),0,10,0," > "drop/rig2/$(printf '\377').csv"
 wait_for has_depths "$(printf '%%2F%.0s' $(seq 80))" 0,10
