@@ -3,7 +3,7 @@
 Watches the core shed's drop folders on Linux, and works out recovery and rock quality (RQD) as the logging tablets' files land. A run is refused if its depths overlap a run that's already accepted for the same hole.
 
 ## Running it
-Build it with `stet release -o out/core-intake`. Then `core-intake DROP OUT` watches the rigs' folders in DROP, which has to be on a local disk, and writes to OUT. It runs until it's stopped. To try it:
+Build it with `stet release -o out/core-intake`. Then `core-intake DROP OUT` watches the rigs' folders in DROP, which has to be on a local disk, and writes to OUT. It runs until it's stopped. Run it as the user that owns the tablet files. Otherwise Linux won't say which are still being written, and one that's half written at a start is read as it stands. To try it:
 
 ```sh
 mkdir -p tmp/drop/rig1
@@ -36,8 +36,13 @@ A tablet file is UTF-8 CSV, named `*.csv`, with the five columns above. Lengths 
 | `ledger.json` | The record of what has been accepted. Back it up, and don't edit it. If you restore it, move `holes/` aside, or old tables may be left there. |
 
 - **To correct a run,** replace its file. The file's new runs take the place of its old ones.
-- **To retry a refused run** once the run in its way is corrected, save its file again or `touch` it.
+- **A run that's refused only for an overlap waits,** for as long as its file is in DROP and lists it. It gets in by itself once no accepted run overlaps it, and standard error then says `run got in`. Its refusal stays in the log.
 - **To withdraw a file's runs,** replace it with just the header. Deleting it leaves them in the tables.
+- **A file can be renamed,** even with edits. When a file lands, it takes over each accepted run that it lists unchanged, if that run's file is gone.
+
+### Limits
+- A backup can't be told from a tablet file, so it can bring back a run that a correction removed. Keep backups outside DROP, or under a name that's ignored, such as `day1.csv.bak` or anything in a folder named `.backup`.
+- A gone file's runs that weren't taken over stay in the tables, and still refuse what overlaps them. That includes a run that was corrected as its file was renamed. Saving just the header under the old name clears them.
 
 ## What's proved
 Runs and figures
@@ -49,21 +54,28 @@ Runs and figures
 When a new version of a file is taken in
 - Each row that isn't blank is accepted or among the refusals. Splitting the file into rows, and reading a row's cells as a run, are only tested.
 - The file keeps no run that isn't in the new version, and loses none that still is. A file that's refused whole changes no run.
-- No other file gains a run. Another file can only lose one if it was found to be gone and its contents had the same hash, and the new file then has that run if it lists it.
-- Moving runs to a new name loses none, adds none and leaves the old name none. That a rename is always recognised is only tested.
+- No other file gains a run. Another file only loses one if it was found to be gone, and the new file then has that run.
+- A run that the file lists unchanged only stays with another file if that one wasn't found to be gone. Finding out whether a file is gone is only tested.
+- The file's waiting runs are then just the valid runs that it lists and that aren't accepted, and one that makes no sense has none. That holds too when a start reads an old version again.
+
+When waiting runs are let in
+- No accepted run is pushed out, and a run only gets in if it was waiting and its file was found unchanged.
+- Each other run goes on waiting unless its file was found to have changed or gone, and each one that's left waiting overlaps an accepted run.
+- Their order, looking at the file, forgetting the runs of files that have gone, and doing all this after each round of files are only tested.
 
 What's written, unless the watcher stops first
 - After each round of files, every hole whose runs changed has its table saved again, or removed if it has no runs, and no other table is removed. A start saves the table of every hole in the ledger.
 - A table has one row for each run, in order. Each cell reads back as the right number or file, and the `hole_` percentages are those of all the runs down to that row. The headings, the CSV quoting and the table's file name are only tested.
 - The refusals that are handed over for writing go to both logs before the ledger is saved, and a round's tables are saved after it. Handing them over, the log's file name and what a line of the log says are only tested. If a file lands twice before they're written, only its later refusals need be logged.
+- Each run that got in is reported before the ledger is saved. What the report says is only tested.
 - The ledger is saved with just the accepted runs, and a start that succeeds has just the runs that it read. It only starts afresh if ledger.json is missing. That the JSON reads back is only tested.
 
 ## What's only tested
 Besides the jobs named above, these are only tested: noticing files and waiting until they're whole, telling a new version from one that was already judged, the order in which files and new rows are judged, giving a run another try when a file that landed with it makes room, and recovery from a crash, a power cut or a failing disk.
 
-- src/model.tests is a slow, plain version of the rules. Generated sequences of saves, copies, renames, deletions and restarts are compared with it after each step, both in memory and by the tables and the log that the whole program writes on a simulated machine.
-- After bursts of such steps, each overlap in the log has to name a run that's in the tables, and each row has to be in one or the other.
-- Crashes, power cuts and disk errors are tried on that machine too, during a replacement, during a rename and as a file lands.
+- src/model.tests is a slow, plain version of the rules. Generated sequences of saves, copies, renames with and without edits, deletions and restarts are compared with it after each step, both in memory and by the tables and the log that the whole program writes on a simulated machine.
+- After bursts of such steps, each overlap in the log has to name a run that's in the tables, and each row has to be in one or the other. Each valid run has to be in its table or overlap one that is, and a file that wasn't touched has to keep its runs.
+- Crashes, power cuts and disk errors are tried on that machine too, during a replacement, during a rename, as a file lands and as a waiting run gets in.
 - The scripts in test/ run the built program on real files, up to 100,000 runs in 20,000 files, and restart it on those.
 
 ## What's checked as it runs
