@@ -398,31 +398,40 @@ test "half of a replacement changes nothing while it's still open" with scenario
   })
 }
 
-test "a crash, a power cut or a failing disk loses no run and no refusal" with scenarios {
-  with_machine(() => {
-    sync("rig1/a.csv", ["A,0,3000,0,", "TYPO,3000,6000,0,"])
-    sync("rig2/cleared.csv", ["A,9000,12000,0,"])
-    _ = catch_up()
-    remove_file("drop/rig2/cleared.csv")  // From here on, only the ledger knows its run.
-    sync("rig1/a.csv", ["A,0,3000,0,", "A,3000,6000,0,", "B,0,10,0,"])
-    sync("rig1/late.csv", ["A,8000,9001,0,"])
-    act(() => io.sync_tree("drop"))
+// Starts the watcher on some new files amid faults: those in `replay`, or any if that's empty.
+fn expect_nothing_lost(replay: Str) {
+  sync("rig1/a.csv", ["A,0,3000,0,", "TYPO,3000,6000,0,"])
+  sync("rig2/cleared.csv", ["A,9000,12000,0,"])
+  _ = catch_up()
+  remove_file("drop/rig2/cleared.csv")  // From here on, only the ledger knows its run.
+  sync("rig1/a.csv", ["A,0,3000,0,", "A,3000,6000,0,", "B,0,10,0,"])
+  sync("rig1/late.csv", ["A,8000,9001,0,"])
+  act(() => io.sync_tree("drop"))
 
-    simulate(() => {
-      process = start_watcher()
-      process.signal(:kill)
-      _ = process.wait_for_exit(1m)
-    })
-
-    _ = catch_up()
-    power_loss()
-    expect depths("A") == ["0 3000", "3000 6000", "9000 12000"] and depths("B") == ["0 10"]
-    expect read_file("out/holes/TYPO.csv") is none
-    log = read_file("out/refusals.csv") else ""
-    expect log.contains(
-      "late.csv,2,A,8000,9001,it overlaps an accepted run,9000,12000,rig2/cleared.csv,2\n"
-    )
+  simulate(replay: replay, () => {
+    process = start_watcher()
+    process.signal(:kill)
+    _ = process.wait_for_exit(1m)
   })
+
+  _ = catch_up()
+  power_loss()
+  expect depths("A") == ["0 3000", "3000 6000", "9000 12000"] and depths("B") == ["0 10"]
+  expect read_file("out/holes/TYPO.csv") is none
+  log = read_file("out/refusals.csv") else ""
+  expect log.contains(
+    "late.csv,2,A,8000,9001,it overlaps an accepted run,9000,12000,rig2/cleared.csv,2\n"
+  )
+}
+
+test "a crash, a power cut or a failing disk loses no run and no refusal" with scenarios {
+  with_machine(() => expect_nothing_lost(""))
+}
+
+test "a refusal isn't lost after the log's sync fails, and so does cutting it back" with scenarios {
+  faults = "error(Disk.sync_yielding, 9, failed(other)), error(Disk.size, 1, failed(other)), "
+    + "late_power_loss(after_failed_sync, 1)"
+  with_machine(() => expect_nothing_lost(faults))
 }
 
 // Starts the watcher on a renamed file amid faults, and then lets it catch up.
