@@ -46,5 +46,6 @@ Output
 - A hole with no runs has no table.
 - A start leaves alone the tables that the ledger doesn't know, as after an older ledger.json is restored.
 - A file's refusals are logged each time that it lands, with the time in UTC. A restart doesn't repeat them, except for a file that still can't be opened, one whose old name couldn't be looked up, or one that a crash interrupted.
+- If refusals.csv is newer than ledger.json at a start, as after a crash, it's replaced by a copy of itself, so follow it with `tail -F`.
 - While another program holds an `flock` on refusals.csv, the watcher stops at its next refusal, and carries on once that's released.
 - The watcher exits with 1 if it can't write to OUT, if another watcher is using OUT, if the ledger is damaged or if DROP is missing. The next start catches up. It exits with 2 for a wrong command line, or if OUT/holes and DROP aren't apart.

@@ -34,11 +34,21 @@ pub fn Output.load(self) -> Intake {
       }
   }
 
+  @secure_log()
   saved = io.read(@ledger_path()) catch io.Error { reason: :missing, .. } { return Intake.new() }
   state = Intake.decode(saved)
   io.sync(@folder)
   for name, hole in state.ledger.holes { @write_table(name, hole) }
   state
+}
+
+// If the log is newer than the ledger, the last run stopped between the two, perhaps because the
+// log's sync failed. No later sync would save those bytes, or what's added next, but a copy does.
+fn Output.secure_log(self) {
+  log = io.stat(@log_path()) else return
+  if log.size == 0 { return }
+  if io.stat(@ledger_path()) is some(ledger) and ledger.modified >= log.modified { return }
+  io.save(@log_path(), io.read(@log_path()))
 }
 
 // Saving the ledger is the step that counts. After a crash before it, the files are judged again.
