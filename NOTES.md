@@ -1,7 +1,7 @@
 # Notes
 
 ## Open questions
-- **Should a copy take over its original's runs when the original is deleted afterwards?** For now a file only takes over runs as it lands, and a restart isn't a landing. So if today.csv is copied to day1.csv and then deleted, the runs stay under today.csv until day1.csv next lands, and a run that's corrected in that very landing is refused. Saving just the header as today.csv mends that.
+- **May a row stop short of `uncored_mm` and `excess_mm`?** For now it needs a cell for each column of the header, as it always has, though those two may be blank. A short row may have lost a cell anywhere, which would shift its figures. So if the columns are added in a text editor, each row needs its commas, or it's refused.
 
 ## Rules that must always hold
 1. No millimetre of a hole is counted twice. A run that overlaps an accepted run of its hole is refused, and changes no accepted run.
@@ -12,6 +12,10 @@
 6. A restart or a power cut loses no accepted run, and doesn't change which run came first.
 7. Once the watcher has caught up, each valid run that a readable file in the drop folder lists is in its hole's table, or overlaps a run that is.
 8. Letting a run in, or taking one over, never pushes an accepted run out.
+9. Once the watcher has caught up, also after a restart or a power cut, the list has every problem that stands, once, and nothing else.
+10. Each millimetre from a hole's first run to its last is in exactly one accepted run, listed gap or excused gap.
+11. The summary agrees with the tables and the list.
+12. `uncored_mm` and `excess_mm` never cause a refusal, change a figure or make a run count as changed.
 
 ## Other rules
 Files
@@ -24,7 +28,7 @@ Files
 - Deleting a file leaves its accepted runs in the tables.
 - A run is unchanged, and so can be taken over, if it has the same hole, depths, recovered length and sound length. It keeps its place ahead of the file's new rows, shows its new file and line, and isn't logged as refused. A file that's refused whole takes over nothing.
 - If a file is renamed and a new one lands under its old name together with it, the old name isn't gone. The new file's rows go first, so a typo there can displace one of the renamed file's runs, which is logged and waits.
-- If the old name can't be looked up, the file is treated as a copy, and is judged again at the next start. An old name that only a link leads to counts as gone.
+- If the old name can't be looked up, the file is treated as a copy, and is judged again at the next start. An old name that only a link leads to, or that's now a folder's, counts as gone.
 - A file that has gone, and has left no runs or had one taken over, is judged afresh if it comes back. Any other that comes back with the same contents and time isn't, but its refused runs wait again.
 
 Runs
@@ -40,6 +44,17 @@ Waiting runs
 - The rows of the files that have just landed are judged first. Waiting runs follow: the file with the oldest modification time first, then by path, and within a file from the first line down.
 - A run that gets in is reported on standard error, with its file, line, hole and depths, and perhaps twice if a crash interrupts that. One that still can't get in isn't logged again until its own file lands again.
 - Runs go on waiting over a restart or a power cut, and get in at the start if there's room.
+- A waiting run takes over the same run, unchanged, from a file that has gone, and is reported as getting in. The waiting order picks among copies.
+- For that, a file has gone once the watcher has found it missing for 0.2 s, at a start too. A file that lands doesn't wait for this. A copy's refusal isn't logged if it takes over while that's still held up.
+
+Problems and the summary
+- The list has each file in the drop folder that's refused whole, each bad row in the latest version of a file there, each waiting run, and each gap and excess that isn't excused. A gone file's accepted runs still have their gaps and excesses.
+- Gaps and excesses are accepted, and aren't logged.
+- An unreadable file is listed as refused whole, in place of its bad rows and waiting runs. One that's being written keeps its rows until it's read. So do the files in a folder that can't be entered, but a start can't see those.
+- `uncored_mm` excuses the gap just above its run, and `excess_mm` its run's excess, only while that's exactly so many millimetres. Either is written as a depth is. Any other value, or a repeated column, counts as blank.
+- An accepted run keeps its row's latest excuses, also after its file has gone or is refused whole. One that's taken over gets its new row's, and one from a ledger that has none gets them when its file is read at the start.
+- Paths and holes' names are sorted by their bytes, so `DDH-10` comes before `DDH-2`.
+- Both files are written just after the tables. At a start, one that's missing is first made from the ledger alone, and is complete once the files have been read.
 
 Output
 - A hole's figures are weighted by length, and leave out depths that no run covers. Halves round up.
