@@ -1024,3 +1024,41 @@ test "a gone file's other runs stay in the way, until a header is saved under it
       == ["rig1/new.csv 3 rig1/old.csv 3"]
   })
 }
+
+// The lines of a file in OUT, below the header that it has to have.
+fn rows_below(header: Str, path: Str) -> List<Text> {
+  text = read_file(path) else ""
+  expect text.starts_with("\u{feff}{header}\n")
+  text.lines()[1..].map(line => copy line)
+}
+
+fn listed() -> List<Text> {
+  header =
+    "kind,file,line,hole,from_mm,to_mm,reason," + "other_from_mm,other_to_mm,other_file,other_line"
+  rows_below(header, "out/problems.csv")
+}
+
+test "a gap and an excess are listed until they're mended, and aren't refused" with scenarios {
+  with_machine(() => {
+    _ = start_watcher()
+    expect listed().is_empty()
+    land("a", [run_a, "H,3100,6000,2901,2000"])
+    expect listed() == [
+      "gap,rig1/a.csv,3,H,3000,3100,no run covers these depths,0,3000,rig1/a.csv,2",
+      "excess,rig1/a.csv,3,H,3100,6000,more was recovered than was drilled,,,,",
+    ]
+
+    land("a", [run_a, run_b, "G,9000,12000,3000,"])
+    expect listed().is_empty() and refused().is_empty()
+  })
+}
+
+test "the list exists while the first round of files is held up" with scenarios {
+  with_machine(() => {
+    land("a", [run_a])
+    land("b", [run_a])
+    _ = start_command("drop out")
+    wait(100ms)
+    expect depths("H").is_empty() and listed().is_empty()
+  })
+}

@@ -1,13 +1,17 @@
 // The folder that the watcher writes to. ledger.json is the record of what has been accepted, and
-// the tables are made from it.
+// the tables are made from it. The list of problems is made from that and the files in DROP.
 import io
 import logging
 import ./holes { Entry, Hole }
 import ./intake { Intake, Outcome }
+import ./problems
 import ./refusals { Refusal }
 import ./tables
 
-pub type Output { folder: Path }
+pub type Output {
+  folder: Path,
+  saved_list: Text? = none,  // what this run last saved, which needn't be saved again
+}
 
 pub fn Output.new(folder: Path) -> Output { Output { folder } }
 
@@ -15,6 +19,7 @@ pub fn tables_in(folder: Path) -> Path { "{folder}/holes" }
 fn Output.table_path(self, hole: Str) -> Path { "{tables_in(@folder)}/{tables.file_name(hole)}" }
 fn Output.ledger_path(self) -> Path { "{@folder}/ledger.json" }
 fn Output.log_path(self) -> Path { "{@folder}/refusals.csv" }
+fn Output.list_path(self) -> Path { "{@folder}/problems.csv" }
 
 // Reads what the last run saved, and writes the tables again. That run may have been cut short, so
 // even a file that looks right may not have reached the disk.
@@ -103,6 +108,19 @@ pub fn Output.publish(self, state: Intake, outcome: Outcome) {
   }
 
   for file in Set.of(outcome.files) { logging.info("file taken in", [("file", "{file}")]) }
+}
+
+// Reading the files can take a while, and the list has to exist meanwhile. One that's there is
+// left, since it knows more than the ledger does.
+pub fn Output.report_if_missing(edit self, state: Intake) {
+  if not io.exists(@list_path()) { @report(state) }
+}
+
+// Brings the list of problems up to date.
+pub fn Output.report(edit self, state: Intake) {
+  list = problems.render(problems.list(state.ledger))
+  if @saved_list != list { io.save(@list_path(), list) }
+  @saved_list = list
 }
 
 fn Output.log_refusals(self, refused: [Refusal]) {

@@ -32,6 +32,7 @@ pub fn run(drop: Path, out: Output) {
   // The watch begins before the first listing, so that no file can land unseen between the two.
   watch = file_watch.watch_tree_filtered(drop, [], is_skipped)
   var watcher = Watcher { drop, watch, out, state: out.load() }
+  watcher.out.report_if_missing(watcher.state)
   watcher.look_at_all()
   logging.info("watching", [("folder", "{drop.display()}")])
 
@@ -115,6 +116,7 @@ fn Watcher.take_in(edit self) {
 
   outcome.merge(@let_waiting_runs_in())
   @out.publish(@state, outcome)
+  @out.report(@state)
 }
 
 fn Watcher.let_waiting_runs_in(edit self) -> Outcome {
