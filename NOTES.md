@@ -54,7 +54,7 @@ Problems and the summary
 - `uncored_mm` excuses the gap just above its run, and `excess_mm` its run's excess, only while that's exactly so many millimetres. Either is written as a depth is. Any other value, or a repeated column, counts as blank.
 - An accepted run keeps its row's latest excuses, also after its file has gone or is refused whole. One that's taken over gets its new row's, and one from a ledger that has none gets them when its file is read at the start.
 - Paths and holes' names are sorted by their bytes, so `DDH-10` comes before `DDH-2`.
-- Both files are written just after the tables. At a start, one that's missing is first made from the ledger alone, and is complete once the files have been read.
+- Both files are written just after the tables. If either is missing at a start, both are first made from the ledger alone, and are complete once the files have been read.
 
 Output
 - A hole's figures are weighted by length, and leave out depths that no run covers. Halves round up.

@@ -1038,11 +1038,17 @@ fn listed() -> List<Text> {
   rows_below(header, "out/problems.csv")
 }
 
+fn summary() -> List<Text> {
+  header = "hole,runs,from_mm,to_mm,drilled_mm,recovery_pct,rqd_pct,problems"
+  rows_below(header, "out/summary.csv")
+}
+
 test "a gap and an excess are listed until they're mended, and aren't refused" with scenarios {
   with_machine(() => {
     _ = start_watcher()
-    expect listed().is_empty()
+    expect listed().is_empty() and summary().is_empty()
     land("a", [run_a, "H,3100,6000,2901,2000"])
+    expect summary() == ["H,2,0,6000,5900,98.3,67.8,2"]
     expect listed() == [
       "gap,rig1/a.csv,3,H,3000,3100,no run covers these depths,0,3000,rig1/a.csv,2",
       "excess,rig1/a.csv,3,H,3100,6000,more was recovered than was drilled,,,,",
@@ -1050,15 +1056,16 @@ test "a gap and an excess are listed until they're mended, and aren't refused" w
 
     land("a", [run_a, run_b, "G,9000,12000,3000,"])
     expect listed().is_empty() and refused().is_empty()
+    expect summary() == ["G,1,9000,12000,3000,100.0,0.0,0", "H,2,0,6000,6000,96.7,66.7,0"]
   })
 }
 
-test "the list exists while the first round of files is held up" with scenarios {
+test "the list and the summary exist while the first round of files is held up" with scenarios {
   with_machine(() => {
     land("a", [run_a])
     land("b", [run_a])
     _ = start_command("drop out")
     wait(100ms)
-    expect depths("H").is_empty() and listed().is_empty()
+    expect depths("H").is_empty() and listed().is_empty() and summary().is_empty()
   })
 }

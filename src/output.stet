@@ -1,16 +1,19 @@
 // The folder that the watcher writes to. ledger.json is the record of what has been accepted, and
-// the tables are made from it. The list of problems is made from that and the files in DROP.
+// the tables are made from it. The list of problems and the summary also go by the files in DROP.
 import io
 import logging
 import ./holes { Entry, Hole }
 import ./intake { Intake, Outcome }
 import ./problems
 import ./refusals { Refusal }
+import ./summary
 import ./tables
 
 pub type Output {
   folder: Path,
-  saved_list: Text? = none,  // what this run last saved, which needn't be saved again
+  // What has been saved since the start, and needn't be saved again.
+  saved_list: Text? = none,
+  saved_summary: Text? = none,
 }
 
 pub fn Output.new(folder: Path) -> Output { Output { folder } }
@@ -20,6 +23,7 @@ fn Output.table_path(self, hole: Str) -> Path { "{tables_in(@folder)}/{tables.fi
 fn Output.ledger_path(self) -> Path { "{@folder}/ledger.json" }
 fn Output.log_path(self) -> Path { "{@folder}/refusals.csv" }
 fn Output.list_path(self) -> Path { "{@folder}/problems.csv" }
+fn Output.summary_path(self) -> Path { "{@folder}/summary.csv" }
 
 // Reads what the last run saved, and writes the tables again. That run may have been cut short, so
 // even a file that looks right may not have reached the disk.
@@ -110,17 +114,22 @@ pub fn Output.publish(self, state: Intake, outcome: Outcome) {
   for file in Set.of(outcome.files) { logging.info("file taken in", [("file", "{file}")]) }
 }
 
-// Reading the files can take a while, and the list has to exist meanwhile. One that's there is
-// left, since it knows more than the ledger does.
+// Reading the files can take a while, and the list and the summary have to exist meanwhile. If both
+// are there they're left, since they know more than the ledger does.
 pub fn Output.report_if_missing(edit self, state: Intake) {
-  if not io.exists(@list_path()) { @report(state) }
+  if not (io.exists(@list_path()) and io.exists(@summary_path())) { @report(state) }
 }
 
-// Brings the list of problems up to date.
+// Brings the list of problems and the summary up to date.
 pub fn Output.report(edit self, state: Intake) {
-  list = problems.render(problems.list(state.ledger))
-  if @saved_list != list { io.save(@list_path(), list) }
-  @saved_list = list
+  listed = problems.list(state.ledger)
+  save_if_changed(@list_path(), problems.render(listed), edit @saved_list)
+  save_if_changed(@summary_path(), summary.render(state.ledger, listed), edit @saved_summary)
+}
+
+fn save_if_changed(path: Path, take text: Text, edit saved: Text?) {
+  if saved != text { io.save(path, text) }
+  saved = text
 }
 
 fn Output.log_refusals(self, refused: [Refusal]) {

@@ -43,6 +43,13 @@ fn Problem.line(self) -> Size {
   }
 }
 
+// The hole that a problem names.
+pub fn Problem.hole(self) -> Text? {
+  match self {
+    :gap(_, entry) | :excess(entry) => entry.run.hole
+  }
+}
+
 const header: List<Text> = [
   "kind", "file", "line", "hole", "from_mm", "to_mm", "reason",
   "other_from_mm", "other_to_mm", "other_file", "other_line",
