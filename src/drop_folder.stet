@@ -43,13 +43,14 @@ pub fn log_unreadable(folder: Str, reason: system.FsError) {
   logging.error("can't read a folder", [("folder", "{folder}"), ("reason", "{reason}")])
 }
 
-// Returns none if the file can't be looked up. One that only a link leads to has gone.
+// Returns none if the file can't be looked up. One that only a link leads to has gone, and so has
+// one whose name is now a folder's.
 pub fn is_gone(top: io.Folder, file: Str) -> Bool? {
-  is_there = top.exists(file) catch e {
+  stat = top.stat(file) catch e {
     return if e.reason is :link { true } else { none }
   }
 
-  not is_there
+  stat is none or stat?.kind == :folder
 }
 
 // Whether a file is there as this version. It's false too if the file can't be read.

@@ -33,11 +33,17 @@ pub fn Hole.find(self, run: Run) -> read Entry? {
   if entry.run == run { entry } else { none }
 }
 
-pub fn Hole.has_room_for(self, depths: Interval) -> Bool {
-  claim result == not @entries.any(other => other.run.depths.overlaps(depths))
+// Finds the shallowest run that overlaps these depths.
+pub fn Hole.in_the_way_of(self, depths: Interval) -> read Entry? {
+  claim (result is none) == not @entries.any(other => other.run.depths.overlaps(depths))
+  claim if result is some(first) {
+    @entries.has(first) and first.run.depths.overlaps(depths) and every other in @entries {
+      if other.run.depths.overlaps(depths) { first.run.depths.top <= other.run.depths.top }
+    }
+  }
 
-  at = @entries.partition_point(other => other.run.depths.bottom <= depths.top)
-  not (@entries.get(at) is some(next) and next.run.depths.overlaps(depths))
+  next = try @entries.get(@entries.partition_point(other => other.run.depths.bottom <= depths.top))
+  if next.run.depths.overlaps(depths) { next } else { none }
 }
 
 // Accepts a run and returns none, or else returns the shallowest accepted run that it overlaps.

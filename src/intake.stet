@@ -22,6 +22,8 @@ pub type Intake {
   pub readonly ledger: Ledger = Ledger.new(),
   stamps: Map<Text, Stamp> = Map(),  // the latest version of each file that has been judged
   waiting: Waitlist = Waitlist.new(),
+  // What's wrong with each file in the drop folder, apart from overlaps. Each start finds it again.
+  faults: Map<Text, List<Refusal>> = Map(),
   may_have_room: Bool = false,  // saves trying every waiting run whenever a new file lands
 }
   claim @may_have_room or every entry: Entry {
@@ -184,8 +186,14 @@ pub fn Intake.receive(
 
   sheet = tablet.parse(file, version.contents) catch e {
     if has_landed { outcome.refused.push(:bad_file(file, e.reason)) }
-    @waiting.set(file, version, [])
+    @refuse_whole(file, e.reason)
     return
+  }
+
+  if sheet.bad_rows.is_empty() {
+    _ = @faults.swap_remove(file)
+  } else {
+    @faults[file] = sheet.bad_rows.map(row => :bad_row(file, row))
   }
 
   // Replacing a file's runs can make room. So can the time since an old version was judged.
@@ -196,6 +204,21 @@ pub fn Intake.receive(
   }
 
   @waiting.set(file, version, sheet.entries.filter(entry => not @ledger.is_accepted(entry)))
+}
+
+// Notes that a file can't be read or makes no sense, and so lists nothing. Its accepted runs stay.
+pub fn Intake.refuse_whole(edit self, file: Str, reason: Str) {
+  claim identical(@ledger, old @ledger)
+
+  @faults[file] = [:bad_file(file, reason)]
+  @waiting.remove(file)
+}
+
+// The refusals that still stand.
+pub fn Intake.standing(self) -> List<Refusal> {
+  var found: List<Refusal> = @waiting.overlaps(@ledger).map(overlap => :overlap(overlap))
+  for _, refused in @faults { found.extend(refused) }
+  found
 }
 
 // Accepts the waiting runs that there's room for. `is_current` says whether a file is still in the
@@ -324,13 +347,22 @@ pub fn Intake.reopen(edit self, file: Str) {
   if edit @stamps.get(file) is some(stamp) { stamp.modified = none }
 }
 
-// Forgets the files that have gone and left no runs, so that one is judged if it comes back. By
-// then it may have had runs accepted under another name.
+// Forgets the faults and the waiting runs of the files that have gone. One that has left no runs is
+// judged if it comes back, since by then it may have had runs accepted under another name.
 pub fn Intake.forget_gone(edit self, is_gone: fn(Str) -> Bool) {
   claim identical(@ledger, old @ledger)
 
-  @stamps.retain((file, _) => @ledger.has_file(file) or not is_gone(file))
-  @waiting.keep_files(file => @stamps.has(file))
+  var files = Set.of(@faults.keys() + @waiting.file_names())
+  for file, _ in @stamps {
+    if not @ledger.has_file(file) { _ = files.add(file) }
+  }
+
+  for file in files {
+    if not has_left(file, is_gone) { continue }
+    if not @ledger.has_file(file) { _ = @stamps.swap_remove(file) }
+    _ = @faults.swap_remove(file)
+    @waiting.remove(file)
+  }
 }
 
 data Saved { accepted: List<Entry>, stamps: Map<Text, Stamp> }

@@ -114,8 +114,13 @@ pub fn Ledger.files_with(self, runs: Set<Run>) -> Set<Text> {
 pub fn Ledger.has_room_for(self, run: Run) -> Bool {
   claim result == not @blocks(run)
 
-  hole = @holes.get(run.hole) else return true
-  hole.has_room_for(run.depths)
+  @in_the_way_of(run) is none
+}
+
+// Finds the shallowest accepted run that this one overlaps.
+pub fn Ledger.in_the_way_of(self, run: Run) -> read Entry? {
+  hole = try @holes.get(run.hole)
+  hole.in_the_way_of(run.depths)
 }
 
 pub fn Ledger.has_file(self, file: Str) -> Bool {

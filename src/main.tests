@@ -1069,3 +1069,120 @@ test "the list and the summary exist while the first round of files is held up" 
     expect depths("H").is_empty() and listed().is_empty() and summary().is_empty()
   })
 }
+
+test "an overlap and a bad row are each listed once, until they end" with scenarios {
+  with_machine(() => {
+    _ = start_watcher()
+    land("mon", [run_a, "H,3000,60000,2900,2000"])
+    for _ in 0..2 { land("tue", [run_c, "h,9000,12000,500,600"]) }
+    expect refused().size == 4 and summary() == ["H,2,0,60000,60000,9.7,6.7,2"]
+    bad_row =
+      "row,rig1/tue.csv,3,h,9000,12000,the pieces add up to more than the recovered length,,,,"
+    expect listed() == [
+      "overlap,rig1/tue.csv,2,H,6000,9000,it overlaps an accepted run,3000,60000,rig1/mon.csv,3",
+      bad_row,
+    ]
+
+    land("mon", [run_a, run_b])
+    expect listed() == [bad_row]
+    delete("tue")
+    expect listed().is_empty() and summary() == ["H,3,0,9000,9000,96.7,66.7,0"]
+  })
+}
+
+test "an overlap names the run that's in its way now, and a start makes the list again"
+    with scenarios {
+  with_machine(() => {
+    process = start_watcher()
+    land("a", ["H,0,9000,2900,2000"])
+    land("b", [run_b])
+    land("a", [run_a, "H,3000,5000,1900,1000"])
+    expect columns("out/refusals.csv", ["overlaps_from_mm", "overlaps_to_mm"]) == ["0 9000"]
+    expect listed()
+      == ["overlap,rig1/b.csv,2,H,3000,6000,it overlaps an accepted run,3000,5000,rig1/a.csv,3"]
+
+    before = (listed(), summary(), refused())
+    interrupt(process, :stopped)
+    for name in ["problems", "summary"] { remove_file("out/{name}.csv") }
+    expect start_watcher().stderr() == watching
+    expect (listed(), summary(), refused()) == before
+
+    act(() => io.rename("drop/rig1", "rig1"))
+    wait(1s)
+    expect listed().is_empty()
+  })
+}
+
+test "a file that's refused whole is listed above the gap between its runs" with scenarios {
+  with_machine(() => {
+    _ = start_watcher()
+    land("a", [run_a, run_c])
+    write_file("drop/rig1/a.csv", "hole,from_mm\n")
+    wait(1s)
+    expect summary() == ["H,2,0,9000,6000,96.7,66.7,1"]
+    bad_file = "file,rig1/a.csv,,,,,it has no to_mm column,,,,"
+    expect listed()
+      == [bad_file, "gap,rig1/a.csv,3,H,3000,6000,no run covers these depths,0,3000,rig1/a.csv,2"]
+    land("b", [run_b])
+    expect listed() == [bad_file]
+  })
+}
+
+fn kinds() -> List<Text> { columns("out/problems.csv", ["kind", "line"]) }
+
+// It has an accepted run with an excess, a waiting run and a bad row.
+fn land_flawed_file() {
+  land("a", ["H,0,10,11,", "H,5,15,0,", "H,1,1,0,"])
+  expect kinds() == ["excess 2", "overlap 3", "row 4"]
+}
+
+test "an unreadable file is listed in place of its rows, until it's mended or goes" with scenarios {
+  with_machine(() => {
+    process = start_watcher()
+    land_flawed_file()
+    set_mode("drop/rig1/a.csv", 0)
+    wait(1s)
+    if each(false, true) {
+      interrupt(process, :stopped)
+      _ = start_watcher()
+    }
+
+    expect kinds() == ["file", "excess 2"]
+    expect columns("out/problems.csv", ["reason"])[0] == columns("out/refusals.csv", ["reason"])[2]
+    if each(false, true) {
+      delete("a")
+      expect kinds() == ["excess 2"]
+    } else {
+      set_mode("drop/rig1/a.csv", 0o644)
+      wait(1s)
+      expect kinds() == ["excess 2", "overlap 3", "row 4"]
+    }
+  })
+}
+
+type Leaving = hidden | folder_hidden | folder_in_its_place | link_in_folders_place
+
+test "a file's rows leave the list however it goes, and come back with it" with scenarios {
+  with_machine(() => {
+    process = start_watcher()
+    land_flawed_file()
+    leaving = each(Leaving.all)
+    moved = if leaving is :hidden | :folder_in_its_place { "rig1/a.csv" } else { "rig1" }
+    process.signal(:stop)
+    set_mode("drop/rig1/a.csv", 0o600)  // This has it read again once it has gone.
+    rename(moved, ".away")
+    if leaving is :folder_in_its_place { act(() => io.make_folders("drop/rig1/a.csv")) }
+    if leaving is :link_in_folders_place {
+      act(() => file_details.make_symlink(".away", "drop/rig1"))
+    }
+
+    process.signal(:cont)
+    wait(1s)
+    expect kinds() == ["excess 2"]
+
+    act(() => io.Folder.open_to_edit("drop").remove(moved))
+    rename(".away", moved)
+    wait(1s)
+    expect kinds() == ["excess 2", "overlap 3", "row 4"]
+  })
+}

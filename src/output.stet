@@ -122,7 +122,7 @@ pub fn Output.report_if_missing(edit self, state: Intake) {
 
 // Brings the list of problems and the summary up to date.
 pub fn Output.report(edit self, state: Intake) {
-  listed = problems.list(state.ledger)
+  listed = problems.list(state.ledger, state.standing())
   save_if_changed(@list_path(), problems.render(listed), edit @saved_list)
   save_if_changed(@summary_path(), summary.render(state.ledger, listed), edit @saved_summary)
 }

@@ -2,8 +2,10 @@
 import csv
 import ./holes { Entry, Hole }
 import ./ledger { Ledger }
+import ./refusals { Refusal }
+import ./tablet
 
-pub type Problem = gap(above: Entry, below: Entry) | excess(Entry)
+pub type Problem = refused(Refusal) | gap(above: Entry, below: Entry) | excess(Entry)
 
 // A hole's gaps and excesses, from the top down.
 fn in_hole(hole: Hole) -> List<Problem> {
@@ -23,30 +25,46 @@ fn has_gap(above: Entry, below: Entry) -> Bool { below.run.depths.top > above.ru
 
 fn has_excess(entry: Entry) -> Bool { entry.run.recovered > entry.run.depths.length() }
 
-// Every problem, in the list's order.
-pub fn list(book: Ledger) -> List<Problem> {
+// The refusals that still stand, and every hole's gaps and excesses, in the list's order.
+pub fn list(book: Ledger, take standing: List<Refusal>) -> List<Problem> {
   var found = List<Problem>()
+  for refusal in take standing { found.push(:refused(refusal)) }
   for _, hole in book.holes { found.append(in_hole(hole)) }
-  found.sort_by(problem => (problem.file(), problem.line(), problem is :excess(_)))
+  found.sort_by(problem => (problem.file(), problem.line() else 0, problem is :excess(_)))
   found
 }
 
 fn Problem.file(self) -> Str {
   match self {
+    :refused(refusal) => refusal.file()
     :gap(_, entry) | :excess(entry) => entry.file
   }
 }
 
-fn Problem.line(self) -> Size {
+fn Problem.line(self) -> Size? {
   match self {
+    :refused(refusal) => refusal.line()
     :gap(_, entry) | :excess(entry) => entry.line
   }
 }
 
-// The hole that a problem names.
+// The hole that a problem names, as the ledger spells it.
 pub fn Problem.hole(self) -> Text? {
   match self {
+    :refused(:bad_file(_, _)) => none
+    :refused(:bad_row(_, row)) => tablet.hole_name(row.hole)
+    :refused(:overlap(overlap)) => overlap.refused.run.hole
     :gap(_, entry) | :excess(entry) => entry.run.hole
+  }
+}
+
+fn Problem.kind(self) -> Str {
+  match self {
+    :refused(:bad_file(_, _)) => "file"
+    :refused(:bad_row(_, _)) => "row"
+    :refused(:overlap(_)) => "overlap"
+    :gap(_, _) => "gap"
+    :excess(_) => "excess"
   }
 }
 
@@ -55,10 +73,11 @@ const header: List<Text> = [
   "other_from_mm", "other_to_mm", "other_file", "other_line",
 ]
 
+// The cells that follow the kind.
 fn Problem.cells(self) -> List<Text> {
   match self {
+    :refused(refusal) => refusal.cells()
     :gap(above, below) => [
-      "gap",
       below.file,
       "{below.line}",
       below.run.hole,
@@ -71,7 +90,6 @@ fn Problem.cells(self) -> List<Text> {
       "{above.line}",
     ]
     :excess(Entry { run, file, line }) => [
-      "excess",
       file,
       "{line}",
       run.hole,
@@ -89,6 +107,11 @@ fn Problem.cells(self) -> List<Text> {
 pub fn render(listed: [Problem]) -> Text {
   var table = csv.Writer.for_people(',', line_ending: :lf)
   table.write_row(header)
-  for problem in listed { table.write_row(problem.cells()) }
+  for problem in listed {
+    table.write_cell(problem.kind())
+    for cell in problem.cells() { table.write_cell(cell) }
+    table.end_row()
+  }
+
   "\u{feff}{table.take_text()}"
 }

@@ -8,7 +8,7 @@ fn rows_for(files: [(Str, Text)]) -> List<Text> {
     _ = book.replace_file(file, tablet.parse(file, text).entries)
   }
 
-  render(list(book)).lines()[1..].map(line => copy line)
+  render(list(book, [])).lines()[1..].map(line => copy line)
 }
 
 test "runs that touch and recover just their length have no problem, however deep they begin" {

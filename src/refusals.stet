@@ -17,6 +17,15 @@ pub fn Refusal.file(self) -> Str {
   }
 }
 
+// A whole file's refusal has none.
+pub fn Refusal.line(self) -> Size? {
+  match self {
+    :overlap(overlap) => overlap.refused.line
+    :bad_row(_, row) => row.line
+    :bad_file(_, _) => none
+  }
+}
+
 // Each is a column of the file, and a field of the line on standard error.
 table Detail   | label: LogLine {
   file         | "file"
@@ -61,6 +70,16 @@ fn Refusal.details(self) -> Map<Detail, Value> {
   Map.of_pairs(pairs)
 }
 
+// What the log's columns say, apart from the time.
+pub fn Refusal.cells(self) -> List<Text> {
+  details = @details()
+  Detail.all.map(detail => match details.get(detail) {
+    some(:text(text)) => copy text
+    some(:number(number)) => "{number}"
+    none => ""
+  })
+}
+
 pub fn Refusal.log(self) {
   var fields = List<(LogLine, LogLine)>()
   for detail, value in @details() {
@@ -80,16 +99,8 @@ pub fn csv_header() -> Text {
 pub fn csv_rows(refused: [Refusal], now: Moment) -> Text {
   var rows = csv.Writer.for_people(',', line_ending: :lf)
   for refusal in refused {
-    details = refusal.details()
     rows.write_cell(time.format(now))
-    for detail in Detail.all {
-      match details.get(detail) {
-        some(:text(text)) => rows.write_cell(text)
-        some(:number(number)) => rows.write_cell("{number}")
-        none => rows.write_cell("")
-      }
-    }
-
+    for cell in refusal.cells() { rows.write_cell(cell) }
     rows.end_row()
   }
 

@@ -5,7 +5,7 @@ import ./tablet
 fn rows_for(versions: [Text]) -> List<Text> {
   var book = Ledger.new()
   for text in versions { _ = book.replace_file("f", tablet.parse("f", text).entries) }
-  render(book, problems.list(book)).lines()[1..].map(line => copy line)
+  render(book, problems.list(book, [])).lines()[1..].map(line => copy line)
 }
 
 test "holes go by name, and each counts only its own problems" {

@@ -155,7 +155,7 @@ fn Columns.bad_row(self, cells: [Text], line: Size, problem: Problem) -> BadRow 
 }
 
 // Names are kept in capitals, or ddh-1 could overlap DDH-1 unnoticed.
-fn hole_name(typed: Str) -> Text? {
+pub fn hole_name(typed: Str) -> Text? {
   name = unicode.upper(unicode.name_key(typed))
   if name.is_empty() or name.size > max_hole_bytes { return none }
   if not name.chars.all(is_visible) { return none }

@@ -1,7 +1,7 @@
 // The runs that were refused only for an overlap, and that wait for room. They aren't saved, since
 // each start reads every file, and they're the runs there that the ledger doesn't have.
 import ./holes { Entry }
-import ./ledger { Ledger }
+import ./ledger { Ledger, Overlap }
 import ./tablet { Version }
 
 // A file's waiting runs, from the first line down, and the version that lists them.
@@ -33,12 +33,29 @@ pub fn Waitlist.set(edit self, file: Str, version: Version, take entries: List<E
   }
 }
 
-pub fn Waitlist.keep_files(edit self, is_kept: fn(Str) -> Bool) {
+pub fn Waitlist.remove(edit self, file: Str) {
   claim every entry: Entry {
-    if @has(entry) { (old self).has(entry) }
+    @has(entry) == ((old self).has(entry) and entry.file != file)
   }
 
-  @files.retain((file, _) => is_kept(file))
+  _ = @files.swap_remove(file)
+}
+
+// The files that have waiting runs.
+pub fn Waitlist.file_names(self) -> List<Text> { @files.keys() }
+
+// Each waiting run, with the shallowest accepted run that it overlaps now.
+pub fn Waitlist.overlaps(self, book: Ledger) -> List<Overlap> {
+  var found = List<Overlap>()
+  for _, listing in @files {
+    for refused in listing.entries {
+      if book.in_the_way_of(refused.run) is some(earlier) {
+        found.push(Overlap { refused, earlier })
+      }
+    }
+  }
+
+  found
 }
 
 // Accepts the runs that there's room for, and returns them. `is_current` says whether a file is

@@ -82,6 +82,7 @@ fn Watcher.note(edit self, change: unix.Change) {
     :closed_after_write | :moved_here => if is_file { @arrivals.add_closed(name) }
     // It may have a new time, or have become readable.
     :metadata_changed => if is_file { @arrivals.add(name) }
+    // Each round looks for the files that have gone.
     :moved_away | :removed => {}
   }
 }
@@ -168,6 +169,9 @@ fn Watcher.judge_arrivals(edit self) -> Outcome {
       :unreadable(reason) => {
         outcome.refused.push(:bad_file(file, reason))
         _ = @unreadable.add(file)
+
+        // A link may have taken its folder's place.
+        if drop_folder.is_gone(top, file) != true { @state.refuse_whole(file, reason) }
       }
       :gone => {}
       :unfinished => return false
