@@ -1,6 +1,8 @@
 import system
 import ./model { Camp, HoleName, Name, Step }
+import ./problems
 import ./samples { tablet_file }
+import ./summary
 
 fn Intake.land(edit self, file: Str, contents: Str, second: Int = 0, gone: [Str] = []) -> Outcome {
   var outcome = Outcome {}
@@ -121,7 +123,8 @@ fn expect_agreement(steps: [Step]) {
   for step in steps {
     before = HoleName.all.map(hole => state.runs_in(hole))
     var outcome = Outcome {}
-    if camp.apply(step) is some(name) { state.read(camp, [name], edit outcome) }
+    landed = camp.apply(step)
+    state.read(camp, Name.all.filter(name => landed == name), edit outcome)
     if step is :restart {
       state = Intake.decode(state.encode())
       state.read(camp, camp.files.keys(), edit outcome)
@@ -138,6 +141,10 @@ fn expect_agreement(steps: [Step]) {
       == camp.refused.map(refusal => (refusal.file.path(), refusal.line))
     expect outcome.got_in.map(entry => (copy entry.file, Int(entry.line)))
       == camp.got_in.map(run => (run.file.path(), run.line))
+
+    listed = problems.list(state.ledger, state.standing())
+    expect problems.render(listed).lines()[1..].join("\n") == camp.problems().join("\n")
+    expect summary.render(state.ledger, listed).lines()[1..].join("\n") == camp.summary().join("\n")
   }
 }
 

@@ -10,6 +10,7 @@ import server/scenarios {
   CommandResult, HostProcess, main_host, power_loss, set_disk_fault, read_file, remove_file,
   run_command, start_command, wait, write_file,
 }
+import ./intake { Intake }
 import ./model { Camp, HoleName, Name, Step }
 import ./samples { tablet_file }
 
@@ -610,6 +611,7 @@ test "through landings, renames, deletions and restarts, the files in OUT agree 
         == camp.refused.map(refusal => refusal.text())
       expect_true_overlaps(camp, logged_before)
       expect got_in(process)[reported_before..] == camp.got_in.map(report_of)
+      expect listed() == camp.problems() and summary() == camp.summary()
     }
   })
 }
@@ -640,6 +642,8 @@ test "after many changes at once, a run is only left out for one that's in the t
       wait(1s)
       expect_runs_accounted_for(camp, logged_before)
       expect_no_run_missing(camp)
+      as_judged = Camp { files: camp.files, accepted: runs_in_ledger() }
+      expect listed() == as_judged.problems() and summary() == as_judged.summary()
 
       // A file that's still there as it was has lost no run to another.
       for name in camp.files.keys().filter(name => not landed.has(name)) {
@@ -647,6 +651,24 @@ test "after many changes at once, a run is only left out for one that's in the t
           expect accepted_runs().has(run)
         }
       }
+    }
+  })
+}
+
+// The accepted runs, in the model's terms.
+fn runs_in_ledger() -> List<model.Logged> {
+  state = Intake.decode(read_file("out/ledger.json") else return [])
+  state.ledger.holes.values().flat_map(hole => hole.entries).map(entry => {
+    run = entry.run
+    model.Logged {
+      file: Name.all.first_where(name => name.path() == entry.file) else panic("no such file"),
+      line: entry.line,
+      row: model.Row {
+        hole: HoleName.from_name(run.hole.lower_ascii()) else panic("no such hole"),
+        place: run.depths.top / 100,
+        is_long: run.depths.length() == 200,
+        core: if run.sound > 0 { :sound } else if run.recovered > 100 { :surplus } else { :broken },
+      },
     }
   })
 }
@@ -1184,5 +1206,40 @@ test "a file's rows leave the list however it goes, and come back with it" with 
     rename(".away", moved)
     wait(1s)
     expect kinds() == ["excess 2", "overlap 3", "row 4"]
+  })
+}
+
+test "a crash, a power cut or a failing disk leaves the list and the summary whole, to be mended"
+    with scenarios {
+  with_machine(() => {
+    land("a", [run_a, run_c])
+    land("b", ["H,1,1,0,"])
+    _ = catch_up()
+    (list_before, summary_before) = (listed(), summary())
+    delete("b")
+    land("c", [run_b, run_b])
+    act(() => io.sync_tree("drop"))
+
+    // A failing disk can get a file refused for a while, which makes a third list.
+    has_errors = each(false, true)
+    simulate(except: if has_errors { [] } else { [:error] }, () => {
+      process = start_watcher()
+      process.signal(:kill)
+      _ = process.wait_for_exit(1m)
+    })
+
+    list_after: List<Text> = [
+      "overlap,rig1/c.csv,3,H,3000,6000,it overlaps an accepted run,3000,6000,rig1/c.csv,2",
+    ]
+    summary_after: List<Text> = ["H,3,0,9000,9000,96.7,66.7,1"]
+    power_loss()
+    if not has_errors {
+      expect listed() == list_before or listed() == list_after
+      expect summary() == summary_before or summary() == summary_after
+    }
+
+    _ = catch_up()
+    power_loss()
+    expect listed() == list_after and summary() == summary_after
   })
 }

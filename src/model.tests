@@ -7,9 +7,9 @@ import ./samples { tablet_file }
 pub type Name = a | b | c
 pub type HoleName = h | k
 pub type Place = Int where 0 <= it <= 3
-pub type Core = sound | broken | too_much
+pub type Core = sound | broken | surplus | too_much
 
-// A run of 100 or 200 mm, which recovered 100 mm.
+// A run of 100 or 200 mm, which recovered 100 mm, or 150 if it has a surplus.
 pub data Row { hole: HoleName, place: Place, is_long: Bool, core: Core }
 pub type Rows = List<Row> where it.size <= 4
 pub type Contents = rows(Rows) | nonsense
@@ -35,6 +35,10 @@ pub fn Row.bottom(self) -> Int {
   @top() + if @is_long { 200 } else { 100 }
 }
 
+pub fn Row.recovered(self) -> Int {
+  if @core is :surplus { 150 } else { 100 }
+}
+
 pub fn Row.sound(self) -> Int {
   if @core is :sound { 100 } else { 0 }
 }
@@ -44,11 +48,11 @@ fn Row.millimetres(self) -> List<Int> { List.filled_by(@bottom() - @top(), i => 
 fn Row.text(self) -> Text {
   pieces = match @core {
     :sound => "100"
-    :broken => "99 1"
+    :broken | :surplus => "99 1"
     :too_much => "100 1"
   }
 
-  "{@hole.name},{@top()},{@bottom()},100,{pieces}"
+  "{@hole.name},{@top()},{@bottom()},{@recovered()},{pieces}"
 }
 
 pub fn Contents.text(self) -> Text {
@@ -182,16 +186,90 @@ pub fn Camp.table(self, hole: HoleName) -> List<Text> {
   List.filled_by(runs.size, at => {
     Logged { file, line, row } = runs[at]
     so_far = runs[..at + 1].map(run => run.row)
-    lengths = "{row.top()},{row.bottom()},100,{row.sound()}"
+    lengths = "{row.top()},{row.bottom()},{row.recovered()},{row.sound()}"
     "{lengths},{figures([row])},{figures(so_far)},{file.path()},{line}"
   })
 }
 
 fn figures(rows: [Row]) -> Text {
   drilled = F64(rows.sum(row => row.millimetres().size))
-  [100 * rows.size, rows.sum(row => row.sound())]
+  [rows.sum(row => row.recovered()), rows.sum(row => row.sound())]
     .map(length => (F64(length) / drilled * 100.0).to_fixed(1))
     .join(",")
+}
+
+// The lines of the list of problems, below the header.
+pub fn Camp.problems(self) -> List<Text> {
+  var lines = List<Text>()
+  for name in Name.all {
+    contents = @files.get(name)?.contents
+    if contents == :nonsense {
+      lines.push("file,{name.path()},,,,,it has no hole column,,,,")
+    }
+
+    rows = if contents is some(:rows(listed)) { copy listed[..] } else { [] }
+    for line in 2..=9 {
+      if @accepted.first_where(run => run.file == name and run.line == line) is some(run) {
+        lines.append(@gap_and_excess(run))
+      } else if rows.get(line - 2) is some(row) {
+        lines.push(@refusal(Logged { file: name, line, row }))
+      }
+    }
+  }
+
+  lines
+}
+
+fn Logged.place(self) -> Text { "{@file.path()},{@line}" }
+fn Logged.as_other(self) -> Text { "{@row.top()},{@row.bottom()},{@place()}" }
+
+fn Camp.refusal(self, run: Logged) -> Text {
+  row = run.row
+  depths = "{row.top()},{row.bottom()}"
+  if row.core is :too_much {
+    reason = "the pieces add up to more than the recovered length"
+    return "row,{run.place()},{row.hole.name},{depths},{reason},,,,"
+  }
+
+  other = @in_the_way_of(row)[0].as_other()
+  "overlap,{run.place()},{row.hole.text()},{depths},it overlaps an accepted run,{other}"
+}
+
+fn Camp.gap_and_excess(self, run: Logged) -> List<Text> {
+  var lines = List<Text>()
+  row = run.row
+  start = "{run.place()},{row.hole.text()}"
+
+  // This climbs the hole a millimetre at a time, until it meets a run.
+  runs = @runs_in(row.hole)
+  for depth in reverse 0..row.top() {
+    above = runs.first_where(other => other.row.top() <= depth < other.row.bottom()) else continue
+    if depth + 1 < row.top() {
+      reason = "no run covers these depths"
+      lines.push("gap,{start},{depth + 1},{row.top()},{reason},{above.as_other()}")
+    }
+
+    break
+  }
+
+  if row.recovered() > row.millimetres().size {
+    reason = "more was recovered than was drilled"
+    lines.push("excess,{start},{row.top()},{row.bottom()},{reason},,,,")
+  }
+
+  lines
+}
+
+// The lines of the summary, below the header.
+pub fn Camp.summary(self) -> List<Text> {
+  named = @problems().map(line => line.split(',').list()[3].upper_ascii())
+  HoleName.all.filter_map(hole => {
+    rows = @runs_in(hole).map(run => run.row)
+    depths = rows.flat_map(row => row.millimetres())
+    extent = "{try depths.min()},{(try depths.max()) + 1},{depths.size}"
+    count = named.count(name => name == hole.text())
+    "{hole.text()},{rows.size},{extent},{figures(rows)},{count}"
+  })
 }
 
 // Generated lists of steps are short, and seldom rename a file that has a history. These aren't.
@@ -219,6 +297,6 @@ fn any_row(edit rng: random.Rng) -> Row {
     hole: if rng.below(4) == 0 { :k } else { :h },
     place: rng.below(4),
     is_long: rng.below(2) == 0,
-    core: if rng.below(8) == 0 { :too_much } else { Core.all[rng.below(2)] },
+    core: if rng.below(8) == 0 { :too_much } else { Core.all[rng.below(3)] },
   }
 }
