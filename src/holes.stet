@@ -1,9 +1,18 @@
 // The accepted runs of one hole.
 import json { Json }
-import ./runs { Interval, Run }
+import ./runs { Interval, Millimetres, Run }
 
 // A run, and where it was logged. `file` is a path below the drop folder.
-pub data Entry { run: Run, file: Text, line: Size }
+pub data Entry {
+  run: Run,
+  file: Text,
+  line: Size,
+  // The gap above and the excess that its row excuses. They're no part of the run, so a change to
+  // them leaves it unchanged.
+  uncored: Millimetres? = none,
+  excess: Millimetres? = none,
+}
+
 pub Entry is Json
 
 pub type Hole { pub readonly entries: List<Entry> = [] }

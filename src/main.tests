@@ -12,7 +12,7 @@ import server/scenarios {
 }
 import ./intake { Intake }
 import ./model { Camp, HoleName, Name, Step }
-import ./samples { tablet_file }
+import ./samples { file_with_excuses, tablet_file }
 
 fn with_machine(scene: fn()) {
   scenarios.run(
@@ -668,6 +668,9 @@ fn runs_in_ledger() -> List<model.Logged> {
         place: run.depths.top / 100,
         is_long: run.depths.length() == 200,
         core: if run.sound > 0 { :sound } else if run.recovered > 100 { :surplus } else { :broken },
+        excuse: model.Excuse.all.first_where(
+          excuse => excuse.uncored == entry.uncored and excuse.excess == entry.excess
+        ) else panic("no such excuse"),
       },
     }
   })
@@ -731,6 +734,9 @@ fn act_out(step: Step, camp: Camp) {
     :save(name, contents) => write_file("drop/{name.path()}", contents.text())
     :duplicate(from, to) => save_again(from, to)
     :touch(name) => save_again(name, name)
+    :change_excuses(name, _) => if camp.files.get(name) is some(file) and file.time == camp.time {
+      write_file("drop/{name.path()}", file.contents.text())
+    }
     :rename(from, to) => if from != to and read_file("drop/{from.path()}") is not none {
       rename(from.path(), to.path())
     }
@@ -1241,5 +1247,42 @@ test "a crash, a power cut or a failing disk leaves the list and the summary who
     _ = catch_up()
     power_loss()
     expect listed() == list_after and summary() == summary_after
+  })
+}
+
+// Lands a.csv with a gap of 1000 mm and an excess of 50 mm, and with these cells to excuse them.
+fn land_with_excuses(cells: Str) {
+  rows = file_with_excuses(["H,12000,15000,2900,2000,,", "H,16000,19000,3050,2000,{cells}"])
+  write_file("drop/rig1/a.csv", rows)
+  wait(1s)
+}
+
+test "an excuse outlasts its file, but not a change in its gap" with scenarios {
+  with_machine(() => {
+    process = start_watcher()
+    land_with_excuses("1000,50")
+    expect listed().is_empty() and summary() == ["H,2,12000,19000,6000,99.2,66.7,0"]
+    delete("a")
+    interrupt(process, each(:stopped, :power_cut))
+    _ = start_watcher()
+    expect listed().is_empty() and summary() == ["H,2,12000,19000,6000,99.2,66.7,0"]
+    land("b", ["H,15000,15400,400,300"])
+    expect listed()
+      == ["gap,rig1/a.csv,3,H,15400,16000,no run covers these depths,15000,15400,rig1/b.csv,2"]
+  })
+}
+
+test "only the exact length excuses, and no value is refused or changes the table" with scenarios {
+  with_machine(() => {
+    _ = start_watcher()
+    gap: Text = "gap,rig1/a.csv,3,H,15000,16000,no run covers these depths,12000,15000,rig1/a.csv,2"
+    excess: Text = "excess,rig1/a.csv,3,H,16000,19000,more was recovered than was drilled,,,,"
+    land_with_excuses("999,51")
+    table = read_file("out/holes/H.csv")
+    expect listed() == [gap, excess]
+    land_with_excuses("yes,50")
+    expect listed() == [gap] and read_file("out/holes/H.csv") == table
+    land_with_excuses("1000,")
+    expect listed() == [excess] and read_file("out/holes/H.csv") == table and refused().is_empty()
   })
 }

@@ -1,7 +1,7 @@
 // A slow, plain version of the rules in SPEC.md and NOTES.md, to compare the program with. It
 // shares no code with the program, and finds overlaps by marking each millimetre.
 import random
-import ./samples { tablet_file }
+import ./samples { file_with_excuses, tablet_file }
 
 // There are few names and depths, so that files and runs often meet.
 pub type Name = a | b | c
@@ -9,8 +9,16 @@ pub type HoleName = h | k
 pub type Place = Int where 0 <= it <= 3
 pub type Core = sound | broken | surplus | too_much
 
+// What a row has under uncored_mm and excess_mm.
+pub table Excuse | uncored: Int? | excess: Int? {
+  blank          | none          | none
+  short_gap      | 100           | none
+  long_gap       | 200           | 50
+  crossed        | 50            | 100
+}
+
 // A run of 100 or 200 mm, which recovered 100 mm, or 150 if it has a surplus.
-pub data Row { hole: HoleName, place: Place, is_long: Bool, core: Core }
+pub data Row { hole: HoleName, place: Place, is_long: Bool, core: Core, excuse: Excuse }
 pub type Rows = List<Row> where it.size <= 4
 pub type Contents = rows(Rows) | nonsense
 
@@ -18,6 +26,7 @@ pub type Step =
   | save(Name, Contents)
   | duplicate(from: Name, to: Name)
   | touch(Name)
+  | change_excuses(Name, Excuse)
   | rename(from: Name, to: Name)
   | rename_and_edit(from: Name, to: Name, first: Row, dropped: Place)
   | delete(Name)
@@ -28,6 +37,9 @@ pub fn Name.path(self) -> Text {
 }
 
 pub fn HoleName.text(self) -> Text { @name.upper_ascii() }
+
+// Whether two rows have the same run, whatever they excuse.
+fn Row.is_like(self, other: Row) -> Bool { Row { ..self, excuse: other.excuse } == other }
 
 pub fn Row.top(self) -> Int { @place * 100 }
 
@@ -57,9 +69,16 @@ fn Row.text(self) -> Text {
 
 pub fn Contents.text(self) -> Text {
   :rows(rows) = self else return "nonsense"
-  lines = rows.map(row => row.text())
-  tablet_file(lines.map(line => line[..]))
+  if rows.all(row => row.excuse is :blank) {
+    lines = rows.map(row => row.text())
+    return tablet_file(lines.map(line => line[..]))
+  }
+
+  lines = rows.map(row => "{row.text()},{cell(row.excuse.uncored)},{cell(row.excuse.excess)}")
+  file_with_excuses(lines.map(line => line[..]))
 }
+
+fn cell(length: Int?) -> Text { length.map(number => "{number}") else "" }
 
 // Drops the row at some position, if there is one, and puts a new row above the rest.
 fn Contents.edited(self, first: Row, dropped: Place) -> Contents {
@@ -107,6 +126,10 @@ fn Camp.change_files(edit self, step: Step) -> Name? {
     :save(name, contents) => (name, File { contents, time: @time })
     :duplicate(from, to) => (to, File { ..try @files.get(from), time: @time })
     :touch(name) => (name, File { ..try @files.get(name), time: @time })
+    :change_excuses(name, excuse) => {
+      :rows(rows) = (try @files.get(name)).contents else return none
+      (name, File { contents: :rows(rows.map(row => Row { ..row, excuse })), time: @time })
+    }
     :rename(from, to) if from != to => (to, try @files.swap_remove(from))
     :rename_and_edit(from, to, first, dropped) => {
       file = try @files.swap_remove(from)
@@ -136,7 +159,8 @@ fn Camp.judge(edit self, name: Name) {
   }
 
   // It takes over each run that it lists unchanged, if that run's file is gone.
-  taken = @accepted.filter(run => not @files.has(run.file) and rows.has(run.row))
+  taken =
+    @accepted.filter(run => not @files.has(run.file) and rows.any(row => row.is_like(run.row)))
   for run in taken { _ = @judged.swap_remove(run.file) }
 
   kept = (@accepted.filter(run => run.file == name) + taken).map(run => run.row)
@@ -144,7 +168,7 @@ fn Camp.judge(edit self, name: Name) {
 
   for is_kept in [true, false] {
     for at, row in rows {
-      if kept.has(row) != is_kept { continue }
+      if kept.any(other => other.is_like(row)) != is_kept { continue }
       if row.core is :too_much {
         @refused.push(Refused { file: name, line: at + 2 })
       } else if not @in_the_way_of(row).is_empty() {
@@ -244,7 +268,7 @@ fn Camp.gap_and_excess(self, run: Logged) -> List<Text> {
   runs = @runs_in(row.hole)
   for depth in reverse 0..row.top() {
     above = runs.first_where(other => other.row.top() <= depth < other.row.bottom()) else continue
-    if depth + 1 < row.top() {
+    if depth + 1 < row.top() and row.excuse.uncored != row.top() - depth - 1 {
       reason = "no run covers these depths"
       lines.push("gap,{start},{depth + 1},{row.top()},{reason},{above.as_other()}")
     }
@@ -252,7 +276,8 @@ fn Camp.gap_and_excess(self, run: Logged) -> List<Text> {
     break
   }
 
-  if row.recovered() > row.millimetres().size {
+  excess = row.recovered() - row.millimetres().size
+  if excess > 0 and row.excuse.excess != excess {
     reason = "more was recovered than was drilled"
     lines.push("excess,{start},{row.top()},{row.bottom()},{reason},,,,")
   }
@@ -277,7 +302,7 @@ pub fn long_story(seed: u64, size: Size) -> List<Step> {
   var rng = random.new(seed), steps = List<Step>()
   for _ in 0..size {
     (name, other) = (Name.all[rng.below(3)], Name.all[rng.below(3)])
-    steps.push(match rng.below(19) {
+    steps.push(match rng.below(21) {
       0..=4 => :save(name, :rows(List.filled_by(rng.below(4), _ => any_row(edit rng))))
       5 => :save(name, :nonsense)
       6 | 7 => :duplicate(name, other)
@@ -285,6 +310,7 @@ pub fn long_story(seed: u64, size: Size) -> List<Step> {
       9..=13 => :rename(name, other)
       14..=16 => :rename_and_edit(name, other, any_row(edit rng), rng.below(4))
       17 => :delete(name)
+      18 | 19 => :change_excuses(name, Excuse.all[rng.below(4)])
       else => :restart
     })
   }
@@ -298,5 +324,6 @@ fn any_row(edit rng: random.Rng) -> Row {
     place: rng.below(4),
     is_long: rng.below(2) == 0,
     core: if rng.below(8) == 0 { :too_much } else { Core.all[rng.below(3)] },
+    excuse: if rng.below(2) == 0 { :blank } else { Excuse.all[rng.below(4)] },
   }
 }

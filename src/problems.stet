@@ -7,7 +7,7 @@ import ./tablet
 
 pub type Problem = refused(Refusal) | gap(above: Entry, below: Entry) | excess(Entry)
 
-// A hole's gaps and excesses, from the top down.
+// A hole's gaps and excesses that aren't excused, from the top down.
 fn in_hole(hole: Hole) -> List<Problem> {
   var found = List<Problem>()
   for at, entry in hole.entries {
@@ -21,9 +21,15 @@ fn in_hole(hole: Hole) -> List<Problem> {
   found
 }
 
-fn has_gap(above: Entry, below: Entry) -> Bool { below.run.depths.top > above.run.depths.bottom }
+fn has_gap(above: Entry, below: Entry) -> Bool {
+  gap = below.run.depths.top - above.run.depths.bottom
+  gap > 0 and below.uncored != gap
+}
 
-fn has_excess(entry: Entry) -> Bool { entry.run.recovered > entry.run.depths.length() }
+fn has_excess(entry: Entry) -> Bool {
+  excess = entry.run.recovered - entry.run.depths.length()
+  excess > 0 and entry.excess != excess
+}
 
 // The refusals that still stand, and every hole's gaps and excesses, in the list's order.
 pub fn list(book: Ledger, take standing: List<Refusal>) -> List<Problem> {
@@ -89,7 +95,7 @@ fn Problem.cells(self) -> List<Text> {
       above.file,
       "{above.line}",
     ]
-    :excess(Entry { run, file, line }) => [
+    :excess(Entry { run, file, line, .. }) => [
       file,
       "{line}",
       run.hole,

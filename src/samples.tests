@@ -19,3 +19,8 @@ pub fn logged(
 pub fn tablet_file(rows: [Str]) -> Text {
   "hole,from_mm,to_mm,recovered_mm,pieces_mm\n{rows.join("\n")}\n"
 }
+
+// The same, with two more cells in each row.
+pub fn file_with_excuses(rows: [Str]) -> Text {
+  "hole,from_mm,to_mm,recovered_mm,pieces_mm,uncored_mm,excess_mm\n{rows.join("\n")}\n"
+}

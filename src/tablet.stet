@@ -32,7 +32,16 @@ pub data Sheet { entries: List<Entry> = [], bad_rows: List<BadRow> = [] }
 pub data BadFile { reason: Text }
 
 // The position of each column, and how many there are, including those that aren't used.
-pub data Columns { hole: Int, top: Int, bottom: Int, recovered: Int, pieces: Int, count: Size }
+pub data Columns {
+  hole: Int,
+  top: Int,
+  bottom: Int,
+  recovered: Int,
+  pieces: Int,
+  uncored: Int?,
+  excess: Int?,
+  count: Size,
+}
 
 // A row, without the spaces around its cells.
 pub data Row { line: Size, cells: List<Text> }
@@ -87,7 +96,13 @@ pub fn Grid.to_sheet(self, file: Str) -> Sheet {
 
   claim every row in @rows {
     if not row.is_blank() and @columns.parse_run(row.cells) returns run {
-      result.entries.has(Entry { run, file, line: row.line })
+      result.entries.has(Entry {
+        run,
+        file,
+        line: row.line,
+        uncored: excuse(row.cells, @columns.uncored),
+        excess: excuse(row.cells, @columns.excess),
+      })
     }
   }
 
@@ -101,7 +116,9 @@ pub fn Grid.to_sheet(self, file: Str) -> Sheet {
       continue
     }
 
-    sheet.entries.push(Entry { run, file, line: row.line })
+    uncored = excuse(row.cells, @columns.uncored)
+    excess = excuse(row.cells, @columns.excess)
+    sheet.entries.push(Entry { run, file, line: row.line, uncored, excess })
   }
 
   sheet
@@ -115,6 +132,8 @@ fn Columns.find(header: [Text]) -> Columns {
     bottom: position(names, "to_mm"),
     recovered: position(names, "recovered_mm"),
     pieces: position(names, "pieces_mm"),
+    uncored: sole_position(names, "uncored_mm"),
+    excess: sole_position(names, "excess_mm"),
     count: names.size,
   }
 }
@@ -126,6 +145,14 @@ fn position(names: [Text], wanted: Str) -> Int {
 
   names.find_where(name => name == wanted) else fail BadFile { reason: "it has no {wanted} column" }
 }
+
+fn sole_position(names: [Text], wanted: Str) -> Int? {
+  if names.count(name => name == wanted) > 1 { return none }
+  names.find_where(name => name == wanted)
+}
+
+// Anything but a length excuses nothing, and is no reason to refuse the row.
+fn excuse(cells: [Text], column: Int?) -> Millimetres? { millimetres(try cells.get(try column)) }
 
 fn Columns.parse_run(self, cells: [Text]) -> Run {
   if cells.size != @count { fail Problem.cell_count }

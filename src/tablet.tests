@@ -1,4 +1,4 @@
-import ./samples { logged, tablet_file }
+import ./samples { file_with_excuses, logged, tablet_file }
 
 fn problem_in(row: Str) -> Problem? { parse("f", tablet_file([row])).bad_rows.first()?.problem }
 
@@ -60,6 +60,28 @@ test "a hole's name may have spaces, signs, accents and letters of any script" {
 }
 
 test "a run may recover more than its length" { expect problem_in("A,0,3000,3050,3050") is none }
+
+test "an excuse is a whole number of millimetres, and anything else is as good as blank" {
+  plain = logged("f", "A", 0, 10)
+  expect parse("f", file_with_excuses(["A,0,10,10,10, 1000 ,050"]))
+    == Sheet { entries: [Entry { ..plain, uncored: 1000, excess: 50 }] }
+  other = each("", "yes", "-5", "+5", "5.0", "5 5", "9223372036854775808")
+  expect parse("f", file_with_excuses(["A,0,10,10,10,{other},{other}"]))
+    == Sheet { entries: [plain] }
+}
+
+test "either excuse's column may stand alone or anywhere, and a repeated one is as good as blank" {
+  plain = logged("f", "A", 0, 10)
+  (columns, cells, entry) = each(
+    ("Uncored_MM", "5", Entry { ..plain, uncored: 5 }),
+    ("excess_mm", "5", Entry { ..plain, excess: 5 }),
+    ("uncored_mm,excess_mm,UNCORED_MM", "5,6,5", Entry { ..plain, excess: 6 }),
+    ("excess_mm,excess_mm,uncored_mm", "5,,6", Entry { ..plain, uncored: 6 }),
+  )
+
+  expect parse("f", "{columns},hole,from_mm,to_mm,recovered_mm,pieces_mm\n{cells},A,0,10,10,10")
+    == Sheet { entries: [entry] }
+}
 
 test "each kind of bad file" {
   expect parse("f", "") fails BadFile { reason: "it's empty" }
