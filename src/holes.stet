@@ -15,6 +15,11 @@ pub data Entry {
 
 pub Entry is Json
 
+// Whether two entries differ only in their excuses, if at all.
+pub fn Entry.is_same_row(self, other: Entry) -> Bool {
+  @run == other.run and @file == other.file and @line == other.line
+}
+
 pub type Hole { pub readonly entries: List<Entry> = [] }
   // The runs are in order of depth, and each ends at or above the top of every later one.
   claim every i in 0..@entries.size {
@@ -78,6 +83,18 @@ pub fn Hole.offer(edit self, entry: Entry) -> Entry? {
   if @entries.get(at) is some(next) and next.run.depths.overlaps(depths) { return next }
   @entries.insert(at, entry)
   none
+}
+
+// Has an accepted run come from another row, which lists it unchanged.
+pub fn Hole.restate(edit self, entry: Entry) {
+  require @find(entry.run) is not none
+  claim every other: Entry {
+    @entries.has(other)
+      == if other.run == entry.run { other == entry } else { (old @entries).has(other) }
+  }
+
+  top = entry.run.depths.top
+  @entries[@entries.partition_point(other => other.run.depths.bottom <= top)] = entry
 }
 
 // Takes out the runs that came from a file.

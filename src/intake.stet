@@ -119,10 +119,13 @@ pub fn Intake.receive(
 ) {
   spec is_new = not (old self).has_judged(file, version)
 
-  // A version is judged once.
+  // A version is judged once. Reading it again can only give its accepted runs their excuses.
   claim @has_judged(file, version)
   claim if not is_new {
-    identical(@ledger, old @ledger) and @stamps == old @stamps and identical(outcome, old outcome)
+    @ledger.has_same_rows(old @ledger)
+      and @stamps == old @stamps
+      and outcome.refused == (old outcome).refused
+      and outcome.got_in == (old outcome).got_in
   }
 
   // Whether or not it's new, the file's waiting runs are those that it lists and that aren't
@@ -201,9 +204,22 @@ pub fn Intake.receive(
   if has_landed {
     overlaps = @take_runs(file, sheet.entries, edit outcome.holes, is_gone)
     outcome.add(file, sheet.bad_rows, overlaps)
+  } else {
+    @learn_excuses(file, sheet.entries, edit outcome)
   }
 
   @waiting.set(file, version, sheet.entries.filter(entry => not @ledger.is_accepted(entry)))
+}
+
+// A ledger from before there were excuses has none, though its files may have had them all along.
+fn Intake.learn_excuses(edit self, file: Str, entries: [Entry], edit outcome: Outcome) {
+  for entry in entries {
+    held = @ledger.find(entry.run) else continue
+    if held == entry or not held.is_same_row(entry) { continue }
+    @ledger.restate(entry)
+    _ = outcome.holes.add(entry.run.hole)
+    outcome.files.push(file)
+  }
 }
 
 // Notes that a file can't be read or makes no sense, and so lists nothing. Its accepted runs stay.

@@ -1,7 +1,7 @@
 import system
 import ./model { Camp, HoleName, Name, Step }
 import ./problems
-import ./samples { tablet_file }
+import ./samples { file_with_excuses, tablet_file }
 import ./summary
 
 fn Intake.land(edit self, file: Str, contents: Str, second: Int = 0, gone: [Str] = []) -> Outcome {
@@ -108,6 +108,18 @@ test "what's saved reads back, unless it has been edited to break a rule" {
   for (was, now) in [(`"top":1000`, `"top":999`), (`"sound":700`, `"sound":901`), ("]", "")] {
     expect Intake.decode(saved.replace(was, now)) fails Damaged { .. }
   }
+}
+
+test "a run doesn't learn its excuses from a copy, or from a repeat further down its file" {
+  var state = Intake.new()
+  original = file_with_excuses(["A,0,10,15,,,5", "A,0,10,15,,,6"])
+  duplicate = file_with_excuses(["A,0,10,15,,,7"])
+  _ = state.land("a", original)
+  _ = state.land("b", duplicate)
+
+  var restarted = Intake.decode(state.encode().replace(`,"excess":5`, ""))
+  expect restarted.land("a", original).holes.has("A") and restarted.land("b", duplicate).is_empty()
+  expect restarted.encode() == state.encode() and restarted.standing() == state.standing()
 }
 
 test "a few landings, renames, deletions and restarts agree with the model" (steps: List<Step>) {

@@ -67,6 +67,16 @@ pub spec fn Ledger.keeps_runs(self, before: Ledger, file: Str, entries: [Entry])
   }
 }
 
+// Whether two ledgers have the same runs from the same lines, whatever their excuses.
+pub spec fn Ledger.has_same_rows(self, before: Ledger) -> Bool {
+  every run: Run {
+    match (@find(run), before.find(run)) {
+      (some(now), some(was)) => now.is_same_row(was)
+      (now, was) => now is none and was is none
+    }
+  }
+}
+
 // The holes in which a file has accepted runs.
 pub fn Ledger.holes_of(self, file: Str) -> List<Text> {
   claim every entry: Entry {
@@ -86,7 +96,7 @@ pub fn Ledger.is_accepted(self, entry: Entry) -> Bool {
 }
 
 // Finds an accepted run, whichever file and line it came from.
-fn Ledger.find(self, run: Run) -> read Entry? {
+pub fn Ledger.find(self, run: Run) -> read Entry? {
   claim every entry: Entry { (result == entry) == (@has(entry) and entry.run == run) }
 
   hole = try @holes.get(run.hole)
@@ -145,6 +155,18 @@ pub fn Ledger.offer(edit self, entry: Entry) -> Overlap? {
 
   @holes_by_file.get_or_insert(entry.file, []).push_unique(entry.run.hole)
   none
+}
+
+// Has an accepted run come from another row, which lists it unchanged.
+pub fn Ledger.restate(edit self, entry: Entry) {
+  require @find(entry.run) is not none
+  claim every other: Entry {
+    @has(other) == if other.run == entry.run { other == entry } else { (old self).has(other) }
+  }
+
+  edit hole = @holes.get(entry.run.hole) else panic("it has the run")
+  hole.restate(entry)
+  @holes_by_file.get_or_insert(entry.file, []).push_unique(entry.run.hole)
 }
 
 fn Ledger.withdraw(edit self, file: Str) {

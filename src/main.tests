@@ -1286,3 +1286,25 @@ test "only the exact length excuses, and no value is refused or changes the tabl
     expect listed() == [excess] and read_file("out/holes/H.csv") == table and refused().is_empty()
   })
 }
+
+// The program wrote this when it ignored the excuses in a.csv, which end "1000,50".
+const ledger_without_excuses = `{"accepted":[{"run":{"hole":"H","depths":{"top":12000,`
+  + `"bottom":15000},"recovered":2900,"sound":2000},"file":"rig1/a.csv","line":2},{"run":`
+  + `{"hole":"H","depths":{"top":16000,"bottom":19000},"recovered":3050,"sound":2000},`
+  + `"file":"rig1/a.csv","line":3}],"stamps":{"rig1/a.csv":`
+  + `{"sha256":"ce6eec890fe4b772c965a1d82c5c36949e47918fdacbb8d1df27f18121b0c14d",`
+  + `"modified":"1700000000000000000"}}}`
+
+test "a ledger from before excuses gets them from its files at the start, and keeps them"
+    with scenarios {
+  with_machine(() => {
+    land_with_excuses("1000,50")
+    set_modified("drop/rig1/a.csv", 1_700_000_000)
+    write_file("out/ledger.json", ledger_without_excuses)
+    _ = catch_up()
+    expect listed().is_empty() and refused().is_empty()
+    delete("a")
+    expect catch_up() == watching
+    expect listed().is_empty() and summary() == ["H,2,12000,19000,6000,99.2,66.7,0"]
+  })
+}
