@@ -255,6 +255,31 @@ pub fn Intake.let_waiting_runs_in(edit self, is_current: fn(Str, Version) -> Boo
   Outcome { holes: Set.of(got_in.map(entry => entry.run.hole)), got_in }
 }
 
+// The files whose going would let a waiting run take over.
+pub fn Intake.originals(self) -> Set<Text> { @waiting.originals(@ledger) }
+
+// Has waiting runs take over the same runs from the files that have gone, as when a file is moved
+// by copying it and then deleting it. `is_current` is as for `let_waiting_runs_in`.
+pub fn Intake.let_copies_take_over(
+  edit self,
+  gone: Set<Text>,
+  is_current: fn(Str, Version) -> Bool,
+) -> Outcome {
+  claim result.covers(old @ledger, @ledger)
+
+  if gone.is_empty() { return Outcome {} }
+  taken = @waiting.take_over(edit @ledger, gone, is_current)
+  for file in Set.of(taken.map(takeover => takeover.from)) {
+    @ledger.forget_if_empty(file)
+
+    // If it comes back, it has to be judged afresh for the loss of these runs to be logged.
+    _ = @stamps.swap_remove(file)
+  }
+
+  got_in = taken.map(takeover => takeover.entry)
+  Outcome { holes: Set.of(got_in.map(entry => entry.run.hole)), got_in }
+}
+
 // Replaces a file's runs, and adds the holes that this touches to `holes`.
 fn Intake.take_runs(
   edit self,

@@ -152,7 +152,7 @@ fn expect_agreement(steps: [Step]) {
     expect outcome.refused.map(place_of).sorted_by(place => place.1 else 0)
       == camp.refused.map(refusal => (refusal.file.path(), refusal.line))
     expect outcome.got_in.map(entry => (copy entry.file, Int(entry.line)))
-      == camp.got_in.map(run => (run.file.path(), run.line))
+      == (camp.got_in + camp.took_over).map(run => (run.file.path(), run.line))
 
     listed = problems.list(state.ledger, state.standing())
     expect problems.render(listed).lines()[1..].join("\n") == camp.problems().join("\n")
@@ -172,6 +172,8 @@ fn Intake.read(edit self, camp: Camp, names: [Name], edit outcome: Outcome) {
   }
 
   outcome.merge(@let_waiting_runs_in((file, _) => present.has(file)))
+  gone = @originals().filter(file => not present.has(file))
+  outcome.merge(@let_copies_take_over(gone, (file, _) => present.has(file)))
 }
 
 fn Intake.runs_in(self, name: HoleName) -> List<(Text, Int, Int, Int, Int)> {

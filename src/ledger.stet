@@ -169,6 +169,13 @@ pub fn Ledger.restate(edit self, entry: Entry) {
   @holes_by_file.get_or_insert(entry.file, []).push_unique(entry.run.hole)
 }
 
+// Drops a file from the index if all its runs now come from other files.
+pub fn Ledger.forget_if_empty(edit self, file: Str) {
+  claim identical(@holes, old @holes)
+
+  if @entries_of(file).is_empty() { _ = @holes_by_file.swap_remove(file) }
+}
+
 fn Ledger.withdraw(edit self, file: Str) {
   claim every entry: Entry {
     @has(entry) == ((old self).has(entry) and entry.file != file)

@@ -610,7 +610,11 @@ test "through landings, renames, deletions and restarts, the files in OUT agree 
       expect columns("out/refusals.csv", ["file", "line"])[logged_before..].sorted()
         == camp.refused.map(refusal => refusal.text())
       expect_true_overlaps(camp, logged_before)
-      expect got_in(process)[reported_before..] == camp.got_in.map(report_of)
+
+      // A takeover waits for 0.2 s, and so may the runs that there's room for.
+      (with_room, taking_over) = (camp.got_in.map(report_of), camp.took_over.map(report_of))
+      expect got_in(process)[reported_before..].sorted_by(report => taking_over.has(report))
+        == with_room + taking_over
       expect listed() == camp.problems() and summary() == camp.summary()
     }
   })
@@ -896,7 +900,7 @@ test "waiting runs go by their files' times and then paths, and not by when they
 }
 
 // The program wrote this before runs could wait. It had refused both of day1.csv's runs, and
-// today.csv has since dropped the first.
+// today.csv has since dropped the first, and then gone.
 const old_ledger = `{"accepted":[{"run":{"hole":"H","depths":{"top":3000,"bottom":6000},`
   + `"recovered":2900,"sound":2000},"file":"rig1/today.csv","line":2}],"stamps":{"rig1/day1.csv":`
   + `{"sha256":"e97876e1e59e7becb7d7fdd3bea0b6b66f3bc252b35e21790a44b1cbb0e3a25e",`
@@ -908,9 +912,10 @@ test "a run that a ledger from before waiting left out gets in at the start" wit
     set_modified("drop/rig1/day1.csv", 1_700_000_000)
     write_file("out/ledger.json", old_ledger)
     report = `info: run got in file="rig1/day1.csv" line=2 hole="H" from_mm=0 to_mm=3000`
-    expect catch_up() == "{watching}{report}\n"
+    takeover = `info: run got in file="rig1/day1.csv" line=3 hole="H" from_mm=3000 to_mm=6000`
+    expect catch_up() == "{watching}{report}\n{takeover}\n"
     expect catch_up() == watching
-    expect sources() == ["0 3000 rig1/day1.csv 2", "3000 6000 rig1/today.csv 2"]
+    expect sources() == ["0 3000 rig1/day1.csv 2", "3000 6000 rig1/day1.csv 3"]
     expect refused().is_empty()
   })
 }
@@ -1306,5 +1311,53 @@ test "a ledger from before excuses gets them from its files at the start, and ke
     delete("a")
     expect catch_up() == watching
     expect listed().is_empty() and summary() == ["H,2,12000,19000,6000,99.2,66.7,0"]
+  })
+}
+
+const corrected_a = "H,0,3000,2500,1000"
+
+test "a copy takes over when its original is deleted, and can then be corrected" with scenarios {
+  with_machine(() => {
+    var process = start_watcher()
+    land("today", [run_a, run_b])
+    land("day1", [run_a, run_b])
+    expect kinds() == ["overlap 2", "overlap 3"]
+    downtime = each(Downtime.all)
+    interrupt(process, downtime)
+    delete("today")
+    if downtime is not :stays_up { process = start_watcher() }
+    expect sources() == ["0 3000 rig1/day1.csv 2", "3000 6000 rig1/day1.csv 3"]
+    expect listed().is_empty()
+    expect got_in(process) == [
+      `file="rig1/day1.csv" line=2 hole="H" from_mm=0 to_mm=3000`,
+      `file="rig1/day1.csv" line=3 hole="H" from_mm=3000 to_mm=6000`,
+    ]
+
+    land("day1", [corrected_a, run_b])
+    table = read_file("out/holes/H.csv") else ""
+    expect table.lines()[1] == "0,3000,2500,1000,83.3,33.3,83.3,33.3,rig1/day1.csv,2"
+    expect refused().size == 2
+  })
+}
+
+test "a file that's back within 0.2 s keeps its runs, however often it does that" with scenarios {
+  with_machine(() => {
+    process = start_watcher()
+    land("a", [run_a])
+    land("copy", [run_a])
+    pause = each(50ms, 190ms)
+    for _ in 0..each(0, 5) {
+      remove_file("drop/rig1/a.csv")
+      wait(pause)
+      sync("rig1/a.csv", [run_a])
+    }
+
+    remove_file("drop/rig1/a.csv")
+    wait(pause)
+    land("a", [corrected_a])
+    expect columns("out/holes/H.csv", ["recovered_mm", "file"]) == ["2500 rig1/a.csv"]
+    expect listed()
+      == ["overlap,rig1/copy.csv,2,H,0,3000,it overlaps an accepted run,0,3000,rig1/a.csv,2"]
+    expect refused() == ["rig1/copy.csv 0 rig1/a.csv"] and got_in(process).is_empty()
   })
 }

@@ -104,8 +104,9 @@ pub fn Refused.text(self) -> Text {
 pub data Camp {
   files: Map<Name, File> = Map(),
   accepted: List<Logged> = [],
-  refused: List<Refused> = [],  // by the latest step, from the first line down
-  got_in: List<Logged> = [],    // the waiting runs that the latest step let in, in turn
+  refused: List<Refused> = [],   // by the latest step, from the first line down
+  got_in: List<Logged> = [],     // the waiting runs that the latest step let in, in turn
+  took_over: List<Logged> = [],  // those that took over from a gone file instead, in turn
   judged: Map<Name, File> = Map(),
   time: Int = 0,
 }
@@ -115,6 +116,7 @@ pub fn Camp.apply(edit self, step: Step) -> Name? {
   @time += 1
   @refused.clear()
   @got_in.clear()
+  @took_over.clear()
   landed = @change_files(step)
   if landed is some(name) { @judge(name) }
   @let_waiting_runs_in()
@@ -182,15 +184,25 @@ fn Camp.judge(edit self, name: Name) {
   @refused.sort_by(refusal => refusal.line else 0)
 }
 
-// Every valid row of every file has another try. One that's accepted is in its own way.
+// Every valid row of every file has another try. One that's accepted is in its own way. A row
+// takes over the same run from a file that has gone.
 fn Camp.let_waiting_runs_in(edit self) {
   for name in @files.keys().sorted_by(name => (@files[name].time, name.path())) {
     :rows(rows) = @files[name].contents else continue
     for at, row in rows {
-      if row.core is :too_much or not @in_the_way_of(row).is_empty() { continue }
+      if row.core is :too_much { continue }
       run = Logged { file: name, line: at + 2, row }
+      match @in_the_way_of(row) {
+        [] => @got_in.push(run)
+        [other] if other.row.is_like(row) and not @files.has(other.file) => {
+          @accepted.retain(kept => kept != other)
+          _ = @judged.swap_remove(other.file)
+          @took_over.push(run)
+        }
+        else => continue
+      }
+
       @accepted.push(run)
-      @got_in.push(run)
     }
   }
 }

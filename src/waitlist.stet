@@ -7,6 +7,9 @@ import ./tablet { Version }
 // A file's waiting runs, from the first line down, and the version that lists them.
 data Listing { version: Version, entries: List<Entry> }
 
+// A waiting run that has taken the place of the same run from another file.
+pub data Takeover { entry: Entry, from: Text }
+
 pub type Waitlist { files: Map<Text, Listing> = Map() }
   claim every file, listing in @files {
     every entry in listing.entries { entry.file == file }
@@ -141,7 +144,60 @@ fn offer_each(entries: [Entry], edit book: Ledger) -> (List<Entry>, List<Entry>)
   (accepted, left)
 }
 
+// The files that have an accepted run which is waiting, unchanged, in another file.
+pub fn Waitlist.originals(self, book: Ledger) -> Set<Text> {
+  var files = Set<Text>()
+  for file, listing in @files {
+    for entry in listing.entries {
+      if book.find(entry.run) is some(held) and held.file != file { _ = files.add(held.file) }
+    }
+  }
+
+  files
+}
+
+// Has waiting runs take over the same runs from the files that have gone. `is_current` is as for
+// `let_in`.
+pub fn Waitlist.take_over(
+  edit self,
+  edit book: Ledger,
+  gone: Set<Text>,
+  is_current: fn(Str, Version) -> Bool,
+) -> List<Takeover> {
+  var taken = List<Takeover>()
+  for file in @in_turn(@file_names()) {
+    if gone.has(file) { continue }
+    if @files[file].entries.all(entry => gone_holder(entry, book, gone) is none) { continue }
+    Listing { version, entries } = @files.swap_remove(file) else panic("it was just looked at")
+    if not is_unchanged(file, version, is_current) { continue }
+
+    var left = List<Entry>()
+    for entry in entries {
+      if gone_holder(entry, book, gone) is some(from) {
+        book.restate(entry)
+        taken.push(Takeover { entry, from })
+      } else {
+        left.push(entry)
+      }
+    }
+
+    @set(file, version, left)
+  }
+
+  taken
+}
+
+// The file that has this entry's run, if it's one that has gone.
+fn gone_holder(entry: Entry, book: Ledger, gone: Set<Text>) -> Text? {
+  held = try book.find(entry.run)
+  if gone.has(held.file) { held.file } else { none }
+}
+
 // The oldest file comes first, and then they go by path.
+fn Waitlist.in_turn(self, files: [Text]) -> List<Text> {
+  files.sorted_by(file => (@files[file].version.modified, file[..]))
+}
+
 fn Waitlist.files_with_room(self, book: Ledger) -> List<Text> {
   claim every entry: Entry {
     if @has(entry) { book.blocks(entry.run) or result.has(entry.file) }
@@ -156,7 +212,7 @@ fn Waitlist.files_with_room(self, book: Ledger) -> List<Text> {
     if has_room(listing.entries, book) { files.push(file) }
   }
 
-  files.sorted_by(file => (@files[file].version.modified, file[..]))
+  @in_turn(files)
 }
 
 fn has_room(entries: [Entry], book: Ledger) -> Bool {

@@ -5,12 +5,14 @@ import logging
 import system
 import tasks
 import unix
+import ./absences { Absences }
 import ./arrivals { Arrivals }
 import ./drop_folder
 import ./intake { Intake, Outcome }
 import ./output { Output }
+import ./tablet { Version }
 
-// How often to look again at a file that was unfinished.
+// How often to look again at a file that was unfinished or missing.
 const retry_time = 200ms
 
 // How long an overlap waits to be logged, in case the file in its way is being replaced. It waits
@@ -25,13 +27,15 @@ type Watcher {
   state: Intake,
   arrivals: Arrivals = Arrivals.new(),
   unreadable: Set<Text> = Set(),  // these have been refused, and wait until they can be read
+  absences: Absences = Absences.new(),  // just of the files that a copy could take over from
+  heard_at: MonotonicTime,  // a file may have been back since then, without its being known
 }
 
 // Runs until the task is canceled.
 pub fn run(drop: Path, out: Output) {
   // The watch begins before the first listing, so that no file can land unseen between the two.
   watch = file_watch.watch_tree_filtered(drop, [], is_skipped)
-  var watcher = Watcher { drop, watch, out, state: out.load() }
+  var watcher = Watcher { drop, watch, out, state: out.load(), heard_at: Clock.monotonic() }
   watcher.out.report_if_missing(watcher.state)
   watcher.look_at_all()
   logging.info("watching", [("folder", "{drop.display()}")])
@@ -39,13 +43,15 @@ pub fn run(drop: Path, out: Output) {
   while not tasks.is_canceled() {
     // A stop waits for this, or the next start could log the same refusals again.
     tasks.uncanceled(forever, () => watcher.take_in())
-    watcher.wait_for_changes(if watcher.arrivals.is_empty() { forever } else { retry_time })
+    is_idle = watcher.arrivals.is_empty() and watcher.absences.is_empty()
+    watcher.wait_for_changes(if is_idle { forever } else { retry_time })
   }
 }
 
 fn Watcher.wait_for_changes(edit self, patience: Duration) {
   // If the process was held up, the time can run out although some changes are ready.
   changes = @next_changes(patience) else @next_changes(20ms) else []
+  @heard_at = Clock.monotonic()
   for group in changes.chunks_by(change => change.was_listed) {
     // What's in a new folder is listed by name, and not as it landed.
     in_turn = if group[0].was_listed { @oldest_first(group) } else { copy group }
@@ -68,12 +74,14 @@ fn is_skipped(path: [u8], is_folder: Bool) -> Bool {
 }
 
 fn Watcher.look_at_all(edit self) {
+  @absences = Absences.new()
   for file in drop_folder.list(io.Folder.open_to_read(@drop)) { @arrivals.add(file) }
 }
 
 fn Watcher.note(edit self, change: unix.Change) {
   name = system.decode_file_name(change.name)
   is_file = not change.is_folder
+  @absences.end(name)
   match change.kind {
     :events_lost => @look_at_all()
     :watch_ended => fail io.error(@drop, :missing)
@@ -101,6 +109,9 @@ fn Watcher.take_in(edit self) {
   loop {
     invariant outcome.covers(old @state.ledger, @state.ledger)
 
+    // This can't wait for the loop's end, or a copy that's corrected meanwhile would be refused.
+    outcome.merge(@let_copies_take_over())
+
     // A file may be read before the one that makes room for it, as when today.csv is renamed and
     // a new today.csv is started.
     to_retry = outcome.files_to_retry(@state.ledger)
@@ -124,13 +135,27 @@ fn Watcher.let_waiting_runs_in(edit self) -> Outcome {
   claim if succeeds { result.covers(old @state.ledger, @state.ledger) }
 
   top = io.Folder.open_to_read(@drop)
-  @state.let_waiting_runs_in((file, version) => {
-    // The file may have gone, or have changed before the watcher has heard of it. It's read again,
-    // so that its runs go on waiting if this was only a passing error.
-    is_current = drop_folder.has_version(top, file, version)
-    if not is_current and not @unreadable.has(file) { @arrivals.add(file) }
-    is_current
-  })
+  @state.let_waiting_runs_in((file, version) => check_current(top, file, version, edit @arrivals))
+}
+
+fn Watcher.let_copies_take_over(edit self) -> Outcome {
+  claim if succeeds { result.covers(old @state.ledger, @state.ledger) }
+
+  top = io.Folder.open_to_read(@drop)
+  missing = @state.originals().filter(file => drop_folder.is_gone(top, file) == true)
+  @absences.set(missing.keys(), Clock.monotonic())
+  @state.let_copies_take_over(
+    @absences.gone_by(@heard_at),
+    (file, version) => check_current(top, file, version, edit @arrivals),
+  )
+}
+
+// A file may have gone, or have changed before the watcher has heard of it. It's then read again,
+// so that its runs go on waiting if this was only a passing error.
+fn check_current(top: io.Folder, file: Str, version: Version, edit arrivals: Arrivals) -> Bool {
+  is_current = drop_folder.has_version(top, file, version)
+  if not is_current { arrivals.add(file) }
+  is_current
 }
 
 fn Watcher.grace_for(self, outcome: Outcome) -> Duration {
