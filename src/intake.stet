@@ -24,10 +24,18 @@ pub type Intake {
   waiting: Waitlist = Waitlist.new(),
   // What's wrong with each file in the drop folder, apart from overlaps. Each start finds it again.
   faults: Map<Text, List<Refusal>> = Map(),
-  may_have_room: Bool = false,  // saves trying every waiting run whenever a new file lands
+  may_have_room: Bool = false,     // saves trying every waiting run whenever a new file lands
+  pub readonly revision: Int = 0,  // saves making the list again when nothing has changed
 }
   claim @may_have_room or every entry: Entry {
     if @waiting.has(entry) { @ledger.blocks(entry.run) }
+  }
+  claim every pub method {
+    @revision > old @revision
+      or (@revision == old @revision
+        and identical(@ledger, old @ledger)
+        and identical(@waiting, old @waiting)
+        and identical(@faults, old @faults))
   }
 
 // What some files did, which hasn't been written out yet.
@@ -183,6 +191,7 @@ pub fn Intake.receive(
   claim (old outcome).files.is_prefix_of(outcome.files)
   claim (old outcome).refused.is_prefix_of(outcome.refused)
 
+  @revision += 1
   stamp = Stamp.of(version)
   has_landed = @stamps.get(file) != stamp
   @stamps[file] = stamp
@@ -226,6 +235,7 @@ fn Intake.learn_excuses(edit self, file: Str, entries: [Entry], edit outcome: Ou
 pub fn Intake.refuse_whole(edit self, file: Str, reason: Str) {
   claim identical(@ledger, old @ledger)
 
+  @revision += 1
   @faults[file] = [:bad_file(file, reason)]
   @waiting.remove(file)
 }
@@ -250,6 +260,7 @@ pub fn Intake.let_waiting_runs_in(edit self, is_current: fn(Str, Version) -> Boo
   }
 
   if not @may_have_room { return Outcome {} }
+  @revision += 1
   got_in = @waiting.let_in(edit @ledger, is_current)
   @may_have_room = false
   Outcome { holes: Set.of(got_in.map(entry => entry.run.hole)), got_in }
@@ -268,6 +279,7 @@ pub fn Intake.let_copies_take_over(
   claim result.covers(old @ledger, @ledger)
 
   if gone.is_empty() { return Outcome {} }
+  @revision += 1
   taken = @waiting.take_over(edit @ledger, gone, is_current)
   for file in Set.of(taken.map(takeover => takeover.from)) {
     @ledger.forget_if_empty(file)
@@ -400,6 +412,7 @@ pub fn Intake.forget_gone(edit self, is_gone: fn(Str) -> Bool) {
 
   for file in files {
     if not has_left(file, is_gone) { continue }
+    @revision += 1
     if not @ledger.has_file(file) { _ = @stamps.swap_remove(file) }
     _ = @faults.swap_remove(file)
     @waiting.remove(file)

@@ -12,6 +12,7 @@ import ./tables
 pub type Output {
   folder: Path,
   // What has been saved since the start, and needn't be saved again.
+  saved_revision: Int? = none,
   saved_list: Text? = none,
   saved_summary: Text? = none,
 }
@@ -122,9 +123,11 @@ pub fn Output.report_if_missing(edit self, state: Intake) {
 
 // Brings the list of problems and the summary up to date.
 pub fn Output.report(edit self, state: Intake) {
+  if @saved_revision == state.revision { return }
   listed = problems.list(state.ledger, state.standing())
   save_if_changed(@list_path(), problems.render(listed), edit @saved_list)
   save_if_changed(@summary_path(), summary.render(state.ledger, listed), edit @saved_summary)
+  @saved_revision = state.revision
 }
 
 fn save_if_changed(path: Path, take text: Text, edit saved: Text?) {
