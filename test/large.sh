@@ -16,6 +16,13 @@ wait_for() {
 
 has_taken_in() { test "$(grep -c 'file taken in' log)" = "$1"; }
 
+has_got_in() { test "$(grep -c 'run got in' log)" = "$1"; }
+has_no_run_from() { ! grep -q ",$1/" out/holes/*.csv; }
+lists() { test "$(sed 1d out/problems.csv | wc -l)" = "$1"; }
+
+# summarizes COUNT PROBLEMS: whether so many holes are whole, and have that many problems each.
+summarizes() { test "$(grep -c ",200,0,600000,600000,95.0,70.0,$2$" out/summary.csv)" = "$1"; }
+
 mkdir -p drop/rig0 drop/rig1 drop/rig2 drop/rig3
 "$PROGRAM" drop out 2> log &
 watcher=$!
@@ -38,6 +45,8 @@ wait_for has_taken_in 20000
 
 test "$(cat out/holes/*.csv | grep -c ',2850,2100,95.0,70.0,95.0,70.0,')" = 100000
 test ! -e out/refusals.csv
+wait_for summarizes 500 0
+lists 0
 
 # One more file still lands, and is checked against all that.
 printf 'hole,from_mm,to_mm,recovered_mm,pieces_mm\nH7,599999,603000,0,\n' > drop/rig0/late.csv
@@ -65,6 +74,8 @@ rm drop/rig0/late.csv  # It has waited longer, so it would get in first.
 cp -r drop/north backup
 mv backup drop
 wait_for has_taken_in 10000
+wait_for summarizes 125 200
+lists 25000
 kill -TERM $watcher
 wait $watcher || test $? = 143
 cp out/refusals.csv refusals.expected
@@ -73,6 +84,19 @@ for file in drop/north/*.csv; do echo hole,from_mm,to_mm,recovered_mm,pieces_mm 
 "$PROGRAM" drop out 2>> log &
 watcher=$!
 wait_for has_taken_in 5000
-test "$(grep -c 'run got in' log)" = 25000
+has_got_in 25000
 cat out/holes/*.csv | sed 's,backup/,north/,' | cmp - tables.expected
+cmp out/refusals.csv refusals.expected
+
+# They're moved once more, by copying them and then deleting the originals.
+cp -r drop/backup moved
+mv moved drop
+wait_for lists 25000
+cp out/refusals.csv refusals.expected
+rm -r drop/backup
+wait_for has_got_in 50000
+wait_for summarizes 500 0
+wait_for has_no_run_from backup
+lists 0
+cat out/holes/*.csv | sed 's,moved/,north/,' | cmp - tables.expected
 cmp out/refusals.csv refusals.expected

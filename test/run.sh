@@ -23,6 +23,11 @@ has_depths() {
   test -e "out/holes/$1.csv" && test "$(sed 1d "out/holes/$1.csv" | cut -d, -f1,2 | paste -sd' ')" = "$2"
 }
 
+# lists_for HOLE KINDS: whether the list has just these kinds of problem in the hole, in order.
+lists_for() {
+  test "$(awk -F, -v hole="$1" '$4 == hole { print $1 }' out/problems.csv | paste -sd' ')" = "$2"
+}
+
 start() {
   : > log
   "$PROGRAM" drop out 2>> log &
@@ -40,6 +45,9 @@ expect_exit() {
 mkdir -p drop/rig1 drop/rig2
 trap 'kill -KILL $watcher 2> /dev/null || true' EXIT
 start
+
+test -s out/problems.csv
+test -s out/summary.csv
 
 # A file is written in place, and then replaced by a rename.
 rows 'A,0,3000,2900,1200 1200 80' > drop/rig1/a.csv
@@ -124,6 +132,21 @@ wait_for has_depths G '0,10 10,20 20,30 30,40'
 rows G,20,25,0, G,30,40,0, > drop/rig2/day3.csv
 wait_for has_depths G '0,10 10,20 20,25 30,40'
 if grep day3.csv out/refusals.csv; then exit 1; fi
+
+# A file's problems are listed. It's then moved by copying it and deleting the original.
+rows J,0,10,11, J,20,30,0, J,5,5,0, > drop/rig2/first.csv
+wait_for lists_for J 'excess gap row'
+wait_for grep -qx J,2,0,30,20,55.0,0.0,3 out/summary.csv
+mkdir drop/rig5
+cp drop/rig2/first.csv drop/rig5/moved.csv
+wait_for lists_for J 'excess gap row overlap overlap row'
+rm drop/rig2/first.csv
+wait_for grep -q '^gap,rig5/moved.csv,3,J,10,20,.*,0,10,rig5/moved.csv,2$' out/problems.csv
+lists_for J 'excess gap row'
+
+# Its bad row leaves the list when its folder is moved away, and the others stay.
+mv drop/rig5 .
+wait_for lists_for J 'excess gap'
 
 # The longest name for a table, from a file whose own name isn't UTF-8.
 rows "$(printf '/%.0s' $(seq 80)),0,10,0," > "drop/rig2/$(printf '\377').csv"
