@@ -116,6 +116,14 @@ pub spec fn Intake.has_judged(self, file: Str, version: Version) -> Bool {
   @stamps.get(file) == Stamp.of(version)
 }
 
+// Whether a file's faults are just these rows.
+spec fn Intake.has_faults(self, file: Str, rows: [BadRow]) -> Bool {
+  refused = @faults.get(file) else return rows.size == 0
+  refused.size == rows.size and every at in 0..rows.size {
+    refused[at] is :bad_row(name, row) and name == file and row == rows[at]
+  }
+}
+
 // Takes in a version of a file. If it makes no sense, the earlier version's runs stay.
 // `is_gone` says whether another file has left the drop folder.
 pub fn Intake.receive(
@@ -148,6 +156,13 @@ pub fn Intake.receive(
         (old @waiting).has(entry)
       }
   }
+
+  // Likewise its faults are those of this version.
+  claim if tablet.parse(file, version.contents) fails BadFile(bad) {
+    @faults.get(file) is some([:bad_file(name, reason)]) and name == file and reason == bad.reason
+  }
+
+  claim if tablet.parse(file, version.contents) returns sheet { @has_faults(file, sheet.bad_rows) }
 
   // A file that makes no sense is refused, and changes no run.
   claim if is_new and tablet.parse(file, version.contents) fails BadFile(bad) {
@@ -202,12 +217,6 @@ pub fn Intake.receive(
     return
   }
 
-  if sheet.bad_rows.is_empty() {
-    _ = @faults.swap_remove(file)
-  } else {
-    @faults[file] = sheet.bad_rows.map(row => :bad_row(file, row))
-  }
-
   // Replacing a file's runs can make room. So can the time since an old version was judged.
   if @ledger.has_file(file) or not has_landed { @may_have_room = true }
   if has_landed {
@@ -218,10 +227,28 @@ pub fn Intake.receive(
   }
 
   @waiting.set(file, version, sheet.entries.filter(entry => not @ledger.is_accepted(entry)))
+  if sheet.bad_rows.is_empty() {
+    _ = @faults.swap_remove(file)
+  } else {
+    @faults[file] = sheet.bad_rows.map(row => :bad_row(file, row))
+  }
 }
 
 // A ledger from before there were excuses has none, though its files may have had them all along.
 fn Intake.learn_excuses(edit self, file: Str, entries: [Entry], edit outcome: Outcome) {
+  proved require every entry in entries { entry.file == file }
+
+  claim identical(self, Intake { ..old self, ledger: @ledger })
+  claim @ledger.has_same_rows(old @ledger)
+  claim every entry: Entry {
+    if entry.file != file { @ledger.has(entry) == (old @ledger).has(entry) }
+  }
+
+  claim outcome.covers(old @ledger, @ledger)
+  claim outcome.holes.has_all((old outcome).holes)
+    and (old outcome).files.is_prefix_of(outcome.files)
+  claim outcome.refused == (old outcome).refused and outcome.got_in == (old outcome).got_in
+
   for entry in entries {
     held = @ledger.find(entry.run) else continue
     if held == entry or not held.is_same_row(entry) { continue }
@@ -242,6 +269,23 @@ pub fn Intake.refuse_whole(edit self, file: Str, reason: Str) {
 
 // The refusals that still stand.
 pub fn Intake.standing(self) -> List<Refusal> {
+  claim every entry: Entry {
+    if @waiting.has(entry) and not @may_have_room {
+      result.any(refusal => refusal is :overlap(overlap) and overlap.refused == entry)
+    }
+  }
+
+  claim every _, refused in @faults {
+    every refusal in refused { result.has(refusal) }
+  }
+
+  claim every refusal in result {
+    (refusal is :overlap(overlap)
+        and @waiting.has(overlap.refused)
+        and @ledger.is_first_in_the_way(overlap))
+      or any _, refused in @faults { refused.has(refusal) }
+  }
+
   var found: List<Refusal> = @waiting.overlaps(@ledger).map(overlap => :overlap(overlap))
   for _, refused in @faults { found.extend(refused) }
   found
@@ -277,18 +321,32 @@ pub fn Intake.let_copies_take_over(
   is_current: fn(Str, Version) -> Bool,
 ) -> Outcome {
   claim result.covers(old @ledger, @ledger)
+  claim every entry: Entry {
+    if @ledger.has(entry) { (old @ledger).has(entry) or result.got_in.has(entry) }
+  }
+
+  // No run is lost, and a file that hasn't gone keeps its own.
+  claim every entry: Entry {
+    if (old @ledger).has(entry) and not @ledger.has(entry) {
+      gone.has(entry.file)
+        and result.got_in.any(other => other.run == entry.run and @ledger.has(other))
+    }
+  }
 
   if gone.is_empty() { return Outcome {} }
   @revision += 1
-  taken = @waiting.take_over(edit @ledger, gone, is_current)
-  for file in Set.of(taken.map(takeover => takeover.from)) {
+  var losers = Set<Text>()
+  got_in = @waiting.take_over(edit @ledger, gone, edit losers, is_current)
+  spec after = @ledger
+  for file in losers {
+    invariant identical(@ledger.holes, after.holes)
+
     @ledger.forget_if_empty(file)
 
     // If it comes back, it has to be judged afresh for the loss of these runs to be logged.
     _ = @stamps.swap_remove(file)
   }
 
-  got_in = taken.map(takeover => takeover.entry)
   Outcome { holes: Set.of(got_in.map(entry => entry.run.hole)), got_in }
 }
 

@@ -37,11 +37,30 @@ pub spec fn Ledger.has_run(self, file: Str, run: Run) -> Bool {
   any entry: Entry { @has(entry) and entry.file == file and entry.run == run }
 }
 
+// Whether a run is accepted, from any file.
+pub spec fn Ledger.is_taken(self, run: Run) -> Bool {
+  any entry: Entry { @has(entry) and entry.run == run }
+}
+
+// Whether a run is accepted from one of these files.
+pub spec fn Ledger.is_held_by(self, run: Run, files: Set<Text>) -> Bool {
+  any entry: Entry { @has(entry) and entry.run == run and files.has(entry.file) }
+}
+
 // Whether this is a true reason to refuse a run.
 pub spec fn Ledger.bears_out(self, overlap: Overlap) -> Bool {
   @has(overlap.earlier)
     and overlap.earlier.run.hole == overlap.refused.run.hole
     and overlap.earlier.run.depths.overlaps(overlap.refused.run.depths)
+}
+
+// Whether this is a true reason to refuse a run, and no shallower run is in its way.
+pub spec fn Ledger.is_first_in_the_way(self, overlap: Overlap) -> Bool {
+  @bears_out(overlap) and every other: Entry {
+    if @bears_out(Overlap { ..overlap, earlier: other }) {
+      overlap.earlier.run.depths.top <= other.run.depths.top
+    }
+  }
 }
 
 // Whether some accepted run shares a millimetre with this one.
@@ -69,12 +88,17 @@ pub spec fn Ledger.keeps_runs(self, before: Ledger, file: Str, entries: [Entry])
 
 // Whether two ledgers have the same runs from the same lines, whatever their excuses.
 pub spec fn Ledger.has_same_rows(self, before: Ledger) -> Bool {
-  every run: Run {
-    match (@find(run), before.find(run)) {
-      (some(now), some(was)) => now.is_same_row(was)
-      (now, was) => now is none and was is none
+  (every entry: Entry {
+    if @has(entry) { before.has_row(entry) }
+  })
+    and every entry: Entry {
+      if before.has(entry) { @has_row(entry) }
     }
-  }
+}
+
+// Whether a run is accepted from this line of this file, whatever its excuses.
+pub spec fn Ledger.has_row(self, entry: Entry) -> Bool {
+  any held: Entry { @has(held) and held.is_same_row(entry) }
 }
 
 // The holes in which a file has accepted runs.

@@ -123,6 +123,13 @@ pub fn Output.report_if_missing(edit self, state: Intake) {
 
 // Brings the list of problems and the summary up to date.
 pub fn Output.report(edit self, state: Intake) {
+  // Both are made from the same problems and the same ledger.
+  claim if succeeds and old @saved_revision != state.revision {
+    listed = problems.list(state.ledger, state.standing())
+    @saved_list == problems.render(listed)
+      and @saved_summary == summary.render(state.ledger, listed)
+  }
+
   if @saved_revision == state.revision { return }
   listed = problems.list(state.ledger, state.standing())
   save_if_changed(@list_path(), problems.render(listed), edit @saved_list)
@@ -131,6 +138,10 @@ pub fn Output.report(edit self, state: Intake) {
 }
 
 fn save_if_changed(path: Path, take text: Text, edit saved: Text?) {
+  claim if succeeds {
+    saved == old text and (old saved == old text or io.save(path, old text, true) returned _)
+  }
+
   if saved != text { io.save(path, text) }
   saved = text
 }

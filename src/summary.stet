@@ -1,9 +1,10 @@
 // The summary of the holes, as a CSV file for a spreadsheet.
 import csv
-import ./figures { Figures, percent }
+import ./figures { Figures, is_percentage, percent }
 import ./holes { Entry }
 import ./ledger { Ledger }
 import ./problems { Problem }
+import ./tables
 
 const header: List<Text> = [
   "hole", "runs", "from_mm", "to_mm", "drilled_mm", "recovery_pct", "rqd_pct", "problems",
@@ -22,10 +23,29 @@ pub fn render(book: Ledger, listed: [Problem]) -> Text {
 }
 
 fn names_with_runs(book: Ledger) -> List<Text> {
-  book.holes.keys().filter(name => not book.holes[name].entries.is_empty()).sorted()
+  claim result.is_sorted()
+  claim every name: Text {
+    result.count_of(name) == Int(book.holes.get(name) is some(hole) and hole.entries.size > 0)
+  }
+
+  var names = List<Text>()
+  for name, hole in book.holes {
+    invariant every other: Text {
+      has_runs = book.holes.get(other) is some(done) and done.entries.size > 0
+      names.count_of(other) == Int(has_runs and not _rest.has(other))
+    }
+
+    if not hole.entries.is_empty() { names.push(name) }
+  }
+
+  names.sorted()
 }
 
 fn count_by_hole(listed: [Problem]) -> Map<Text, Int> {
+  claim every name: Text {
+    (result.get(name) else 0) == listed.count(problem => problem.hole() == name)
+  }
+
   var counts = Map<Text, Int>()
   for problem in listed {
     if problem.hole() is some(name) { counts.increment(name) }
@@ -37,8 +57,24 @@ fn count_by_hole(listed: [Problem]) -> Map<Text, Int> {
 fn cells(name: Str, entries: [Entry], problem_count: Int) -> List<Text> {
   require not entries.is_empty()
 
+  spec drilled = entries.sum(entry => entry.run.depths.bottom - entry.run.depths.top)
+  claim result.size == 8
+    and result[0] == name
+    and parsed_int(result[1]) == entries.size
+    and parsed_int(result[2]) == entries[0].run.depths.top
+    and parsed_int(result[3]) == entries[entries.size - 1].run.depths.bottom
+    and parsed_int(result[4]) == drilled
+    and is_percentage(result[5], entries.sum(entry => entry.run.recovered), drilled)
+    and is_percentage(result[6], entries.sum(entry => entry.run.sound), drilled)
+    and parsed_int(result[7]) == problem_count
+
   var total = Figures.of(entries[0].run)
-  for entry in entries[1..] { total = total.plus(Figures.of(entry.run)) }
+  for at in 1..entries.size {
+    invariant tables.is_total(total, entries[..at])
+
+    total = total.plus(Figures.of(entries[at].run))
+  }
+
   [
     name,
     "{entries.size}",

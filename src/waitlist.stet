@@ -2,13 +2,11 @@
 // each start reads every file, and they're the runs there that the ledger doesn't have.
 import ./holes { Entry }
 import ./ledger { Ledger, Overlap }
+import ./runs { Run }
 import ./tablet { Version }
 
 // A file's waiting runs, from the first line down, and the version that lists them.
 data Listing { version: Version, entries: List<Entry> }
-
-// A waiting run that has taken the place of the same run from another file.
-pub data Takeover { entry: Entry, from: Text }
 
 pub type Waitlist { files: Map<Text, Listing> = Map() }
   claim every file, listing in @files {
@@ -49,8 +47,19 @@ pub fn Waitlist.file_names(self) -> List<Text> { @files.keys() }
 
 // Each waiting run, with the shallowest accepted run that it overlaps now.
 pub fn Waitlist.overlaps(self, book: Ledger) -> List<Overlap> {
+  claim every overlap in result { @has(overlap.refused) and book.is_first_in_the_way(overlap) }
+  claim every entry: Entry {
+    if @has(entry) and book.blocks(entry.run) { result.any(overlap => overlap.refused == entry) }
+  }
+
   var found = List<Overlap>()
   for _, listing in @files {
+    invariant every entry: Entry {
+      if @has(entry) and book.blocks(entry.run) and not _rest.has(entry.file) {
+        found.any(overlap => overlap.refused == entry)
+      }
+    }
+
     for refused in listing.entries {
       if book.in_the_way_of(refused.run) is some(earlier) {
         found.push(Overlap { refused, earlier })
@@ -156,39 +165,136 @@ pub fn Waitlist.originals(self, book: Ledger) -> Set<Text> {
   files
 }
 
-// Has waiting runs take over the same runs from the files that have gone. `is_current` is as for
-// `let_in`.
+// Has waiting runs take over the same runs from the files that have gone, and returns them. Each
+// file that loses a run is added to `losers`. `is_current` is as for `let_in`.
 pub fn Waitlist.take_over(
   edit self,
   edit book: Ledger,
   gone: Set<Text>,
+  edit losers: Set<Text>,
   is_current: fn(Str, Version) -> Bool,
-) -> List<Takeover> {
-  var taken = List<Takeover>()
-  for file in @in_turn(@file_names()) {
-    if gone.has(file) { continue }
-    if @files[file].entries.all(entry => gone_holder(entry, book, gone) is none) { continue }
-    Listing { version, entries } = @files.swap_remove(file) else panic("it was just looked at")
-    if not is_unchanged(file, version, is_current) { continue }
+) -> List<Entry> {
+  // The same runs stay accepted, and only a gone file loses one.
+  claim every run: Run { book.is_taken(run) == (old book).is_taken(run) }
+  claim every entry: Entry {
+    if (old book).has(entry) and not book.has(entry) { gone.has(entry.file) }
+  }
 
-    var left = List<Entry>()
-    for entry in entries {
-      if gone_holder(entry, book, gone) is some(from) {
-        book.restate(entry)
-        taken.push(Takeover { entry, from })
-      } else {
-        left.push(entry)
+  // A run only takes over if it was waiting and its file was found unchanged, and it's returned.
+  claim every entry: Entry {
+    if book.has(entry) { (old book).has(entry) or result.has(entry) }
+  }
+
+  claim every entry in result {
+    book.has(entry) and (old self).has(entry) and is_unchanged(entry.file, _, _) returned true
+  }
+
+  // Each other run goes on waiting, unless its file has changed.
+  claim every entry: Entry {
+    if (old self).has(entry) {
+      book.has(entry) or @has(entry) or is_unchanged(entry.file, _, _) returned false
+    }
+  }
+
+  // No run is left waiting if it could take over.
+  claim every entry: Entry {
+    if @has(entry) {
+      (old self).has(entry) and (gone.has(entry.file) or not book.is_held_by(entry.run, gone))
+    }
+  }
+
+  in_turn = @in_turn(@file_names())
+  var taken = List<Entry>()
+  for at, file in in_turn {
+    invariant every run: Run { book.is_taken(run) == (old book).is_taken(run) }
+    invariant every entry: Entry {
+      if (old book).has(entry) and not book.has(entry) { gone.has(entry.file) }
+    }
+
+    invariant every entry: Entry {
+      if book.has(entry) { (old book).has(entry) or taken.has(entry) }
+    }
+
+    invariant every entry in taken {
+      book.has(entry)
+        and not gone.has(entry.file)
+        and (old self).has(entry)
+        and is_unchanged(entry.file, _, _) returned true
+    }
+
+    invariant every entry: Entry {
+      if (old self).has(entry) {
+        taken.has(entry) or @has(entry) or is_unchanged(entry.file, _, _) returned false
       }
     }
 
+    invariant every entry: Entry {
+      if @has(entry) {
+        (old self).has(entry)
+          and (gone.has(entry.file)
+            or not book.is_held_by(entry.run, gone)
+            or in_turn[at..].has(entry.file))
+      }
+    }
+
+    if gone.has(file) or not can_take_over(@files[file].entries, book, gone) { continue }
+    Listing { version, entries } = @files.swap_remove(file) else panic("it was just looked at")
+    if not is_unchanged(file, version, is_current) { continue }
+    (takeovers, left) = take_over_each(entries, edit book, gone, edit losers)
+    taken.append(takeovers)
     @set(file, version, left)
   }
 
   taken
 }
 
+// Has each run take over if it can, and returns those that do and those that don't.
+fn take_over_each(
+  entries: [Entry],
+  edit book: Ledger,
+  gone: Set<Text>,
+  edit losers: Set<Text>,
+) -> (List<Entry>, List<Entry>) {
+  proved require every entry in entries { not gone.has(entry.file) }
+
+  claim every run: Run { book.is_taken(run) == (old book).is_taken(run) }
+  claim every entry: Entry {
+    if (old book).has(entry) and not book.has(entry) { gone.has(entry.file) }
+  }
+
+  claim every entry: Entry {
+    if book.has(entry) { (old book).has(entry) or result.0.has(entry) }
+  }
+
+  claim every entry in result.0 { book.has(entry) and entries.has(entry) }
+  claim every entry in entries { result.0.has(entry) or result.1.has(entry) }
+
+  claim every entry in result.1 { entries.has(entry) and not book.is_held_by(entry.run, gone) }
+
+  var taken = List<Entry>(), left = List<Entry>()
+  for entry in entries {
+    if gone_holder(entry, book, gone) is some(from) {
+      book.restate(entry)
+      taken.push(entry)
+      _ = losers.add(from)
+    } else {
+      left.push(entry)
+    }
+  }
+
+  (taken, left)
+}
+
+fn can_take_over(entries: [Entry], book: Ledger, gone: Set<Text>) -> Bool {
+  claim result or every entry in entries { not book.is_held_by(entry.run, gone) }
+
+  entries.any(entry => gone_holder(entry, book, gone) is not none)
+}
+
 // The file that has this entry's run, if it's one that has gone.
 fn gone_holder(entry: Entry, book: Ledger, gone: Set<Text>) -> Text? {
+  claim (result is not none) == book.is_held_by(entry.run, gone)
+
   held = try book.find(entry.run)
   if gone.has(held.file) { held.file } else { none }
 }

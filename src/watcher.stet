@@ -104,6 +104,10 @@ fn Watcher.take_in(edit self) {
     }
   }
 
+  claim if succeeds {
+    any Output.report(_, state) returned _ { identical(state, @state) }
+  }
+
   var outcome = @judge_arrivals()
   start = Clock.monotonic()
   loop {
