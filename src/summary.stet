@@ -4,7 +4,6 @@ import ./figures { Figures, is_percentage, percent }
 import ./holes { Entry }
 import ./ledger { Ledger }
 import ./problems { Problem }
-import ./tables
 
 const header: List<Text> = [
   "hole", "runs", "from_mm", "to_mm", "drilled_mm", "recovery_pct", "rqd_pct", "problems",
@@ -69,11 +68,7 @@ fn cells(name: Str, entries: [Entry], problem_count: Int) -> List<Text> {
     and parsed_int(result[7]) == problem_count
 
   var total = Figures.of(entries[0].run)
-  for at in 1..entries.size {
-    invariant tables.is_total(total, entries[..at])
-
-    total = total.plus(Figures.of(entries[at].run))
-  }
+  for at in 1..entries.size { total = total.plus(Figures.of(entries[at].run)) }
 
   [
     name,

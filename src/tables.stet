@@ -12,7 +12,7 @@ const header: List<Text> = [
 pub fn file_name(hole: Str) -> Text { "{hole.percent_encode()}.csv" }
 
 // Whether some figures are the totals of these runs.
-pub spec fn is_total(figures: Figures, entries: [Entry]) -> Bool {
+spec fn is_total(figures: Figures, entries: [Entry]) -> Bool {
   figures.drilled == entries.sum(entry => entry.run.depths.bottom - entry.run.depths.top)
     and figures.recovered == entries.sum(entry => entry.run.recovered)
     and figures.sound == entries.sum(entry => entry.run.sound)
