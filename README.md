@@ -15,7 +15,7 @@ DDH-01,3000,4000,500,100 99
 DDH-01,3900,7000,3000,1500 1500
 END
 sleep 1
-cat tmp/results/holes/DDH-01.csv tmp/results/refusals.csv
+cat tmp/results/holes/DDH-01.csv tmp/results/*.csv
 kill $!
 ```
 
@@ -27,22 +27,37 @@ from_mm,to_mm,recovered_mm,sound_mm,recovery_pct,rqd_pct,hole_recovery_pct,hole_
 3000,4000,500,100,50.0,10.0,85.0,62.5,rig1/day1.csv,3
 ```
 
-A tablet file is UTF-8 CSV, named `*.csv`, with the five columns above. Lengths and depths are whole millimetres, and pieces are separated by spaces or semicolons.
+A tablet file is UTF-8 CSV, named `*.csv`, with the five columns above. Lengths and depths are whole millimetres, and pieces are separated by spaces or semicolons. It may also have `uncored_mm` and `excess_mm`, which are explained below.
 
 | In OUT | What it has |
 |-|-|
 | `holes/HOLE.csv` | The hole's runs by depth. `sound_mm` is the total of the pieces of at least 100 mm. Recovery and RQD are percentages of the run's length, and the `hole_` columns cover all the runs down to that row. |
 | `refusals.csv` | Each refusal, with its file, line, hole, depths and reason, and the run that it overlaps. These go to standard error too. |
+| `problems.csv` | What needs fixing now, by file and line. A row leaves when its problem ends. |
+| `summary.csv` | A row for each hole: how many runs it has, its first and last depths, the length drilled, its recovery and RQD, and how many rows of `problems.csv` name it. |
 | `ledger.json` | The record of what has been accepted. Back it up, and don't edit it. If you restore it, move `holes/` aside, or old tables may be left there. |
 
 - **To correct a run,** replace its file. The file's new runs take the place of its old ones.
 - **A run that's refused only for an overlap waits,** for as long as its file is in DROP and lists it. It gets in by itself once no accepted run overlaps it, and standard error then says `run got in`. Its refusal stays in the log.
 - **To withdraw a file's runs,** replace it with just the header. Deleting it leaves them in the tables.
 - **A file can be renamed,** even with edits. When a file lands, it takes over each accepted run that it lists unchanged, if that run's file is gone.
+- **A file can be moved by copying it and deleting the original.** Once the original has been gone for 0.2 s, the copy's waiting runs take over those that they list unchanged, and standard error says `run got in`.
+
+### The list of problems
+| Kind | What it is |
+|-|-|
+| `file` | A file in DROP that's refused whole. |
+| `row` | A bad row in the latest version of a file in DROP. |
+| `overlap` | A waiting run. The `other_` columns give the shallowest accepted run that it overlaps now. |
+| `gap` | The depths between two neighbouring runs of a hole. The file and line are the deeper run's, and the other run is the one above. |
+| `excess` | An accepted run that recovered more than its length. |
+
+Gaps and excesses are accepted, and aren't logged. If one is real, excuse it in the run's row, and it leaves the list. Put the length of the gap just above the run under `uncored_mm`, or the excess under `excess_mm`. Only the exact number of millimetres counts. Leave the cells blank in the other rows, but keep their commas.
 
 ### Limits
 - A backup can't be told from a tablet file, so it can bring back a run that a correction removed. Keep backups outside DROP, or under a name that's ignored, such as `day1.csv.bak` or anything in a folder named `.backup`.
 - A gone file's runs that weren't taken over stay in the tables, and still refuse what overlaps them. That includes a run that was corrected as its file was renamed. Saving just the header under the old name clears them.
+- The list is made whole after each change. With 4,000 files of five runs, one more shows in it within 20 ms, or 85 ms if it has 40,000 rows. A longer list takes longer, though the tables are written first.
 
 ## What's proved
 Runs and figures
@@ -63,6 +78,18 @@ When waiting runs are let in
 - Each other run goes on waiting unless its file was found to have changed or gone, and each one that's left waiting overlaps an accepted run.
 - Their order, looking at the file, forgetting the runs of files that have gone, and doing all this after each round of files are only tested.
 
+When copies take over
+- The same runs stay accepted, and only a file that was found to have gone loses one. A run only takes over if it was waiting and its file was found unchanged.
+- Each other run goes on waiting unless its file was found to have changed or gone, and none that could take over is left waiting. Their order, finding out that a file has gone, and the 0.2 s are only tested.
+
+The list and the summary
+- Each gap and each excess that isn't excused to the millimetre is listed once, and no other is. Reading the excuses from a row is only tested.
+- Each millimetre from a hole's first run to its last is in just one of these: an accepted run, a listed gap or an excused gap.
+- Once waiting runs have been let in, each one that's left is listed, with the shallowest accepted run that it overlaps, and no other overlap is.
+- When a version of a file is read, what's kept for the list is just its bad rows, or the reason that it's refused whole. All that's kept is listed. Keeping it until the file changes or goes, unreadable files, and that no refusal is listed twice are only tested.
+- The list and the summary are made again from the same problems after each round that changed a run, a waiting run or a file's faults, and each is saved unless it's the same as before. The list's order and what its cells say are only tested.
+- The summary's holes are just those with runs, once each and in order. A row's cells read back as its runs' number, first and last depths, total length, recovery and RQD, and each hole's problems are counted right. Which hole a problem names, and putting the rows together, are only tested.
+
 What's written, unless the watcher stops first
 - After each round of files, every hole whose runs changed has its table saved again, or removed if it has no runs, and no other table is removed. A start saves the table of every hole in the ledger.
 - A table has one row for each run, in order. Each cell reads back as the right number or file, and the `hole_` percentages are those of all the runs down to that row. The headings, the CSV quoting and the table's file name are only tested.
@@ -73,9 +100,9 @@ What's written, unless the watcher stops first
 ## What's only tested
 Besides the jobs named above, these are only tested: noticing files and waiting until they're whole, telling a new version from one that was already judged, the order in which files and new rows are judged, giving a run another try when a file that landed with it makes room, and recovery from a crash, a power cut or a failing disk.
 
-- src/model.tests is a slow, plain version of the rules. Generated sequences of saves, copies, renames with and without edits, deletions and restarts are compared with it after each step, both in memory and by the tables and the log that the whole program writes on a simulated machine.
-- After bursts of such steps, each overlap in the log has to name a run that's in the tables, and each row has to be in one or the other. Each valid run has to be in its table or overlap one that is, and a file that wasn't touched has to keep its runs.
-- Crashes, power cuts and disk errors are tried on that machine too, during a replacement, during a rename, as a file lands and as a waiting run gets in.
+- src/model.tests is a slow, plain version of the rules. Generated sequences of saves, copies, renames with and without edits, changed excuses, deletions and restarts are compared with it after each step, both in memory and by the tables, the log, the list and the summary that the whole program writes on a simulated machine.
+- After bursts of such steps, each overlap in the log has to name a run that's in the tables, and each row has to be in one or the other. Each valid run has to be in its table or overlap one that is, and a file that wasn't touched has to keep its runs. The list and the summary have to be those that the model makes of the files and the ledger.
+- Crashes, power cuts and disk errors are tried on that machine too, during a replacement, during a rename, as a file lands, as a waiting run gets in or takes over, and as the list is saved.
 - The scripts in test/ run the built program on real files, up to 100,000 runs in 20,000 files, and restart it on those.
 
 ## What's checked as it runs
