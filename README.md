@@ -85,8 +85,8 @@ When copies take over
 The list and the summary
 - Each gap and each excess that isn't excused to the millimetre is listed once, and no other is. Reading the excuses from a row is only tested.
 - Each millimetre from a hole's first run to its last is in just one of these: an accepted run, a listed gap or an excused gap.
-- Once waiting runs have been let in, each one that's left is listed, with the shallowest accepted run that it overlaps, and no other overlap is.
-- When a version of a file is read, what's kept for the list is just its bad rows, or the reason that it's refused whole. All that's kept is listed. Keeping it until the file changes or goes, unreadable files, and that no refusal is listed twice are only tested.
+- Once waiting runs have been let in, each one that's left is listed, with the shallowest accepted run that it overlaps.
+- When a version of a file is read, what's kept for the list is just its bad rows, or the reason that it's refused whole. All that's kept is listed. Keeping it until the file changes or goes, unreadable files, and that no other refusal is listed, or any twice, are only tested.
 - The list and the summary are made again from the same problems after each round that changed a run, a waiting run or a file's faults, and each is saved unless it's the same as before. The list's order and what its cells say are only tested.
 - The summary's holes are just those with runs, once each and in order. A row's cells read back as its runs' number, first and last depths, total length, recovery and RQD, and each hole's problems are counted right. Which hole a problem names, and putting the rows together, are only tested.
 

@@ -130,6 +130,13 @@ pub fn Output.report(edit self, state: Intake) {
       and @saved_summary == summary.render(state.ledger, listed)
   }
 
+  claim if succeeds and old @saved_revision != state.revision {
+    save_if_changed(@list_path(), _, _) returned _
+      and save_if_changed(@summary_path(), _, _) returned _
+  }
+
+  claim if succeeds { @saved_revision == state.revision }
+
   if @saved_revision == state.revision { return }
   listed = problems.list(state.ledger, state.standing())
   save_if_changed(@list_path(), problems.render(listed), edit @saved_list)
