@@ -1,7 +1,7 @@
 # Notes
 
 ## Open questions
-- **May a row stop short of `uncored_mm` and `excess_mm`?** For now it needs a cell for each column of the header, as it always has, though those two may be blank. A short row may have lost a cell anywhere, which would shift its figures. So if the columns are added in a text editor, each row needs its commas, or it's refused.
+- **Should RQD also count a run for no more than its length?** For now it does. Only recovery was asked for, but a 3000 mm run with 3100 mm of sound pieces would then show 100.0 recovery and 103.3 RQD, and SPEC.md says that RQD never exceeds recovery. So that run counts as 3000 mm sound, in its own RQD and in its hole's. `sound_mm` still shows 3100, and RQD is as it was in a hole with no such run.
 
 ## Rules that must always hold
 1. No millimetre of a hole is counted twice. A run that overlaps an accepted run of its hole is refused, and changes no accepted run.
@@ -16,6 +16,8 @@
 10. Each millimetre from a hole's first run to its last is in exactly one accepted run, listed gap or excused gap.
 11. The summary agrees with the tables and the list.
 12. `uncored_mm` and `excess_mm` never cause a refusal, change a figure or make a run count as changed.
+13. No recovery in a table or in the summary is over 100.0.
+14. One run's excess never makes up for another run's loss.
 
 ## Other rules
 Files
@@ -33,9 +35,10 @@ Files
 
 Runs
 - Columns may be in any order and any case. Other columns, blank rows and spaces around a cell are ignored.
+- A row needs a cell for every column of its header, `uncored_mm` and `excess_mm` included, since a short row may have lost a figure anywhere.
 - A bad row is refused by itself, and the file's other rows still count. If it was an edit of an accepted run, that run is gone until the row is mended.
 - Within a file, the runs that were accepted before and haven't changed keep their place. The rest are judged from the first line down.
-- A run that recovers more than its length is accepted, and shows over 100%.
+- A run that recovers more than its length is accepted, and counts for just its length, even if its excess is excused. Everything but the percentages goes by the lengths that were logged, so 3100 and 3200 mm recovered make different runs.
 - Depths can't be negative, and a run has to be at least 1 mm long.
 - A hole's name is put in capitals, so `ddh-1` is `DDH-1`. It may have up to 80 bytes, so that it fits in its table's name, where anything but ASCII letters, digits and `-._~` is percent-encoded. A name with a character that can't be seen, or with a no-break or other special space inside it, is refused. Other differences, such as `DDH-1` and `DDH-01`, make separate holes.
 
@@ -59,6 +62,7 @@ Problems and the summary
 Output
 - A hole's figures are weighted by length, and leave out depths that no run covers. Halves round up.
 - A hole with no runs has no table.
+- A start works out the figures again from the ledger, also for runs whose file has gone, and logs nothing for that. The tables come first, and the summary once the files have been read.
 - A start leaves alone the tables that the ledger doesn't know, as after an older ledger.json is restored.
 - A file's refusals are logged each time that it lands, with the time in UTC. A restart doesn't repeat them, except for a file that still can't be opened, one whose old name couldn't be looked up, or one that a crash interrupted.
 - If refusals.csv is newer than ledger.json at a start, as after a crash, it's replaced by a copy of itself, so follow it with `tail -F`.
