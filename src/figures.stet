@@ -1,19 +1,26 @@
 // Recovery and rock quality (RQD), for one run or several.
 import ./runs { Run }
 
-// Lengths in millimetres. They're wide enough for the sum of any number of runs.
+// What the runs count for, in millimetres. These are wide enough for the sum of any number of runs.
 pub type Figures {
   pub readonly drilled: i128,
   pub readonly recovered: i128,
   pub readonly sound: i128,
 }
-  claim 0 < @drilled and 0 <= @sound <= @recovered
+  claim 0 < @drilled and 0 <= @sound <= @recovered <= @drilled
+
+// How much of some core from a run counts: all of it, up to the run's length.
+pub spec fn counted(core: Int, run: Run) -> Int {
+  if run.depths.top + core > run.depths.bottom { run.depths.bottom - run.depths.top } else { core }
+}
 
 pub fn Figures.of(run: Run) -> Figures {
   claim result.drilled == run.depths.bottom - run.depths.top
-  claim result.recovered == run.recovered and result.sound == run.sound
+  claim result.recovered == counted(run.recovered, run) and result.sound == counted(run.sound, run)
 
-  Figures { drilled: run.depths.length(), recovered: run.recovered, sound: run.sound }
+  // The sound length is limited too, or RQD could exceed recovery.
+  length = run.depths.length()
+  Figures { drilled: length, recovered: min(run.recovered, length), sound: min(run.sound, length) }
 }
 
 pub fn Figures.plus(self, other: Figures) -> Figures {

@@ -1266,11 +1266,11 @@ test "an excuse outlasts its file, but not a change in its gap" with scenarios {
   with_machine(() => {
     process = start_watcher()
     land_with_excuses("1000,50")
-    expect listed().is_empty() and summary() == ["H,2,12000,19000,6000,99.2,66.7,0"]
+    expect listed().is_empty() and summary() == ["H,2,12000,19000,6000,98.3,66.7,0"]
     delete("a")
     interrupt(process, each(:stopped, :power_cut))
     _ = start_watcher()
-    expect listed().is_empty() and summary() == ["H,2,12000,19000,6000,99.2,66.7,0"]
+    expect listed().is_empty() and summary() == ["H,2,12000,19000,6000,98.3,66.7,0"]
     land("b", ["H,15000,15400,400,300"])
     expect listed()
       == ["gap,rig1/a.csv,3,H,15400,16000,no run covers these depths,15000,15400,rig1/b.csv,2"]
@@ -1310,7 +1310,7 @@ test "a ledger from before excuses gets them from its files at the start, and ke
     expect listed().is_empty() and refused().is_empty()
     delete("a")
     expect catch_up() == watching
-    expect listed().is_empty() and summary() == ["H,2,12000,19000,6000,99.2,66.7,0"]
+    expect listed().is_empty() and summary() == ["H,2,12000,19000,6000,98.3,66.7,0"]
   })
 }
 

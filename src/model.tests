@@ -229,9 +229,11 @@ pub fn Camp.table(self, hole: HoleName) -> List<Text> {
 
 fn figures(rows: [Row]) -> Text {
   drilled = F64(rows.sum(row => row.millimetres().size))
-  [rows.sum(row => row.recovered()), rows.sum(row => row.sound())]
-    .map(length => (F64(length) / drilled * 100.0).to_fixed(1))
-    .join(",")
+
+  // Core is laid along its run a millimetre at a time, and what doesn't fit isn't counted.
+  recovered = rows.sum(row => row.millimetres().first_items(row.recovered()).size)
+  sound = rows.sum(row => row.millimetres().first_items(row.sound()).size)
+  [recovered, sound].map(length => (F64(length) / drilled * 100.0).to_fixed(1)).join(",")
 }
 
 // The lines of the list of problems, below the header.

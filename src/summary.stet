@@ -1,6 +1,6 @@
 // The summary of the holes, as a CSV file for a spreadsheet.
 import csv
-import ./figures { Figures, is_percentage, percent }
+import ./figures { Figures, counted, is_percentage, percent }
 import ./holes { Entry }
 import ./ledger { Ledger }
 import ./problems { Problem }
@@ -63,8 +63,12 @@ fn cells(name: Str, entries: [Entry], problem_count: Int) -> List<Text> {
     and parsed_int(result[2]) == entries[0].run.depths.top
     and parsed_int(result[3]) == entries[entries.size - 1].run.depths.bottom
     and parsed_int(result[4]) == drilled
-    and is_percentage(result[5], entries.sum(entry => entry.run.recovered), drilled)
-    and is_percentage(result[6], entries.sum(entry => entry.run.sound), drilled)
+    and is_percentage(
+      result[5],
+      entries.sum(entry => counted(entry.run.recovered, entry.run)),
+      drilled,
+    )
+    and is_percentage(result[6], entries.sum(entry => counted(entry.run.sound, entry.run)), drilled)
     and parsed_int(result[7]) == problem_count
 
   var total = Figures.of(entries[0].run)

@@ -1,6 +1,6 @@
 // A hole's running table, as a CSV file for a spreadsheet.
 import csv
-import ./figures { Figures, is_percentage, percent }
+import ./figures { Figures, counted, is_percentage, percent }
 import ./holes { Entry, Hole }
 
 const header: List<Text> = [
@@ -11,11 +11,11 @@ const header: List<Text> = [
 // Percent-encoding gives each hole a name of its own, even one that has a slash.
 pub fn file_name(hole: Str) -> Text { "{hole.percent_encode()}.csv" }
 
-// Whether some figures are the totals of these runs.
+// Whether some figures are the totals of what these runs count for.
 spec fn is_total(figures: Figures, entries: [Entry]) -> Bool {
   figures.drilled == entries.sum(entry => entry.run.depths.bottom - entry.run.depths.top)
-    and figures.recovered == entries.sum(entry => entry.run.recovered)
-    and figures.sound == entries.sum(entry => entry.run.sound)
+    and figures.recovered == entries.sum(entry => counted(entry.run.recovered, entry.run))
+    and figures.sound == entries.sum(entry => counted(entry.run.sound, entry.run))
 }
 
 // Whether a row has the right cell under each heading, given the hole's totals down to it.
@@ -27,8 +27,8 @@ spec fn is_row(cells: [Text], entry: Entry, so_far: Figures) -> Bool {
     and parsed_int(cells[1]) == run.depths.bottom
     and parsed_int(cells[2]) == run.recovered
     and parsed_int(cells[3]) == run.sound
-    and is_percentage(cells[4], run.recovered, length)
-    and is_percentage(cells[5], run.sound, length)
+    and is_percentage(cells[4], counted(run.recovered, run), length)
+    and is_percentage(cells[5], counted(run.sound, run), length)
     and is_percentage(cells[6], so_far.recovered, so_far.drilled)
     and is_percentage(cells[7], so_far.sound, so_far.drilled)
     and cells[8] == entry.file

@@ -19,7 +19,24 @@ test "half of a tenth is rounded up" {
 test "the largest numbers don't overflow" {
   most = Int.max_value()
   rows = rows_for(["A,0,1,{most},{most}", "A,1,2,{most},"])
-  expect rows[1] == "1,2,{most},0,{most}00.0,0.0,{most}00.0,461168601842738790350.0,f,3"
+  expect rows[1] == "1,2,{most},0,100.0,0.0,100.0,50.0,f,3"
+  expect rows_for(["A,0,{most},{most},{most}"])
+    == ["0,{most},{most},{most},100.0,100.0,100.0,100.0,f,2"]
+}
+
+test "a run counts for no more than its length, above a loss or below it" {
+  expect rows_for(["A,0,3000,4000,2400", "A,3000,6000,2000,900", "A,6000,9000,4000,"]) == [
+    "0,3000,4000,2400,100.0,80.0,100.0,80.0,f,2",
+    "3000,6000,2000,900,66.7,30.0,83.3,55.0,f,3",
+    "6000,9000,4000,0,100.0,0.0,88.9,36.7,f,4",
+  ]
+}
+
+test "sound pieces that are longer than their run don't lift RQD above recovery" {
+  expect rows_for(["A,0,3000,3150,3100", "A,3000,6000,2000,2000"]) == [
+    "0,3000,3150,3100,100.0,100.0,100.0,100.0,f,2",
+    "3000,6000,2000,2000,66.7,66.7,83.3,83.3,f,3",
+  ]
 }
 
 test "a file's name can't run as a formula" {

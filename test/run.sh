@@ -136,7 +136,7 @@ if grep day3.csv out/refusals.csv; then exit 1; fi
 # A file's problems are listed. It's then moved by copying it and deleting the original.
 rows J,0,10,11, J,20,30,0, J,5,5,0, > drop/rig2/first.csv
 wait_for lists_for J 'excess gap row'
-wait_for grep -qx J,2,0,30,20,55.0,0.0,3 out/summary.csv
+wait_for grep -qx J,2,0,30,20,50.0,0.0,3 out/summary.csv
 mkdir drop/rig5
 cp drop/rig2/first.csv drop/rig5/moved.csv
 wait_for lists_for J 'excess gap row overlap overlap row'
