@@ -671,7 +671,12 @@ fn runs_in_ledger() -> List<model.Logged> {
         hole: HoleName.from_name(run.hole.lower_ascii()) else panic("no such hole"),
         place: run.depths.top / 100,
         is_long: run.depths.length() == 200,
-        core: if run.sound > 0 { :sound } else if run.recovered > 100 { :surplus } else { :broken },
+        core: match (run.recovered > 100, run.sound > 0) {
+          (false, true) => :sound
+          (false, false) => :broken
+          (true, true) => :sound_surplus
+          (true, false) => :surplus
+        },
         excuse: model.Excuse.all.first_where(
           excuse => excuse.uncored == entry.uncored and excuse.excess == entry.excess
         ) else panic("no such excuse"),

@@ -7,7 +7,7 @@ import ./samples { file_with_excuses, tablet_file }
 pub type Name = a | b | c
 pub type HoleName = h | k
 pub type Place = Int where 0 <= it <= 3
-pub type Core = sound | broken | surplus | too_much
+pub type Core = sound | broken | surplus | sound_surplus | too_much
 
 // What a row has under uncored_mm and excess_mm.
 pub table Excuse | uncored: Int? | excess: Int? {
@@ -48,11 +48,15 @@ pub fn Row.bottom(self) -> Int {
 }
 
 pub fn Row.recovered(self) -> Int {
-  if @core is :surplus { 150 } else { 100 }
+  if @core is :surplus | :sound_surplus { 150 } else { 100 }
 }
 
 pub fn Row.sound(self) -> Int {
-  if @core is :sound { 100 } else { 0 }
+  match @core {
+    :sound => 100
+    :sound_surplus => 120
+    :broken | :surplus | :too_much => 0
+  }
 }
 
 fn Row.millimetres(self) -> List<Int> { List.filled_by(@bottom() - @top(), i => @top() + i) }
@@ -60,6 +64,7 @@ fn Row.millimetres(self) -> List<Int> { List.filled_by(@bottom() - @top(), i => 
 fn Row.text(self) -> Text {
   pieces = match @core {
     :sound => "100"
+    :sound_surplus => "120"
     :broken | :surplus => "99 1"
     :too_much => "100 1"
   }
@@ -337,7 +342,7 @@ fn any_row(edit rng: random.Rng) -> Row {
     hole: if rng.below(4) == 0 { :k } else { :h },
     place: rng.below(4),
     is_long: rng.below(2) == 0,
-    core: if rng.below(8) == 0 { :too_much } else { Core.all[rng.below(3)] },
+    core: if rng.below(8) == 0 { :too_much } else { Core.all[rng.below(4)] },
     excuse: if rng.below(2) == 0 { :blank } else { Excuse.all[rng.below(4)] },
   }
 }
