@@ -1,4 +1,5 @@
 // Recovery and rock quality (RQD), for one run or several.
+import ./holes { Entry }
 import ./runs { Run }
 
 // What the runs count for, in millimetres. These are wide enough for the sum of any number of runs.
@@ -32,6 +33,13 @@ pub fn Figures.plus(self, other: Figures) -> Figures {
     recovered: @recovered + other.recovered,
     sound: @sound + other.sound,
   }
+}
+
+// Whether some figures are the totals of what these runs count for.
+pub spec fn is_total(figures: Figures, entries: [Entry]) -> Bool {
+  figures.drilled == entries.sum(entry => entry.run.depths.bottom - entry.run.depths.top)
+    and figures.recovered == entries.sum(entry => counted(entry.run.recovered, entry.run))
+    and figures.sound == entries.sum(entry => counted(entry.run.sound, entry.run))
 }
 
 // Whether `tenths` is the nearest tenth of a percent to `part` of `whole`, with halves rounded up.

@@ -1,6 +1,6 @@
 // The summary of the holes, as a CSV file for a spreadsheet.
 import csv
-import ./figures { Figures, counted, is_percentage, percent }
+import ./figures { Figures, counted, is_percentage, is_total, percent }
 import ./holes { Entry }
 import ./ledger { Ledger }
 import ./problems { Problem }
@@ -57,22 +57,24 @@ fn cells(name: Str, entries: [Entry], problem_count: Int) -> List<Text> {
   require not entries.is_empty()
 
   spec drilled = entries.sum(entry => entry.run.depths.bottom - entry.run.depths.top)
+  spec recovered = entries.sum(entry => counted(entry.run.recovered, entry.run))
+  spec sound = entries.sum(entry => counted(entry.run.sound, entry.run))
   claim result.size == 8
     and result[0] == name
     and parsed_int(result[1]) == entries.size
     and parsed_int(result[2]) == entries[0].run.depths.top
     and parsed_int(result[3]) == entries[entries.size - 1].run.depths.bottom
     and parsed_int(result[4]) == drilled
-    and is_percentage(
-      result[5],
-      entries.sum(entry => counted(entry.run.recovered, entry.run)),
-      drilled,
-    )
-    and is_percentage(result[6], entries.sum(entry => counted(entry.run.sound, entry.run)), drilled)
+    and is_percentage(result[5], recovered, drilled)
+    and is_percentage(result[6], sound, drilled)
     and parsed_int(result[7]) == problem_count
 
   var total = Figures.of(entries[0].run)
-  for at in 1..entries.size { total = total.plus(Figures.of(entries[at].run)) }
+  for at in 1..entries.size {
+    invariant is_total(total, entries[..at])
+
+    total = total.plus(Figures.of(entries[at].run))
+  }
 
   [
     name,

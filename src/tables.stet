@@ -1,6 +1,6 @@
 // A hole's running table, as a CSV file for a spreadsheet.
 import csv
-import ./figures { Figures, counted, is_percentage, percent }
+import ./figures { Figures, counted, is_percentage, is_total, percent }
 import ./holes { Entry, Hole }
 
 const header: List<Text> = [
@@ -10,13 +10,6 @@ const header: List<Text> = [
 
 // Percent-encoding gives each hole a name of its own, even one that has a slash.
 pub fn file_name(hole: Str) -> Text { "{hole.percent_encode()}.csv" }
-
-// Whether some figures are the totals of what these runs count for.
-spec fn is_total(figures: Figures, entries: [Entry]) -> Bool {
-  figures.drilled == entries.sum(entry => entry.run.depths.bottom - entry.run.depths.top)
-    and figures.recovered == entries.sum(entry => counted(entry.run.recovered, entry.run))
-    and figures.sound == entries.sum(entry => counted(entry.run.sound, entry.run))
-}
 
 // Whether a row has the right cell under each heading, given the hole's totals down to it.
 spec fn is_row(cells: [Text], entry: Entry, so_far: Figures) -> Bool {
