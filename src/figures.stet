@@ -42,6 +42,14 @@ pub spec fn is_total(figures: Figures, entries: [Entry]) -> Bool {
     and figures.sound == entries.sum(entry => counted(entry.run.sound, entry.run))
 }
 
+// One run's excess never makes up for another's loss: a hole is short by all that its runs lost.
+pub proof fn no_loss_is_hidden(total: Figures, entries: [Entry]) {
+  require is_total(total, entries)
+
+  claim total.drilled - total.recovered
+    == entries.sum(entry => max(entry.run.depths.length() - entry.run.recovered, 0))
+}
+
 // Whether `tenths` is the nearest tenth of a percent to `part` of `whole`, with halves rounded up.
 spec fn is_rounded(tenths: Int, part: Int, whole: Int) -> Bool {
   (2 * tenths - 1) * whole <= 2000 * part < (2 * tenths + 1) * whole
@@ -50,6 +58,7 @@ spec fn is_rounded(tenths: Int, part: Int, whole: Int) -> Bool {
 // In tenths of a percent.
 pub fn Figures.recovery(self) -> i128 {
   claim is_rounded(result, @recovered, @drilled)
+  claim result <= 1000
 
   @share(@recovered)
 }
@@ -76,6 +85,15 @@ spec fn reads_as(text: [u8], tenths: Int) -> Bool {
 // Whether a text gives `part` of `whole` as a percentage, to the nearest tenth.
 pub spec fn is_percentage(text: [u8], part: Int, whole: Int) -> Bool {
   any tenths: i128 { is_rounded(tenths, part, whole) and reads_as(text, tenths) }
+}
+
+// Whether two texts give a recovery of at most 100.0, and an RQD that's no more than that.
+pub spec fn are_in_bounds(recovery: [u8], quality: [u8]) -> Bool {
+  any high: i128 {
+    any low: i128 {
+      reads_as(recovery, high) and reads_as(quality, low) and low <= high <= 1000
+    }
+  }
 }
 
 pub fn percent(tenths: i128) -> Text {

@@ -1,6 +1,6 @@
 // The summary of the holes, as a CSV file for a spreadsheet.
 import csv
-import ./figures { Figures, counted, is_percentage, is_total, percent }
+import ./figures { Figures, are_in_bounds, counted, is_percentage, is_total, percent }
 import ./holes { Entry }
 import ./ledger { Ledger }
 import ./problems { Problem }
@@ -68,6 +68,8 @@ fn cells(name: Str, entries: [Entry], problem_count: Int) -> List<Text> {
     and is_percentage(result[5], recovered, drilled)
     and is_percentage(result[6], sound, drilled)
     and parsed_int(result[7]) == problem_count
+
+  claim are_in_bounds(result[5], result[6])
 
   var total = Figures.of(entries[0].run)
   for at in 1..entries.size {

@@ -1,6 +1,6 @@
 // A hole's running table, as a CSV file for a spreadsheet.
 import csv
-import ./figures { Figures, counted, is_percentage, is_total, percent }
+import ./figures { Figures, are_in_bounds, counted, is_percentage, is_total, percent }
 import ./holes { Entry, Hole }
 
 const header: List<Text> = [
@@ -61,6 +61,9 @@ pub fn render(hole: Hole) -> Text {
 fn write_run(edit table: csv.Writer, entry: Entry, so_far: Figures) {
   claim csv.Writer.write_row.calls.size == 1
   claim before csv.Writer.write_row(_, cells) { is_row(cells, entry, so_far) }
+  claim before csv.Writer.write_row(_, cells) {
+    cells.size == 10 and are_in_bounds(cells[4], cells[5]) and are_in_bounds(cells[6], cells[7])
+  }
 
   run = entry.run
   own = Figures.of(run)
