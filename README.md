@@ -43,6 +43,13 @@ A tablet file is UTF-8 CSV, named `*.csv`, with the five columns above. Lengths 
 - **A file can be renamed,** even with edits. When a file lands, it takes over each accepted run that it lists unchanged, if that run's file is gone.
 - **A file can be moved by copying it and deleting the original.** Once the original has been gone for 0.2 s, the copy's waiting runs take over those that they list unchanged, and standard error says `run got in`.
 
+### A run that recovered more than its length
+It's accepted, but counts for no more than its length. So its `recovery_pct` is 100.0, and it can't make up for another run's loss. `hole_recovery_pct` and the summary's `recovery_pct` are the total of what the runs count for, over the length drilled. Two runs of 3000 mm that recovered 4000 and 2000 count for 5000, which is 83.3%.
+
+If its sound pieces also add up to more than its length, they count for just that length in its RQD and its hole's, since RQD never exceeds recovery.
+
+`recovered_mm` and `sound_mm` still show what was logged. The run is listed as an excess until it's excused, and excusing it doesn't make it count for more.
+
 ### The list of problems
 | Kind | What it is |
 |-|-|
@@ -64,7 +71,9 @@ Runs and figures
 - No millimetre of a hole is in two accepted runs. A run that's refused for an overlap leaves the accepted runs as they were.
 - A valid run is only left out if it shares a millimetre with an accepted run of the same hole, and its refusal then names such a run.
 - A run's pieces are refused exactly when they add up to more than was recovered, and its sound length is the total of those of at least 100 mm.
-- Recovery and RQD are right to the nearest tenth of a percent, and RQD never exceeds recovery, for one run or for several together.
+- Recovery and RQD are right to the nearest tenth of a percent, for one run or for several together, with each run counted for no more than its length.
+- No recovery that's put in a table or the summary is over 100.0, and no RQD is over the recovery beside it.
+- One run's excess never makes up for another's loss. What a hole counts as recovered is short of the length drilled by just the total that its runs lost.
 
 When a new version of a file is taken in
 - Each row that isn't blank is accepted or among the refusals. Splitting the file into rows, and reading a row's cells as a run, are only tested.
