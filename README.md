@@ -67,44 +67,45 @@ Gaps and excesses are accepted, and aren't logged. If one is real, excuse it in 
 - The list is made whole after each change. With 4,000 files of five runs, one more shows in it within 20 ms, or 85 ms if it has 40,000 rows. A longer list takes longer, though the tables are written first.
 
 ## What's proved
+The watcher works in rounds: it reads the files that have landed, judges their runs and writes the results. The proofs take for granted what it finds in DROP. Finding out that a file has changed or gone is only tested.
+
 Runs and figures
-- No millimetre of a hole is in two accepted runs. A run that's refused for an overlap leaves the accepted runs as they were.
-- A valid run is only left out if it shares a millimetre with an accepted run of the same hole, and its refusal then names such a run.
+- No millimetre of a hole is in two accepted runs.
+- A run that's refused for an overlap changes no accepted run. But if it was an edit of an accepted run, the old version has still been replaced, and is gone.
+- A valid run is only refused if it shares a millimetre with a run of the same hole that's accepted at that moment, and its refusal names such a run. Which of two overlapping runs comes first is only tested.
 - A run's pieces are refused exactly when they add up to more than was recovered, and its sound length is the total of those of at least 100 mm.
 - Recovery and RQD are right to the nearest tenth of a percent, for one run or for several together, with each run counted for no more than its length.
-- No recovery that's put in a table or the summary is over 100.0, and no RQD is over the recovery beside it.
+- No recovery that's worked out for a table or the summary is over 100.0, and no RQD is over the recovery beside it.
 - One run's excess never makes up for another's loss. What a hole counts as recovered is short of the length drilled by just the total that its runs lost.
 
 When a new version of a file is taken in
-- Each row that isn't blank is accepted or among the refusals. Splitting the file into rows, and reading a row's cells as a run, are only tested.
+- Each row that isn't blank is accepted or refused. Splitting the file into rows, and reading a row's cells as a run and its excuses, are only tested.
 - The file keeps no run that isn't in the new version, and loses none that still is. A file that's refused whole changes no run.
-- No other file gains a run. Another file only loses one if it was found to be gone, and the new file then has that run.
-- A run that the file lists unchanged only stays with another file if that one wasn't found to be gone. Finding out whether a file is gone is only tested.
-- The file's waiting runs are then just the valid runs that it lists and that aren't accepted, and one that makes no sense has none. That holds too when a start reads an old version again.
+- No other file gains a run. Another file only loses one if it has gone, and the new file then has that run.
+- The file takes over each run that it lists unchanged, if that run's file has gone.
+- The file's waiting runs are then just its valid runs that aren't accepted. If its contents get it refused whole, it has none. That holds too when a start reads the file again.
 
-When waiting runs are let in
-- No accepted run is pushed out, and a run only gets in if it was waiting and its file was found unchanged.
-- Each other run goes on waiting unless its file was found to have changed or gone, and each one that's left waiting overlaps an accepted run.
-- Their order, looking at the file, forgetting the runs of files that have gone, and doing all this after each round of files are only tested.
-
-When copies take over
-- The same runs stay accepted, and only a file that was found to have gone loses one. A run only takes over if it was waiting and its file was found unchanged.
-- Each other run goes on waiting unless its file was found to have changed or gone, and none that could take over is left waiting. Their order, finding out that a file has gone, and the 0.2 s are only tested.
+When waiting runs are let in, or take over from a file that has gone
+- No accepted run is pushed out. A takeover keeps the same runs accepted, and only a file that has gone loses one.
+- A run only gets in or takes over if it was waiting and its file hasn't changed.
+- Each other run goes on waiting, unless its file has changed or gone.
+- A run is only left waiting if it overlaps an accepted run, and can't take it over.
+- That these two steps happen in each round is only tested. So are the waiting order, the 0.2 s, and that a gone file's runs stop waiting.
 
 The list and the summary
-- Each gap and each excess that isn't excused to the millimetre is listed once, and no other is. Reading the excuses from a row is only tested.
+- Each gap and each excess that isn't excused to the millimetre is listed once, and no other is.
 - Each millimetre from a hole's first run to its last is in just one of these: an accepted run, a listed gap or an excused gap.
 - Once waiting runs have been let in, each one that's left is listed, with the shallowest accepted run that it overlaps.
-- When a version of a file is read, what's kept for the list is just its bad rows, or the reason that it's refused whole. All that's kept is listed. Keeping it until the file changes or goes, unreadable files, and that no other refusal is listed, or any twice, are only tested.
-- The list and the summary are made again from the same problems after each round that changed a run, a waiting run or a file's faults, and each is saved unless it's the same as before. The list's order and what its cells say are only tested.
-- The summary's holes are just those with runs, once each and in order. A row's cells read back as its runs' number, first and last depths, total length, recovery and RQD, and each hole's problems are counted right. Which hole a problem names, and putting the rows together, are only tested.
+- Reading a file puts its bad rows in the list, or the reason that it's refused whole. It's only tested that they stay until the file changes or goes, that unreadable files are listed, and that no refusal is listed wrongly or twice.
+- The summary covers just the holes with runs, once each and in order. Each hole's number of runs, first and last depths, length drilled, recovery and RQD are right. So is its count of problems, though which hole a problem names is only tested.
+- After a round that changes a run or a refusal, both are made again from the same problems, and each is saved if it has changed.
+- These rules are about what goes into the two files. Writing it out as rows, with none left out, is only tested, and so is the list's order.
 
 What's written, unless the watcher stops first
-- After each round of files, every hole whose runs changed has its table saved again, or removed if it has no runs, and no other table is removed. A start saves the table of every hole in the ledger.
-- A table has one row for each run, in order. Each cell reads back as the right number or file, and the `hole_` percentages are those of all the runs down to that row. The headings, the CSV quoting and the table's file name are only tested.
-- The refusals that are handed over for writing go to both logs before the ledger is saved, and a round's tables are saved after it. Handing them over, the log's file name and what a line of the log says are only tested. If a file lands twice before they're written, only its later refusals need be logged.
-- Each run that got in is reported before the ledger is saved. What the report says is only tested.
-- The ledger is saved with just the accepted runs, and a start that succeeds has just the runs that it read. It only starts afresh if ledger.json is missing. That the JSON reads back is only tested.
+- After each round, every hole whose runs changed has its table saved again, or removed if it has no runs, and no other table is removed. A start saves the table of every hole in the ledger.
+- A table has one row for each run, in order. Each cell has the right number or file, and the `hole_` percentages are those of all the runs down to that row. The headings, the CSV quoting and the table's file name are only tested.
+- The logs are written before the ledger is saved, and a round's tables after it. It's only tested that every refusal reaches both logs, that every run that gets in is reported, and what those lines say. If a file lands twice in one round, its earlier refusals may not be logged.
+- The ledger is saved with just the accepted runs, and a start that succeeds has just the runs that it read. It only starts afresh if ledger.json is missing. That the saved JSON reads back as the same runs is only tested.
 
 ## What's only tested
 Besides the jobs named above, these are only tested: noticing files and waiting until they're whole, telling a new version from one that was already judged, the order in which files and new rows are judged, giving a run another try when a file that landed with it makes room, and recovery from a crash, a power cut or a failing disk.
