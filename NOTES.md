@@ -1,7 +1,7 @@
 # Notes
 
 ## Open questions
-- **Should RQD also count a run for no more than its length?** For now it does. Only recovery was asked for, but a 3000 mm run with 3100 mm of sound pieces would then show 100.0 recovery and 103.3 RQD, and SPEC.md says that RQD never exceeds recovery. So that run counts as 3000 mm sound, in its own RQD and in its hole's. `sound_mm` still shows 3100, and RQD is as it was in a hole with no such run.
+None.
 
 ## Rules that must always hold
 1. No millimetre of a hole is counted twice. A run that overlaps an accepted run of its hole is refused, and changes no accepted run.
@@ -38,7 +38,7 @@ Runs
 - A row needs a cell for every column of its header, `uncored_mm` and `excess_mm` included, since a short row may have lost a figure anywhere.
 - A bad row is refused by itself, and the file's other rows still count. If it was an edit of an accepted run, that run is gone until the row is mended.
 - Within a file, the runs that were accepted before and haven't changed keep their place. The rest are judged from the first line down.
-- A run that recovers more than its length is accepted, and counts for just its length, even if its excess is excused. Everything but the percentages goes by the lengths that were logged, so 3100 and 3200 mm recovered make different runs.
+- A run that recovers more than its length is accepted, and counts for just its length, even if its excess is excused. That goes for its sound pieces too, in its own RQD and in its hole's. Everything but the percentages goes by the lengths that were logged, so 3100 and 3200 mm recovered make different runs.
 - Depths can't be negative, and a run has to be at least 1 mm long.
 - A hole's name is put in capitals, so `ddh-1` is `DDH-1`. It may have up to 80 bytes, so that it fits in its table's name, where anything but ASCII letters, digits and `-._~` is percent-encoded. A name with a character that can't be seen, or with a no-break or other special space inside it, is refused. Other differences, such as `DDH-1` and `DDH-01`, make separate holes.
 
