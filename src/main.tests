@@ -1615,3 +1615,52 @@ test "two runs that count the same, but were logged differently, aren't the same
     expect table_rows() == ["0,3000,3100,2000,100.0,66.7,100.0,66.7,rig1/a.csv,2"]
   })
 }
+
+fn move(from: Path, to: Path) { act(() => io.rename(from, to)) }
+
+// Points a link at a folder in one step.
+fn point(link: Path, folder: Path) {
+  act(() => file_details.make_symlink(folder, "new-link"))
+  move("new-link", link)
+}
+
+test "the watcher exits when the folder above DROP is renamed and DROP is made again"
+    with scenarios {
+  with_machine(() => {
+    act(() => io.make_folders("camp/drop/rig1"))
+    process = start_command("camp/drop out")
+    write_file("camp/drop/rig1/a.csv", tablet_file(["A,0,10,5,"]))
+    wait(1s)
+    move("camp", "camp2026")
+    write_file("camp/drop/rig1/b.csv", tablet_file(["B,0,10,5,"]))
+    expect process.wait_for_exit(5s) == 1
+    expect process.stderr().ends_with("core-intake: {replaced("camp/drop")}\n")
+
+    _ = start_command("camp/drop out")
+    wait(1s)
+    expect depths("A") == ["0 10"] and depths("B") == ["0 10"] and refused().is_empty()
+  })
+}
+
+fn replaced(path: Str) -> Text {
+  "{path} is no longer the folder that the watcher started with"
+}
+
+test "the watcher exits when DROP is a link that's pointed elsewhere, though nothing lands"
+    with scenarios {
+  with_machine(() => {
+    move("drop", "season1")
+    act(() => io.make_folders("season2/rig1"))
+    point("drop", "season1")
+    process = start_watcher()
+    write_file("season1/rig1/a.csv", tablet_file(["A,0,10,5,"]))
+    wait(1s)
+    table = read_file("out/holes/A.csv")
+
+    point("drop", "season1")
+    expect process.wait_for_exit(6s) is none
+    point("drop", "season2")
+    expect process.wait_for_exit(5s) == 1
+    expect depths("A") == ["0 10"] and read_file("out/holes/A.csv") == table
+  })
+}
