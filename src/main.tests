@@ -1664,3 +1664,83 @@ test "the watcher exits when DROP is a link that's pointed elsewhere, though not
     expect depths("A") == ["0 10"] and read_file("out/holes/A.csv") == table
   })
 }
+
+// The ways in which the path link/NAME, where link leads to camp, can stop leading to its folder.
+type Swap = moved | removed | parent_moved | link_repointed | link_removed
+
+// Swaps link/NAME, and makes an empty folder there if one is wanted.
+fn swap_folder(name: Str, swap: Swap, is_remade: Bool) {
+  match swap {
+    :moved => move("camp/{name}", "aside")
+    :removed => act(() => io.remove_tree("camp/{name}"))
+    :parent_moved => move("camp", "aside")
+    :link_repointed => point("link", "camp2")
+    :link_removed => act(() => io.remove("link"))
+  }
+
+  parent: Path = match swap {
+    :link_repointed => "camp2"
+    :link_removed => "link"
+    else => "camp"
+  }
+
+  if is_remade { act(() => io.make_folders("{parent}/{name}")) }
+}
+
+// What the watcher is doing when its folder is swapped.
+type Errand = idle | about_to_read | waiting_for_a_sync | waiting_for_the_log
+
+// Has the watcher accept a run in `drop`, and does `deed` while it's on its next errand.
+fn during(errand: Errand, process: HostProcess, drop: Path, out: Path, deed: fn()) {
+  act(() => {
+    io.make_folders("{drop}/rig1")
+    io.save("{drop}/rig1/a.csv", tablet_file([run_a]))
+    wait(1s)
+    match errand {
+      :idle => deed()
+      :about_to_read => {
+        process.signal(:stop)
+        io.save("{drop}/rig1/a.csv", tablet_file([run_b]))
+        deed()
+      }
+      :waiting_for_a_sync => {
+        stalled = io.open_to_write("{drop}/rig1/a.csv")
+        stalled.add("\n")
+        io.save("{drop}/rig1/b.csv", tablet_file([run_a]))
+        wait(100ms)
+        deed()
+      }
+      :waiting_for_the_log => {
+        _lock = io.lock("{out}/refusals.csv")
+        io.save("{drop}/rig1/b.csv", tablet_file([run_a]))
+        wait(1s)
+        deed()
+      }
+    }
+  })
+}
+
+test "however and whenever DROP is swapped, the watcher exits, and reads nothing from the new one"
+    with scenarios {
+  with_machine(() => {
+    act(() => io.make_folders("camp/drop"))
+    point("link", "camp")
+    process = start_command("link/drop out")
+    (swap, is_remade) = (each(Swap.all), each(false, true))
+    during(each(Errand.all), process, "camp/drop", "out", () => {
+      swap_folder("drop", swap, is_remade)
+      if is_remade {
+        act(() => {
+          io.make_folders("link/drop/rig1")
+          io.save("link/drop/rig1/a.csv", tablet_file([run_c]))
+        })
+      }
+
+      process.signal(:cont)
+      expect process.wait_for_exit(5s) == 1
+    })
+
+    expect process.stderr().lines().last()?.contains("link/drop") == true
+    expect depths("H") == ["0 3000"]
+  })
+}
