@@ -8,7 +8,11 @@ import sockets
 import tasks
 import ./intake
 import ./output { Output }
+import ./pins { Pin, Replaced }
 import ./watcher
+
+// How often to check that the folders haven't been replaced.
+const check_time = 1s
 
 // Works out core recovery and RQD from the logging tablets' files as they land.
 data Options {
@@ -31,22 +35,46 @@ fn serve(drop: Path, out: Path) -> u8 {
     return io.report(1, "core-intake: another watcher is using {out.display()}")
   }
 
-  watcher.run(drop, Output.new(out)) catch intake.Damaged(e) {
-    return io.report(1, "core-intake: ledger.json is damaged: {e.reason}")
-  }
+  drop_pin = Pin.new(drop, io.Folder.open_to_read(drop))
+  tasks.cancel_when(
+    () => watcher.run(drop_pin, Output.new(out)),
+    () => quit_once_replaced(drop_pin),
+  )
 
   0
 }
+
+// This doesn't wait for the watcher, which may be held up, and can be killed at any point.
+fn quit_once_replaced(drop: Pin) {
+  while tasks.sleep(check_time) is :woke {
+    drop.check() catch e {
+      if tasks.is_canceled() { return }
+      match e {
+        Replaced(replaced) => tasks.quit(report_replaced(replaced))
+        io.Error(error) => tasks.quit(report_error(error))
+      }
+    }
+  }
+}
+
+fn report_replaced(e: Replaced) -> u8 {
+  path = e.path.display()
+  io.report(1, "core-intake: {path} is no longer the folder that the watcher started with")
+}
+
+fn report_error(e: io.Error) -> u8 { io.report(1, "core-intake: {e}") }
 
 fn main() -> u8 {
   options = cli.read<Options>("core-intake") catch e { return cli.report(e) }
   (exit_code, received) = sockets.until_signal([:int, :term, :hup], 30s, () => {
     serve(options.drop.path(), options.out.path()) catch e {
-      // A signal also makes file calls fail, which isn't worth reporting.
-      if e.reason is :canceled and tasks.is_canceled() {
-        0
-      } else {
-        io.report(1, "core-intake: {e}")
+      match e {
+        intake.Damaged(damage) =>
+          io.report(1, "core-intake: ledger.json is damaged: {damage.reason}")
+        Replaced(replaced) => report_replaced(replaced)
+        // A signal also makes file calls fail, which isn't worth reporting.
+        io.Error(error) if error.reason is :canceled and tasks.is_canceled() => 0
+        io.Error(error) => report_error(error)
       }
     }
   })

@@ -10,6 +10,7 @@ import ./arrivals { Arrivals }
 import ./drop_folder
 import ./intake { Intake, Outcome }
 import ./output { Output }
+import ./pins { Pin }
 import ./tablet { Version }
 
 // How often to look again at a file that was unfinished or missing.
@@ -21,7 +22,7 @@ const grace_time = 200ms
 const unfinished_grace_time = 5s
 
 type Watcher {
-  drop: Path,
+  drop: read Pin,
   watch: file_watch.TreeWatch,
   out: Output,
   state: Intake,
@@ -32,13 +33,13 @@ type Watcher {
 }
 
 // Runs until the task is canceled.
-pub fn run(drop: Path, out: Output) {
+pub fn run(drop: Pin, out: Output) {
   // The watch begins before the first listing, so that no file can land unseen between the two.
-  watch = file_watch.watch_tree_filtered(drop, [], is_skipped)
+  watch = file_watch.watch_tree_filtered(drop.path, [], is_skipped)
   var watcher = Watcher { drop, watch, out, state: out.load(), heard_at: Clock.monotonic() }
   watcher.out.report_if_missing(watcher.state)
   watcher.look_at_all()
-  logging.info("watching", [("folder", "{drop.display()}")])
+  logging.info("watching", [("folder", "{drop.path.display()}")])
 
   while not tasks.is_canceled() {
     // A stop waits for this, or the next start could log the same refusals again.
@@ -64,7 +65,7 @@ fn Watcher.next_changes(edit self, patience: Duration) -> List<unix.Change>? {
 }
 
 fn Watcher.oldest_first(self, changes: [unix.Change]) -> List<unix.Change> {
-  top = io.Folder.open_to_read(@drop)
+  top = @drop.open_to_read()
   changes.sorted_by(change => drop_folder.modified(top, system.decode_file_name(change.name)))
 }
 
@@ -75,7 +76,7 @@ fn is_skipped(path: [u8], is_folder: Bool) -> Bool {
 
 fn Watcher.look_at_all(edit self) {
   @absences = Absences.new()
-  for file in drop_folder.list(io.Folder.open_to_read(@drop)) { @arrivals.add(file) }
+  for file in drop_folder.list(@drop.open_to_read()) { @arrivals.add(file) }
 }
 
 fn Watcher.note(edit self, change: unix.Change) {
@@ -84,7 +85,7 @@ fn Watcher.note(edit self, change: unix.Change) {
   @absences.end(name)
   match change.kind {
     :events_lost => @look_at_all()
-    :watch_ended => fail io.error(@drop, :missing)
+    :watch_ended => fail io.error(@drop.path, :missing)
     :unreadable => drop_folder.log_unreadable(name, :denied)
     :created | :written => if is_file { @arrivals.add_written(name, Clock.monotonic()) }
     :closed_after_write | :moved_here => if is_file { @arrivals.add_closed(name) }
@@ -138,14 +139,14 @@ fn Watcher.take_in(edit self) {
 fn Watcher.let_waiting_runs_in(edit self) -> Outcome {
   claim if succeeds { result.covers(old @state.ledger, @state.ledger) }
 
-  top = io.Folder.open_to_read(@drop)
+  top = @drop.open_to_read()
   @state.let_waiting_runs_in((file, version) => check_current(top, file, version, edit @arrivals))
 }
 
 fn Watcher.let_copies_take_over(edit self) -> Outcome {
   claim if succeeds { result.covers(old @state.ledger, @state.ledger) }
 
-  top = io.Folder.open_to_read(@drop)
+  top = @drop.open_to_read()
   missing = @state.originals().filter(file => drop_folder.is_gone(top, file) == true)
   @absences.set(missing.keys(), Clock.monotonic())
   @state.let_copies_take_over(
@@ -171,8 +172,7 @@ fn Watcher.grace_for(self, outcome: Outcome) -> Duration {
 fn Watcher.judge_arrivals(edit self) -> Outcome {
   claim if succeeds { result.covers(old @state.ledger, @state.ledger) }
 
-  // This is opened afresh each time, since Linux doesn't report the removal of an open folder.
-  top = io.Folder.open_to_read(@drop)
+  top = @drop.open_to_read()
   @state.forget_gone(file => drop_folder.is_gone(top, file) == true)
 
   // Nothing is reported about a file when its folder is mended, or a disk's error passes.
@@ -183,6 +183,7 @@ fn Watcher.judge_arrivals(edit self) -> Outcome {
 
   var outcome = Outcome {}
   @arrivals.drain(Clock.monotonic(), (file, seems_finished) => {
+    _ = tasks.yield_now()  // A long round mustn't hold up the check on the folders' paths.
     match drop_folder.read(top, file, seems_finished) {
       :whole(version) => {
         var is_sure = true

@@ -163,6 +163,20 @@ grep -q 'followed link="rig4"' log
 wait_for has_depths B 0,10
 cmp out/refusals.csv refusals.before
 
+# It doesn't carry on once DROP is a link that has been pointed elsewhere.
+kill -TERM $watcher
+expect_exit 143
+mv drop season1
+mkdir season2
+ln -s season1 drop
+start
+ln -sfn season2 drop
+wait_for grep -q 'drop is no longer the folder' log
+expect_exit 1
+rm drop
+mv season1 drop
+start
+
 # It doesn't carry on once there's nothing to watch.
 rm -r drop
 wait_for grep -q 'no such file or folder' log
