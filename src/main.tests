@@ -1744,3 +1744,30 @@ test "however and whenever DROP is swapped, the watcher exits, and reads nothing
     expect depths("H") == ["0 3000"]
   })
 }
+
+test "a forgotten watcher exits when OUT is moved aside, and leaves the new one's results alone"
+    with scenarios {
+  with_machine(() => {
+    first = start_watcher()
+    land("a", ["A,0,10,5,"])
+    act(() => io.make_folders("drop2/rig1"))
+    move("out", "out2026")
+    second = start_command("drop2 out")
+    wait(1s)
+    write_file("drop2/rig1/b.csv", tablet_file(["B,0,10,5,"]))
+    wait(1s)
+    remove_file("drop2/rig1/b.csv")
+    wait(1s)
+    land("c", ["C,0,10,5,"])
+    expect first.wait_for_exit(1s) == 1 and second.exit_code() is none
+    expect first.stderr().ends_with("core-intake: {replaced("out")}\n")
+    expect depths("A").is_empty() and depths("B") == ["0 10"] and depths("C").is_empty()
+    expect summary() == ["B,1,0,10,10,50.0,0.0,0"]
+
+    interrupt(second, :stopped)
+    _ = start_command("drop2 out")
+    write_file("drop2/rig1/d.csv", tablet_file(["B,5,15,5,"]))
+    wait(1s)
+    expect listed() == ["overlap,rig1/d.csv,2,B,5,15,it overlaps an accepted run,0,10,rig1/b.csv,2"]
+  })
+}
