@@ -1771,3 +1771,65 @@ test "a forgotten watcher exits when OUT is moved aside, and leaves the new one'
     expect listed() == ["overlap,rig1/d.csv,2,B,5,15,it overlaps an accepted run,0,10,rig1/b.csv,2"]
   })
 }
+
+test "however and whenever OUT is swapped, the watcher exits, and changes nothing in the new one"
+    with scenarios {
+  with_machine(() => {
+    act(() => io.make_folders("camp/out"))
+    point("link", "camp")
+    process = start_command("drop link/out")
+    (swap, is_remade) = (each(Swap.all), each(false, true))
+    var others = List<Text>()
+    during(each(Errand.all), process, "drop", "camp/out", () => {
+      swap_folder("out", swap, is_remade)
+      if is_remade {
+        act(() => {
+          io.make_folders("link/out/holes")
+          for name in ["holes/H", "refusals"] {
+            io.Folder.open_to_edit("link/out").save("{name}.csv", "")
+          }
+        })
+      }
+
+      others = files_below("link/out")
+
+      // This would have it write each of its files, and remove a table.
+      if each(false, true) { sync("rig1/a.csv", ["J,0,10,5,", "J,5,15,5,"]) }
+      process.signal(:cont)
+      expect process.wait_for_exit(5s) == 1
+    })
+
+    expect process.stderr().lines().last()?.contains("link/out") == true
+    expect files_below("link/out") == others
+  })
+}
+
+// The name, size and number of each thing in a folder, and of the folder if it's there.
+fn files_below(folder: Path) -> List<Text> {
+  var found = List<Text>()
+  act(() => {
+    found.push("{(io.stat(folder) else return).inode}")
+    for entry in io.walk(folder, _ => true) {
+      found.push("{entry.name} {entry.stat.size} {entry.stat.inode}")
+    }
+  })
+
+  found
+}
+
+test "links that stay inside OUT are followed" with scenarios {
+  with_machine(() => {
+    write_file("out/2027/log.csv", "")
+    act(() => {
+      file_details.make_symlink("2027", "out/holes")
+      file_details.make_symlink("2027/log.csv", "out/refusals.csv")
+    })
+
+    _ = start_watcher()
+    land("a", [run_a, run_a])
+    expect columns("out/2027/H.csv", ["to_mm"]) == ["3000"]
+    expect columns("out/2027/log.csv", ["line"]) == ["3"]
+    land("a", [])
+    expect read_file("out/2027/H.csv") is none
+  })
+}
