@@ -18,7 +18,7 @@ None.
 12. `uncored_mm` and `excess_mm` never cause a refusal, change a figure or make a run count as changed.
 13. No recovery in a table or in the summary is over 100.0.
 14. One run's excess never makes up for another run's loss.
-15. A watcher doesn't run on once DROP has been replaced.
+15. A watcher doesn't run on once DROP or OUT has been replaced, and never changes another watcher's results.
 
 ## Other rules
 Files
@@ -69,4 +69,4 @@ Output
 - If refusals.csv is newer than ledger.json at a start, as after a crash, it's replaced by a copy of itself, so follow it with `tail -F`.
 - While another program holds an `flock` on refusals.csv, the watcher stops at its next refusal, and carries on once that's released.
 - The watcher exits with 1 if it can't write to OUT, if another watcher is using OUT, if the ledger is damaged or if DROP is missing. The next start catches up. It exits with 2 for a wrong command line, or if OUT/holes and DROP aren't apart.
-- It also exits with 1, within 5 s, once DROP's path leads to another folder or can't be looked up. It checks each second, and then stops at once, as if it were killed. It keeps DROP open, so that disk can't be unmounted while it runs.
+- It also exits with 1, within 5 s, once DROP's or OUT's path leads to another folder or can't be looked up. It checks each second, and then stops at once, as if it were killed. It keeps both folders open, so their disks can't be unmounted while it runs.

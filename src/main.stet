@@ -30,24 +30,28 @@ fn serve(drop: Path, out: Path) -> u8 {
   }
 
   // The system releases the lock however this process ends, so it's never left stale.
-  io.make_folders(out)
-  _lock = io.lock("{out}/", 0s) catch io.Error { reason: :busy, .. } {
+  out_folder = io.Folder.open_or_create(out)
+  _lock = out_folder.lock(0s) catch io.Error { reason: :busy, .. } {
     return io.report(1, "core-intake: another watcher is using {out.display()}")
   }
 
+  out_pin = Pin.new(out, out_folder)
   drop_pin = Pin.new(drop, io.Folder.open_to_read(drop))
   tasks.cancel_when(
-    () => watcher.run(drop_pin, Output.new(out)),
-    () => quit_once_replaced(drop_pin),
+    () => watcher.run(drop_pin, Output.new(out_pin)),
+    () => quit_once_replaced(drop_pin, out_pin),
   )
 
   0
 }
 
 // This doesn't wait for the watcher, which may be held up, and can be killed at any point.
-fn quit_once_replaced(drop: Pin) {
+fn quit_once_replaced(drop: Pin, out: Pin) {
   while tasks.sleep(check_time) is :woke {
-    drop.check() catch e {
+    {
+      drop.check()
+      out.check()
+    } catch e {
       if tasks.is_canceled() { return }
       match e {
         Replaced(replaced) => tasks.quit(report_replaced(replaced))

@@ -1781,6 +1781,8 @@ test "however and whenever OUT is swapped, the watcher exits, and changes nothin
     (swap, is_remade) = (each(Swap.all), each(false, true))
     var others = List<Text>()
     during(each(Errand.all), process, "drop", "camp/out", () => {
+      // Otherwise it may make its log again halfway through the removal, which then fails.
+      if swap is :removed { process.signal(:stop) }
       swap_folder("out", swap, is_remade)
       if is_remade {
         act(() => {

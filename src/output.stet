@@ -4,27 +4,30 @@ import io
 import logging
 import ./holes { Entry, Hole }
 import ./intake { Intake, Outcome }
+import ./pins { Pin }
 import ./problems
 import ./refusals { Refusal }
 import ./summary
 import ./tables
 
+const tables_path = "holes"
+const ledger_path = "ledger.json"
+const log_path = "refusals.csv"
+const list_path = "problems.csv"
+const summary_path = "summary.csv"
+
 pub type Output {
-  folder: Path,
+  folder: read Pin,
   // What has been saved since the start, and needn't be saved again.
   saved_revision: Int? = none,
   saved_list: Text? = none,
   saved_summary: Text? = none,
 }
 
-pub fn Output.new(folder: Path) -> Output { Output { folder } }
+pub fn Output.new(folder: Pin) -> Output { Output { folder } }
 
-pub fn tables_in(folder: Path) -> Path { "{folder}/holes" }
-fn Output.table_path(self, hole: Str) -> Path { "{tables_in(@folder)}/{tables.file_name(hole)}" }
-fn Output.ledger_path(self) -> Path { "{@folder}/ledger.json" }
-fn Output.log_path(self) -> Path { "{@folder}/refusals.csv" }
-fn Output.list_path(self) -> Path { "{@folder}/problems.csv" }
-fn Output.summary_path(self) -> Path { "{@folder}/summary.csv" }
+pub fn tables_in(folder: Path) -> Path { "{folder}/{tables_path}" }
+fn table_path(hole: Str) -> Text { "{tables_path}/{tables.file_name(hole)}" }
 
 // Reads what the last run saved, and writes the tables again. That run may have been cut short, so
 // even a file that looks right may not have reached the disk.
@@ -35,9 +38,9 @@ pub fn Output.load(self) -> Intake {
 
   // It only starts afresh if the ledger is missing, and not if it's unreadable or damaged.
   claim if succeeds {
-    io.read(@ledger_path(), _) failed io.Error { reason: :missing, .. }
-      or any io.read(path, _) returned contents {
-        identical(path, @ledger_path())
+    Pin.read(_, ledger_path) failed io.Error { reason: :missing, .. }
+      or any Pin.read(_, path) returned contents {
+        path == ledger_path
           and any Intake.decode(source) returned decoded {
             source == contents and identical(result, decoded)
           }
@@ -45,9 +48,9 @@ pub fn Output.load(self) -> Intake {
   }
 
   @secure_log()
-  saved = io.read(@ledger_path()) catch io.Error { reason: :missing, .. } { return Intake.new() }
+  saved = @folder.read(ledger_path) catch io.Error { reason: :missing, .. } { return Intake.new() }
   state = Intake.decode(saved)
-  io.sync(@folder)
+  @folder.sync()
   for name, hole in state.ledger.holes { @write_table(name, hole) }
   state
 }
@@ -55,10 +58,10 @@ pub fn Output.load(self) -> Intake {
 // If the log is newer than the ledger, the last run stopped between the two, perhaps because the
 // log's sync failed. No later sync would save those bytes, or what's added next, but a copy does.
 fn Output.secure_log(self) {
-  log = io.stat(@log_path()) else return
+  log = @folder.stat(log_path) else return
   if log.size == 0 { return }
-  if io.stat(@ledger_path()) is some(ledger) and ledger.modified >= log.modified { return }
-  io.save(@log_path(), io.read(@log_path()))
+  if @folder.stat(ledger_path) is some(ledger) and ledger.modified >= log.modified { return }
+  @folder.save(log_path, @folder.read(log_path))
 }
 
 // Saving the ledger is the step that counts. After a crash before it, the files are judged again.
@@ -72,15 +75,15 @@ pub fn Output.publish(self, state: Intake, outcome: Outcome) {
       and (every entry in outcome.got_in { log_got_in(entry) returned _ })
       and every name in outcome.holes {
         if state.ledger.holes.get(name) is some(hole) and hole.entries.is_empty() {
-          io.remove(@table_path(name), _) returned _
+          Pin.remove(_, table_path(name)) returned _
         }
       }
   }
 
   // Nothing is removed but the table of a hole that has no runs.
-  claim before io.remove(path, _) {
+  claim before Pin.remove(_, path) {
     any name in outcome.holes {
-      identical(path, @table_path(name))
+      path == table_path(name)
         and state.ledger.holes.get(name) is some(hole)
         and hole.entries.is_empty()
     }
@@ -102,7 +105,7 @@ pub fn Output.publish(self, state: Intake, outcome: Outcome) {
   for entry in outcome.got_in { log_got_in(entry) }
 
   for name in outcome.holes {
-    if state.ledger.holes[name].entries.is_empty() { io.remove(@table_path(name)) }
+    if state.ledger.holes[name].entries.is_empty() { @folder.remove(table_path(name)) }
   }
 
   @save_ledger(state)
@@ -118,7 +121,7 @@ pub fn Output.publish(self, state: Intake, outcome: Outcome) {
 // Reading the files can take a while, and the list and the summary have to exist meanwhile. If both
 // are there they're left, since they know more than the ledger does.
 pub fn Output.report_if_missing(edit self, state: Intake) {
-  if not (io.exists(@list_path()) and io.exists(@summary_path())) { @report(state) }
+  if @folder.stat(list_path) is none or @folder.stat(summary_path) is none { @report(state) }
 }
 
 // Brings the list of problems and the summary up to date.
@@ -131,25 +134,25 @@ pub fn Output.report(edit self, state: Intake) {
   }
 
   claim if succeeds and old @saved_revision != state.revision {
-    save_if_changed(@list_path(), _, _) returned _
-      and save_if_changed(@summary_path(), _, _) returned _
+    save_if_changed(_, list_path, _, _) returned _
+      and save_if_changed(_, summary_path, _, _) returned _
   }
 
   claim if succeeds { @saved_revision == state.revision }
 
   if @saved_revision == state.revision { return }
   listed = problems.list(state.ledger, state.standing())
-  save_if_changed(@list_path(), problems.render(listed), edit @saved_list)
-  save_if_changed(@summary_path(), summary.render(state.ledger, listed), edit @saved_summary)
+  save_if_changed(@folder, list_path, problems.render(listed), edit @saved_list)
+  save_if_changed(@folder, summary_path, summary.render(state.ledger, listed), edit @saved_summary)
   @saved_revision = state.revision
 }
 
-fn save_if_changed(path: Path, take text: Text, edit saved: Text?) {
+fn save_if_changed(folder: Pin, path: Str, take text: Text, edit saved: Text?) {
   claim if succeeds {
-    saved == old text and (old saved == old text or io.save(path, old text, true) returned _)
+    saved == old text and (old saved == old text or Pin.save(_, path, old text) returned _)
   }
 
-  if saved != text { io.save(path, text) }
+  if saved != text { folder.save(path, text) }
   saved = text
 }
 
@@ -158,14 +161,14 @@ fn Output.log_refusals(self, refused: [Refusal]) {
     every refusal in refused { Refusal.log(refusal) returned _ }
   }
 
-  claim if succeeds { io.append_lines(@log_path(), _, _, _) returned _ }
-  claim before io.append_lines(_, lines, _, _) {
+  claim if succeeds { Pin.append_lines(_, log_path, _, _) returned _ }
+  claim before Pin.append_lines(_, _, lines, _) {
     any refusals.csv_rows(listed, _) returned rows { listed == refused and lines == rows }
   }
 
   for refusal in refused { refusal.log() }
   rows = refusals.csv_rows(refused, Clock.now())
-  io.append_lines(@log_path(), rows, header: refusals.csv_header())
+  @folder.append_lines(log_path, rows, header: refusals.csv_header())
 }
 
 fn log_got_in(entry: Entry) {
@@ -179,16 +182,16 @@ fn log_got_in(entry: Entry) {
 }
 
 fn Output.save_ledger(self, state: Intake) {
-  claim if succeeds { io.save(@ledger_path(), state.encode(), true) returned _ }
+  claim if succeeds { Pin.save(_, ledger_path, state.encode()) returned _ }
 
-  io.save(@ledger_path(), state.encode())
+  @folder.save(ledger_path, state.encode())
 }
 
 fn Output.write_table(self, name: Str, hole: Hole) {
   claim if succeeds {
-    io.save(@table_path(name), tables.render(hole), true) returned _
+    Pin.save(_, table_path(name), tables.render(hole)) returned _
   }
 
-  io.make_folders(tables_in(@folder))
-  io.save(@table_path(name), tables.render(hole))
+  @folder.make_folder(tables_path)
+  @folder.save(table_path(name), tables.render(hole))
 }

@@ -175,6 +175,15 @@ wait_for grep -q 'drop is no longer the folder' log
 expect_exit 1
 rm drop
 mv season1 drop
+
+# Nor does it once OUT is moved aside, and it leaves the new one alone.
+start
+mv out out2026
+mkdir out
+rows K,0,10,0, > drop/rig2/k.csv
+wait_for grep -q 'core-intake: .*out' log
+expect_exit 1
+rmdir out
 start
 
 # It doesn't carry on once there's nothing to watch.
