@@ -1835,3 +1835,45 @@ test "links that stay inside OUT are followed" with scenarios {
     expect read_file("out/2027/H.csv") is none
   })
 }
+
+// What standard error says of each run that left the tables.
+fn withdrawn(process: HostProcess) -> List<Text> {
+  process.stderr().lines().filter_map(line => copy try line.strip_prefix("warn: run withdrawn "))
+}
+
+test "the runs that a reused name replaces are reported as withdrawn, once" with scenarios {
+  with_machine(() => {
+    process = start_watcher()
+    land("day1", ["H,0,3000,2900,1200 1200 80", "H,3000,6000,2800,900"])
+    delete("day1")
+    expect withdrawn(process).is_empty()
+
+    land("day1", ["J,0,3000,2900,"])
+    expect read_file("out/holes/H.csv") is none and depths("J") == ["0 3000"]
+    expect refused().is_empty() and listed().is_empty()
+    expect withdrawn(process) == [
+      `file="rig1/day1.csv" line=2 hole="H" from_mm=0 to_mm=3000 recovered_mm=2900 sound_mm=2400`,
+      `file="rig1/day1.csv" line=3 hole="H" from_mm=3000 to_mm=6000 recovered_mm=2800 sound_mm=900`,
+    ]
+
+    interrupt(process, each(:stopped, :killed, :power_cut))
+    expect catch_up() == watching
+  })
+}
+
+test "a run isn't withdrawn by moving it, but is by an edit that's refused" with scenarios {
+  with_machine(() => {
+    process = start_watcher()
+    land("a", ["H,0,3000,2900,", "H,3000,6000,2900,"])
+    land("a", ["H,3000,6000,2900,", "H,0,3000,2900,"])
+    rename("rig1/a.csv", "rig1/b.csv")
+    wait(1s)
+    expect withdrawn(process).is_empty()
+
+    land("b", ["H,300,6000,2900,", "H,0,3000,2900,"])
+    expect listed()
+      == ["overlap,rig1/b.csv,2,H,300,6000,it overlaps an accepted run,0,3000,rig1/b.csv,3"]
+    expect withdrawn(process)
+      == [`file="rig1/b.csv" line=2 hole="H" from_mm=3000 to_mm=6000 recovered_mm=2900 sound_mm=0`]
+  })
+}
