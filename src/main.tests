@@ -595,6 +595,7 @@ test "through landings, renames, deletions and restarts, the files in OUT agree 
       interrupt(process, downtime)
       logged_before = refused().size
       reported_before = if downtime is :stays_up { got_in(process).size } else { 0 }
+      withdrawn_before = if downtime is :stays_up { withdrawn(process).size } else { 0 }
       _ = camp.apply(step)
       act_out(step, camp)
       if downtime is :stays_up { wait(1s) } else { process = start_watcher() }
@@ -615,6 +616,7 @@ test "through landings, renames, deletions and restarts, the files in OUT agree 
       (with_room, taking_over) = (camp.got_in.map(report_of), camp.took_over.map(report_of))
       expect got_in(process)[reported_before..].sorted_by(report => taking_over.has(report))
         == with_room + taking_over
+      expect withdrawn(process)[withdrawn_before..].sorted() == withdrawals(camp.withdrawn)
       expect listed() == camp.problems() and summary() == camp.summary()
     }
   })
@@ -623,6 +625,12 @@ test "through landings, renames, deletions and restarts, the files in OUT agree 
 fn report_of(run: model.Logged) -> Text {
   source = "file=\"{run.file.path()}\" line={run.line} hole=\"{run.row.hole.text()}\""
   "{source} from_mm={run.row.top()} to_mm={run.row.bottom()}"
+}
+
+fn withdrawals(runs: [model.Logged]) -> List<Text> {
+  runs
+    .map(run => "{report_of(run)} recovered_mm={run.row.recovered()} sound_mm={run.row.sound()}")
+    .sorted()
 }
 
 // This doesn't say which of two overlapping runs wins, since the order of such changes is lost.
@@ -634,7 +642,8 @@ test "after many changes at once, a run is only left out for one that's in the t
       is_paused = rng.below(2) == 0
       if is_paused { process.signal(:stop) } else { interrupt(process, :stopped) }
       logged_before = refused().size
-      runs_before = accepted_runs()
+      withdrawn_before = if is_paused { withdrawn(process).size } else { 0 }
+      (runs_before, ledger_before) = (accepted_runs(), runs_in_ledger())
       var landed = Set<Name>()
       for step in burst {
         wait(1s)
@@ -648,6 +657,8 @@ test "after many changes at once, a run is only left out for one that's in the t
       expect_no_run_missing(camp)
       as_judged = Camp { files: camp.files, accepted: runs_in_ledger() }
       expect listed() == as_judged.problems() and summary() == as_judged.summary()
+      expect withdrawn(process)[withdrawn_before..].sorted()
+        == withdrawals(as_judged.missing(ledger_before))
 
       // A file that's still there as it was has lost no run to another.
       for name in camp.files.keys().filter(name => not landed.has(name)) {
@@ -1875,5 +1886,41 @@ test "a run isn't withdrawn by moving it, but is by an edit that's refused" with
       == ["overlap,rig1/b.csv,2,H,300,6000,it overlaps an accepted run,0,3000,rig1/b.csv,3"]
     expect withdrawn(process)
       == [`file="rig1/b.csv" line=2 hole="H" from_mm=3000 to_mm=6000 recovered_mm=2900 sound_mm=0`]
+  })
+}
+
+test "a crash, a power cut or a failing disk doesn't lose the report of a withdrawn run"
+    with scenarios {
+  with_machine(() => {
+    land("a", [run_a, run_b, "G,0,10,5,"])
+    _ = catch_up()
+    land("a", [run_a])
+    act(() => io.sync_tree("drop"))
+
+    var reports = List<Text>()
+    simulate(() => {
+      process = start_watcher()
+      process.signal(:kill)
+      _ = process.wait_for_exit(1m)
+      reports = withdrawn(process)
+    })
+
+    expect depths("G").size + depths("H").size + reports.size >= 3
+    reports.append(withdrawn(start_watcher()))
+    expect Set.of(reports) == Set.of([
+      `file="rig1/a.csv" line=3 hole="H" from_mm=3000 to_mm=6000 recovered_mm=2900 sound_mm=2000`,
+      `file="rig1/a.csv" line=4 hole="G" from_mm=0 to_mm=10 recovered_mm=5 sound_mm=0`,
+    ])
+  })
+}
+
+test "a run that never reached the tables isn't reported as withdrawn" with scenarios {
+  with_machine(() => {
+    process = start_watcher()
+    land("a", [run_a])
+    sync("rig1/b.csv", [run_a, run_b])  // The overlap holds up the tables.
+    wait(100ms)
+    land("b", [run_c])
+    expect depths("H") == ["0 3000", "6000 9000"] and withdrawn(process).is_empty()
   })
 }

@@ -112,6 +112,7 @@ pub data Camp {
   refused: List<Refused> = [],   // by the latest step, from the first line down
   got_in: List<Logged> = [],     // the waiting runs that the latest step let in, in turn
   took_over: List<Logged> = [],  // those that took over from a gone file instead, in turn
+  withdrawn: List<Logged> = [],  // the runs that it took out of the tables
   judged: Map<Name, File> = Map(),
   time: Int = 0,
 }
@@ -122,10 +123,17 @@ pub fn Camp.apply(edit self, step: Step) -> Name? {
   @refused.clear()
   @got_in.clear()
   @took_over.clear()
+  before = @accepted
   landed = @change_files(step)
   if landed is some(name) { @judge(name) }
   @let_waiting_runs_in()
+  @withdrawn = @missing(before)
   landed
+}
+
+// Those of these runs that aren't accepted under any file or line.
+pub fn Camp.missing(self, runs: [Logged]) -> List<Logged> {
+  runs.filter(run => not @accepted.any(kept => kept.row.is_like(run.row)))
 }
 
 fn Camp.change_files(edit self, step: Step) -> Name? {
