@@ -19,6 +19,7 @@ None.
 13. No recovery in a table or in the summary is over 100.0.
 14. One run's excess never makes up for another run's loss.
 15. A watcher doesn't run on once DROP or OUT has been replaced, and never changes another watcher's results.
+16. No accepted run leaves the tables without a word. A crash may repeat the report, but can't lose it.
 
 ## Other rules
 Files
@@ -63,6 +64,7 @@ Problems and the summary
 Output
 - A hole's figures are weighted by length, and leave out depths that no run covers. Halves round up.
 - A hole with no runs has no table.
+- A withdrawn run is reported with the file and line that its table showed. One that comes and goes while an overlap holds up the tables was never in them, and isn't reported.
 - A start works out the figures again from the ledger, also for runs whose file has gone, and logs nothing for that. The tables come first, and the summary once the files have been read.
 - A start leaves alone the tables that the ledger doesn't know, as after an older ledger.json is restored.
 - A file's refusals are logged each time that it lands, with the time in UTC. A restart doesn't repeat them, except for a file that still can't be opened, one whose old name couldn't be looked up, or one that a crash interrupted.

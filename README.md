@@ -35,11 +35,12 @@ A tablet file is UTF-8 CSV, named `*.csv`, with the five columns above. Lengths 
 | `refusals.csv` | Each refusal, with its file, line, hole, depths and reason, and the run that it overlaps. These go to standard error too. |
 | `problems.csv` | What needs fixing now, by file and line. A row leaves when its problem ends. |
 | `summary.csv` | A row for each hole: how many runs it has, its first and last depths, the length drilled, its recovery and RQD, and how many rows of `problems.csv` name it. |
-| `ledger.json` | The record of what has been accepted. Back it up, and don't edit it. If you restore it, move `holes/` aside, or old tables may be left there. |
+| `ledger.json` | The record of what has been accepted. Back it up, and don't edit it. If you restore it, move `holes/` aside, or old tables may be left there. The runs that a restore drops aren't reported. |
 
 - **To correct a run,** replace its file. The file's new runs take the place of its old ones.
 - **A run that's refused only for an overlap waits,** for as long as its file is in DROP and lists it. It gets in by itself once no accepted run overlaps it, and standard error then says `run got in`. Its refusal stays in the log.
 - **To withdraw a file's runs,** replace it with just the header. Deleting it leaves them in the tables.
+- **When a run leaves the tables,** standard error says `run withdrawn`, with the file, line, hole, depths and lengths that it had. That includes the old version of an edited run, even if the edit is refused, but not a run that has only moved to another file or line. It isn't a refusal, so the log and the list don't show it.
 - **A file can be renamed,** even with edits. When a file lands, it takes over each accepted run that it lists unchanged, if that run's file is gone.
 - **A file can be moved by copying it and deleting the original.** Once the original has been gone for 0.2 s, the copy's waiting runs take over those that they list unchanged, and standard error says `run got in`.
 
@@ -62,6 +63,7 @@ If its sound pieces also add up to more than its length, they count for just tha
 Gaps and excesses are accepted, and aren't logged. If one is real, excuse it in the run's row, and it leaves the list. Put the length of the gap just above the run under `uncored_mm`, or the excess under `excess_mm`. Only the exact number of millimetres counts. Leave the cells blank in the other rows, but keep their commas.
 
 ### Limits
+- A reused name can't be told from a correction. So a new file replaces the runs of an old one with the same path, even one that was deleted long ago. Their figures are then only in the `run withdrawn` lines, so keep standard error, and give each file a name of its own.
 - A backup can't be told from a tablet file, so it can bring back a run that a correction removed. Keep backups outside DROP, or under a name that's ignored, such as `day1.csv.bak` or anything in a folder named `.backup`.
 - A gone file's runs that weren't taken over stay in the tables, and still refuse what overlaps them. That includes a run that was corrected as its file was renamed. Saving just the header under the old name clears them.
 - The list is made whole after each change. With 4,000 files of five runs, one more shows in it within 20 ms, or 85 ms if it has 40,000 rows. A longer list takes longer, though the tables are written first.

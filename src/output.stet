@@ -6,6 +6,7 @@ import ./holes { Entry, Hole }
 import ./intake { Intake, Outcome }
 import ./pins { Pin }
 import ./problems
+import ./published { Published }
 import ./refusals { Refusal }
 import ./summary
 import ./tables
@@ -18,6 +19,7 @@ const summary_path = "summary.csv"
 
 pub type Output {
   folder: read Pin,
+  pub readonly published: Published = Published.new(),
   // What has been saved since the start, and needn't be saved again.
   saved_revision: Int? = none,
   saved_list: Text? = none,
@@ -31,7 +33,7 @@ fn table_path(hole: Str) -> Text { "{tables_path}/{tables.file_name(hole)}" }
 
 // Reads what the last run saved, and writes the tables again. That run may have been cut short, so
 // even a file that looks right may not have reached the disk.
-pub fn Output.load(self) -> Intake {
+pub fn Output.load(edit self) -> Intake {
   claim if succeeds {
     every name, hole in result.ledger.holes { Output.write_table(_, name, hole) returned _ }
   }
@@ -51,6 +53,7 @@ pub fn Output.load(self) -> Intake {
   saved = @folder.read(ledger_path) catch io.Error { reason: :missing, .. } { return Intake.new() }
   state = Intake.decode(saved)
   @folder.sync()
+  @published = Published.of(state.ledger)
   for name, hole in state.ledger.holes { @write_table(name, hole) }
   state
 }
@@ -66,9 +69,9 @@ fn Output.secure_log(self) {
 
 // Saving the ledger is the step that counts. After a crash before it, the files are judged again.
 // After a crash behind it, `load` writes the tables. So what `load` couldn't make up for comes
-// first: logging the refusals and the runs that got in, and removing the tables of holes that the
-// ledger no longer has.
-pub fn Output.publish(self, state: Intake, outcome: Outcome) {
+// first: logging the refusals and the runs that got in or were withdrawn, and removing the tables
+// of holes that the ledger no longer has.
+pub fn Output.publish(edit self, state: Intake, outcome: Outcome) {
   claim before Output.save_ledger(_, saved) {
     identical(saved, state)
       and (outcome.refused.is_empty() or Output.log_refusals(_, outcome.refused) returned _)
@@ -103,6 +106,7 @@ pub fn Output.publish(self, state: Intake, outcome: Outcome) {
   if outcome.is_empty() { return }
   if not outcome.refused.is_empty() { @log_refusals(outcome.refused) }
   for entry in outcome.got_in { log_got_in(entry) }
+  for entry in @published.update(state.ledger, outcome.holes) { log_withdrawn(entry) }
 
   for name in outcome.holes {
     if state.ledger.holes[name].entries.is_empty() { @folder.remove(table_path(name)) }
@@ -171,14 +175,23 @@ fn Output.log_refusals(self, refused: [Refusal]) {
   @folder.append_lines(log_path, rows, header: refusals.csv_header())
 }
 
-fn log_got_in(entry: Entry) {
-  logging.info("run got in", [
+fn log_got_in(entry: Entry) { logging.info("run got in", fields_of(entry)) }
+
+fn log_withdrawn(entry: Entry) {
+  var fields = fields_of(entry)
+  fields.push(("recovered_mm", "{entry.run.recovered}"))
+  fields.push(("sound_mm", "{entry.run.sound}"))
+  logging.warn("run withdrawn", fields)
+}
+
+fn fields_of(entry: Entry) -> List<(LogLine, LogLine)> {
+  [
     ("file", "{entry.file}"),
     ("line", "{entry.line}"),
     ("hole", "{entry.run.hole}"),
     ("from_mm", "{entry.run.depths.top}"),
     ("to_mm", "{entry.run.depths.bottom}"),
-  ])
+  ]
 }
 
 fn Output.save_ledger(self, state: Intake) {

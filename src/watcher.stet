@@ -33,10 +33,11 @@ type Watcher {
 }
 
 // Runs until the task is canceled.
-pub fn run(drop: Pin, out: Output) {
+pub fn run(drop: Pin, take out: Output) {
   // The watch begins before the first listing, so that no file can land unseen between the two.
   watch = file_watch.watch_tree_filtered(drop.path, [], is_skipped)
-  var watcher = Watcher { drop, watch, out, state: out.load(), heard_at: Clock.monotonic() }
+  state = out.load()
+  var watcher = Watcher { drop, watch, out, state, heard_at: Clock.monotonic() }
   watcher.out.report_if_missing(watcher.state)
   watcher.look_at_all()
   logging.info("watching", [("folder", "{drop.path.display()}")])
