@@ -1924,3 +1924,56 @@ test "a run that never reached the tables isn't reported as withdrawn" with scen
     expect depths("H") == ["0 3000", "6000 9000"] and withdrawn(process).is_empty()
   })
 }
+
+// The refusals in the log or the list, and the rows that they were refused for.
+fn logged_overlaps() -> List<Text> {
+  columns("out/refusals.csv", ["file", "line", "overlaps_file", "overlaps_line"])
+}
+
+fn listed_overlaps() -> List<Text> {
+  columns("out/problems.csv", ["file", "line", "other_file", "other_line"])
+}
+
+// Saves some files 50 ms apart, and has the watcher take them in.
+fn save_in_turn(process: HostProcess, downtime: Downtime, files: [(Str, List<Str>)]) {
+  interrupt(process, downtime)
+  for (name, rows) in files {
+    sync("rig1/{name}.csv", rows)
+    wait(50ms)
+  }
+
+  if downtime is :stays_up { wait(1s) } else { _ = start_watcher() }
+}
+
+test "a correction that lands just after a good run doesn't let a typo below it win"
+    with scenarios {
+  with_machine(() => {
+    process = start_watcher()
+    land("y", ["H,0,1000,900,"])
+    save_in_turn(process, each(:stopped, :stays_up), [
+      ("x", ["H,0,3000,2900,", "H,2900,6000,2900,"]),
+      ("y", ["J,0,1000,900,"]),
+    ])
+
+    expect depths("H") == ["0 3000"] and depths("J") == ["0 1000"]
+    expect logged_overlaps() == ["rig1/x.csv 3 rig1/x.csv 2"]
+    expect listed_overlaps() == logged_overlaps()
+  })
+}
+
+test "a correction that lands just after a good run doesn't let a later file's typo win"
+    with scenarios {
+  with_machine(() => {
+    process = start_watcher()
+    land("y", ["H,0,3000,900,"])
+    save_in_turn(process, each(:stopped, :stays_up), [
+      ("x", ["H,0,3000,2900,"]),
+      ("y", ["J,0,3000,900,"]),
+      ("z", ["H,2000,6000,2900,"]),
+    ])
+
+    expect sources() == ["0 3000 rig1/x.csv 2"] and depths("J") == ["0 3000"]
+    expect logged_overlaps() == ["rig1/z.csv 2 rig1/x.csv 2"]
+    expect listed_overlaps() == logged_overlaps()
+  })
+}
