@@ -1977,3 +1977,81 @@ test "a correction that lands just after a good run doesn't let a later file's t
     expect listed_overlaps() == logged_overlaps()
   })
 }
+
+// Why some files land together.
+type Crowding = off | paused | held_up
+
+test "of the files that land together, no new run is refused for one that came after it" (seed: u64)
+    with scenarios {
+  with_machine(() => {
+    var process = start_watcher(), camp = Camp {}, rng = random.new(seed)
+    land("slow", ["Z,0,10,5,"])
+    for _ in 0..8 {
+      crowding = Crowding.all[rng.below(3)]
+      var names = copy Name.all[..]
+      rng.shuffle(edit names)
+
+      // One file may be gone meanwhile, so that its runs can be taken over.
+      gone = if rng.below(3) == 0 { names.pop() } else { none }
+      if gone is some(name) { take_step(:delete(name), edit camp) }
+
+      // Only a watcher that's listening sees both versions of a file that's saved twice.
+      if crowding is :held_up { names.append(List.filled_by(2, _ => names[rng.below(2)])) }
+      saves = model.any_saves(edit rng, camp, names)
+      logged_before = logged_overlaps().size
+      process = save_together(process, crowding, saves)
+      refusals = camp.land_together(saves)
+
+      for hole in HoleName.all {
+        table = read_file("out/holes/{hole.text()}.csv") else "\n"
+        expect table.lines()[1..].join("\n") == camp.table(hole).join("\n")
+      }
+
+      expect listed() == camp.problems()
+      log = logged_overlaps()[logged_before..]
+        .filter(row => row.words().count() == 4 and not row.contains("slow"))
+      expect log.size == refusals.size
+      for (run, ahead) in refusals {
+        start = "{run.file.path()} {run.line}"
+        expect ahead.any(other => log.has("{start} {other.file.path()} {other.line}"))
+      }
+
+      if gone is some(name) { take_step(:save(name, :rows([])), edit camp) }
+    }
+  })
+}
+
+fn take_step(step: Step, edit camp: Camp) {
+  _ = camp.apply(step)
+  act_out(step, camp)
+  wait(1s)
+}
+
+// Returns the watcher that took the files in.
+fn save_together(process: HostProcess, crowding: Crowding, saves: [model.Save]) -> HostProcess {
+  act(() => {
+    var stalled: io.File? = none
+    match crowding {
+      :off => interrupt(process, :stopped)
+      :paused => process.signal(:stop)
+      :held_up => {
+        stalled = io.open_to_write("drop/rig1/slow.csv")
+        if stalled is some(file) { file.add("\n") }
+        io.save("drop/rig1/overlap.csv", tablet_file(["Z,0,10,5,"]))
+      }
+    }
+
+    for save in saves {
+      wait(100ms)
+      io.Folder.open_to_edit("drop").save(save.name.path(), model.Contents.rows(save.rows).text())
+    }
+
+    wait(100ms)
+    io.remove("drop/rig1/overlap.csv")
+  })
+
+  if crowding is :off { return start_watcher() }
+  process.signal(:cont)
+  wait(1s)
+  process
+}

@@ -197,6 +197,67 @@ fn Camp.judge(edit self, name: Name) {
   @refused.sort_by(refusal => refusal.line else 0)
 }
 
+// A file is saved with these rows, close enough to some others to land together with them.
+pub data Save { name: Name, rows: Rows }
+
+// Whatever any of the files withdraws is out of the way first. Then the new runs are judged in the
+// order that they landed in. Returns each that's refused, with the runs that were ahead of it.
+pub fn Camp.land_together(edit self, saves: [Save]) -> List<(Logged, List<Logged>)> {
+  before = @accepted
+  var queue = List<Logged>()
+  for save in saves {
+    @time += 1
+    @files[save.name] = File { contents: :rows(save.rows), time: @time }
+    @judged[save.name] = @files[save.name]
+    queue = rejoin(queue, save.name, @keep_unchanged(save))
+  }
+
+  var refused = List<(Logged, List<Logged>)>()
+  for run in queue {
+    ahead = @in_the_way_of(run.row)
+    if ahead.is_empty() { @accepted.push(run) } else { refused.push((run, ahead)) }
+  }
+
+  @let_waiting_runs_in()
+  @withdrawn = @missing(before)
+  refused
+}
+
+// Leaves a file with the accepted runs that it lists and that were its own or a gone file's, and
+// returns its other valid rows.
+fn Camp.keep_unchanged(edit self, save: Save) -> List<Logged> {
+  var own = @accepted.filter(run => run.file == save.name or not @files.has(run.file))
+  @accepted.retain(run => run.file != save.name)
+  var others = List<Logged>()
+  for at, row in save.rows {
+    run = Logged { file: save.name, line: at + 2, row }
+    if own.find_where(held => held.row.is_like(row)) is some(found) {
+      held = own.remove(found)
+      if held.file != save.name { _ = @judged.swap_remove(held.file) }
+      @accepted.retain(other => other != held)
+      @accepted.push(run)
+    } else if row.core is not :too_much {
+      others.push(run)
+    }
+  }
+
+  others
+}
+
+// Replaces a file's runs in the queue. One that was there keeps its place, and the rest go last.
+fn rejoin(queue: [Logged], name: Name, take runs: List<Logged>) -> List<Logged> {
+  var joined = List<Logged>()
+  for queued in queue {
+    if queued.file != name {
+      joined.push(queued)
+    } else if runs.find_where(run => run.row.is_like(queued.row)) is some(found) {
+      joined.push(runs.remove(found))
+    }
+  }
+
+  joined + runs
+}
+
 // Every valid row of every file has another try. One that's accepted is in its own way. A row
 // takes over the same run from a file that has gone.
 fn Camp.let_waiting_runs_in(edit self) {
@@ -343,6 +404,22 @@ pub fn long_story(seed: u64, size: Size) -> List<Step> {
   }
 
   steps
+}
+
+// A save of each of these files, which often keeps some of the rows that it had.
+pub fn any_saves(edit rng: random.Rng, camp: Camp, names: [Name]) -> List<Save> {
+  var saves = List<Save>()
+  for name in names {
+    had = saves.last_where(save => save.name == name).map(save => Contents.rows(save.rows))
+      else camp.files.get(name)?.contents
+    var rows = List.filled_by(rng.below(3), _ => any_row(edit rng))
+    if had is some(:rows(listed)) { rows.append(listed.filter(_ => rng.below(2) == 0)) }
+    rng.shuffle(edit rows)
+    rows.truncate(4)
+    saves.push(Save { name, rows })
+  }
+
+  saves
 }
 
 fn any_row(edit rng: random.Rng) -> Row {
