@@ -1,7 +1,7 @@
 # Notes
 
 ## Open questions
-None.
+- **Is a copy of an accepted run a "new run" in rule 17?** For now it isn't, if its original is corrected together with it. Say that a.csv is copied to backup.csv and its typo is then mended, both while the watcher is off. The correction wins, as it did before, though the backup landed first. The price is that a typo in a new today.csv still displaces a run of the old one, if that's renamed in the same moment. The two can't be told apart.
 
 ## Rules that must always hold
 1. No millimetre of a hole is counted twice. A run that overlaps an accepted run of its hole is refused, and changes no accepted run.
@@ -20,6 +20,7 @@ None.
 14. One run's excess never makes up for another run's loss.
 15. A watcher doesn't run on once DROP or OUT has been replaced, and never changes another watcher's results.
 16. No accepted run leaves the tables without a word. A crash may repeat the report, but can't lose it.
+17. A new run is never refused for another new run that landed after it, or that's further down the same file.
 
 ## Other rules
 Files
@@ -28,10 +29,12 @@ Files
 - A file isn't read while it's open for writing. If it's another user's, the watcher waits for its close, or for a minute without a write. Such a file that's already half written when the watcher first sees its folder is read as it stands, and again at its close. Until then the runs in its missing half are withdrawn, so another file's can take their place.
 - Files are judged in the order that they land. Those that landed while the watcher was off go by their modification times. So do the files that a new folder already has when the watcher sees it, which land together.
 - A run isn't refused for one that's withdrawn by a file that lands together with it. That means while the watcher is off or busy, or within 0.2 s, or within 5 s if that file is already being written. So an overlap between two files can hold up the log and the tables for that long.
+- The new runs of files that land together are judged as if those withdrawals had come first. One that's refused keeps its turn if its file is saved again meanwhile, but gets no second try if its file has gone or is refused whole.
+- A copy of a run in the tables goes behind the correction of that run, if they land together. A correction is a row of the run's own file that overlaps it, in a version that no longer lists it.
 - A file that's empty, unreadable, not CSV or without the five columns is refused whole, and its earlier runs stay. An unreadable one is tried again whenever anything that's watched changes.
 - Deleting a file leaves its accepted runs in the tables.
 - A run is unchanged, and so can be taken over, if it has the same hole, depths, recovered length and sound length. It keeps its place ahead of the file's new rows, shows its new file and line, and isn't logged as refused. A file that's refused whole takes over nothing.
-- If a file is renamed and a new one lands under its old name together with it, the old name isn't gone. The new file's rows go first, so a typo there can displace one of the renamed file's runs, which is logged and waits.
+- If a file is renamed and a new one lands under its old name together with it, the old name isn't gone. So a typo in the new file counts as a correction, and can displace one of the renamed file's runs, which is logged and waits.
 - If the old name can't be looked up, the file is treated as a copy, and is judged again at the next start. An old name that only a link leads to, or that's now a folder's, counts as gone.
 - A file that has gone, and has left no runs or had one taken over, is judged afresh if it comes back. Any other that comes back with the same contents and time isn't, but its refused runs wait again.
 

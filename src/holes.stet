@@ -60,6 +60,12 @@ pub fn Hole.in_the_way_of(self, depths: Interval) -> read Entry? {
   if next.run.depths.overlaps(depths) { next } else { none }
 }
 
+// All the runs that overlap these depths.
+pub fn Hole.overlapping(self, depths: Interval) -> [Entry] {
+  below = @entries[@entries.partition_point(other => other.run.depths.bottom <= depths.top)..]
+  below[..below.partition_point(other => other.run.depths.top < depths.bottom)]
+}
+
 // Accepts a run and returns none, or else returns the shallowest accepted run that it overlaps.
 pub fn Hole.offer(edit self, entry: Entry) -> Entry? {
   claim if result is some(earlier) {
@@ -104,4 +110,13 @@ pub fn Hole.withdraw(edit self, file: Str) {
   }
 
   @entries.retain(entry => entry.file != file)
+}
+
+// Takes out those of these runs that it has.
+pub fn Hole.remove(edit self, leaving: Set<Entry>) {
+  claim every entry: Entry {
+    @entries.has(entry) == ((old @entries).has(entry) and not leaving.has(entry))
+  }
+
+  @entries.retain(entry => not leaving.has(entry))
 }

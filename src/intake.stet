@@ -8,6 +8,7 @@ import ./ledger { Ledger, Overlap }
 import ./refusals { Refusal }
 import ./runs { Run }
 import ./tablet { BadFile, BadRow, Version }
+import ./turns { Turns }
 import ./waitlist { Waitlist }
 
 // Tells one version from another. The time is included so that saving a file again, even with the
@@ -22,6 +23,7 @@ pub type Intake {
   pub readonly ledger: Ledger = Ledger.new(),
   stamps: Map<Text, Stamp> = Map(),  // the latest version of each file that has been judged
   waiting: Waitlist = Waitlist.new(),
+  turns: Turns = Turns.new(),
   // What's wrong with each file in the drop folder, apart from overlaps. Each start finds it again.
   faults: Map<Text, List<Refusal>> = Map(),
   may_have_room: Bool = false,     // saves trying every waiting run whenever a new file lands
@@ -56,22 +58,6 @@ pub fn Outcome.files_in_the_way(self) -> Set<Text> {
   for refusal in @refused {
     :overlap(Overlap { refused, earlier }) = refusal else continue
     if earlier.file != refused.file { _ = files.add(earlier.file) }
-  }
-
-  files
-}
-
-// The files that had a run refused for one that's no longer accepted.
-pub fn Outcome.files_to_retry(self, book: Ledger) -> Set<Text> {
-  claim every refusal in @refused {
-    if refusal is :overlap(overlap) { book.has(overlap.earlier) or result.has(refusal.file()) }
-  }
-
-  var files = Set<Text>()
-  for refusal in @refused {
-    if refusal is :overlap(overlap) and not book.is_accepted(overlap.earlier) {
-      _ = files.add(refusal.file())
-    }
   }
 
   files
@@ -220,7 +206,11 @@ pub fn Intake.receive(
   // Replacing a file's runs can make room. So can the time since an old version was judged.
   if @ledger.has_file(file) or not has_landed { @may_have_room = true }
   if has_landed {
+    known = Set.of(sheet.entries.filter_map(entry => @ledger.find(entry.run)?.run))
+    retyped = @ledger.own_runs_under(sheet.entries)
     overlaps = @take_runs(file, sheet.entries, edit outcome.holes, is_gone)
+    @turns.add_file(file, sheet.entries, known, @ledger)
+    @turns.add_corrections(retyped, @ledger)
     outcome.add(file, sheet.bad_rows, overlaps)
   } else {
     @learn_excuses(file, sheet.entries, edit outcome)
@@ -256,6 +246,56 @@ fn Intake.learn_excuses(edit self, file: Str, entries: [Entry], edit outcome: Ou
     _ = outcome.holes.add(entry.run.hole)
     outcome.files.push(file)
   }
+}
+
+// A file may be read before the one that makes room for it, as when today.csv is renamed and a new
+// today.csv is started. A later run may have taken that room, so this judges all the round's new
+// runs again, in the order that they landed.
+pub fn Intake.settle(edit self, edit outcome: Outcome) {
+  is_unfair = outcome.refused.any(
+    refusal => refusal is :overlap(overlap) and not @turns.is_fair(overlap, @ledger)
+  )
+
+  if not is_unfair { return }
+  @revision += 1
+  @may_have_room = true
+  queue = @turns.queue(@ledger, @waiting)
+  held = Set.of(queue.filter(entry => @ledger.is_accepted(entry)))
+  overlaps = @ledger.offer_again(queue)
+  @turns = Turns.of(queue, @ledger)
+
+  changed = queue.filter(entry => @ledger.is_accepted(entry) != held.has(entry))
+  displaced = changed.filter(entry => held.has(entry))
+  @waiting.revise(displaced, @ledger)
+  for file in Set.of(displaced.map(entry => entry.file)) { @ledger.forget_if_empty(file) }
+  outcome.revise(Set.of(queue), changed, overlaps, @ledger)
+}
+
+// Replaces the verdicts on the runs that were judged again, or that have taken over.
+fn Outcome.revise(
+  edit self,
+  judged: Set<Entry>,
+  changed: [Entry],
+  overlaps: [Overlap],
+  book: Ledger,
+) {
+  @refused.retain(refusal => {
+    :overlap(overlap) = refusal else return true
+    not judged.has(overlap.refused) and not book.is_accepted(overlap.refused)
+  })
+
+  for overlap in overlaps { @refused.push(:overlap(overlap)) }
+  @got_in.retain(entry => not judged.has(entry) or book.is_accepted(entry))
+  for entry in changed {
+    @files.push(entry.file)
+    _ = @holes.add(entry.run.hole)
+  }
+}
+
+// Makes the round's verdicts final, so that no later file can displace one of its runs.
+pub fn Intake.end_round(edit self) {
+  @turns = Turns.new()
+  if @waiting.forget_empty() { @revision += 1 }
 }
 
 // Notes that a file can't be read or makes no sense, and so lists nothing. Its accepted runs stay.

@@ -9,6 +9,7 @@ fn Intake.land(edit self, file: Str, contents: Str, second: Int = 0, gone: [Str]
   version = Version { contents: contents.bytes, modified: FileTime.from_seconds(second) }
   @receive(file, version, edit outcome, other => gone.has(other))
   outcome.merge(@let_waiting_runs_in((other, _) => not gone.has(other)))
+  @end_round()
   outcome
 }
 
@@ -174,6 +175,7 @@ fn Intake.read(edit self, camp: Camp, names: [Name], edit outcome: Outcome) {
   outcome.merge(@let_waiting_runs_in((file, _) => present.has(file)))
   gone = @originals().filter(file => not present.has(file))
   outcome.merge(@let_copies_take_over(gone, (file, _) => present.has(file)))
+  @end_round()
 }
 
 fn Intake.runs_in(self, name: HoleName) -> List<(Text, Int, Int, Int, Int)> {

@@ -157,6 +157,19 @@ pub fn Ledger.in_the_way_of(self, run: Run) -> read Entry? {
   hole.in_the_way_of(run.depths)
 }
 
+// The accepted runs that these rows overlap, and that are from the same file.
+pub fn Ledger.own_runs_under(self, entries: [Entry]) -> Set<Run> {
+  var runs = Set<Run>()
+  for entry in entries {
+    hole = @holes.get(entry.run.hole) else continue
+    for held in hole.overlapping(entry.run.depths) {
+      if held.file == entry.file and held.run != entry.run { _ = runs.add(held.run) }
+    }
+  }
+
+  runs
+}
+
 pub fn Ledger.has_file(self, file: Str) -> Bool {
   claim every entry: Entry {
     if @has(entry) and entry.file == file { result }
@@ -193,7 +206,7 @@ pub fn Ledger.restate(edit self, entry: Entry) {
   @holes_by_file.get_or_insert(entry.file, []).push_unique(entry.run.hole)
 }
 
-// Drops a file from the index if all its runs now come from other files.
+// Drops a file from the index if it has lost all its runs.
 pub fn Ledger.forget_if_empty(edit self, file: Str) {
   claim identical(@holes, old @holes)
 
@@ -286,6 +299,24 @@ pub fn Ledger.replace_file(edit self, file: Str, entries: [Entry]) -> List<Overl
   }
 
   overlaps
+}
+
+// Takes out those of these runs that are accepted, offers them all in turn, and returns the ones
+// that are refused.
+pub fn Ledger.offer_again(edit self, entries: [Entry]) -> List<Overlap> {
+  @remove(Set.of(entries))
+  var overlaps = List<Overlap>()
+  for entry in entries {
+    if @offer(entry) is some(overlap) { overlaps.push(overlap) }
+  }
+
+  overlaps
+}
+
+fn Ledger.remove(edit self, leaving: Set<Entry>) {
+  for name in Set.of(leaving.map(entry => entry.run.hole)) {
+    if edit @holes.get(name) is some(hole) { hole.remove(leaving) }
+  }
 }
 
 // The runs that were already accepted go first, so that a mistyped line above one of them is

@@ -2055,3 +2055,17 @@ fn save_together(process: HostProcess, crowding: Crowding, saves: [model.Save]) 
   wait(1s)
   process
 }
+
+test "a renamed file's run isn't lost to another file's typo when its old name is used again"
+    with scenarios {
+  with_machine(() => {
+    process = start_watcher()
+    land("today", [run_a])
+    files: List<(Str, List<Str>)> = [("day1", [run_a]), ("today", [run_c])]
+    typo: (Str, List<Str>) = ("z", ["H,2000,6000,2900,"])
+    at = each(1, 2)
+    save_in_turn(process, each(:stopped, :stays_up), files[..at] + [typo] + files[at..])
+    expect sources() == ["0 3000 rig1/day1.csv 2", "6000 9000 rig1/today.csv 2"]
+    expect logged_overlaps() == ["rig1/z.csv 2 rig1/day1.csv 2"]
+  })
+}

@@ -209,7 +209,15 @@ pub fn Camp.land_together(edit self, saves: [Save]) -> List<(Logged, List<Logged
     @time += 1
     @files[save.name] = File { contents: :rows(save.rows), time: @time }
     @judged[save.name] = @files[save.name]
+    retyped = save.rows
+      .filter(row => row.core is not :too_much)
+      .flat_map(row => @in_the_way_of(row))
+      .filter(run => run.file == save.name)
     queue = rejoin(queue, save.name, @keep_unchanged(save))
+
+    // A copy of a run that this file has corrected goes behind the correction.
+    corrected = @missing(retyped)
+    queue.sort_by(queued => corrected.any(run => run.row.is_like(queued.row)))
   }
 
   var refused = List<(Logged, List<Logged>)>()

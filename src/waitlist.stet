@@ -5,7 +5,8 @@ import ./ledger { Ledger, Overlap }
 import ./runs { Run }
 import ./tablet { Version }
 
-// A file's waiting runs, from the first line down, and the version that lists them.
+// A file's waiting runs, from the first line down, and the version that lists them. One with none
+// is kept until the round ends, in case a run of its own has to give way to an earlier one.
 data Listing { version: Version, entries: List<Entry> }
 
 pub type Waitlist { files: Map<Text, Listing> = Map() }
@@ -27,11 +28,27 @@ pub fn Waitlist.set(edit self, file: Str, version: Version, take entries: List<E
     @has(entry) == if entry.file == file { (old entries).has(entry) } else { (old self).has(entry) }
   }
 
-  if entries.is_empty() {
-    _ = @files.swap_remove(file)
-  } else {
-    @files[file] = Listing { version, entries }
+  @files[file] = Listing { version, entries }
+}
+
+// Has the runs that lost their places wait, if their files still list them, and stops the wait of
+// those that are now accepted.
+pub fn Waitlist.revise(edit self, displaced: [Entry], book: Ledger) {
+  for entry in displaced {
+    if edit @files.get(entry.file) is some(listing) { listing.entries.push(entry) }
   }
+
+  for _, edit listing in @files {
+    listing.entries.retain(entry => not book.is_accepted(entry))
+    listing.entries.sort_by(entry => entry.line)
+  }
+}
+
+// Forgets the files that have no waiting runs, and returns whether there were any.
+pub fn Waitlist.forget_empty(edit self) -> Bool {
+  if @files.all((_, listing) => not listing.entries.is_empty()) { return false }
+  @files.retain((_, listing) => not listing.entries.is_empty())
+  true
 }
 
 pub fn Waitlist.remove(edit self, file: Str) {
@@ -42,8 +59,10 @@ pub fn Waitlist.remove(edit self, file: Str) {
   _ = @files.swap_remove(file)
 }
 
-// The files that have waiting runs.
+// The files that have waiting runs, or were read in this round.
 pub fn Waitlist.file_names(self) -> List<Text> { @files.keys() }
+
+pub fn Waitlist.entries_of(self, file: Str) -> [Entry] { (@files.get(file) else return []).entries }
 
 // Each waiting run, with the shallowest accepted run that it overlaps now.
 pub fn Waitlist.overlaps(self, book: Ledger) -> List<Overlap> {

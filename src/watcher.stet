@@ -117,22 +117,14 @@ fn Watcher.take_in(edit self) {
 
     // This can't wait for the loop's end, or a copy that's corrected meanwhile would be refused.
     outcome.merge(@let_copies_take_over())
-
-    // A file may be read before the one that makes room for it, as when today.csv is renamed and
-    // a new today.csv is started.
-    to_retry = outcome.files_to_retry(@state.ledger)
-    for file in to_retry {
-      @state.reopen(file)
-      @arrivals.add(file)
-    }
-
-    if not to_retry.is_empty() { outcome.merge(@judge_arrivals()) }
+    @state.settle(edit outcome)
     if Clock.monotonic() - start >= @grace_for(outcome) { break }
     @wait_for_changes(retry_time)
     outcome.merge(@judge_arrivals())
   }
 
   outcome.merge(@let_waiting_runs_in())
+  @state.end_round()
   @out.publish(@state, outcome)
   @out.report(@state)
 }

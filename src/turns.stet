@@ -1,0 +1,83 @@
+// The order in which a round's new runs landed. Until the round is written out, a file may still
+// withdraw the run that one of them was refused for, and they're then judged again in this order.
+import ./holes { Entry }
+import ./ledger { Ledger, Overlap }
+import ./runs { Run }
+import ./waitlist { Waitlist }
+
+pub type Turns {
+  accepted: Map<Run, Int> = Map(),  // by run alone, so that a turn outlasts a takeover
+  refused: Map<Text, Map<Run, Int>> = Map(),
+  corrected: Map<Run, Int> = Map(),  // the earliest turn that a copy of each can have
+  next: Int = 0,
+}
+
+pub fn Turns.new() -> Turns { Turns {} }
+
+// Gives turns to runs that have just been judged in this order.
+pub fn Turns.of(entries: [Entry], book: Ledger) -> Turns {
+  var turns = Turns { next: entries.size }
+  for turn, entry in entries { turns.set(entry, turn, book) }
+  turns
+}
+
+// Gives turns to the runs of a file that has just been judged. `known` has those that were already
+// accepted, from any file. One that the file's last version had refused keeps its turn.
+pub fn Turns.add_file(edit self, file: Str, entries: [Entry], known: Set<Run>, book: Ledger) {
+  earlier = @refused.swap_remove(file) else Map()
+  for entry in entries {
+    if known.has(entry.run) and book.is_accepted(entry) { continue }
+    @set(entry, earlier.get(entry.run) else @next, book)
+    @next += 1
+  }
+}
+
+// Notes that the latest file has rows over these runs of its own. If it has dropped one that was in
+// the tables, a copy of that run isn't new, and goes behind the correction. Otherwise making a
+// backup just before mending a typo would keep the typo.
+pub fn Turns.add_corrections(edit self, runs: Set<Run>, book: Ledger) {
+  for run in runs {
+    if book.find(run) is none and not @accepted.has(run) { @corrected[run] = @next }
+  }
+
+  @next += 1
+}
+
+fn Turns.set(edit self, entry: Entry, turn: Int, book: Ledger) {
+  if book.is_accepted(entry) {
+    @accepted[entry.run] = turn
+  } else {
+    _ = @refused.get_or_insert(entry.file, Map()).get_or_insert(entry.run, turn)
+  }
+}
+
+// The second number puts the copies of a corrected run in order.
+fn Turns.of_refused(self, entry: Entry) -> (Int, Int)? {
+  own = try (try @refused.get(entry.file)).get(entry.run)
+  (max(own, @corrected.get(entry.run) else own), own)
+}
+
+// Whether a run was refused for one that's still accepted, and that didn't land after it.
+pub fn Turns.is_fair(self, overlap: Overlap, book: Ledger) -> Bool {
+  if not book.is_accepted(overlap.earlier) { return false }
+  winner = @accepted.get(overlap.earlier.run) else return true
+  loser = @of_refused(overlap.refused) else return true
+  winner <= loser.0
+}
+
+// The new runs that are accepted or waiting, in turn.
+pub fn Turns.queue(self, book: Ledger, waiting: Waitlist) -> List<Entry> {
+  var found = List<((Int, Int), Entry)>()
+  for run, turn in @accepted {
+    if book.find(run) is some(entry) { found.push(((turn, turn), entry)) }
+  }
+
+  for file, _ in @refused {
+    for entry in waiting.entries_of(file) {
+      if @of_refused(entry) is some(turn) { found.push((turn, entry)) }
+    }
+  }
+
+  found.sort_by(((turn, entry)) => (turn, entry.line))
+  found.map(((_, entry)) => entry)
+}
