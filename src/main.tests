@@ -2069,3 +2069,23 @@ test "a renamed file's run isn't lost to another file's typo when its old name i
     expect logged_overlaps() == ["rig1/z.csv 2 rig1/day1.csv 2"]
   })
 }
+
+test "a later typo in a new folder doesn't beat an earlier good run" with scenarios {
+  with_machine(() => {
+    process = start_watcher()
+    process.signal(:stop)
+    act(() => {
+      io.make_folders("drop/rig2/day2")
+      wait(1s)
+      write_in_turn("drop/rig1/good.csv", tablet_file(["H,0,3000,2900,"]))
+      wait(1s)
+      write_in_turn("drop/rig2/day2/typo.csv", tablet_file(["H,2000,6000,2900,"]))
+    })
+
+    process.signal(:cont)
+    wait(1s)
+    expect depths("H") == ["0 3000"]
+    expect logged_overlaps() == ["rig2/day2/typo.csv 2 rig1/good.csv 2"]
+    expect listed_overlaps() == logged_overlaps()
+  })
+}
