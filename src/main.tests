@@ -2089,3 +2089,90 @@ test "a later typo in a new folder doesn't beat an earlier good run" with scenar
     expect listed_overlaps() == logged_overlaps()
   })
 }
+
+type Destination = watched | made_first | made_second | made_just_before | moved_in
+
+// A file may be written or renamed into place, or replace one whose mode was changed earlier.
+type Manner = written | renamed_in | over_a_chmod
+
+test "a busy watcher judges files in the order that they land, in old folders and new" (
+  landings: [(Destination, Manner); 5],
+  is_clock_behind: Bool,
+) with scenarios {
+  with_machine(() => {
+    names = ["e", "d", "c", "b", "a"]
+    for name in names { sync("rig1/{name}.csv", []) }
+    process = start_watcher()
+    process.signal(:stop)
+    var landed = List<Text>()
+    act(() => {
+      drop = io.Folder.open_to_edit("drop")
+      for at, name in reverse names {
+        if landings[at].1 is :over_a_chmod { set_mode("drop/rig1/{name}.csv", 0o600) }
+      }
+
+      for folder in ["rig2/first", "rig3"] { drop.make_folders(folder) }
+      for at, (destination, manner) in landings {
+        wait(1s)
+
+        // Some syncs keep the tablets' times, which may be far behind, or out of order.
+        second = if destination is :watched { 100 - at } else { 200 + at }
+        time = if is_clock_behind { system.FileTime.from_seconds(second) } else { none }
+        landed.push(land_at(drop, names[at], destination, manner, time))
+      }
+    })
+
+    process.signal(:cont)
+    wait(1s)
+    expect columns("out/holes/H.csv", ["file"]) + columns("out/refusals.csv", ["file"]) == landed
+  })
+}
+
+// Returns the file's path below DROP.
+fn land_at(
+  drop: io.Folder,
+  name: Str,
+  destination: Destination,
+  manner: Manner,
+  time: system.FileTime?,
+) -> Text {
+  folder: Text = match destination {
+    :watched => "rig1"
+    :made_first => "rig2/first"
+    :made_second => "rig3/day1"
+    :made_just_before => name
+    :moved_in => ".{name}"
+  }
+
+  drop.make_folders(folder)
+  draft = if manner is :renamed_in { ".draft" } else { "{folder}/{name}.csv" }
+  file = drop.open_to_write(draft)
+  file.resize(0)
+  file.add(tablet_file([run_a]))
+  if time is not none { file_details.set_metadata(file, modified: time) }
+  _ = take file
+  if manner is :renamed_in { drop.rename(draft, "{folder}/{name}.csv") }
+  if destination is not :moved_in { return "{folder}/{name}.csv" }
+  drop.rename(folder, name)
+  "{name}/{name}.csv"
+}
+
+test "a file that's closed after a folder is moved in goes behind it, though it was written first"
+    with scenarios {
+  with_machine(() => {
+    process = start_watcher()
+    process.signal(:stop)
+    act(() => {
+      slow = io.open_to_write("drop/rig1/slow.csv")
+      slow.add(tablet_file([run_a]))
+      wait(1s)
+      sync(".new/quick.csv", [run_a])
+      rename(".new", "rig3")
+      wait(1s)
+    })
+
+    process.signal(:cont)
+    wait(1s)
+    expect logged_overlaps() == ["rig1/slow.csv 2 rig3/quick.csv 2"]
+  })
+}

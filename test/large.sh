@@ -100,3 +100,55 @@ wait_for has_no_run_from backup
 lists 0
 cat out/holes/*.csv | sed 's,moved/,north/,' | cmp - tables.expected
 cmp out/refusals.csv refusals.expected
+
+# lands FILE ROW
+lands() {
+  sleep 0.05
+  printf 'hole,from_mm,to_mm,recovered_mm,pieces_mm\n%s\n' "$2" > "drop/$1"
+}
+
+# A good run beats a later typo in a new folder, even if the queue of changes is long or overflows.
+for others in 0 3000 20000; do
+  kill -STOP $watcher
+  mkdir drop/new$others
+  seq -f "drop/rig0/$others-%g.jpg" $others | xargs -r touch
+  lands rig0/good$others.csv N$others,0,3000,0,
+  lands new$others/typo.csv N$others,2000,6000,0,
+  kill -CONT $watcher
+  wait_for grep -q ",N$others," out/refusals.csv
+  grep -q ",new$others/typo.csv,2,N$others," out/refusals.csv
+done
+
+# It also beats one that's saved over an old file, which a start has listed but not yet read.
+lands rig0/last.csv L,0,10,0,
+kill -TERM $watcher
+wait $watcher || test $? = 143
+: > log
+"$PROGRAM" drop out 2>> log &
+watcher=$!
+until grep -q watching log; do kill -0 $watcher; done
+kill -STOP $watcher
+lands rig0/good.csv S,0,3000,0,
+lands rig0/last.csv S,2000,6000,0,
+kill -CONT $watcher
+wait_for grep -q ,S, out/refusals.csv
+grep -q ,rig0/last.csv,2,S, out/refusals.csv
+
+# And one whose sync had begun, and ends while a large file is being taken in.
+kill -STOP $watcher
+awk 'BEGIN {
+  print "hole,from_mm,to_mm,recovered_mm,pieces_mm"
+  for (run = 0; run < 100000; run++) print "BIG," run * 10 "," run * 10 + 10 ",5,"
+}' > drop/rig0/big.csv
+exec 3> drop/rig0/slow.csv
+kill -CONT $watcher
+lands rig0/quick.csv T,0,3000,0,
+printf 'hole,from_mm,to_mm,recovered_mm,pieces_mm\nT,2000,6000,0,\n' >&3
+exec 3>&-
+wait_for grep -q ,T, out/refusals.csv
+grep -q ,rig0/slow.csv,2,T, out/refusals.csv
+
+# Clearing the large file reports each of its runs.
+echo hole,from_mm,to_mm,recovered_mm,pieces_mm > drop/rig0/big.csv
+wait_for test ! -e out/holes/BIG.csv
+test "$(grep -c 'run withdrawn file="rig0/big.csv"' log)" = 100000
