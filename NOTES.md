@@ -2,6 +2,7 @@
 
 ## Open questions
 - **Is a copy of an accepted run a "new run" in rule 17?** For now it isn't, if its original is corrected together with it. Say that a.csv is copied to backup.csv and its typo is then mended, both while the watcher is off. The correction wins, as it did before, though the backup landed first. The price is that a typo in a new today.csv still displaces a run of the old one, if that's renamed in the same moment. The two can't be told apart.
+- **Which turn should a file have if it's saved twice before a busy watcher reads it?** For now it keeps that of its first save, as it did before. The watcher never sees the first version, so it can't tell which rows came late, and one of those can beat a run that landed between the two saves. The other choice would wrong the early rows instead.
 
 ## Rules that must always hold
 1. No millimetre of a hole is counted twice. A run that overlaps an accepted run of its hole is refused, and changes no accepted run.
@@ -27,7 +28,8 @@ Files
 - Any `.csv` file below DROP counts, at any depth, unless its name or a folder's begins with `.` or `~`. Other files are ignored.
 - Symbolic links aren't followed. A linked tablet file is refused, and a linked rig folder gets a warning at the start.
 - A file isn't read while it's open for writing. If it's another user's, the watcher waits for its close, or for a minute without a write. Such a file that's already half written when the watcher first sees its folder is read as it stands, and again at its close. Until then the runs in its missing half are withdrawn, so another file's can take their place.
-- Files are judged in the order that they land. Those that landed while the watcher was off go by their modification times. So do the files that a new folder already has when the watcher sees it, which land together.
+- Files are judged in the order that they land. Those that landed while the watcher was off go by their modification times. A change of mode isn't a landing.
+- The files that a new folder already has when the watcher sees it are placed among the other landings by when Linux last saw each one change, and no earlier than the folder itself. A `chmod` since a file landed counts as such a change. Those with no other landing between them go by their modification times.
 - A run isn't refused for one that's withdrawn by a file that lands together with it. That means while the watcher is off or busy, or within 0.2 s, or within 5 s if that file is already being written. So an overlap between two files can hold up the log and the tables for that long.
 - The new runs of files that land together are judged as if those withdrawals had come first. One that's refused keeps its turn if its file is saved again meanwhile, but gets no second try if its file has gone or is refused whole.
 - A copy of a run in the tables goes behind the correction of that run, if they land together. A correction is a row of the run's own file that overlaps it, in a version that no longer lists it.

@@ -6,8 +6,8 @@
 // How long to wait for a close that may never come, as when a file is only linked into place.
 const quiet_time = 1m
 
-// A file's turn comes when it lands, and not when its sync begins. Saving it again doesn't lose it
-// that turn.
+// A file's turn comes when it lands, and not when its sync begins or its mode is changed. Saving it
+// again doesn't lose it that turn.
 data Arrival {
   turn: Int,
   has_landed: Bool,
@@ -22,29 +22,34 @@ pub fn Arrivals.has(self, file: Str) -> Bool { @files.has(file) }
 
 // Adds a file without changing what's known about its writes.
 pub fn Arrivals.add(edit self, file: Str) {
-  if not @has(file) { @note(file, none) }
+  if not @has(file) { @note(file, none, has_landed: false) }
 }
 
-pub fn Arrivals.add_written(edit self, file: Str, now: MonotonicTime) { @note(file, now) }
-pub fn Arrivals.add_closed(edit self, file: Str) { @note(file, none) }
+pub fn Arrivals.add_written(edit self, file: Str, now: MonotonicTime) {
+  @note(file, now, has_landed: false)
+}
 
-fn Arrivals.note(edit self, file: Str, last_write: MonotonicTime?) {
+pub fn Arrivals.add_closed(edit self, file: Str) { @note(file, none, has_landed: true) }
+
+fn Arrivals.note(edit self, file: Str, last_write: MonotonicTime?, has_landed: Bool) {
   if edit @files.get(file) is some(arrival) and arrival.has_landed {
     arrival.last_write = last_write
     return
   }
 
-  @files[file] = Arrival { turn: @next_turn, has_landed: last_write is none, last_write }
+  @files[file] = Arrival { turn: @next_turn, has_landed, last_write }
   @next_turn += 1
 }
 
-// Calls `is_done` with each file in turn and whether it seems finished, and keeps those that aren't
-// done.
-pub fn Arrivals.drain(edit self, now: MonotonicTime, is_done: fn(Str, Bool) -> Bool) {
+// Calls `is_done` with each file in turn, whether it seems finished and whether it's known to have
+// landed. Keeps those that aren't done.
+pub fn Arrivals.drain(edit self, now: MonotonicTime, is_done: fn(Str, Bool, Bool) -> Bool) {
   files = replace(edit @files, Map())
   for file in files.keys().sorted_by(name => files[name].turn) {
     arrival = files[file]
     seems_finished = if arrival.last_write is some(time) { now - time >= quiet_time } else { true }
-    if not is_done(file, seems_finished) { @files[file] = Arrival { ..arrival, has_landed: false } }
+    if not is_done(file, seems_finished, arrival.has_landed) {
+      @files[file] = Arrival { ..arrival, has_landed: false }
+    }
   }
 }

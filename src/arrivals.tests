@@ -1,6 +1,6 @@
 fn Arrivals.take_finished(edit self, now: MonotonicTime) -> List<Text> {
   var files = List<Text>()
-  @drain(now, (file, seems_finished) => {
+  @drain(now, (file, seems_finished, _) => {
     if seems_finished { files.push(file) }
     seems_finished
   })

@@ -1,8 +1,10 @@
 // The folder that the tablets sync into, which has a folder for each rig. Files are named by their
 // paths below it.
+import file_details
 import io
 import logging
-import system
+import system { FileTime }
+import ./landings { Times }
 import ./tablet { Version }
 
 // Sync tools and editors keep their unfinished files and old versions under such names.
@@ -33,10 +35,16 @@ pub fn list(top: io.Folder) -> List<Text> {
   entries.map(entry => entry.name)
 }
 
-// If a file can't be looked up, any time will do, since reading it deals with that.
-pub fn modified(top: io.Folder, file: Str) -> system.FileTime {
-  stat = top.stat(file) catch _ { none }
-  stat?.modified else system.FileTime.from_seconds(0)
+// Returns none if the name can't be looked up, which is left for reading it to deal with.
+pub fn times(top: io.Folder, name: Str) -> Times? {
+  details = try (file_details.metadata_in(top, name) catch _ { none })
+  Times { changed: details.changed, modified: details.modified }
+}
+
+// A time in the future doesn't count, or setting the clock back would hold up every file.
+pub fn has_changed_since(top: io.Folder, file: Str, time: Moment) -> Bool {
+  changed = times(top, file)?.changed else return false
+  FileTime.of(time) < changed <= FileTime.of(Clock.now())
 }
 
 pub fn log_unreadable(folder: Str, reason: system.FsError) {

@@ -9,12 +9,16 @@ import ./absences { Absences }
 import ./arrivals { Arrivals }
 import ./drop_folder
 import ./intake { Intake, Outcome }
+import ./landings
 import ./output { Output }
 import ./pins { Pin }
 import ./tablet { Version }
 
 // How often to look again at a file that was unfinished or missing.
 const retry_time = 200ms
+
+// How long to wait for a change that may be ready.
+const quiet_time = 20ms
 
 // How long an overlap waits to be logged, in case the file in its way is being replaced. It waits
 // longer if that file is known to be unfinished.
@@ -30,6 +34,7 @@ type Watcher {
   unreadable: Set<Text> = Set(),  // these have been refused, and wait until they can be read
   absences: Absences = Absences.new(),  // just of the files that a copy could take over from
   heard_at: MonotonicTime,  // a file may have been back since then, without its being known
+  noted_at: Moment,  // `arrivals` doesn't know of the changes since then
 }
 
 // Runs until the task is canceled.
@@ -37,7 +42,15 @@ pub fn run(drop: Pin, take out: Output) {
   // The watch begins before the first listing, so that no file can land unseen between the two.
   watch = file_watch.watch_tree_filtered(drop.path, [], is_skipped)
   state = out.load()
-  var watcher = Watcher { drop, watch, out, state, heard_at: Clock.monotonic() }
+  var watcher = Watcher {
+    drop,
+    watch,
+    out,
+    state,
+    heard_at: Clock.monotonic(),
+    noted_at: Clock.now(),
+  }
+
   watcher.out.report_if_missing(watcher.state)
   watcher.look_at_all()
   logging.info("watching", [("folder", "{drop.path.display()}")])
@@ -52,22 +65,26 @@ pub fn run(drop: Pin, take out: Output) {
 
 fn Watcher.wait_for_changes(edit self, patience: Duration) {
   // If the process was held up, the time can run out although some changes are ready.
-  changes = @next_changes(patience) else @next_changes(20ms) else []
+  var changes = @next_changes(patience) else @next_changes(quiet_time) else []
   @heard_at = Clock.monotonic()
-  for group in changes.chunks_by(change => change.was_listed) {
-    // What's in a new folder is listed by name, and not as it landed.
-    in_turn = if group[0].was_listed { @oldest_first(group) } else { copy group }
-    for change in in_turn { @note(change) }
+  @noted_at = Clock.now()
+  if changes.any(change => change.was_listed) {
+    // What landed before a new folder was listed may be further down the queue.
+    while Clock.monotonic() - @heard_at < retry_time {
+      changes.append(@next_changes(quiet_time) else break)
+      @noted_at = Clock.now()
+    }
+
+    top = @drop.open_to_read()
+    changes =
+      landings.in_order(changes, name => drop_folder.times(top, system.decode_file_name(name)))
   }
+
+  for change in changes { @note(change) }
 }
 
 fn Watcher.next_changes(edit self, patience: Duration) -> List<unix.Change>? {
   tasks.limit_waits(patience, () => @watch.next_skipping(is_skipped))
-}
-
-fn Watcher.oldest_first(self, changes: [unix.Change]) -> List<unix.Change> {
-  top = @drop.open_to_read()
-  changes.sorted_by(change => drop_folder.modified(top, system.decode_file_name(change.name)))
 }
 
 fn is_skipped(path: [u8], is_folder: Bool) -> Bool {
@@ -175,10 +192,13 @@ fn Watcher.judge_arrivals(edit self) -> Outcome {
   }
 
   var outcome = Outcome {}
-  @arrivals.drain(Clock.monotonic(), (file, seems_finished) => {
+  @arrivals.drain(Clock.monotonic(), (file, seems_finished, has_landed) => {
     _ = tasks.yield_now()  // A long round mustn't hold up the check on the folders' paths.
     match drop_folder.read(top, file, seems_finished) {
       :whole(version) => {
+        // If it landed while the watcher was busy, others may have landed before it.
+        if not has_landed and drop_folder.has_changed_since(top, file, @noted_at) { return false }
+
         var is_sure = true
         @state.receive(file, version, edit outcome, other => {
           answer = drop_folder.is_gone(top, other)
