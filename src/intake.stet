@@ -91,6 +91,13 @@ pub spec fn Outcome.covers(self, before: Ledger, after: Ledger) -> Bool {
   }
 }
 
+// Whether this still has the tables, the bad rows and the bad files of an earlier outcome written.
+pub spec fn Outcome.extends(self, earlier: Outcome) -> Bool {
+  @holes.has_all(earlier.holes)
+    and (earlier.files.size + earlier.got_in.size == 0 or @files.size + @got_in.size > 0)
+    and every refusal in earlier.refused { refusal is :overlap(_) or @refused.has(refusal) }
+}
+
 // Whether a run is among the refusals, with an accepted run that it really overlaps.
 pub spec fn Outcome.refuses(self, entry: Entry, book: Ledger) -> Bool {
   @refused.any(
@@ -209,6 +216,10 @@ pub fn Intake.receive(
     known = Set.of(sheet.entries.filter_map(entry => @ledger.find(entry.run)?.run))
     retyped = @ledger.own_runs_under(sheet.entries)
     overlaps = @take_runs(file, sheet.entries, edit outcome.holes, is_gone)
+    prove every run: Run {
+      if not (old @ledger).has_file(file) and (old @ledger).blocks(run) { @ledger.blocks(run) }
+    }
+
     @turns.add_file(file, sheet.entries, known, @ledger)
     @turns.add_corrections(retyped, @ledger)
     outcome.add(file, sheet.bad_rows, overlaps)
@@ -252,6 +263,30 @@ fn Intake.learn_excuses(edit self, file: Str, entries: [Entry], edit outcome: Ou
 // today.csv is started. A later run may have taken that room, so this judges all the round's new
 // runs again, in the order that they landed.
 pub fn Intake.settle(edit self, edit outcome: Outcome) {
+  // No run gets in but a waiting one. None is lost but this round's own, and that's then refused.
+  claim every entry: Entry {
+    if @ledger.has(entry) { (old @ledger).has(entry) or (old @waiting).has(entry) }
+  }
+
+  claim every entry: Entry {
+    if (old @ledger).has(entry) and not @ledger.has(entry) {
+      ((old @turns).is_new(entry.run) or (old @waiting).has(entry))
+        and outcome.refuses(entry, @ledger)
+    }
+  }
+
+  // None of this round's waiting runs stays refused for a run that has been withdrawn.
+  claim every refusal in outcome.refused {
+    if refusal is :overlap(overlap)
+        and (old @waiting).has(overlap.refused)
+        and (old @turns).has_refused(overlap.refused) {
+      @ledger.has(overlap.earlier)
+    }
+  }
+
+  // No table goes stale, and no bad row or file is dropped from the outcome.
+  claim outcome.covers(old @ledger, @ledger) and outcome.extends(old outcome)
+
   is_unfair = outcome.refused.any(
     refusal => refusal is :overlap(overlap) and not @turns.is_fair(overlap, @ledger)
   )
@@ -279,12 +314,20 @@ fn Outcome.revise(
   overlaps: [Overlap],
   book: Ledger,
 ) {
+  claim @extends(old self)
+  claim every entry in changed { @holes.has(entry.run.hole) and @files.size > 0 }
+  claim every overlap in overlaps { @refused.has(:overlap(overlap)) }
+  claim every refusal in @refused {
+    if refusal is :overlap(overlap) { overlaps.has(overlap) or not judged.has(overlap.refused) }
+  }
+
   @refused.retain(refusal => {
     :overlap(overlap) = refusal else return true
     not judged.has(overlap.refused) and not book.is_accepted(overlap.refused)
   })
 
   for overlap in overlaps { @refused.push(:overlap(overlap)) }
+  if changed.is_empty() { return }
   @got_in.retain(entry => not judged.has(entry) or book.is_accepted(entry))
   for entry in changed {
     @files.push(entry.file)
@@ -294,6 +337,9 @@ fn Outcome.revise(
 
 // Makes the round's verdicts final, so that no later file can displace one of its runs.
 pub fn Intake.end_round(edit self) {
+  claim identical(@ledger, old @ledger)
+  claim every run: Run { not @turns.is_new(run) }
+
   @turns = Turns.new()
   if @waiting.forget_empty() { @revision += 1 }
 }

@@ -119,6 +119,13 @@ pub fn Ledger.is_accepted(self, entry: Entry) -> Bool {
   @find(entry.run) == entry
 }
 
+// A quick form of `is_taken`.
+pub fn Ledger.has_taken(self, run: Run) -> Bool {
+  claim result == @is_taken(run)
+
+  @find(run) is not none
+}
+
 // Finds an accepted run, whichever file and line it came from.
 pub fn Ledger.find(self, run: Run) -> read Entry? {
   claim every entry: Entry { (result == entry) == (@has(entry) and entry.run == run) }
@@ -304,17 +311,54 @@ pub fn Ledger.replace_file(edit self, file: Str, entries: [Entry]) -> List<Overl
 // Takes out those of these runs that are accepted, offers them all in turn, and returns the ones
 // that are refused.
 pub fn Ledger.offer_again(edit self, entries: [Entry]) -> List<Overlap> {
-  @remove(Set.of(entries))
+  claim every entry: Entry {
+    if not entries.has(entry) { @has(entry) == (old self).has(entry) }
+  }
+
+  claim every entry in entries {
+    @has(entry) or result.any(overlap => overlap.refused == entry)
+  }
+
+  // A run is never refused for one that comes after it.
+  claim every overlap in result { @bears_out(overlap) and overlap.is_in_turn(entries) }
+
+  @remove(entries)
   var overlaps = List<Overlap>()
-  for entry in entries {
+  for at, entry in entries {
+    invariant every other: Entry {
+      if entries.has(other) {
+        not @has(other) or entries[..at].has(other)
+      } else {
+        @has(other) == (old self).has(other)
+      }
+    }
+
     if @offer(entry) is some(overlap) { overlaps.push(overlap) }
   }
 
   overlaps
 }
 
-fn Ledger.remove(edit self, leaving: Set<Entry>) {
-  for name in Set.of(leaving.map(entry => entry.run.hole)) {
+// Whether one of these runs was refused for a run that's ahead of it, or that isn't among them.
+spec fn Overlap.is_in_turn(self, entries: [Entry]) -> Bool {
+  any at in 0..entries.size {
+    entries[at] == @refused and (entries[..at].has(@earlier) or not entries.has(@earlier))
+  }
+}
+
+fn Ledger.remove(edit self, entries: [Entry]) {
+  claim every entry: Entry {
+    @has(entry) == ((old self).has(entry) and not entries.has(entry))
+  }
+
+  leaving = Set.of(entries)
+  names = Set.of(entries.map(entry => entry.run.hole))
+  for name in names {
+    invariant every entry: Entry {
+      @has(entry)
+        == ((old self).has(entry) and (not entries.has(entry) or _rest.has(entry.run.hole)))
+    }
+
     if edit @holes.get(name) is some(hole) { hole.remove(leaving) }
   }
 }

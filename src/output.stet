@@ -38,6 +38,8 @@ pub fn Output.load(edit self) -> Intake {
     every name, hole in result.ledger.holes { Output.write_table(_, name, hole) returned _ }
   }
 
+  claim if succeeds { @published.matches(result.ledger) }
+
   // It only starts afresh if the ledger is missing, and not if it's unreadable or damaged.
   claim if succeeds {
     Pin.read(_, ledger_path) failed io.Error { reason: :missing, .. }
@@ -50,7 +52,11 @@ pub fn Output.load(edit self) -> Intake {
   }
 
   @secure_log()
-  saved = @folder.read(ledger_path) catch io.Error { reason: :missing, .. } { return Intake.new() }
+  saved = @folder.read(ledger_path) catch io.Error { reason: :missing, .. } {
+    @published = Published.new()
+    return Intake.new()
+  }
+
   state = Intake.decode(saved)
   @folder.sync()
   @published = Published.of(state.ledger)
@@ -91,6 +97,31 @@ pub fn Output.publish(edit self, state: Intake, outcome: Outcome) {
         and hole.entries.is_empty()
     }
   }
+
+  // A run is reported as withdrawn before its going can show, and only if it has really gone.
+  spec had = old @published
+  claim before log_withdrawn(entry) { had.loses(entry, state.ledger, outcome.holes) }
+  claim before Pin.remove(_, _) {
+    every entry: Entry {
+      if had.loses(entry, state.ledger, outcome.holes) { log_withdrawn(entry) returned _ }
+    }
+  }
+
+  claim before Output.save_ledger(_, _) {
+    every entry: Entry {
+      if had.loses(entry, state.ledger, outcome.holes) { log_withdrawn(entry) returned _ }
+    }
+  }
+
+  claim if succeeds and not outcome.is_empty() {
+    every entry: Entry {
+      is_updated = outcome.holes.has(entry.run.hole)
+      @published.has(entry) == (if is_updated { state.ledger.has(entry) } else { had.has(entry) })
+        and (not had.loses(entry, state.ledger, outcome.holes) or log_withdrawn(entry) returned _)
+    }
+  }
+
+  claim if outcome.is_empty() { identical(@published, had) }
 
   // No table shows a run that a crash could still take back.
   claim before Output.write_table(_, _, _) { Output.save_ledger returned _ }

@@ -14,6 +14,14 @@ pub type Turns {
 
 pub fn Turns.new() -> Turns { Turns {} }
 
+// Whether a run, if it's accepted, was accepted in this round.
+pub spec fn Turns.is_new(self, run: Run) -> Bool { @accepted.has(run) }
+
+// Whether a run, if it's waiting, was refused in this round.
+pub spec fn Turns.has_refused(self, entry: Entry) -> Bool {
+  @refused.get(entry.file) is some(runs) and runs.has(entry.run)
+}
+
 // Gives turns to runs that have just been judged in this order.
 pub fn Turns.of(entries: [Entry], book: Ledger) -> Turns {
   var turns = Turns { next: entries.size }
@@ -65,19 +73,38 @@ pub fn Turns.is_fair(self, overlap: Overlap, book: Ledger) -> Bool {
   winner <= loser.0
 }
 
+data Queued { turn: (Int, Int), entry: Entry }
+
 // The new runs that are accepted or waiting, in turn.
 pub fn Turns.queue(self, book: Ledger, waiting: Waitlist) -> List<Entry> {
-  var found = List<((Int, Int), Entry)>()
+  claim every entry in result {
+    (book.has(entry) and @is_new(entry.run)) or waiting.has(entry)
+  }
+
+  claim every entry: Entry {
+    if waiting.has(entry) and @has_refused(entry) { result.has(entry) }
+  }
+
+  var found = List<Queued>()
   for run, turn in @accepted {
-    if book.find(run) is some(entry) { found.push(((turn, turn), entry)) }
+    invariant every queued in found { book.has(queued.entry) and @is_new(queued.entry.run) }
+
+    if book.find(run) is some(entry) { found.push(Queued { turn: (turn, turn), entry }) }
   }
 
-  for file, _ in @refused {
-    for entry in waiting.entries_of(file) {
-      if @of_refused(entry) is some(turn) { found.push((turn, entry)) }
+  refused = waiting.entries_of(@refused.keys())
+  for at, entry in refused {
+    invariant every queued in found {
+      (book.has(queued.entry) and @is_new(queued.entry.run)) or waiting.has(queued.entry)
     }
+
+    invariant every done in refused[..at] {
+      if @has_refused(done) { found.any(queued => queued.entry == done) }
+    }
+
+    if @of_refused(entry) is some(turn) { found.push(Queued { turn, entry }) }
   }
 
-  found.sort_by(((turn, entry)) => (turn, entry.line))
-  found.map(((_, entry)) => entry)
+  found.sort_by(queued => (queued.turn, queued.entry.line))
+  found.map(queued => queued.entry)
 }

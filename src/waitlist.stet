@@ -46,6 +46,9 @@ pub fn Waitlist.revise(edit self, displaced: [Entry], book: Ledger) {
 
 // Forgets the files that have no waiting runs, and returns whether there were any.
 pub fn Waitlist.forget_empty(edit self) -> Bool {
+  claim every entry: Entry { @has(entry) == (old self).has(entry) }
+  claim result or identical(self, old self)
+
   if @files.all((_, listing) => not listing.entries.is_empty()) { return false }
   @files.retain((_, listing) => not listing.entries.is_empty())
   true
@@ -62,7 +65,20 @@ pub fn Waitlist.remove(edit self, file: Str) {
 // The files that have waiting runs, or were read in this round.
 pub fn Waitlist.file_names(self) -> List<Text> { @files.keys() }
 
-pub fn Waitlist.entries_of(self, file: Str) -> [Entry] { (@files.get(file) else return []).entries }
+pub fn Waitlist.entries_of(self, files: [Text]) -> List<Entry> {
+  claim every entry: Entry { result.has(entry) == (@has(entry) and files.has(entry.file)) }
+
+  var found = List<Entry>()
+  for at, file in files {
+    invariant every entry: Entry {
+      found.has(entry) == (@has(entry) and files[..at].has(entry.file))
+    }
+
+    if @files.get(file) is some(listing) { found.extend(listing.entries) }
+  }
+
+  found
+}
 
 // Each waiting run, with the shallowest accepted run that it overlaps now.
 pub fn Waitlist.overlaps(self, book: Ledger) -> List<Overlap> {

@@ -8,6 +8,7 @@ import unix
 import ./absences { Absences }
 import ./arrivals { Arrivals }
 import ./drop_folder
+import ./holes { Entry }
 import ./intake { Intake, Outcome }
 import ./landings
 import ./output { Output }
@@ -56,6 +57,8 @@ pub fn run(drop: Pin, take out: Output) {
   logging.info("watching", [("folder", "{drop.path.display()}")])
 
   while not tasks.is_canceled() {
+    invariant watcher.out.published.matches(watcher.state.ledger)
+
     // A stop waits for this, or the next start could log the same refusals again.
     tasks.uncanceled(forever, () => watcher.take_in())
     is_idle = watcher.arrivals.is_empty() and watcher.absences.is_empty()
@@ -116,6 +119,18 @@ fn Watcher.note(edit self, change: unix.Change) {
 
 // Judges a round of files, and writes out what they did.
 fn Watcher.take_in(edit self) {
+  proved require @out.published.matches(@state.ledger)
+
+  // No run leaves the tables without a word.
+  claim if succeeds { @out.published.matches(@state.ledger) }
+  claim if succeeds {
+    every entry: Entry {
+      if (old @state.ledger).has(entry) and not @state.ledger.is_taken(entry.run) {
+        output.log_withdrawn(entry) returned _
+      }
+    }
+  }
+
   // Whatever a round of files changes is written out.
   claim if succeeds {
     any Output.publish(_, state, outcome) returned _ {
