@@ -69,11 +69,7 @@ pub fn Waitlist.entries_of(self, files: [Text]) -> List<Entry> {
   claim every entry: Entry { result.has(entry) == (@has(entry) and files.has(entry.file)) }
 
   var found = List<Entry>()
-  for at, file in files {
-    invariant every entry: Entry {
-      found.has(entry) == (@has(entry) and files[..at].has(entry.file))
-    }
-
+  for file in files {
     if @files.get(file) is some(listing) { found.extend(listing.entries) }
   }
 

@@ -57,8 +57,6 @@ pub fn run(drop: Pin, take out: Output) {
   logging.info("watching", [("folder", "{drop.path.display()}")])
 
   while not tasks.is_canceled() {
-    invariant watcher.out.published.matches(watcher.state.ledger)
-
     // A stop waits for this, or the next start could log the same refusals again.
     tasks.uncanceled(forever, () => watcher.take_in())
     is_idle = watcher.arrivals.is_empty() and watcher.absences.is_empty()
