@@ -3,7 +3,7 @@
 Watches the core shed's drop folders on Linux, and works out recovery and rock quality (RQD) as the logging tablets' files land. A run is refused if its depths overlap a run that's already accepted for the same hole.
 
 ## Running it
-Build it with `stet release -o out/core-intake`. Then `core-intake DROP OUT` watches the rigs' folders in DROP, which has to be on a local disk, and writes to OUT. It runs until it's stopped. Run it as the user that owns the tablet files. Otherwise Linux won't say which are still being written, and one that's half written at a start is read as it stands. To try it:
+Build it with `stet release -o out/core-intake`. Then `core-intake DROP OUT` watches the rigs' folders in DROP, which has to be on a local disk, and writes to OUT. It runs until it's stopped, or until DROP's or OUT's path no longer leads to the folder that it started with, as when a new season is begun. It then says so and exits with 1, within 5 seconds. Run it as the user that owns the tablet files. Otherwise Linux won't say which are still being written, and one that's half written at a start is read as it stands. To try it:
 
 ```sh
 mkdir -p tmp/drop/rig1
@@ -66,6 +66,8 @@ Gaps and excesses are accepted, and aren't logged. If one is real, excuse it in 
 - A reused name can't be told from a correction. So a new file replaces the runs of an old one with the same path, even one that was deleted long ago. Their figures are then only in the `run withdrawn` lines, so keep standard error, and give each file a name of its own.
 - A backup can't be told from a tablet file, so it can bring back a run that a correction removed. Keep backups outside DROP, or under a name that's ignored, such as `day1.csv.bak` or anything in a folder named `.backup`.
 - A gone file's runs that weren't taken over stay in the tables, and still refuse what overlaps them. That includes a run that was corrected as its file was renamed. Saving just the header under the old name clears them.
+- A correction only makes room for a run that's still being held up, which is for 0.2 s from the first overlap in a round, or 5 s if the file in its way is being written. A run that lands as that time ends gets less of it. It's then refused and waits, and a later run may take its place.
+- The check on DROP and OUT waits while one file is being judged. That's under a second for 100,000 runs, but 6 s if they're all in one hole and listed from the bottom up.
 - The list is made whole after each change. With 4,000 files of five runs, one more shows in it within 20 ms, or 85 ms if it has 40,000 rows. A longer list takes longer, though the tables are written first.
 
 ## What's proved
@@ -87,6 +89,11 @@ When a new version of a file is taken in
 - The file takes over each run that it lists unchanged, if that run's file has gone.
 - The file's waiting runs are then just its valid runs that aren't accepted. If its contents get it refused whole, it has none. That holds too when a start reads the file again.
 
+When a round's new runs are judged again, because a file that landed with them has made room
+- No run is refused for one that's behind it in the order. Working out that order, and which runs are new in the round, is only tested. So is noticing that a run was refused for a later one.
+- Only a waiting run gets in. A run only loses its place if it's counted as new or as waiting, and it's then refused for an accepted run that it overlaps.
+- No run that was refused in the round, and still waits, stays refused for a run that has been withdrawn. That this step happens in each round is only tested.
+
 When waiting runs are let in, or take over from a file that has gone
 - No accepted run is pushed out. A takeover keeps the same runs accepted, and only a file that has gone loses one.
 - A run only gets in or takes over if it was waiting and its file hasn't changed.
@@ -107,14 +114,17 @@ What's written, unless the watcher stops first
 - After each round, every hole whose runs changed has its table saved again, or removed if it has no runs, and no other table is removed. A start saves the table of every hole in the ledger.
 - A table has one row for each run, in order. Each cell has the right number or file, and the `hole_` percentages are those of all the runs down to that row. The headings, the CSV quoting and the table's file name are only tested.
 - The logs are written before the ledger is saved, and a round's tables after it. It's only tested that every refusal reaches both logs, that every run that gets in is reported, and what those lines say. If a file lands twice in one round, its earlier refusals may not be logged.
+- Each run that's accepted when a round begins, and under no file or line when it ends, is reported as withdrawn, and no other is. That comes before any table is removed and before the ledger is saved. What the line says, and that it comes only once, are only tested.
 - The ledger is saved with just the accepted runs, and a start that succeeds has just the runs that it read. It only starts afresh if ledger.json is missing. That the saved JSON reads back as the same runs is only tested.
 
 ## What's only tested
-Besides the jobs named above, these are only tested: noticing files and waiting until they're whole, telling a new version from one that was already judged, the order in which files and new rows are judged, giving a run another try when a file that landed with it makes room, and recovery from a crash, a power cut or a failing disk.
+Besides the jobs named above, these are only tested: noticing files and waiting until they're whole, telling a new version from one that was already judged, the order in which files and new rows are judged, stopping once DROP or OUT is replaced, leaving alone the folder that replaces OUT, and recovery from a crash, a power cut or a failing disk.
 
-- src/model.tests is a slow, plain version of the rules. Generated sequences of saves, copies, renames with and without edits, changed excuses, deletions and restarts are compared with it after each step, both in memory and by the tables, the log, the list and the summary that the whole program writes on a simulated machine.
+- src/model.tests is a slow, plain version of the rules. Generated sequences of saves, copies, renames with and without edits, changed excuses, deletions and restarts are compared with it after each step, both in memory and by the tables, the log, the withdrawn runs, the list and the summary that the whole program writes on a simulated machine.
 - After bursts of such steps, each overlap in the log has to name a run that's in the tables, and each row has to be in one or the other. Each valid run has to be in its table or overlap one that is, and a file that wasn't touched has to keep its runs. The list and the summary have to be those that the model makes of the files and the ledger.
-- Crashes, power cuts and disk errors are tried on that machine too, during a replacement, during a rename, as a file lands, as a waiting run gets in or takes over, and as the list is saved.
+- Generated files that land together, while the watcher is off, paused or held up, have to have the model's winners. Others land in old folders and new while it's paused, and have to be judged in that order.
+- DROP and OUT are each moved, removed, and swapped by a parent or a link, while the watcher is idle, about to read, or waiting for a sync or for its log.
+- Crashes, power cuts and disk errors are tried on that machine too, during a replacement, during a rename, as a file lands, as a waiting run gets in or takes over, as a run is withdrawn, and as the list is saved.
 - The scripts in test/ run the built program on real files, up to 100,000 runs in 20,000 files, and restart it on those.
 
 ## What's checked as it runs
