@@ -28,7 +28,7 @@ Files
 - Any `.csv` file below DROP counts, at any depth, unless its name or a folder's begins with `.` or `~`. Other files are ignored.
 - Symbolic links aren't followed. A linked tablet file is refused, and a linked rig folder gets a warning at the start.
 - A file isn't read while it's open for writing. If it's another user's, the watcher waits for its close, or for a minute without a write. Such a file that's already half written when the watcher first sees its folder is read as it stands, and again at its close. Until then the runs in its missing half are withdrawn, so another file's can take their place.
-- Files are judged in the order that they land. Those that landed while the watcher was off go by their modification times. A change of mode isn't a landing.
+- Files are judged in the order that they land. Those that landed while the watcher was off go by their modification times. A change of mode isn't a landing. Where a busy watcher has to go by a file's times, they're only good to a few milliseconds.
 - The files that a new folder already has when the watcher sees it are placed among the other landings by when Linux last saw each file change, and no earlier than the folder itself. A later save or `chmod` counts as such a change, but moving a subfolder into the new folder doesn't. Those with no other landing between them go by their modification times.
 - A run isn't refused for one that's withdrawn by a file that lands together with it. That means while the watcher is off or busy, or within 0.2 s, or within 5 s if that file is already being written. So an overlap between two files can hold up the log and the tables for that long.
 - The new runs of files that land together are judged as if those withdrawals had come first. One that's refused keeps its turn if its file is saved again meanwhile, but gets no second try if its file has gone or is refused whole.

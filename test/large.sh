@@ -142,6 +142,7 @@ awk 'BEGIN {
 }' > drop/rig0/big.csv
 exec 3> drop/rig0/slow.csv
 kill -CONT $watcher
+sleep 0.1
 lands rig0/quick.csv T,0,3000,0,
 printf 'hole,from_mm,to_mm,recovered_mm,pieces_mm\nT,2000,6000,0,\n' >&3
 exec 3>&-
@@ -149,6 +150,7 @@ wait_for grep -q ,T, out/refusals.csv
 grep -q ,rig0/slow.csv,2,T, out/refusals.csv
 
 # Clearing the large file reports each of its runs.
+wait_for test -e out/holes/BIG.csv
 echo hole,from_mm,to_mm,recovered_mm,pieces_mm > drop/rig0/big.csv
 wait_for test ! -e out/holes/BIG.csv
 test "$(grep -c 'run withdrawn file="rig0/big.csv"' log)" = 100000
