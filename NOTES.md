@@ -1,9 +1,5 @@
 # Notes
 
-## Open questions
-- **Is a copy of an accepted run a "new run" in rule 17?** For now it isn't, if its original is corrected together with it. Say that a.csv is copied to backup.csv and its typo is then mended, both while the watcher is off. The correction wins, as it did before, though the backup landed first. The price is that a typo in a new today.csv still displaces a run of the old one, if that's renamed in the same moment. The two can't be told apart.
-- **Which turn should a file have if it's saved twice before a busy watcher reads it?** For now it keeps that of its first save, as it did before. The watcher never sees the first version, so it can't tell which rows came late, and one of those can beat a run that landed between the two saves. The other choice would wrong the early rows instead.
-
 ## Rules that must always hold
 1. No millimetre of a hole is counted twice. A run that overlaps an accepted run of its hole is refused, and changes no accepted run.
 2. A good run is never turned away. Runs that only touch, or are in different holes, don't overlap.
@@ -21,7 +17,7 @@
 14. One run's excess never makes up for another run's loss.
 15. A watcher doesn't run on once DROP or OUT has been replaced, and never changes another watcher's results.
 16. No accepted run leaves the tables without a word. A crash may repeat the report, but can't lose it.
-17. A new run is never refused for another new run that landed after it, or that's further down the same file.
+17. A new run is never refused for another new run that landed after it, or that's further down the same file. README.md gives this rule's exceptions, under "Limits on which run wins".
 
 ## Other rules
 Files

@@ -66,9 +66,13 @@ Gaps and excesses are accepted, and aren't logged. If one is real, excuse it in 
 - A reused name can't be told from a correction. So a new file replaces the runs of an old one with the same path, even one that was deleted long ago. Their figures are then only in the `run withdrawn` lines, so keep standard error, and give each file a name of its own.
 - A backup can't be told from a tablet file, so it can bring back a run that a correction removed. Keep backups outside DROP, or under a name that's ignored, such as `day1.csv.bak` or anything in a folder named `.backup`.
 - A gone file's runs that weren't taken over stay in the tables, and still refuse what overlaps them. That includes a run that was corrected as its file was renamed. Saving just the header under the old name clears them.
-- A correction only makes room for a run that's still being held up, which is for 0.2 s from the first overlap in a round, or 5 s if the file in its way is being written. A run that lands as that time ends gets less of it. It's then refused and waits, and a later run may take its place.
 - The check on DROP and OUT waits while one file is being judged. That's under a second for 100,000 runs, but 6 s if they're all in one hole and listed from the bottom up.
 - The list is made whole after each change. With 4,000 files of five runs, one more shows in it within 20 ms, or 85 ms if it has 40,000 rows. A longer list takes longer, though the tables are written first.
+
+### Limits on which run wins
+- A copy of an accepted run isn't a new run. If a file is copied and then corrected, and the two land together, the correction wins although the copy landed first. For the same reason, a typo in a new `today.csv` can displace a run of the old one, if that's renamed in the same moment.
+- A file that's saved twice before the watcher reads it keeps its first turn. So a row from the second save can beat a run that landed between the two.
+- A correction only makes room for a run that's still being held up, which is for 0.2 s from the first overlap in a round, or 5 s if the file in its way is being written. A run that lands as that time ends gets less of it. It's then refused and waits, and a later run may take its place.
 
 ## What's proved
 The watcher works in rounds: it reads the files that have landed, judges their runs and writes the results. The proofs take for granted what it finds in DROP. Finding out that a file has changed or gone is only tested.
