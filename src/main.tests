@@ -44,6 +44,18 @@ fn catch_up() -> Text {
   process.stderr()
 }
 
+// Starts the watcher amid faults, and then kills it. The faults are those in `replay`, or if that's
+// empty, any but those in `except`. They can't undo what has already landed.
+fn run_amid_faults(except: List<sim.FaultKind> = [], replay: Str = "") -> HostProcess {
+  act(() => io.sync_tree("drop"))
+  simulate(except: except, replay: replay, () => {
+    process = start_watcher()
+    process.signal(:kill)
+    _ = process.wait_for_exit(1m)
+    process
+  })
+}
+
 const watching = "info: watching folder=\"drop\"\n"
 
 // Some columns of an output file, with one text for each row. A missing file has no rows.
@@ -407,14 +419,7 @@ fn expect_nothing_lost(replay: Str) {
   remove_file("drop/rig2/cleared.csv")  // From here on, only the ledger knows its run.
   sync("rig1/a.csv", ["A,0,3000,0,", "A,3000,6000,0,", "B,0,10,0,"])
   sync("rig1/late.csv", ["A,8000,9001,0,"])
-  act(() => io.sync_tree("drop"))
-
-  simulate(replay: replay, () => {
-    process = start_watcher()
-    process.signal(:kill)
-    _ = process.wait_for_exit(1m)
-  })
-
+  _ = run_amid_faults(replay: replay)
   _ = catch_up()
   power_loss()
   expect depths("A") == ["0 3000", "3000 6000", "9000 12000"] and depths("B") == ["0 10"]
@@ -440,14 +445,7 @@ fn expect_rename_survives(except: List<sim.FaultKind>) {
   sync("rig1/a.csv", ["A,0,3000,0,", "B,0,10,0,"])
   _ = catch_up()
   rename("rig1/a.csv", "rig2/b.csv")
-  act(() => io.sync_tree("drop"))
-
-  simulate(except: except, () => {
-    process = start_watcher()
-    process.signal(:kill)
-    _ = process.wait_for_exit(1m)
-  })
-
+  _ = run_amid_faults(except)
   _ = catch_up()
   power_loss()
   expect columns("out/holes/A.csv", ["to_mm", "file"]) == ["3000 rig2/b.csv"]
@@ -805,10 +803,13 @@ fn sources() -> List<Text> {
   columns("out/holes/H.csv", ["from_mm", "to_mm", "file", "line"])
 }
 
-// What standard error says of each waiting run that got in.
-fn got_in(process: HostProcess) -> List<Text> {
-  process.stderr().lines().filter_map(line => copy try line.strip_prefix("info: run got in "))
+// The rest of each line on standard error that begins this way.
+fn lines_after(process: HostProcess, start: Str) -> List<Text> {
+  process.stderr().lines().filter_map(line => copy try line.strip_prefix(start))
 }
+
+fn got_in(process: HostProcess) -> List<Text> { lines_after(process, "info: run got in ") }
+fn withdrawn(process: HostProcess) -> List<Text> { lines_after(process, "warn: run withdrawn ") }
 
 test "a copy's runs get in when the original is started afresh" with scenarios {
   with_machine(() => {
@@ -1010,14 +1011,7 @@ test "a waiting run gets in despite a crash, a power cut or a failing disk" with
     land_typo_and_next_day()
     interrupt(first, :stopped)
     land("mon", [run_a, run_b])
-    act(() => io.sync_tree("drop"))
-
-    simulate(() => {
-      process = start_watcher()
-      process.signal(:kill)
-      _ = process.wait_for_exit(1m)
-    })
-
+    _ = run_amid_faults()
     _ = catch_up()
     power_loss()
     expect depths("H") == ["0 3000", "3000 6000", "6000 9000", "9000 12000"]
@@ -1245,16 +1239,10 @@ test "a crash, a power cut or a failing disk leaves the list and the summary who
     (list_before, summary_before) = (listed(), summary())
     delete("b")
     land("c", [run_b, run_b])
-    act(() => io.sync_tree("drop"))
 
     // A failing disk can get a file refused for a while, which makes a third list.
     has_errors = each(false, true)
-    simulate(except: if has_errors { [] } else { [:error] }, () => {
-      process = start_watcher()
-      process.signal(:kill)
-      _ = process.wait_for_exit(1m)
-    })
-
+    _ = run_amid_faults(if has_errors { [] } else { [:error] })
     list_after: List<Text> = [
       "overlap,rig1/c.csv,3,H,3000,6000,it overlaps an accepted run,3000,6000,rig1/c.csv,2",
     ]
@@ -1492,14 +1480,7 @@ test "a copy takes over despite a crash, a power cut or a failing disk" with sce
     land("day1", [run_b, run_a])
     interrupt(first, :stopped)
     delete("today")
-    act(() => io.sync_tree("drop"))
-
-    simulate(() => {
-      process = start_watcher()
-      process.signal(:kill)
-      _ = process.wait_for_exit(1m)
-    })
-
+    _ = run_amid_faults()
     _ = catch_up()
     power_loss()
     expect sources() == ["0 3000 rig1/day1.csv 3", "3000 6000 rig1/day1.csv 2"]
@@ -1847,11 +1828,6 @@ test "links that stay inside OUT are followed" with scenarios {
   })
 }
 
-// What standard error says of each run that left the tables.
-fn withdrawn(process: HostProcess) -> List<Text> {
-  process.stderr().lines().filter_map(line => copy try line.strip_prefix("warn: run withdrawn "))
-}
-
 test "the runs that a reused name replaces are reported as withdrawn, once" with scenarios {
   with_machine(() => {
     process = start_watcher()
@@ -1895,16 +1871,7 @@ test "a crash, a power cut or a failing disk doesn't lose the report of a withdr
     land("a", [run_a, run_b, "G,0,10,5,"])
     _ = catch_up()
     land("a", [run_a])
-    act(() => io.sync_tree("drop"))
-
-    var reports = List<Text>()
-    simulate(() => {
-      process = start_watcher()
-      process.signal(:kill)
-      _ = process.wait_for_exit(1m)
-      reports = withdrawn(process)
-    })
-
+    var reports = withdrawn(run_amid_faults())
     expect depths("G").size + depths("H").size + reports.size >= 3
     reports.append(withdrawn(start_watcher()))
     expect Set.of(reports) == Set.of([
