@@ -44,6 +44,64 @@ fn catch_up() -> Text {
   process.stderr()
 }
 
+type Ending = stopped | killed | power_cut
+
+fn interrupt(process: HostProcess, ending: Ending) {
+  match ending {
+    :stopped => process.signal(:term)
+    :killed => process.signal(:kill)
+    :power_cut => {
+      act(() => io.sync_tree("drop"))
+      power_loss()
+    }
+  }
+
+  _ = process.wait_for_exit(1s)
+}
+
+// What the watcher is doing as files land.
+type Activity =
+  | listening
+  | paused
+  | held_up  // by an overlap with a stalled sync, for which `land_slow_file` has to come first
+  | off(Ending)
+
+const listening_or_off: List<Activity> = [
+  :listening,
+  :off(:stopped),
+  :off(:killed),
+  :off(:power_cut),
+]
+
+fn land_slow_file() { land("slow", ["Z,0,10,5,"]) }
+
+// Does `deed` during an activity, and then gives the watcher a second to catch up. If it was off,
+// `process` is then the one that has been started in its place.
+fn while_watcher_is(activity: Activity, edit process: HostProcess, deed: fn()) {
+  match activity {
+    :listening => deed()
+    :paused => {
+      process.signal(:stop)
+      deed()
+      process.signal(:cont)
+    }
+    :held_up => act(() => {
+      stalled = io.open_to_write("drop/rig1/slow.csv")
+      stalled.add("\n")
+      io.save("drop/rig1/overlap.csv", tablet_file(["Z,0,10,5,"]))
+      deed()
+      io.remove("drop/rig1/overlap.csv")
+    })
+    :off(ending) => {
+      interrupt(process, ending)
+      deed()
+      process = start_command("drop out")
+    }
+  }
+
+  wait(1s)
+}
+
 // Starts the watcher amid faults, and then kills it. The faults are those in `replay`, or if that's
 // empty, any but those in `except`. They can't undo what has already landed.
 fn run_amid_faults(except: List<sim.FaultKind> = [], replay: Str = "") -> HostProcess {
@@ -178,26 +236,19 @@ test "the files in a new folder are judged oldest first, and not by name" with s
 }
 
 type Delivery = written | begun_early | renamed_in | linked_in | in_new_folder
-type Attention = idle | busy | off
 
 test "files are judged in the order that they land, however they come" (
   deliveries: [Delivery; 4],
-  attention: Attention,
   seed: u64,
 ) with scenarios {
   with_machine(() => {
     var process = start_watcher(), names = ["a", "b", "c", "d"], rng = random.new(seed)
     rng.shuffle(edit names)
-    match attention {
-      :idle => {}
-      :busy => process.signal(:stop)
-      :off => interrupt(process, :stopped)
-    }
-
     var landed = List<Text>()
-    act(() => { landed = deliver(names, deliveries) })
-    if attention is :off { _ = start_watcher() } else { process.signal(:cont) }
-    wait(1s)
+    while_watcher_is(each(:listening, :paused, :off(:stopped)), edit process, () => {
+      act(() => { landed = deliver(names, deliveries) })
+    })
+
     expect columns("out/holes/A.csv", ["file"]) + columns("out/refusals.csv", ["file"]) == landed
   })
 }
@@ -507,12 +558,12 @@ test "a file that can't be read is logged, keeps its runs, and is read once it c
 
 test "a file is read once its folder can be, without another refusal" with scenarios {
   with_machine(() => {
-    process = start_watcher()
-    process.signal(:stop)
-    act(() => write_in_turn("drop/rig1/a.csv", tablet_file(["A,0,3000,0,"])))
-    set_mode("drop/rig1", 0)
-    process.signal(:cont)
-    wait(1s)
+    var process = start_watcher()
+    while_watcher_is(:paused, edit process, () => {
+      act(() => write_in_turn("drop/rig1/a.csv", tablet_file(["A,0,3000,0,"])))
+      set_mode("drop/rig1", 0)
+    })
+
     sync("rig2/b.csv", ["B,0,10,0,"])
     wait(1s)
     set_mode("drop/rig1", 0o755)
@@ -579,24 +630,19 @@ test "a file that has only just been created isn't refused for being empty" with
   })
 }
 
-// What happens to the watcher around a step.
-type Downtime = stays_up | stopped | killed | power_cut
-
 test "through landings, renames, deletions and restarts, the files in OUT agree with the model" (
   seed: u64,
 ) with scenarios {
   with_machine(() => {
     var process = start_watcher(), camp = Camp {}, rng = random.new(seed)
     for step in model.long_story(seed, 25) {
-      downtime =
-        Downtime.all[if step is :restart or rng.below(4) == 0 { 1 + rng.below(3) } else { 0 }]
-      interrupt(process, downtime)
+      is_off = step is :restart or rng.below(4) == 0
+      activity: Activity = if is_off { :off(Ending.all[rng.below(3)]) } else { :listening }
       logged_before = refused().size
-      reported_before = if downtime is :stays_up { got_in(process).size } else { 0 }
-      withdrawn_before = if downtime is :stays_up { withdrawn(process).size } else { 0 }
+      reported_before = if is_off { 0 } else { got_in(process).size }
+      withdrawn_before = if is_off { 0 } else { withdrawn(process).size }
       _ = camp.apply(step)
-      act_out(step, camp)
-      if downtime is :stays_up { wait(1s) } else { process = start_watcher() }
+      while_watcher_is(activity, edit process, () => act_out(step, camp))
 
       for hole in HoleName.all {
         table = read_file("out/holes/{hole.text()}.csv")
@@ -638,19 +684,18 @@ test "after many changes at once, a run is only left out for one that's in the t
     var process = start_watcher(), camp = Camp {}, rng = random.new(seed)
     for burst in model.long_story(seed, 30).chunks(5) {
       is_paused = rng.below(2) == 0
-      if is_paused { process.signal(:stop) } else { interrupt(process, :stopped) }
       logged_before = refused().size
       withdrawn_before = if is_paused { withdrawn(process).size } else { 0 }
       (runs_before, ledger_before) = (accepted_runs(), runs_in_ledger())
       var landed = Set<Name>()
-      for step in burst {
-        wait(1s)
-        if camp.apply(step) is some(name) { _ = landed.add(name) }
-        act_out(step, camp)
-      }
+      while_watcher_is(if is_paused { :paused } else { :off(:stopped) }, edit process, () => {
+        for step in burst {
+          wait(1s)
+          if camp.apply(step) is some(name) { _ = landed.add(name) }
+          act_out(step, camp)
+        }
+      })
 
-      if is_paused { process.signal(:cont) } else { process = start_watcher() }
-      wait(1s)
       expect_runs_accounted_for(camp, logged_before)
       expect_no_run_missing(camp)
       as_judged = Camp { files: camp.files, accepted: runs_in_ledger() }
@@ -732,20 +777,6 @@ fn expect_runs_accounted_for(camp: Camp, first: Int) {
   }
 }
 
-fn interrupt(process: HostProcess, downtime: Downtime) {
-  match downtime {
-    :stays_up => return
-    :stopped => process.signal(:term)
-    :killed => process.signal(:kill)
-    :power_cut => {
-      act(() => io.sync_tree("drop"))
-      power_loss()
-    }
-  }
-
-  _ = process.wait_for_exit(1s)
-}
-
 // The model has already taken the step.
 fn act_out(step: Step, camp: Camp) {
   match step {
@@ -816,11 +847,7 @@ test "a copy's runs get in when the original is started afresh" with scenarios {
     var process = start_watcher()
     land("today", [run_a, run_b])
     land("day1", [run_a, run_b])
-    downtime = each(Downtime.all)
-    interrupt(process, downtime)
-    land("today", [run_c])
-    if downtime is not :stays_up { process = start_watcher() }
-
+    while_watcher_is(each(listening_or_off), edit process, () => sync("rig1/today.csv", [run_c]))
     expect sources()
       == ["0 3000 rig1/day1.csv 2", "3000 6000 rig1/day1.csv 3", "6000 9000 rig1/today.csv 2"]
     expect refused() == ["rig1/day1.csv 0 rig1/today.csv", "rig1/day1.csv 3000 rig1/today.csv"]
@@ -1207,20 +1234,19 @@ type Leaving = hidden | folder_hidden | folder_in_its_place | link_in_folders_pl
 
 test "a file's rows leave the list however it goes, and come back with it" with scenarios {
   with_machine(() => {
-    process = start_watcher()
+    var process = start_watcher()
     land_flawed_file()
     leaving = each(Leaving.all)
     moved = if leaving is :hidden | :folder_in_its_place { "rig1/a.csv" } else { "rig1" }
-    process.signal(:stop)
-    set_mode("drop/rig1/a.csv", 0o600)  // This has it read again once it has gone.
-    rename(moved, ".away")
-    if leaving is :folder_in_its_place { act(() => io.make_folders("drop/rig1/a.csv")) }
-    if leaving is :link_in_folders_place {
-      act(() => file_details.make_symlink(".away", "drop/rig1"))
-    }
+    while_watcher_is(:paused, edit process, () => {
+      set_mode("drop/rig1/a.csv", 0o600)  // This has it read again once it has gone.
+      rename(moved, ".away")
+      if leaving is :folder_in_its_place { act(() => io.make_folders("drop/rig1/a.csv")) }
+      if leaving is :link_in_folders_place {
+        act(() => file_details.make_symlink(".away", "drop/rig1"))
+      }
+    })
 
-    process.signal(:cont)
-    wait(1s)
     expect kinds() == ["excess 2"]
 
     act(() => io.Folder.open_to_edit("drop").remove(moved))
@@ -1326,10 +1352,7 @@ test "a copy takes over when its original is deleted, and can then be corrected"
     land("today", [run_a, run_b])
     land("day1", [run_a, run_b])
     expect kinds() == ["overlap 2", "overlap 3"]
-    downtime = each(Downtime.all)
-    interrupt(process, downtime)
-    delete("today")
-    if downtime is not :stays_up { process = start_watcher() }
+    while_watcher_is(each(listening_or_off), edit process, () => remove_file("drop/rig1/today.csv"))
     expect sources() == ["0 3000 rig1/day1.csv 2", "3000 6000 rig1/day1.csv 3"]
     expect listed().is_empty()
     expect got_in(process) == [
@@ -1902,22 +1925,21 @@ fn listed_overlaps() -> List<Text> {
 }
 
 // Saves some files 50 ms apart, and has the watcher take them in.
-fn save_in_turn(process: HostProcess, downtime: Downtime, files: [(Str, List<Str>)]) {
-  interrupt(process, downtime)
-  for (name, rows) in files {
-    sync("rig1/{name}.csv", rows)
-    wait(50ms)
-  }
-
-  if downtime is :stays_up { wait(1s) } else { _ = start_watcher() }
+fn save_in_turn(activity: Activity, edit process: HostProcess, files: [(Str, List<Str>)]) {
+  while_watcher_is(activity, edit process, () => {
+    for (name, rows) in files {
+      sync("rig1/{name}.csv", rows)
+      wait(50ms)
+    }
+  })
 }
 
 test "a correction that lands just after a good run doesn't let a typo below it win"
     with scenarios {
   with_machine(() => {
-    process = start_watcher()
+    var process = start_watcher()
     land("y", ["H,0,1000,900,"])
-    save_in_turn(process, each(:stopped, :stays_up), [
+    save_in_turn(each(:off(:stopped), :listening), edit process, [
       ("x", ["H,0,3000,2900,", "H,2900,6000,2900,"]),
       ("y", ["J,0,1000,900,"]),
     ])
@@ -1931,9 +1953,9 @@ test "a correction that lands just after a good run doesn't let a typo below it 
 test "a correction that lands just after a good run doesn't let a later file's typo win"
     with scenarios {
   with_machine(() => {
-    process = start_watcher()
+    var process = start_watcher()
     land("y", ["H,0,3000,900,"])
-    save_in_turn(process, each(:stopped, :stays_up), [
+    save_in_turn(each(:off(:stopped), :listening), edit process, [
       ("x", ["H,0,3000,2900,"]),
       ("y", ["J,0,3000,900,"]),
       ("z", ["H,2000,6000,2900,"]),
@@ -1945,16 +1967,14 @@ test "a correction that lands just after a good run doesn't let a later file's t
   })
 }
 
-// Why some files land together.
-type Crowding = off | paused | held_up
-
 test "of the files that land together, no new run is refused for one that came after it" (seed: u64)
     with scenarios {
   with_machine(() => {
     var process = start_watcher(), camp = Camp {}, rng = random.new(seed)
-    land("slow", ["Z,0,10,5,"])
+    activities: List<Activity> = [:off(:stopped), :paused, :held_up]
+    land_slow_file()
     for _ in 0..8 {
-      crowding = Crowding.all[rng.below(3)]
+      activity = activities[rng.below(3)]
       var names = copy Name.all[..]
       rng.shuffle(edit names)
 
@@ -1963,10 +1983,10 @@ test "of the files that land together, no new run is refused for one that came a
       if gone is some(name) { take_step(:delete(name), edit camp) }
 
       // Only a watcher that's listening sees both versions of a file that's saved twice.
-      if crowding is :held_up { names.append(List.filled_by(2, _ => names[rng.below(2)])) }
+      if activity is :held_up { names.append(List.filled_by(2, _ => names[rng.below(2)])) }
       saves = model.any_saves(edit rng, camp, names)
       logged_before = logged_overlaps().size
-      process = save_together(process, crowding, saves)
+      while_watcher_is(activity, edit process, () => save_together(saves))
       refusals = camp.land_together(saves)
 
       for hole in HoleName.all {
@@ -1994,44 +2014,27 @@ fn take_step(step: Step, edit camp: Camp) {
   wait(1s)
 }
 
-// Returns the watcher that took the files in.
-fn save_together(process: HostProcess, crowding: Crowding, saves: [model.Save]) -> HostProcess {
+fn save_together(saves: [model.Save]) {
   act(() => {
-    var stalled: io.File? = none
-    match crowding {
-      :off => interrupt(process, :stopped)
-      :paused => process.signal(:stop)
-      :held_up => {
-        stalled = io.open_to_write("drop/rig1/slow.csv")
-        if stalled is some(file) { file.add("\n") }
-        io.save("drop/rig1/overlap.csv", tablet_file(["Z,0,10,5,"]))
-      }
-    }
-
     for save in saves {
       wait(100ms)
       io.Folder.open_to_edit("drop").save(save.name.path(), model.Contents.rows(save.rows).text())
     }
 
     wait(100ms)
-    io.remove("drop/rig1/overlap.csv")
   })
-
-  if crowding is :off { return start_watcher() }
-  process.signal(:cont)
-  wait(1s)
-  process
 }
 
 test "a renamed file's run isn't lost to another file's typo when its old name is used again"
     with scenarios {
   with_machine(() => {
-    process = start_watcher()
+    var process = start_watcher()
     land("today", [run_a])
     files: List<(Str, List<Str>)> = [("day1", [run_a]), ("today", [run_c])]
     typo: (Str, List<Str>) = ("z", ["H,2000,6000,2900,"])
     at = each(1, 2)
-    save_in_turn(process, each(:stopped, :stays_up), files[..at] + [typo] + files[at..])
+    saves = files[..at] + [typo] + files[at..]
+    save_in_turn(each(:off(:stopped), :listening), edit process, saves)
     expect sources() == ["0 3000 rig1/day1.csv 2", "6000 9000 rig1/today.csv 2"]
     expect logged_overlaps() == ["rig1/z.csv 2 rig1/day1.csv 2"]
   })
@@ -2039,18 +2042,17 @@ test "a renamed file's run isn't lost to another file's typo when its old name i
 
 test "a later typo in a new folder doesn't beat an earlier good run" with scenarios {
   with_machine(() => {
-    process = start_watcher()
-    process.signal(:stop)
-    act(() => {
-      io.make_folders("drop/rig2/day2")
-      wait(1s)
-      write_in_turn("drop/rig1/good.csv", tablet_file(["H,0,3000,2900,"]))
-      wait(1s)
-      write_in_turn("drop/rig2/day2/typo.csv", tablet_file(["H,2000,6000,2900,"]))
+    var process = start_watcher()
+    while_watcher_is(:paused, edit process, () => {
+      act(() => {
+        io.make_folders("drop/rig2/day2")
+        wait(1s)
+        write_in_turn("drop/rig1/good.csv", tablet_file(["H,0,3000,2900,"]))
+        wait(1s)
+        write_in_turn("drop/rig2/day2/typo.csv", tablet_file(["H,2000,6000,2900,"]))
+      })
     })
 
-    process.signal(:cont)
-    wait(1s)
     expect depths("H") == ["0 3000"]
     expect logged_overlaps() == ["rig2/day2/typo.csv 2 rig1/good.csv 2"]
     expect listed_overlaps() == logged_overlaps()
@@ -2069,28 +2071,27 @@ test "a busy watcher judges files in the order that they land, in old folders an
   with_machine(() => {
     names = ["e", "d", "c", "b", "a"]
     for name in names { sync("rig1/{name}.csv", []) }
-    process = start_watcher()
-    process.signal(:stop)
+    var process = start_watcher()
     var landed = List<Text>()
-    act(() => {
-      drop = io.Folder.open_to_edit("drop")
-      for at, name in reverse names {
-        if landings[at].1 is :over_a_chmod { set_mode("drop/rig1/{name}.csv", 0o600) }
-      }
+    while_watcher_is(:paused, edit process, () => {
+      act(() => {
+        drop = io.Folder.open_to_edit("drop")
+        for at, name in reverse names {
+          if landings[at].1 is :over_a_chmod { set_mode("drop/rig1/{name}.csv", 0o600) }
+        }
 
-      for folder in ["rig2/first", "rig3"] { drop.make_folders(folder) }
-      for at, (destination, manner) in landings {
-        wait(1s)
+        for folder in ["rig2/first", "rig3"] { drop.make_folders(folder) }
+        for at, (destination, manner) in landings {
+          wait(1s)
 
-        // Some syncs keep the tablets' times, which may be far behind, or out of order.
-        second = if destination is :watched { 100 - at } else { 200 + at }
-        time = if is_clock_behind { system.FileTime.from_seconds(second) } else { none }
-        landed.push(land_at(drop, names[at], destination, manner, time))
-      }
+          // Some syncs keep the tablets' times, which may be far behind, or out of order.
+          second = if destination is :watched { 100 - at } else { 200 + at }
+          time = if is_clock_behind { system.FileTime.from_seconds(second) } else { none }
+          landed.push(land_at(drop, names[at], destination, manner, time))
+        }
+      })
     })
 
-    process.signal(:cont)
-    wait(1s)
     expect columns("out/holes/H.csv", ["file"]) + columns("out/refusals.csv", ["file"]) == landed
   })
 }
@@ -2127,19 +2128,18 @@ fn land_at(
 test "a file that's closed after a folder is moved in goes behind it, though it was written first"
     with scenarios {
   with_machine(() => {
-    process = start_watcher()
-    process.signal(:stop)
-    act(() => {
-      slow = io.open_to_write("drop/rig1/slow.csv")
-      slow.add(tablet_file([run_a]))
-      wait(1s)
-      sync(".new/quick.csv", [run_a])
-      rename(".new", "rig3")
-      wait(1s)
+    var process = start_watcher()
+    while_watcher_is(:paused, edit process, () => {
+      act(() => {
+        slow = io.open_to_write("drop/rig1/slow.csv")
+        slow.add(tablet_file([run_a]))
+        wait(1s)
+        sync(".new/quick.csv", [run_a])
+        rename(".new", "rig3")
+        wait(1s)
+      })
     })
 
-    process.signal(:cont)
-    wait(1s)
     expect logged_overlaps() == ["rig1/slow.csv 2 rig3/quick.csv 2"]
   })
 }
