@@ -235,10 +235,35 @@ test "the files in a new folder are judged oldest first, and not by name" with s
   })
 }
 
-type Delivery = written | begun_early | renamed_in | linked_in | in_new_folder
+type Manner =
+  | written
+  | begun_early  // it's opened before any file lands
+  | renamed_in
+  | linked_in
+  | over_a_chmod  // it's written over a file whose mode is changed before any lands
+
+// The folder that a file lands in.
+type Destination =
+  | watched
+  | made_first
+  | made_second
+  | made_just_before
+  | moved_in
+  | moved_in_together  // with the files just before and after it, if they land this way too
+
+data Landing { destination: Destination, manner: Manner }
+
+// One whose order even a watcher that was off can tell, from the files' modification times.
+type PlainLanding = Landing
+  where (it.destination is :watched and it.manner is not :over_a_chmod)
+    or (it.destination is :moved_in_together and it.manner is :written)
+
+// One that works in any folder, and over a file that's already there.
+type GeneralLanding = Landing
+  where it.destination is not :moved_in_together and it.manner is not :begun_early | :linked_in
 
 test "files are judged in the order that they land, however they come" (
-  deliveries: [Delivery; 4],
+  landings: [PlainLanding; 4],
   seed: u64,
 ) with scenarios {
   with_machine(() => {
@@ -246,44 +271,100 @@ test "files are judged in the order that they land, however they come" (
     rng.shuffle(edit names)
     var landed = List<Text>()
     while_watcher_is(each(:listening, :paused, :off(:stopped)), edit process, () => {
-      act(() => { landed = deliver(names, deliveries) })
+      act(() => {
+        landed = land_in_turn(names, landings, is_clock_behind: false)
+      })
     })
 
-    expect columns("out/holes/A.csv", ["file"]) + columns("out/refusals.csv", ["file"]) == landed
+    expect files_as_judged() == landed
   })
 }
 
+test "a busy watcher judges files in the order that they land, in old folders and new" (
+  landings: [GeneralLanding; 5],
+  is_clock_behind: Bool,
+) with scenarios {
+  with_machine(() => {
+    names = ["e", "d", "c", "b", "a"]
+    for name in names { sync("rig1/{name}.csv", []) }
+    var process = start_watcher(), landed = List<Text>()
+    while_watcher_is(:paused, edit process, () => {
+      act(() => { landed = land_in_turn(names, landings, is_clock_behind) })
+    })
+
+    expect files_as_judged() == landed
+  })
+}
+
+// The file whose run was accepted, and then those that were refused for it.
+fn files_as_judged() -> List<Text> {
+  columns("out/holes/H.csv", ["file"]) + columns("out/refusals.csv", ["file"])
+}
+
 // Lands the same run in each file, a second apart, and returns their paths in that order.
-fn deliver(names: [Str], deliveries: [Delivery]) -> List<Text> {
-  contents = tablet_file(["A,0,10,0,"])
+fn land_in_turn(names: [Str], landings: [Landing], is_clock_behind: Bool) -> List<Text> {
+  drop = io.Folder.open_to_edit("drop")
   var begun = List<io.File>(), landed = List<Text>()
   for at, name in reverse names {
-    if deliveries[at] is :begun_early { begun.push(io.open_to_write("drop/rig1/{name}.csv")) }
+    if landings[at].manner is :begun_early { begun.push(drop.open_to_write("rig1/{name}.csv")) }
+    if landings[at].manner is :over_a_chmod { set_mode("drop/rig1/{name}.csv", 0o600) }
   }
 
-  var folder = "new0"
-  for at, name in names {
+  for folder in ["rig2/first", "rig3"] { drop.make_folders(folder) }
+  var upload = 0
+  for at, Landing { destination, manner } in landings {
     wait(1s)
-    landed.push("{if deliveries[at] is :in_new_folder { folder } else { "rig1" }}/{name}.csv")
-    match deliveries[at] {
-      :written => write_in_turn("drop/rig1/{name}.csv", contents)
-      :begun_early => (begun.pop() else panic("it was opened above")).add(contents)
-      :renamed_in => io.save("drop/rig1/{name}.csv", contents)
-      :linked_in => {
-        write_file("drop/.{name}", contents)
-        file_details.make_hard_link("drop/.{name}", "drop/rig1/{name}.csv")
-      }
-      :in_new_folder => {
-        write_file("drop/.upload/{name}.csv", contents)
-        if deliveries.get(at + 1) != :in_new_folder {
-          io.rename("drop/.upload", "drop/{folder}")
-          folder = "new{at + 1}"
-        }
-      }
+    folder: Text = match destination {
+      :watched => "rig1"
+      :made_first => "rig2/first"
+      :made_second => "rig3/day1"
+      :made_just_before => names[at]
+      :moved_in | :moved_in_together => ".new{upload}"
+    }
+
+    // Some syncs keep the tablets' times, which may be far behind, or out of order.
+    second = if destination is :watched { 100 - at } else { 200 + at }
+    time = if is_clock_behind { system.FileTime.from_seconds(second) } else { none }
+    path = "{folder}/{names[at]}.csv"
+    drop.make_folders(folder)
+    write_run(drop, path, manner, time, edit begun)
+    landed.push(path.trim_prefix("."))
+
+    is_shared =
+      destination is :moved_in_together and landings.get(at + 1)?.destination == destination
+    if folder.starts_with(".") and not is_shared {
+      drop.rename(folder, folder.trim_prefix("."))
+      upload += 1
     }
   }
 
   landed
+}
+
+// `begun` has the files that were opened early, with the next one last.
+fn write_run(
+  drop: io.Folder,
+  path: Str,
+  manner: Manner,
+  time: system.FileTime?,
+  edit begun: List<io.File>,
+) {
+  draft = if manner is :renamed_in | :linked_in { ".draft" } else { path }
+  file = if manner is :begun_early {
+    begun.pop() else panic("it was opened early")
+  } else {
+    drop.open_to_write(draft)
+  }
+
+  file.resize(0)
+  file.add(tablet_file([run_a]))
+  if time is not none { file_details.set_metadata(file, modified: time) }
+  _ = take file
+  if manner is :renamed_in { drop.rename(draft, path) }
+  if manner is :linked_in {
+    file_details.make_hard_link_in(drop, draft, path)
+    drop.remove(draft)
+  }
 }
 
 test "a renamed file keeps its runs though its old name is used again" with scenarios {
@@ -2057,72 +2138,6 @@ test "a later typo in a new folder doesn't beat an earlier good run" with scenar
     expect logged_overlaps() == ["rig2/day2/typo.csv 2 rig1/good.csv 2"]
     expect listed_overlaps() == logged_overlaps()
   })
-}
-
-type Destination = watched | made_first | made_second | made_just_before | moved_in
-
-// A file may be written or renamed into place, or replace one whose mode was changed earlier.
-type Manner = written | renamed_in | over_a_chmod
-
-test "a busy watcher judges files in the order that they land, in old folders and new" (
-  landings: [(Destination, Manner); 5],
-  is_clock_behind: Bool,
-) with scenarios {
-  with_machine(() => {
-    names = ["e", "d", "c", "b", "a"]
-    for name in names { sync("rig1/{name}.csv", []) }
-    var process = start_watcher()
-    var landed = List<Text>()
-    while_watcher_is(:paused, edit process, () => {
-      act(() => {
-        drop = io.Folder.open_to_edit("drop")
-        for at, name in reverse names {
-          if landings[at].1 is :over_a_chmod { set_mode("drop/rig1/{name}.csv", 0o600) }
-        }
-
-        for folder in ["rig2/first", "rig3"] { drop.make_folders(folder) }
-        for at, (destination, manner) in landings {
-          wait(1s)
-
-          // Some syncs keep the tablets' times, which may be far behind, or out of order.
-          second = if destination is :watched { 100 - at } else { 200 + at }
-          time = if is_clock_behind { system.FileTime.from_seconds(second) } else { none }
-          landed.push(land_at(drop, names[at], destination, manner, time))
-        }
-      })
-    })
-
-    expect columns("out/holes/H.csv", ["file"]) + columns("out/refusals.csv", ["file"]) == landed
-  })
-}
-
-// Returns the file's path below DROP.
-fn land_at(
-  drop: io.Folder,
-  name: Str,
-  destination: Destination,
-  manner: Manner,
-  time: system.FileTime?,
-) -> Text {
-  folder: Text = match destination {
-    :watched => "rig1"
-    :made_first => "rig2/first"
-    :made_second => "rig3/day1"
-    :made_just_before => name
-    :moved_in => ".{name}"
-  }
-
-  drop.make_folders(folder)
-  draft = if manner is :renamed_in { ".draft" } else { "{folder}/{name}.csv" }
-  file = drop.open_to_write(draft)
-  file.resize(0)
-  file.add(tablet_file([run_a]))
-  if time is not none { file_details.set_metadata(file, modified: time) }
-  _ = take file
-  if manner is :renamed_in { drop.rename(draft, "{folder}/{name}.csv") }
-  if destination is not :moved_in { return "{folder}/{name}.csv" }
-  drop.rename(folder, name)
-  "{name}/{name}.csv"
 }
 
 test "a file that's closed after a folder is moved in goes behind it, though it was written first"
