@@ -1,5 +1,4 @@
-// These tests run the real main on a simulated machine. The scripts in test/ use a real one.
-import csv
+// These tests run the real main on a simulated machine.
 import file_details
 import io
 import random
@@ -7,130 +6,23 @@ import sim
 import system
 import tasks
 import server/scenarios {
-  CommandResult, HostProcess, main_host, power_loss, set_disk_fault, read_file, remove_file,
-  run_command, start_command, wait, write_file,
+  CommandResult, HostProcess, main_host, power_loss, read_file, remove_file, run_command,
+  set_disk_fault, start_command, wait, write_file,
 }
 import ./intake { Intake }
 import ./model { Camp, HoleName, Name, Step }
 import ./samples { file_with_excuses, tablet_file }
-
-fn with_machine(scene: fn()) {
-  scenarios.run(
-    main,
-    autostart: false,
-    files: [("drop/rig1/.keep", ""), ("drop/rig2/.keep", "")],
-    scene,
-  )
+import ./scenarios/helpers/machine {
+  Activity, Ending, act, catch_up, interrupt, land_slow_file, listening_or_off, run_amid_faults,
+  start_watcher, while_watcher_is, with_machine,
 }
-
-fn sync(file: Str, rows: [Str]) { write_file("drop/{file}", tablet_file(rows)) }
-
-// Does something to the machine's files.
-fn act(deed: fn() fails io.Error) {
-  main_host().run_function(() => deed() catch e { panic("{e}") })
+import ./scenarios/helpers/results {
+  columns, depths, got_in, kinds, listed, listed_overlaps, logged_overlaps, refused, sources,
+  summary, table_rows, watching, withdrawn,
 }
-
-fn start_watcher() -> HostProcess {
-  process = start_command("drop out")
-  wait(1s)
-  process
-}
-
-// Runs the watcher for long enough to catch up, and returns what it logged.
-fn catch_up() -> Text {
-  process = start_watcher()
-  process.signal(:term)
-  expect process.wait_for_exit(1s) == 143
-  process.stderr()
-}
-
-type Ending = stopped | killed | power_cut
-
-fn interrupt(process: HostProcess, ending: Ending) {
-  match ending {
-    :stopped => process.signal(:term)
-    :killed => process.signal(:kill)
-    :power_cut => {
-      act(() => io.sync_tree("drop"))
-      power_loss()
-    }
-  }
-
-  _ = process.wait_for_exit(1s)
-}
-
-// What the watcher is doing as files land.
-type Activity =
-  | listening
-  | paused
-  | held_up  // by an overlap with a stalled sync, for which `land_slow_file` has to come first
-  | off(Ending)
-
-const listening_or_off: List<Activity> = [
-  :listening,
-  :off(:stopped),
-  :off(:killed),
-  :off(:power_cut),
-]
-
-fn land_slow_file() { land("slow", ["Z,0,10,5,"]) }
-
-// Does `deed` during an activity, and then gives the watcher a second to catch up. If it was off,
-// `process` is then the one that has been started in its place.
-fn while_watcher_is(activity: Activity, edit process: HostProcess, deed: fn()) {
-  match activity {
-    :listening => deed()
-    :paused => {
-      process.signal(:stop)
-      deed()
-      process.signal(:cont)
-    }
-    :held_up => act(() => {
-      stalled = io.open_to_write("drop/rig1/slow.csv")
-      stalled.add("\n")
-      io.save("drop/rig1/overlap.csv", tablet_file(["Z,0,10,5,"]))
-      deed()
-      io.remove("drop/rig1/overlap.csv")
-    })
-    :off(ending) => {
-      interrupt(process, ending)
-      deed()
-      process = start_command("drop out")
-    }
-  }
-
-  wait(1s)
-}
-
-// Starts the watcher amid faults, and then kills it. The faults are those in `replay`, or if that's
-// empty, any but those in `except`. They can't undo what has already landed.
-fn run_amid_faults(except: List<sim.FaultKind> = [], replay: Str = "") -> HostProcess {
-  act(() => io.sync_tree("drop"))
-  simulate(except: except, replay: replay, () => {
-    process = start_watcher()
-    process.signal(:kill)
-    _ = process.wait_for_exit(1m)
-    process
-  })
-}
-
-const watching = "info: watching folder=\"drop\"\n"
-
-// Some columns of an output file, with one text for each row. A missing file has no rows.
-fn columns(path: Str, names: [Str]) -> List<Text> {
-  text = read_file(path) else return []
-  var reader = csv.named_reader(text, ','), rows = List<Text>()
-  while reader.next() {
-    rows.push(names.map(name => reader.get(name) else panic("no such column")).join(" ").trim())
-  }
-
-  rows
-}
-
-fn depths(hole: Str) -> List<Text> { columns("out/holes/{hole}.csv", ["from_mm", "to_mm"]) }
-
-fn refused() -> List<Text> {
-  columns("out/refusals.csv", ["file", "from_mm", "overlaps_file"])
+import ./scenarios/helpers/tablets {
+  delete, land, land_typo_and_next_day, land_with_excuses, rename, run_a, run_b, run_c, set_mode,
+  set_modified, sync, write_in_turn,
 }
 
 test "files from two rigs make a table for each hole, and a log of refusals" with scenarios {
@@ -219,9 +111,6 @@ test "a slow sync that began first doesn't displace a file that landed before it
     expect depths("A") == ["0 3000"] and refused() == ["rig1/slow.csv 2000 rig2/quick.csv"]
   })
 }
-
-// A paused program hears of a `write_file` late, and not in its place among the other changes.
-fn write_in_turn(path: Path, contents: Str) { io.open_to_write(path).add(contents) }
 
 test "the files in a new folder are judged oldest first, and not by name" with scenarios {
   with_machine(() => {
@@ -482,8 +371,6 @@ test "the tables follow the files as they land, and as they're replaced" with sc
   })
 }
 
-fn rename(from: Str, to: Str) { act(() => io.Folder.open_to_edit("drop").rename(from, to)) }
-
 test "a refused file that gets in under another name can be renamed back, and then corrected"
     with scenarios {
   with_machine(() => {
@@ -668,8 +555,6 @@ test "once a disk's errors have passed, a watcher that's still running catches u
     expect depths("A") == ["0 3000"] and depths("B") == ["0 10"]
   })
 }
-
-fn set_mode(path: Path, mode: Int) { act(() => file_details.chmod(path, mode)) }
 
 test "another user's file is read at its close, or else after a quiet minute" with scenarios {
   with_machine(() => {
@@ -900,29 +785,6 @@ fn expect_true_overlaps(camp: Camp, first: Int) {
   }
 }
 
-const run_a = "H,0,3000,2900,2000"
-const run_b = "H,3000,6000,2900,2000"
-const run_c = "H,6000,9000,2900,2000"
-
-// Lands a file in rig1, and gives the watcher a second to take it in.
-fn land(name: Str, rows: [Str]) {
-  sync("rig1/{name}.csv", rows)
-  wait(1s)
-}
-
-// Hole H's runs, and where each came from.
-fn sources() -> List<Text> {
-  columns("out/holes/H.csv", ["from_mm", "to_mm", "file", "line"])
-}
-
-// The rest of each line on standard error that begins this way.
-fn lines_after(process: HostProcess, start: Str) -> List<Text> {
-  process.stderr().lines().filter_map(line => copy try line.strip_prefix(start))
-}
-
-fn got_in(process: HostProcess) -> List<Text> { lines_after(process, "info: run got in ") }
-fn withdrawn(process: HostProcess) -> List<Text> { lines_after(process, "warn: run withdrawn ") }
-
 test "a copy's runs get in when the original is started afresh" with scenarios {
   with_machine(() => {
     var process = start_watcher()
@@ -937,13 +799,6 @@ test "a copy's runs get in when the original is started afresh" with scenarios {
       `file="rig1/day1.csv" line=3 hole="H" from_mm=3000 to_mm=6000`,
     ]
   })
-}
-
-// Monday's 6000 is mistyped as 60000, which gets both of Tuesday's runs refused.
-fn land_typo_and_next_day() {
-  land("mon", [run_a, "H,3000,60000,2900,2000"])
-  land("tue", [run_c, "H,9000,12000,1500,600"])
-  expect refused().size == 2
 }
 
 test "the runs that a typo kept out get in once it's mended" with scenarios {
@@ -994,11 +849,6 @@ test "the rows of a file that has just landed go ahead of a waiting run" with sc
     land("a", [run_a])
     expect sources() == ["0 3000 rig1/a.csv 2", "3000 6000 rig1/b.csv 2"] and refused().size == 1
   })
-}
-
-fn set_modified(path: Path, second: Int) {
-  time = system.FileTime.from_seconds(second)
-  act(() => file_details.set_times(path, time, time))
 }
 
 test "waiting runs go by their files' times and then paths, and not by when they landed"
@@ -1141,11 +991,6 @@ test "a disk error that passes doesn't stop a run waiting" with scenarios {
   })
 }
 
-fn delete(name: Str) {
-  remove_file("drop/rig1/{name}.csv")
-  wait(1s)
-}
-
 test "a file that's renamed and added to takes over its runs, and can be corrected" with scenarios {
   with_machine(() => {
     _ = start_watcher()
@@ -1174,24 +1019,6 @@ test "a gone file's other runs stay in the way, until a header is saved under it
     expect columns("out/refusals.csv", ["file", "line", "overlaps_file", "overlaps_line"])
       == ["rig1/new.csv 3 rig1/old.csv 3"]
   })
-}
-
-// The lines of a file in OUT, below the header that it has to have.
-fn rows_below(header: Str, path: Str) -> List<Text> {
-  text = read_file(path) else ""
-  expect text.starts_with("\u{feff}{header}\n")
-  text.lines()[1..].map(line => copy line)
-}
-
-fn listed() -> List<Text> {
-  header =
-    "kind,file,line,hole,from_mm,to_mm,reason," + "other_from_mm,other_to_mm,other_file,other_line"
-  rows_below(header, "out/problems.csv")
-}
-
-fn summary() -> List<Text> {
-  header = "hole,runs,from_mm,to_mm,drilled_mm,recovery_pct,rqd_pct,problems"
-  rows_below(header, "out/summary.csv")
 }
 
 test "a gap and an excess are listed until they're mended, and aren't refused" with scenarios {
@@ -1279,8 +1106,6 @@ test "a file that's refused whole is listed above the gap between its runs" with
   })
 }
 
-fn kinds() -> List<Text> { columns("out/problems.csv", ["kind", "line"]) }
-
 // It has an accepted run with an excess, a waiting run and a bad row.
 fn land_flawed_file() {
   land("a", ["H,0,10,11,", "H,5,15,0,", "H,1,1,0,"])
@@ -1364,13 +1189,6 @@ test "a crash, a power cut or a failing disk leaves the list and the summary who
     power_loss()
     expect listed() == list_after and summary() == summary_after
   })
-}
-
-// Lands a.csv with a gap of 1000 mm and an excess of 50 mm, and with these cells to excuse them.
-fn land_with_excuses(cells: Str) {
-  rows = file_with_excuses(["H,12000,15000,2900,2000,,", "H,16000,19000,3050,2000,{cells}"])
-  write_file("drop/rig1/a.csv", rows)
-  wait(1s)
 }
 
 test "an excuse outlasts its file, but not a change in its gap" with scenarios {
@@ -1590,13 +1408,6 @@ test "a copy takes over despite a crash, a power cut or a failing disk" with sce
     expect sources() == ["0 3000 rig1/day1.csv 3", "3000 6000 rig1/day1.csv 2"]
     expect listed().is_empty() and summary() == ["H,2,0,6000,6000,96.7,66.7,0"]
   })
-}
-
-// The lines of hole H's table, below the header.
-fn table_rows() -> List<Text> {
-  header = "from_mm,to_mm,recovered_mm,sound_mm,recovery_pct,rqd_pct,"
-    + "hole_recovery_pct,hole_rqd_pct,file,line"
-  rows_below(header, "out/holes/H.csv")
 }
 
 test "a run that recovered more than its length shows 100%, and is still an excess" with scenarios {
@@ -1994,15 +1805,6 @@ test "a run that never reached the tables isn't reported as withdrawn" with scen
     land("b", [run_c])
     expect depths("H") == ["0 3000", "6000 9000"] and withdrawn(process).is_empty()
   })
-}
-
-// The refusals in the log or the list, and the rows that they were refused for.
-fn logged_overlaps() -> List<Text> {
-  columns("out/refusals.csv", ["file", "line", "overlaps_file", "overlaps_line"])
-}
-
-fn listed_overlaps() -> List<Text> {
-  columns("out/problems.csv", ["file", "line", "other_file", "other_line"])
 }
 
 // Saves some files 50 ms apart, and has the watcher take them in.
