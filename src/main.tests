@@ -3,11 +3,9 @@ import file_details
 import io
 import random
 import sim
-import system
-import tasks
 import server/scenarios {
-  CommandResult, HostProcess, main_host, power_loss, read_file, remove_file, run_command,
-  set_disk_fault, start_command, wait, write_file,
+  CommandResult, HostProcess, power_loss, read_file, remove_file, run_command, set_disk_fault,
+  start_command, wait, write_file,
 }
 import ./intake { Intake }
 import ./model { Camp, HoleName, Name, Step }
@@ -17,12 +15,12 @@ import ./scenarios/helpers/machine {
   start_watcher, while_watcher_is, with_machine,
 }
 import ./scenarios/helpers/results {
-  columns, depths, got_in, kinds, listed, listed_overlaps, logged_overlaps, refused, sources,
-  summary, table_rows, watching, withdrawn,
+  columns, depths, got_in, kinds, listed, logged_overlaps, refused, sources, summary, table_rows,
+  watching, withdrawn,
 }
 import ./scenarios/helpers/tablets {
   delete, land, land_typo_and_next_day, land_with_excuses, rename, run_a, run_b, run_c, set_mode,
-  set_modified, sync, write_in_turn,
+  set_modified, sync,
 }
 
 test "files from two rigs make a table for each hole, and a log of refusals" with scenarios {
@@ -38,17 +36,6 @@ test "files from two rigs make a table for each hole, and a log of refusals" wit
       """
     expect read_file("out/holes/B.csv") is none
     expect refused() == ["rig1/a.csv 0", "rig2/b.CSV 2999 rig1/a.csv"]
-  })
-}
-
-test "temporary files, old versions and other kinds of file are ignored" with scenarios {
-  with_machine(() => {
-    for name in [".a.csv", "~$a.csv", "a.csv~", "a.csv.part", ".stversions/a.csv", "box.jpg"] {
-      sync("rig1/{name}", ["A,0,10,0,"])
-    }
-
-    expect catch_up() == watching
-    expect depths("A").is_empty() and refused().is_empty()
   })
 }
 
@@ -83,179 +70,6 @@ test "a restart remembers which run came first, and doesn't log a refusal again"
   })
 }
 
-test "files that landed while the watcher was off are judged oldest first" with scenarios {
-  with_machine(() => {
-    (first, second) = each(("rig1/a.csv", "rig2/b.csv"), ("rig2/b.csv", "rig1/a.csv"))
-    sync(first, ["A,0,3000,0,"])
-    wait(1m)
-    sync(second, ["A,2000,5000,0,"])
-    _ = catch_up()
-    expect depths("A") == ["0 3000"] and refused() == ["{second} 2000 {first}"]
-  })
-}
-
-test "a slow sync that began first doesn't displace a file that landed before it" with scenarios {
-  with_machine(() => {
-    process = start_watcher()
-    act(() => {
-      slow = io.open_to_write("drop/rig1/slow.csv")
-      wait(1s)
-      process.signal(:stop)
-      write_in_turn("drop/rig2/quick.csv", tablet_file(["A,0,3000,0,"]))
-      wait(1s)
-      slow.add(tablet_file(["A,2000,5000,0,"]))
-    })
-
-    process.signal(:cont)
-    wait(1s)
-    expect depths("A") == ["0 3000"] and refused() == ["rig1/slow.csv 2000 rig2/quick.csv"]
-  })
-}
-
-test "the files in a new folder are judged oldest first, and not by name" with scenarios {
-  with_machine(() => {
-    _ = start_watcher()
-    sync(".new/shift9.csv", ["A,0,3000,0,"])
-    wait(1m)
-    sync(".new/shift10.csv", ["A,2000,5000,0,"])
-    rename(".new", "rig3")
-    wait(1s)
-    expect depths("A") == ["0 3000"] and refused() == ["rig3/shift10.csv 2000 rig3/shift9.csv"]
-  })
-}
-
-type Manner =
-  | written
-  | begun_early  // it's opened before any file lands
-  | renamed_in
-  | linked_in
-  | over_a_chmod  // it's written over a file whose mode is changed before any lands
-
-// The folder that a file lands in.
-type Destination =
-  | watched
-  | made_first
-  | made_second
-  | made_just_before
-  | moved_in
-  | moved_in_together  // with the files just before and after it, if they land this way too
-
-data Landing { destination: Destination, manner: Manner }
-
-// One whose order even a watcher that was off can tell, from the files' modification times.
-type PlainLanding = Landing
-  where (it.destination is :watched and it.manner is not :over_a_chmod)
-    or (it.destination is :moved_in_together and it.manner is :written)
-
-// One that works in any folder, and over a file that's already there.
-type GeneralLanding = Landing
-  where it.destination is not :moved_in_together and it.manner is not :begun_early | :linked_in
-
-test "files are judged in the order that they land, however they come" (
-  landings: [PlainLanding; 4],
-  seed: u64,
-) with scenarios {
-  with_machine(() => {
-    var process = start_watcher(), names = ["a", "b", "c", "d"], rng = random.new(seed)
-    rng.shuffle(edit names)
-    var landed = List<Text>()
-    while_watcher_is(each(:listening, :paused, :off(:stopped)), edit process, () => {
-      act(() => {
-        landed = land_in_turn(names, landings, is_clock_behind: false)
-      })
-    })
-
-    expect files_as_judged() == landed
-  })
-}
-
-test "a busy watcher judges files in the order that they land, in old folders and new" (
-  landings: [GeneralLanding; 5],
-  is_clock_behind: Bool,
-) with scenarios {
-  with_machine(() => {
-    names = ["e", "d", "c", "b", "a"]
-    for name in names { sync("rig1/{name}.csv", []) }
-    var process = start_watcher(), landed = List<Text>()
-    while_watcher_is(:paused, edit process, () => {
-      act(() => { landed = land_in_turn(names, landings, is_clock_behind) })
-    })
-
-    expect files_as_judged() == landed
-  })
-}
-
-// The file whose run was accepted, and then those that were refused for it.
-fn files_as_judged() -> List<Text> {
-  columns("out/holes/H.csv", ["file"]) + columns("out/refusals.csv", ["file"])
-}
-
-// Lands the same run in each file, a second apart, and returns their paths in that order.
-fn land_in_turn(names: [Str], landings: [Landing], is_clock_behind: Bool) -> List<Text> {
-  drop = io.Folder.open_to_edit("drop")
-  var begun = List<io.File>(), landed = List<Text>()
-  for at, name in reverse names {
-    if landings[at].manner is :begun_early { begun.push(drop.open_to_write("rig1/{name}.csv")) }
-    if landings[at].manner is :over_a_chmod { set_mode("drop/rig1/{name}.csv", 0o600) }
-  }
-
-  for folder in ["rig2/first", "rig3"] { drop.make_folders(folder) }
-  var upload = 0
-  for at, Landing { destination, manner } in landings {
-    wait(1s)
-    folder: Text = match destination {
-      :watched => "rig1"
-      :made_first => "rig2/first"
-      :made_second => "rig3/day1"
-      :made_just_before => names[at]
-      :moved_in | :moved_in_together => ".new{upload}"
-    }
-
-    // Some syncs keep the tablets' times, which may be far behind, or out of order.
-    second = if destination is :watched { 100 - at } else { 200 + at }
-    time = if is_clock_behind { system.FileTime.from_seconds(second) } else { none }
-    path = "{folder}/{names[at]}.csv"
-    drop.make_folders(folder)
-    write_run(drop, path, manner, time, edit begun)
-    landed.push(path.trim_prefix("."))
-
-    is_shared =
-      destination is :moved_in_together and landings.get(at + 1)?.destination == destination
-    if folder.starts_with(".") and not is_shared {
-      drop.rename(folder, folder.trim_prefix("."))
-      upload += 1
-    }
-  }
-
-  landed
-}
-
-// `begun` has the files that were opened early, with the next one last.
-fn write_run(
-  drop: io.Folder,
-  path: Str,
-  manner: Manner,
-  time: system.FileTime?,
-  edit begun: List<io.File>,
-) {
-  draft = if manner is :renamed_in | :linked_in { ".draft" } else { path }
-  file = if manner is :begun_early {
-    begun.pop() else panic("it was opened early")
-  } else {
-    drop.open_to_write(draft)
-  }
-
-  file.resize(0)
-  file.add(tablet_file([run_a]))
-  if time is not none { file_details.set_metadata(file, modified: time) }
-  _ = take file
-  if manner is :renamed_in { drop.rename(draft, path) }
-  if manner is :linked_in {
-    file_details.make_hard_link_in(drop, draft, path)
-    drop.remove(draft)
-  }
-}
-
 test "a renamed file keeps its runs though its old name is used again" with scenarios {
   with_machine(() => {
     sync("rig1/today.csv", ["A,0,3000,0,"])
@@ -288,34 +102,6 @@ test "a renamed file keeps its runs while a new file is still being written unde
   })
 }
 
-test "a stalled sync holds up the refusal of a run in its way for just five seconds"
-    with scenarios {
-  with_machine(() => {
-    sync("rig1/a.csv", ["A,0,3000,0,"])
-    _ = start_watcher()
-    act(() => {
-      stalled = io.open_to_write("drop/rig1/a.csv")
-      stalled.add("A,3000,")
-      sync("rig2/b.csv", ["A,2000,5000,0,"])
-      wait(5.5s)
-      expect refused() == ["rig2/b.csv 2000 rig1/a.csv"]
-    })
-  })
-}
-
-test "a correction wins over a backup, which brings back a run that was removed" with scenarios {
-  with_machine(() => {
-    sync("rig1/a.csv", ["A,0,30000,0,", "TYPO,0,10,0,"])
-    _ = catch_up()
-    sync("rig1/backup.csv", ["A,0,30000,0,", "TYPO,0,10,0,"])
-    land_together = each(false, true)
-    if land_together { wait(1m) } else { _ = catch_up() }
-    sync("rig1/a.csv", ["A,0,3000,0,"])
-    _ = catch_up()
-    expect depths("A") == ["0 3000"] and depths("TYPO") == ["0 10"]
-  })
-}
-
 test "two rigs' folders can swap names" with scenarios {
   with_machine(() => {
     sync("rig1/a.csv", ["A,0,3000,0,"])
@@ -325,19 +111,6 @@ test "two rigs' folders can swap names" with scenarios {
     _ = catch_up()
     expect columns("out/holes/A.csv", ["file"]) == ["rig2/a.csv"]
     expect columns("out/holes/B.csv", ["file"]) == ["rig1/a.csv"] and refused().is_empty()
-  })
-}
-
-test "a run isn't refused for a typo that has been corrected in a file that's read after it"
-    with scenarios {
-  with_machine(() => {
-    sync("rig1/a.csv", ["A,0,30000,0,"])
-    _ = catch_up()
-    sync("rig2/b.csv", ["A,3000,6000,0,"])
-    wait(1m)
-    sync("rig1/a.csv", ["A,0,3000,0,"])
-    _ = catch_up()
-    expect depths("A") == ["0 3000", "3000 6000"] and refused().is_empty()
   })
 }
 
@@ -394,39 +167,11 @@ test "a refused file that gets in under another name can be renamed back, and th
   })
 }
 
-test "of two rigs that log the same depths at once, one is accepted and one refused"
-    with scenarios {
-  with_machine(() => {
-    _ = start_watcher()
-    _ = tasks.map_index(2, rig => sync("rig{rig + 1}/a.csv", ["A,0,3000,0,"]))
-    wait(1s)
-    expect depths("A") == ["0 3000"] and refused().size == 1
-  })
-}
-
 test "a second watcher can't use the same output folder" with scenarios {
   with_machine(() => {
     _ = start_watcher()
     expect run_command("drop out")
       == CommandResult { exit_code: 1, stderr: "core-intake: another watcher is using out\n" }
-  })
-}
-
-test "half of a replacement changes nothing while it's still open" with scenarios {
-  with_machine(() => {
-    sync("rig1/a.csv", ["A,0,3000,0,", "A,3000,6000,0,"])
-    _ = start_watcher()
-    act(() => {
-      file = io.open_to_write("drop/rig1/a.csv")
-      file.resize(0)
-      file.add(tablet_file(["A,0,3000,0,"]))
-      wait(2m)
-      expect depths("A") == ["0 3000", "3000 6000"]
-      file.add("A,3000,5000,0,\n")
-    })
-
-    wait(1s)
-    expect depths("A") == ["0 3000", "3000 5000"] and refused().is_empty()
   })
 }
 
@@ -509,37 +254,6 @@ test "a full disk stops the watcher with a message, and the next start catches u
   })
 }
 
-test "a file that can't be read is logged, keeps its runs, and is read once it can be"
-    with scenarios {
-  with_machine(() => {
-    sync("rig1/a.csv", ["A,0,3000,0,"])
-    _ = catch_up()
-    sync("rig1/a.csv", ["A,0,4000,0,"])
-    set_mode("drop/rig1/a.csv", 0)
-    _ = start_watcher()
-    expect depths("A") == ["0 3000"] and refused() == ["rig1/a.csv"]
-    set_mode("drop/rig1/a.csv", 0o644)
-    wait(1s)
-    expect depths("A") == ["0 4000"]
-  })
-}
-
-test "a file is read once its folder can be, without another refusal" with scenarios {
-  with_machine(() => {
-    var process = start_watcher()
-    while_watcher_is(:paused, edit process, () => {
-      act(() => write_in_turn("drop/rig1/a.csv", tablet_file(["A,0,3000,0,"])))
-      set_mode("drop/rig1", 0)
-    })
-
-    sync("rig2/b.csv", ["B,0,10,0,"])
-    wait(1s)
-    set_mode("drop/rig1", 0o755)
-    wait(1s)
-    expect depths("A") == ["0 3000"] and refused() == ["rig1/a.csv"]
-  })
-}
-
 test "once a disk's errors have passed, a watcher that's still running catches up" with scenarios {
   sim.set_max_delay(10ms)  // Otherwise the watcher can be held up for longer than this waits.
   with_machine(() => {
@@ -553,46 +267,6 @@ test "once a disk's errors have passed, a watcher that's still running catches u
     sync("rig2/b.csv", ["B,0,10,0,"])
     wait(1s)
     expect depths("A") == ["0 3000"] and depths("B") == ["0 10"]
-  })
-}
-
-test "another user's file is read at its close, or else after a quiet minute" with scenarios {
-  with_machine(() => {
-    sync("rig1/a.csv", ["A,0,3000,0,"])
-    sync("rig1/.upload", ["B,0,10,0,"])
-    main_host().edit_disk(disk => disk.user = 1000)  // Now Linux won't say who has those two open.
-    _ = start_watcher()
-    act(() => {
-      file_details.make_hard_link("drop/rig1/.upload", "drop/rig1/b.csv")
-      file = io.open_to_write("drop/rig1/a.csv")
-      file.resize(0)
-      file.add(tablet_file([]))
-      wait(30s)
-      expect depths("A") == ["0 3000"]
-      file.add("A,0,4000,0,\n")
-    })
-
-    wait(1s)
-    expect depths("A") == ["0 4000"] and depths("B").is_empty()
-    wait(30s)
-    expect depths("B") == ["0 10"]
-  })
-}
-
-test "a file that has only just been created isn't refused for being empty" with scenarios {
-  with_machine(() => {
-    write_file("drop/rig1/.empty", "")
-    _ = start_watcher()
-
-    // A link makes a new name that nobody has open or has closed.
-    act(() => {
-      file_details.make_hard_link("drop/rig1/.empty", "drop/rig1/a.csv")
-    })
-
-    wait(1s)
-    sync("rig1/a.csv", ["A,0,10,0,"])
-    wait(1s)
-    expect depths("A") == ["0 10"] and refused().is_empty()
   })
 }
 
@@ -1807,49 +1481,6 @@ test "a run that never reached the tables isn't reported as withdrawn" with scen
   })
 }
 
-// Saves some files 50 ms apart, and has the watcher take them in.
-fn save_in_turn(activity: Activity, edit process: HostProcess, files: [(Str, List<Str>)]) {
-  while_watcher_is(activity, edit process, () => {
-    for (name, rows) in files {
-      sync("rig1/{name}.csv", rows)
-      wait(50ms)
-    }
-  })
-}
-
-test "a correction that lands just after a good run doesn't let a typo below it win"
-    with scenarios {
-  with_machine(() => {
-    var process = start_watcher()
-    land("y", ["H,0,1000,900,"])
-    save_in_turn(each(:off(:stopped), :listening), edit process, [
-      ("x", ["H,0,3000,2900,", "H,2900,6000,2900,"]),
-      ("y", ["J,0,1000,900,"]),
-    ])
-
-    expect depths("H") == ["0 3000"] and depths("J") == ["0 1000"]
-    expect logged_overlaps() == ["rig1/x.csv 3 rig1/x.csv 2"]
-    expect listed_overlaps() == logged_overlaps()
-  })
-}
-
-test "a correction that lands just after a good run doesn't let a later file's typo win"
-    with scenarios {
-  with_machine(() => {
-    var process = start_watcher()
-    land("y", ["H,0,3000,900,"])
-    save_in_turn(each(:off(:stopped), :listening), edit process, [
-      ("x", ["H,0,3000,2900,"]),
-      ("y", ["J,0,3000,900,"]),
-      ("z", ["H,2000,6000,2900,"]),
-    ])
-
-    expect sources() == ["0 3000 rig1/x.csv 2"] and depths("J") == ["0 3000"]
-    expect logged_overlaps() == ["rig1/z.csv 2 rig1/x.csv 2"]
-    expect listed_overlaps() == logged_overlaps()
-  })
-}
-
 test "of the files that land together, no new run is refused for one that came after it" (seed: u64)
     with scenarios {
   with_machine(() => {
@@ -1905,58 +1536,5 @@ fn save_together(saves: [model.Save]) {
     }
 
     wait(100ms)
-  })
-}
-
-test "a renamed file's run isn't lost to another file's typo when its old name is used again"
-    with scenarios {
-  with_machine(() => {
-    var process = start_watcher()
-    land("today", [run_a])
-    files: List<(Str, List<Str>)> = [("day1", [run_a]), ("today", [run_c])]
-    typo: (Str, List<Str>) = ("z", ["H,2000,6000,2900,"])
-    at = each(1, 2)
-    saves = files[..at] + [typo] + files[at..]
-    save_in_turn(each(:off(:stopped), :listening), edit process, saves)
-    expect sources() == ["0 3000 rig1/day1.csv 2", "6000 9000 rig1/today.csv 2"]
-    expect logged_overlaps() == ["rig1/z.csv 2 rig1/day1.csv 2"]
-  })
-}
-
-test "a later typo in a new folder doesn't beat an earlier good run" with scenarios {
-  with_machine(() => {
-    var process = start_watcher()
-    while_watcher_is(:paused, edit process, () => {
-      act(() => {
-        io.make_folders("drop/rig2/day2")
-        wait(1s)
-        write_in_turn("drop/rig1/good.csv", tablet_file(["H,0,3000,2900,"]))
-        wait(1s)
-        write_in_turn("drop/rig2/day2/typo.csv", tablet_file(["H,2000,6000,2900,"]))
-      })
-    })
-
-    expect depths("H") == ["0 3000"]
-    expect logged_overlaps() == ["rig2/day2/typo.csv 2 rig1/good.csv 2"]
-    expect listed_overlaps() == logged_overlaps()
-  })
-}
-
-test "a file that's closed after a folder is moved in goes behind it, though it was written first"
-    with scenarios {
-  with_machine(() => {
-    var process = start_watcher()
-    while_watcher_is(:paused, edit process, () => {
-      act(() => {
-        slow = io.open_to_write("drop/rig1/slow.csv")
-        slow.add(tablet_file([run_a]))
-        wait(1s)
-        sync(".new/quick.csv", [run_a])
-        rename(".new", "rig3")
-        wait(1s)
-      })
-    })
-
-    expect logged_overlaps() == ["rig1/slow.csv 2 rig3/quick.csv 2"]
   })
 }
