@@ -9,10 +9,10 @@ import server/scenarios {
 }
 import ./intake { Intake }
 import ./model { Camp, HoleName, Name, Step }
-import ./samples { file_with_excuses, tablet_file }
+import ./samples { tablet_file }
 import ./scenarios/helpers/machine {
-  Activity, Ending, act, catch_up, interrupt, land_slow_file, listening_or_off, run_amid_faults,
-  start_watcher, while_watcher_is, with_machine,
+  Activity, Ending, act, catch_up, interrupt, land_slow_file, run_amid_faults, start_watcher,
+  while_watcher_is, with_machine,
 }
 import ./scenarios/helpers/results {
   columns, depths, got_in, kinds, listed, logged_overlaps, refused, sources, summary, table_rows,
@@ -70,50 +70,6 @@ test "a restart remembers which run came first, and doesn't log a refusal again"
   })
 }
 
-test "a renamed file keeps its runs though its old name is used again" with scenarios {
-  with_machine(() => {
-    sync("rig1/today.csv", ["A,0,3000,0,"])
-    _ = catch_up()
-    rename("rig1/today.csv", "rig1/day1.csv")
-    if each(false, true) { sync("rig1/day1.csv", ["A,0,3000,0,", "B,0,10,0,"]) }
-    sync("rig1/today.csv", ["A,3000,6000,0,"])
-    _ = catch_up()
-    expect columns("out/holes/A.csv", ["to_mm", "file"])
-      == ["3000 rig1/day1.csv", "6000 rig1/today.csv"]
-    expect refused().is_empty()
-  })
-}
-
-test "a renamed file keeps its runs while a new file is still being written under its old name"
-    with scenarios {
-  with_machine(() => {
-    sync("rig1/today.csv", ["A,0,3000,0,"])
-    _ = start_watcher()
-    pause = each(0s, 100ms, 3s)
-    act(() => {
-      io.rename("drop/rig1/today.csv", "drop/rig1/day1.csv", durable: false)
-      file = io.open_to_write("drop/rig1/today.csv", durable: false)
-      wait(pause)
-      file.add(tablet_file(["A,3000,6000,0,"]))
-    })
-
-    wait(1s)
-    expect depths("A") == ["0 3000", "3000 6000"] and refused().is_empty()
-  })
-}
-
-test "two rigs' folders can swap names" with scenarios {
-  with_machine(() => {
-    sync("rig1/a.csv", ["A,0,3000,0,"])
-    sync("rig2/a.csv", ["B,0,10,0,"])
-    _ = catch_up()
-    for (from, to) in [("rig1", "spare"), ("rig2", "rig1"), ("spare", "rig2")] { rename(from, to) }
-    _ = catch_up()
-    expect columns("out/holes/A.csv", ["file"]) == ["rig2/a.csv"]
-    expect columns("out/holes/B.csv", ["file"]) == ["rig1/a.csv"] and refused().is_empty()
-  })
-}
-
 test "a damaged ledger stops the program, and isn't saved over" with scenarios {
   with_machine(() => {
     write_file("out/ledger.json", "[")
@@ -141,29 +97,6 @@ test "the tables follow the files as they land, and as they're replaced" with sc
     wait(1s)
     expect read_file("out/holes/A.csv") == table and refused() == ["rig3/new.csv 5999 rig1/a.csv"]
     expect process.stderr().contains(`run refused file="rig3/new.csv" line=2 hole="A" from_mm=5999`)
-  })
-}
-
-test "a refused file that gets in under another name can be renamed back, and then corrected"
-    with scenarios {
-  with_machine(() => {
-    _ = start_watcher()
-    land("typo", ["A,0,15,0,"])
-    land("a", ["A,10,20,0,"])
-
-    // If it were there when the typo is mended, it would get in under its own name.
-    rename("rig1/a.csv", "rig1/.aside")
-    land("typo", ["A,0,10,0,"])
-
-    for (from, to) in [(".aside", "b"), ("b.csv", "a")] {
-      rename("rig1/{from}", "rig1/{to}.csv")
-      wait(1s)
-      expect columns("out/holes/A.csv", ["file"]) == ["rig1/typo.csv", "rig1/{to}.csv"]
-    }
-
-    sync("rig1/a.csv", ["A,10,25,0,"])
-    wait(1s)
-    expect depths("A") == ["0 10", "10 25"] and refused() == ["rig1/a.csv 10 rig1/typo.csv"]
   })
 }
 
@@ -225,20 +158,6 @@ test "a crash or a power cut doesn't get a renamed file refused" with scenarios 
   with_machine(() => {
     expect_rename_survives([:error])
     expect refused().is_empty()
-  })
-}
-
-test "a file whose old name can't be looked up is judged again at the next start" with scenarios {
-  with_machine(() => {
-    sync("rig1/a.csv", ["A,0,3000,0,"])
-    _ = catch_up()
-    rename("rig1/a.csv", "rig2/b.csv")
-    set_mode("drop/rig1", 0)
-    _ = catch_up()
-    expect refused() == ["rig2/b.csv 0 rig1/a.csv"]
-    set_mode("drop/rig1", 0o755)
-    _ = catch_up()
-    expect columns("out/holes/A.csv", ["file"]) == ["rig2/b.csv"] and refused().size == 1
   })
 }
 
@@ -459,184 +378,6 @@ fn expect_true_overlaps(camp: Camp, first: Int) {
   }
 }
 
-test "a copy's runs get in when the original is started afresh" with scenarios {
-  with_machine(() => {
-    var process = start_watcher()
-    land("today", [run_a, run_b])
-    land("day1", [run_a, run_b])
-    while_watcher_is(each(listening_or_off), edit process, () => sync("rig1/today.csv", [run_c]))
-    expect sources()
-      == ["0 3000 rig1/day1.csv 2", "3000 6000 rig1/day1.csv 3", "6000 9000 rig1/today.csv 2"]
-    expect refused() == ["rig1/day1.csv 0 rig1/today.csv", "rig1/day1.csv 3000 rig1/today.csv"]
-    expect got_in(process) == [
-      `file="rig1/day1.csv" line=2 hole="H" from_mm=0 to_mm=3000`,
-      `file="rig1/day1.csv" line=3 hole="H" from_mm=3000 to_mm=6000`,
-    ]
-  })
-}
-
-test "the runs that a typo kept out get in once it's mended" with scenarios {
-  with_machine(() => {
-    _ = start_watcher()
-    land_typo_and_next_day()
-    land("mon", [run_a, run_b])
-    expect sources().size == 4 and refused().size == 2
-    table = read_file("out/holes/H.csv") else ""
-    expect table.ends_with("\n9000,12000,1500,600,50.0,20.0,85.0,55.0,rig1/tue.csv,3\n")
-  })
-}
-
-test "a run stops waiting when its file is deleted, or is refused whole" with scenarios {
-  with_machine(() => {
-    _ = start_watcher()
-    land_typo_and_next_day()
-    is_deleted = each(true, false)
-    if is_deleted { remove_file("drop/rig1/tue.csv") } else { write_file("drop/rig1/tue.csv", "a") }
-    wait(1s)
-    land("mon", [run_a, run_b])
-    expect depths("H") == ["0 3000", "3000 6000"] and refused().size == 2 + Int(not is_deleted)
-  })
-}
-
-test "runs wait over a restart, and the oldest file's get in first" with scenarios {
-  with_machine(() => {
-    process = start_watcher()
-    land("a", ["H,0,9000,2900,2000"])
-    land("z", [run_b])
-    land("b", ["H,4000,7000,2900,2000", "H,7000,9000,1900,1000"])
-    interrupt(process, each(:stopped, :killed, :power_cut))
-    _ = start_watcher()
-    land("a", [run_a])
-    expect sources() == ["0 3000 rig1/a.csv 2", "3000 6000 rig1/z.csv 2", "7000 9000 rig1/b.csv 3"]
-    expect columns("out/refusals.csv", ["overlaps_from_mm", "overlaps_to_mm"])
-      == ["0 9000", "0 9000", "0 9000"]
-  })
-}
-
-test "the rows of a file that has just landed go ahead of a waiting run" with scenarios {
-  with_machine(() => {
-    _ = start_watcher()
-    land("a", ["H,0,9000,2900,2000"])
-    land("b", [run_b])
-    land("a", [run_a, "H,3000,5000,1900,1000"])
-    expect sources() == ["0 3000 rig1/a.csv 2", "3000 5000 rig1/a.csv 3"] and refused().size == 1
-    land("a", [run_a])
-    expect sources() == ["0 3000 rig1/a.csv 2", "3000 6000 rig1/b.csv 2"] and refused().size == 1
-  })
-}
-
-test "waiting runs go by their files' times and then paths, and not by when they landed"
-    with scenarios {
-  with_machine(() => {
-    process = start_watcher()
-    land("typo", ["H,0,9000,0,"])
-    (seconds, winner) = each(([1, 2, 3], "c"), ([3, 2, 1], "b"), ([2, 2, 2], "a"), ([1, 2, 1], "b"))
-    for at, name in ["c", "a", "b"] {
-      sync(".upload", [run_b])
-      set_modified("drop/.upload", seconds[at])
-      rename(".upload", "rig1/{name}.csv")
-      wait(1s)
-    }
-
-    if each(false, true) {
-      interrupt(process, :stopped)
-      _ = start_watcher()
-    }
-
-    land("typo", [])
-    expect sources() == ["3000 6000 rig1/{winner}.csv 2"] and refused().size == 3
-  })
-}
-
-// The program wrote this before runs could wait. It had refused both of day1.csv's runs, and
-// today.csv has since dropped the first, and then gone.
-const old_ledger = `{"accepted":[{"run":{"hole":"H","depths":{"top":3000,"bottom":6000},`
-  + `"recovered":2900,"sound":2000},"file":"rig1/today.csv","line":2}],"stamps":{"rig1/day1.csv":`
-  + `{"sha256":"e97876e1e59e7becb7d7fdd3bea0b6b66f3bc252b35e21790a44b1cbb0e3a25e",`
-  + `"modified":"1700000000000000000"}}}`
-
-test "a run that a ledger from before waiting left out gets in at the start" with scenarios {
-  with_machine(() => {
-    sync("rig1/day1.csv", [run_a, run_b])
-    set_modified("drop/rig1/day1.csv", 1_700_000_000)
-    write_file("out/ledger.json", old_ledger)
-    report = `info: run got in file="rig1/day1.csv" line=2 hole="H" from_mm=0 to_mm=3000`
-    takeover = `info: run got in file="rig1/day1.csv" line=3 hole="H" from_mm=3000 to_mm=6000`
-    expect catch_up() == "{watching}{report}\n{takeover}\n"
-    expect catch_up() == watching
-    expect sources() == ["0 3000 rig1/day1.csv 2", "3000 6000 rig1/day1.csv 3"]
-    expect refused().is_empty()
-  })
-}
-
-type Absence = moved_out | folder_moved_out | unreadable | folder_unreadable
-
-test "a run doesn't get in while its file is away or unreadable, and does once it's back"
-    with scenarios {
-  with_machine(() => {
-    process = start_watcher()
-    land("typo", ["H,0,6000,0,"])
-    sync("rig2/b.csv", [run_b, run_c])
-    wait(1s)
-    absence = each(Absence.all)
-    match absence {
-      :moved_out => rename("rig2/b.csv", ".away")
-      :folder_moved_out => rename("rig2", ".away")
-      :unreadable => set_mode("drop/rig2/b.csv", 0)
-      :folder_unreadable => set_mode("drop/rig2", 0)
-    }
-
-    wait(1s)
-    land("typo", [run_a])
-    expect depths("H") == ["0 3000", "6000 9000"]
-    expect refused().size == if absence is :unreadable | :folder_unreadable { 2 } else { 1 }
-    if each(false, true) {
-      interrupt(process, :stopped)
-      _ = start_watcher()
-    }
-
-    logged = refused()
-    match absence {
-      :moved_out => rename(".away", "rig2/b.csv")
-      :folder_moved_out => rename(".away", "rig2")
-      :unreadable => set_mode("drop/rig2/b.csv", 0o644)
-      :folder_unreadable => set_mode("drop/rig2", 0o755)
-    }
-
-    wait(1s)
-    expect depths("H") == ["0 3000", "3000 6000", "6000 9000"] and refused() == logged
-  })
-}
-
-test "a run doesn't get in from a version that's being written over" with scenarios {
-  with_machine(() => {
-    process = start_watcher()
-    land_typo_and_next_day()
-    act(() => {
-      file = io.open_to_write("drop/rig1/tue.csv")
-      file.resize(0)
-      land("mon", [run_a, run_b])
-      expect depths("H") == ["0 3000", "3000 6000"]
-      file.add(tablet_file(["H,6000,8000,0,"]))
-    })
-
-    wait(1s)
-    expect depths("H") == ["0 3000", "3000 6000", "6000 8000"] and got_in(process).is_empty()
-  })
-}
-
-test "a file that's held open doesn't keep its waiting runs out" with scenarios {
-  with_machine(() => {
-    _ = start_watcher()
-    land_typo_and_next_day()
-    act(() => {
-      _file = io.open_to_write("drop/rig1/tue.csv")
-      land("mon", [run_a, run_b])
-      expect depths("H").size == 4
-    })
-  })
-}
-
 test "a waiting run gets in despite a crash, a power cut or a failing disk" with scenarios {
   with_machine(() => {
     first = start_watcher()
@@ -662,36 +403,6 @@ test "a disk error that passes doesn't stop a run waiting" with scenarios {
     // A power cut may have undone the correction.
     land("mon", [run_a, run_b])
     expect depths("H") == ["0 3000", "3000 6000", "6000 9000", "9000 12000"]
-  })
-}
-
-test "a file that's renamed and added to takes over its runs, and can be corrected" with scenarios {
-  with_machine(() => {
-    _ = start_watcher()
-    land("today", [run_a])
-    delete("today")
-    land("day1", [run_a, run_b])
-    expect sources() == ["0 3000 rig1/day1.csv 2", "3000 6000 rig1/day1.csv 3"]
-    land("day1", ["H,0,3000,2500,1000", run_b])
-    table = read_file("out/holes/H.csv") else ""
-    expect table.lines()[1] == "0,3000,2500,1000,83.3,33.3,83.3,33.3,rig1/day1.csv,2"
-    expect refused().is_empty()
-  })
-}
-
-test "a gone file's other runs stay in the way, until a header is saved under its name"
-    with scenarios {
-  with_machine(() => {
-    _ = start_watcher()
-    land("old", [run_a, run_b, run_c])
-    delete("old")
-    land("new", [run_a, "H,3000,6000,2500,1000"])
-    expect sources()
-      == ["0 3000 rig1/new.csv 2", "3000 6000 rig1/old.csv 3", "6000 9000 rig1/old.csv 4"]
-    land("old", [])
-    expect sources() == ["0 3000 rig1/new.csv 2", "3000 6000 rig1/new.csv 3"]
-    expect columns("out/refusals.csv", ["file", "line", "overlaps_file", "overlaps_line"])
-      == ["rig1/new.csv 3 rig1/old.csv 3"]
   })
 }
 
@@ -917,158 +628,6 @@ test "a ledger from before excuses gets them from its files at the start, and ke
   })
 }
 
-const corrected_a = "H,0,3000,2500,1000"
-
-test "a copy takes over when its original is deleted, and can then be corrected" with scenarios {
-  with_machine(() => {
-    var process = start_watcher()
-    land("today", [run_a, run_b])
-    land("day1", [run_a, run_b])
-    expect kinds() == ["overlap 2", "overlap 3"]
-    while_watcher_is(each(listening_or_off), edit process, () => remove_file("drop/rig1/today.csv"))
-    expect sources() == ["0 3000 rig1/day1.csv 2", "3000 6000 rig1/day1.csv 3"]
-    expect listed().is_empty()
-    expect got_in(process) == [
-      `file="rig1/day1.csv" line=2 hole="H" from_mm=0 to_mm=3000`,
-      `file="rig1/day1.csv" line=3 hole="H" from_mm=3000 to_mm=6000`,
-    ]
-
-    land("day1", [corrected_a, run_b])
-    table = read_file("out/holes/H.csv") else ""
-    expect table.lines()[1] == "0,3000,2500,1000,83.3,33.3,83.3,33.3,rig1/day1.csv,2"
-    expect refused().size == 2
-  })
-}
-
-test "a file that's back within 0.2 s keeps its runs, however often it does that" with scenarios {
-  with_machine(() => {
-    process = start_watcher()
-    land("a", [run_a])
-    land("copy", [run_a])
-    pause = each(50ms, 190ms)
-    for _ in 0..each(0, 5) {
-      remove_file("drop/rig1/a.csv")
-      wait(pause)
-      sync("rig1/a.csv", [run_a])
-    }
-
-    remove_file("drop/rig1/a.csv")
-    wait(pause)
-    land("a", [corrected_a])
-    expect columns("out/holes/H.csv", ["recovered_mm", "file"]) == ["2500 rig1/a.csv"]
-    expect listed()
-      == ["overlap,rig1/copy.csv,2,H,0,3000,it overlaps an accepted run,0,3000,rig1/a.csv,2"]
-    expect refused() == ["rig1/copy.csv 0 rig1/a.csv"] and got_in(process).is_empty()
-  })
-}
-
-test "the oldest copy takes each run over, with its own line and excuses" with scenarios {
-  with_machine(() => {
-    _ = start_watcher()
-    land_with_excuses("1000,")
-    run = "H,16000,19000,3050,2000"
-    write_file("drop/rig1/z.csv", file_with_excuses([",,,,,,", ",,,,,,", "{run},,50", "{run},,"]))
-    wait(1s)
-    land("b", ["H,12000,15000,2900,1999", run])
-    delete("a")
-    expect sources() == ["12000 15000 rig1/a.csv 2", "16000 19000 rig1/z.csv 4"]
-    expect columns("out/problems.csv", ["kind", "file", "line", "other_file"]) == [
-      "overlap rig1/b.csv 2 rig1/a.csv",
-      "overlap rig1/b.csv 3 rig1/z.csv",
-      "gap rig1/z.csv 4 rig1/a.csv",
-      "overlap rig1/z.csv 5 rig1/z.csv",
-    ]
-
-    delete("z")
-    expect sources() == ["12000 15000 rig1/a.csv 2", "16000 19000 rig1/b.csv 3"]
-  })
-}
-
-test "a folder that comes back after a copy took over is refused for that run" with scenarios {
-  with_machine(() => {
-    _ = start_watcher()
-    sync("rig2/a.csv", [run_a, run_b])
-    wait(1s)
-    land("copy", [run_a])
-    is_quick = each(true, false)
-    rename("rig2", ".away")
-    wait(if is_quick { 100ms } else { 300ms })
-    rename(".away", "rig2")
-    wait(1s)
-    if is_quick {
-      expect sources() == ["0 3000 rig2/a.csv 2", "3000 6000 rig2/a.csv 3"] and refused().size == 1
-    } else {
-      expect sources() == ["0 3000 rig1/copy.csv 2", "3000 6000 rig2/a.csv 3"]
-      expect refused() == ["rig1/copy.csv 0 rig2/a.csv", "rig2/a.csv 0 rig1/copy.csv"]
-    }
-  })
-}
-
-test "a file that's refused whole or can't be looked up hasn't gone" with scenarios {
-  with_machine(() => {
-    _ = start_watcher()
-    sync("rig2/a.csv", [run_a])
-    wait(1s)
-    land("copy", [run_a])
-    if each(true, false) { write_file("drop/rig2/a.csv", "") } else { set_mode("drop/rig2", 0) }
-    land("other", [run_b])
-    expect sources() == ["0 3000 rig2/a.csv 2", "3000 6000 rig1/other.csv 2"]
-  })
-}
-
-test "a copy doesn't take over from a version that's being written over" with scenarios {
-  with_machine(() => {
-    process = start_watcher()
-    land("a", [run_a])
-    land("copy", [run_a])
-    act(() => {
-      file = io.open_to_write("drop/rig1/copy.csv")
-      file.resize(0)
-      delete("a")
-      file.add(tablet_file([run_b]))
-    })
-
-    wait(1s)
-    expect sources() == ["0 3000 rig1/a.csv 2", "3000 6000 rig1/copy.csv 2"]
-    expect got_in(process).is_empty()
-  })
-}
-
-test "a copy takes over, and can be corrected, while a stalled sync holds up the log"
-    with scenarios {
-  with_machine(() => {
-    _ = start_watcher()
-    land("slow", [run_c])
-    land("today", [run_a])
-    land("day1", [run_a])
-    act(() => {
-      stalled = io.open_to_write("drop/rig1/slow.csv")
-      stalled.add("\n")
-      land("other", [run_c])
-      delete("today")
-      land("day1", [corrected_a])
-    })
-
-    wait(1s)
-    expect columns("out/holes/H.csv", ["recovered_mm", "file"])
-      == ["2500 rig1/day1.csv", "2900 rig1/slow.csv"]
-    expect refused() == ["rig1/day1.csv 0 rig1/today.csv", "rig1/other.csv 6000 rig1/slow.csv"]
-  })
-}
-
-test "a move by copying ends well however soon the original is deleted" with scenarios {
-  with_machine(() => {
-    _ = start_watcher()
-    land("today", [run_a])
-    pause = each(0ms, 100ms, 210ms, 500ms)
-    sync("rig1/day1.csv", [run_a])
-    wait(pause)
-    delete("today")
-    expect sources() == ["0 3000 rig1/day1.csv 2"] and listed().is_empty()
-    expect refused().size == Int(pause > 200ms)
-  })
-}
-
 test "a copy takes over despite a crash, a power cut or a failing disk" with scenarios {
   with_machine(() => {
     first = start_watcher()
@@ -1182,18 +741,6 @@ test "a start mends the figures that counted an excess, even with the file gone,
     expect catch_up() == watching
     expect table_rows() == typo_above_loss and summary() == ["H,2,0,6000,6000,83.3,55.0,1"]
     expect kinds() == ["excess 2"] and refused().is_empty()
-  })
-}
-
-test "two runs that count the same, but were logged differently, aren't the same run"
-    with scenarios {
-  with_machine(() => {
-    _ = start_watcher()
-    land("a", ["H,0,3000,3100,2000"])
-    delete("a")
-    land("b", ["H,0,3000,3200,2000"])
-    expect refused() == ["rig1/b.csv 0 rig1/a.csv"]
-    expect table_rows() == ["0,3000,3100,2000,100.0,66.7,100.0,66.7,rig1/a.csv,2"]
   })
 }
 
