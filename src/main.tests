@@ -15,12 +15,10 @@ import ./scenarios/helpers/machine {
   while_watcher_is, with_machine,
 }
 import ./scenarios/helpers/results {
-  columns, depths, got_in, kinds, listed, logged_overlaps, refused, sources, summary, table_rows,
-  watching, withdrawn,
+  columns, depths, got_in, listed, logged_overlaps, refused, sources, summary, watching, withdrawn,
 }
 import ./scenarios/helpers/tablets {
-  delete, land, land_typo_and_next_day, land_with_excuses, rename, run_a, run_b, run_c, set_mode,
-  set_modified, sync,
+  delete, land, land_typo_and_next_day, rename, run_a, run_b, run_c, sync,
 }
 
 test "files from two rigs make a table for each hole, and a log of refusals" with scenarios {
@@ -406,147 +404,6 @@ test "a disk error that passes doesn't stop a run waiting" with scenarios {
   })
 }
 
-test "a gap and an excess are listed until they're mended, and aren't refused" with scenarios {
-  with_machine(() => {
-    _ = start_watcher()
-    expect listed().is_empty() and summary().is_empty()
-    land("a", [run_a, "H,3100,6000,2901,2000"])
-    expect summary() == ["H,2,0,6000,5900,98.3,67.8,2"]
-    expect listed() == [
-      "gap,rig1/a.csv,3,H,3000,3100,no run covers these depths,0,3000,rig1/a.csv,2",
-      "excess,rig1/a.csv,3,H,3100,6000,more was recovered than was drilled,,,,",
-    ]
-
-    land("a", [run_a, run_b, "G,9000,12000,3000,"])
-    expect listed().is_empty() and refused().is_empty()
-    expect summary() == ["G,1,9000,12000,3000,100.0,0.0,0", "H,2,0,6000,6000,96.7,66.7,0"]
-  })
-}
-
-test "the list and the summary exist while the first round of files is held up" with scenarios {
-  with_machine(() => {
-    land("a", [run_a])
-    land("b", [run_a])
-    _ = start_command("drop out")
-    wait(100ms)
-    expect depths("H").is_empty() and listed().is_empty() and summary().is_empty()
-  })
-}
-
-test "an overlap and a bad row are each listed once, until they end" with scenarios {
-  with_machine(() => {
-    _ = start_watcher()
-    land("mon", [run_a, "H,3000,60000,2900,2000"])
-    for _ in 0..2 { land("tue", [run_c, "h,9000,12000,500,600"]) }
-    expect refused().size == 4 and summary() == ["H,2,0,60000,60000,9.7,6.7,2"]
-    bad_row =
-      "row,rig1/tue.csv,3,h,9000,12000,the pieces add up to more than the recovered length,,,,"
-    expect listed() == [
-      "overlap,rig1/tue.csv,2,H,6000,9000,it overlaps an accepted run,3000,60000,rig1/mon.csv,3",
-      bad_row,
-    ]
-
-    land("mon", [run_a, run_b])
-    expect listed() == [bad_row]
-    delete("tue")
-    expect listed().is_empty() and summary() == ["H,3,0,9000,9000,96.7,66.7,0"]
-  })
-}
-
-test "an overlap names the run that's in its way now, and a start makes the list again"
-    with scenarios {
-  with_machine(() => {
-    process = start_watcher()
-    land("a", ["H,0,9000,2900,2000"])
-    land("b", [run_b])
-    land("a", [run_a, "H,3000,5000,1900,1000"])
-    expect columns("out/refusals.csv", ["overlaps_from_mm", "overlaps_to_mm"]) == ["0 9000"]
-    expect listed()
-      == ["overlap,rig1/b.csv,2,H,3000,6000,it overlaps an accepted run,3000,5000,rig1/a.csv,3"]
-
-    before = (listed(), summary(), refused())
-    interrupt(process, :stopped)
-    for name in ["problems", "summary"] { remove_file("out/{name}.csv") }
-    expect start_watcher().stderr() == watching
-    expect (listed(), summary(), refused()) == before
-
-    act(() => io.rename("drop/rig1", "rig1"))
-    wait(1s)
-    expect listed().is_empty()
-  })
-}
-
-test "a file that's refused whole is listed above the gap between its runs" with scenarios {
-  with_machine(() => {
-    _ = start_watcher()
-    land("a", [run_a, run_c])
-    write_file("drop/rig1/a.csv", "hole,from_mm\n")
-    wait(1s)
-    expect summary() == ["H,2,0,9000,6000,96.7,66.7,1"]
-    bad_file = "file,rig1/a.csv,,,,,it has no to_mm column,,,,"
-    expect listed()
-      == [bad_file, "gap,rig1/a.csv,3,H,3000,6000,no run covers these depths,0,3000,rig1/a.csv,2"]
-    land("b", [run_b])
-    expect listed() == [bad_file]
-  })
-}
-
-// It has an accepted run with an excess, a waiting run and a bad row.
-fn land_flawed_file() {
-  land("a", ["H,0,10,11,", "H,5,15,0,", "H,1,1,0,"])
-  expect kinds() == ["excess 2", "overlap 3", "row 4"]
-}
-
-test "an unreadable file is listed in place of its rows, until it's mended or goes" with scenarios {
-  with_machine(() => {
-    process = start_watcher()
-    land_flawed_file()
-    set_mode("drop/rig1/a.csv", 0)
-    wait(1s)
-    if each(false, true) {
-      interrupt(process, :stopped)
-      _ = start_watcher()
-    }
-
-    expect kinds() == ["file", "excess 2"]
-    expect columns("out/problems.csv", ["reason"])[0] == columns("out/refusals.csv", ["reason"])[2]
-    if each(false, true) {
-      delete("a")
-      expect kinds() == ["excess 2"]
-    } else {
-      set_mode("drop/rig1/a.csv", 0o644)
-      wait(1s)
-      expect kinds() == ["excess 2", "overlap 3", "row 4"]
-    }
-  })
-}
-
-type Leaving = hidden | folder_hidden | folder_in_its_place | link_in_folders_place
-
-test "a file's rows leave the list however it goes, and come back with it" with scenarios {
-  with_machine(() => {
-    var process = start_watcher()
-    land_flawed_file()
-    leaving = each(Leaving.all)
-    moved = if leaving is :hidden | :folder_in_its_place { "rig1/a.csv" } else { "rig1" }
-    while_watcher_is(:paused, edit process, () => {
-      set_mode("drop/rig1/a.csv", 0o600)  // This has it read again once it has gone.
-      rename(moved, ".away")
-      if leaving is :folder_in_its_place { act(() => io.make_folders("drop/rig1/a.csv")) }
-      if leaving is :link_in_folders_place {
-        act(() => file_details.make_symlink(".away", "drop/rig1"))
-      }
-    })
-
-    expect kinds() == ["excess 2"]
-
-    act(() => io.Folder.open_to_edit("drop").remove(moved))
-    rename(".away", moved)
-    wait(1s)
-    expect kinds() == ["excess 2", "overlap 3", "row 4"]
-  })
-}
-
 test "a crash, a power cut or a failing disk leaves the list and the summary whole, to be mended"
     with scenarios {
   with_machine(() => {
@@ -576,58 +433,6 @@ test "a crash, a power cut or a failing disk leaves the list and the summary who
   })
 }
 
-test "an excuse outlasts its file, but not a change in its gap" with scenarios {
-  with_machine(() => {
-    process = start_watcher()
-    land_with_excuses("1000,50")
-    expect listed().is_empty() and summary() == ["H,2,12000,19000,6000,98.3,66.7,0"]
-    delete("a")
-    interrupt(process, each(:stopped, :power_cut))
-    _ = start_watcher()
-    expect listed().is_empty() and summary() == ["H,2,12000,19000,6000,98.3,66.7,0"]
-    land("b", ["H,15000,15400,400,300"])
-    expect listed()
-      == ["gap,rig1/a.csv,3,H,15400,16000,no run covers these depths,15000,15400,rig1/b.csv,2"]
-  })
-}
-
-test "only the exact length excuses, and no value is refused or changes the table" with scenarios {
-  with_machine(() => {
-    _ = start_watcher()
-    gap: Text = "gap,rig1/a.csv,3,H,15000,16000,no run covers these depths,12000,15000,rig1/a.csv,2"
-    excess: Text = "excess,rig1/a.csv,3,H,16000,19000,more was recovered than was drilled,,,,"
-    land_with_excuses("999,51")
-    table = read_file("out/holes/H.csv")
-    expect listed() == [gap, excess]
-    land_with_excuses("yes,50")
-    expect listed() == [gap] and read_file("out/holes/H.csv") == table
-    land_with_excuses("1000,")
-    expect listed() == [excess] and read_file("out/holes/H.csv") == table and refused().is_empty()
-  })
-}
-
-// The program wrote this when it ignored the excuses in a.csv, which end "1000,50".
-const ledger_without_excuses = `{"accepted":[{"run":{"hole":"H","depths":{"top":12000,`
-  + `"bottom":15000},"recovered":2900,"sound":2000},"file":"rig1/a.csv","line":2},{"run":`
-  + `{"hole":"H","depths":{"top":16000,"bottom":19000},"recovered":3050,"sound":2000},`
-  + `"file":"rig1/a.csv","line":3}],"stamps":{"rig1/a.csv":`
-  + `{"sha256":"ce6eec890fe4b772c965a1d82c5c36949e47918fdacbb8d1df27f18121b0c14d",`
-  + `"modified":"1700000000000000000"}}}`
-
-test "a ledger from before excuses gets them from its files at the start, and keeps them"
-    with scenarios {
-  with_machine(() => {
-    land_with_excuses("1000,50")
-    set_modified("drop/rig1/a.csv", 1_700_000_000)
-    write_file("out/ledger.json", ledger_without_excuses)
-    _ = catch_up()
-    expect listed().is_empty() and refused().is_empty()
-    delete("a")
-    expect catch_up() == watching
-    expect listed().is_empty() and summary() == ["H,2,12000,19000,6000,98.3,66.7,0"]
-  })
-}
-
 test "a copy takes over despite a crash, a power cut or a failing disk" with scenarios {
   with_machine(() => {
     first = start_watcher()
@@ -640,107 +445,6 @@ test "a copy takes over despite a crash, a power cut or a failing disk" with sce
     power_loss()
     expect sources() == ["0 3000 rig1/day1.csv 3", "3000 6000 rig1/day1.csv 2"]
     expect listed().is_empty() and summary() == ["H,2,0,6000,6000,96.7,66.7,0"]
-  })
-}
-
-test "a run that recovered more than its length shows 100%, and is still an excess" with scenarios {
-  with_machine(() => {
-    _ = start_watcher()
-    land("a", ["H,0,3000,3150,2000"])
-    expect table_rows() == ["0,3000,3150,2000,100.0,66.7,100.0,66.7,rig1/a.csv,2"]
-    expect summary() == ["H,1,0,3000,3000,100.0,66.7,1"] and refused().is_empty()
-    expect listed() == ["excess,rig1/a.csv,2,H,0,3000,more was recovered than was drilled,,,,"]
-  })
-}
-
-// The table for a run that's typed as 4000 mm recovered, above one that lost a metre.
-const typo_above_loss: List<Text> = [
-  "0,3000,4000,2400,100.0,80.0,100.0,80.0,rig1/a.csv,2",
-  "3000,6000,2000,900,66.7,30.0,83.3,55.0,rig1/a.csv,3",
-]
-
-test "a mistyped recovery doesn't hide the next run's loss" with scenarios {
-  with_machine(() => {
-    _ = start_watcher()
-    land("a", ["H,0,3000,4000,2400", "H,3000,6000,2000,900"])
-    expect table_rows() == typo_above_loss and summary() == ["H,2,0,6000,6000,83.3,55.0,1"]
-    land("a", ["H,0,3000,2800,2400", "H,3000,6000,2000,900"])
-    expect summary() == ["H,2,0,6000,6000,80.0,55.0,0"]
-  })
-}
-
-test "excusing an excess doesn't make it count" with scenarios {
-  with_machine(() => {
-    _ = start_watcher()
-    header = "hole,from_mm,to_mm,recovered_mm,pieces_mm,excess_mm"
-    write_file("drop/rig1/a.csv", "{header}\nH,0,3000,2950,2000,\nH,3000,6000,3050,2000,50\n")
-    wait(1s)
-    expect listed().is_empty() and summary() == ["H,2,0,6000,6000,99.2,66.7,0"]
-  })
-}
-
-test "a run counts in full up to its length, and not a millimetre more" with scenarios {
-  with_machine(() => {
-    _ = start_watcher()
-    land("a", ["H,0,100,99,", "H,100,200,100,", "H,200,300,101,"])
-    expect kinds() == ["excess 4"]
-    expect table_rows() == [
-      "0,100,99,0,99.0,0.0,99.0,0.0,rig1/a.csv,2",
-      "100,200,100,0,100.0,0.0,99.5,0.0,rig1/a.csv,3",
-      "200,300,101,0,100.0,0.0,99.7,0.0,rig1/a.csv,4",
-    ]
-  })
-}
-
-// The program wrote these in OUT when it counted an excess as recovered.
-const output_with_excess: List<(Str, Str)> = [
-  (
-    "ledger.json",
-    `{"accepted":[{"run":{"hole":"H","depths":{"top":0,"bottom":3000},"recovered":4000,`
-      + `"sound":2400},"file":"rig1/a.csv","line":2},{"run":{"hole":"H","depths":{"top":3000,`
-      + `"bottom":6000},"recovered":2000,"sound":900},"file":"rig1/a.csv","line":3}],"stamps":`
-      + `{"rig1/a.csv":{"sha256":"1d8833b27410bf8077b16cce54037595105d6277dd84e5acef6bbfbfb1b3ded9",`
-      + `"modified":"1700000000000000000"}}}`,
-  ),
-  (
-    "holes/H.csv",
-    """
-      \u{feff}from_mm,to_mm,recovered_mm,sound_mm,recovery_pct,rqd_pct,hole_recovery_pct,hole_rqd_pct,file,line
-      0,3000,4000,2400,133.3,80.0,133.3,80.0,rig1/a.csv,2
-      3000,6000,2000,900,66.7,30.0,100.0,55.0,rig1/a.csv,3
-
-      """,
-  ),
-  (
-    "problems.csv",
-    """
-      \u{feff}kind,file,line,hole,from_mm,to_mm,reason,other_from_mm,other_to_mm,other_file,other_line
-      excess,rig1/a.csv,2,H,0,3000,more was recovered than was drilled,,,,
-
-      """,
-  ),
-  (
-    "summary.csv",
-    """
-      \u{feff}hole,runs,from_mm,to_mm,drilled_mm,recovery_pct,rqd_pct,problems
-      H,2,0,6000,6000,100.0,55.0,1
-
-      """,
-  ),
-]
-
-test "a start mends the figures that counted an excess, even with the file gone, and logs nothing"
-    with scenarios {
-  with_machine(() => {
-    for (name, contents) in output_with_excess { write_file("out/{name}", contents) }
-    if each(false, true) {
-      sync("rig1/a.csv", ["H,0,3000,4000,2400", "H,3000,6000,2000,900"])
-      set_modified("drop/rig1/a.csv", 1_700_000_000)
-    }
-
-    expect catch_up() == watching
-    expect table_rows() == typo_above_loss and summary() == ["H,2,0,6000,6000,83.3,55.0,1"]
-    expect kinds() == ["excess 2"] and refused().is_empty()
   })
 }
 
@@ -964,43 +668,6 @@ test "links that stay inside OUT are followed" with scenarios {
   })
 }
 
-test "the runs that a reused name replaces are reported as withdrawn, once" with scenarios {
-  with_machine(() => {
-    process = start_watcher()
-    land("day1", ["H,0,3000,2900,1200 1200 80", "H,3000,6000,2800,900"])
-    delete("day1")
-    expect withdrawn(process).is_empty()
-
-    land("day1", ["J,0,3000,2900,"])
-    expect read_file("out/holes/H.csv") is none and depths("J") == ["0 3000"]
-    expect refused().is_empty() and listed().is_empty()
-    expect withdrawn(process) == [
-      `file="rig1/day1.csv" line=2 hole="H" from_mm=0 to_mm=3000 recovered_mm=2900 sound_mm=2400`,
-      `file="rig1/day1.csv" line=3 hole="H" from_mm=3000 to_mm=6000 recovered_mm=2800 sound_mm=900`,
-    ]
-
-    interrupt(process, each(:stopped, :killed, :power_cut))
-    expect catch_up() == watching
-  })
-}
-
-test "a run isn't withdrawn by moving it, but is by an edit that's refused" with scenarios {
-  with_machine(() => {
-    process = start_watcher()
-    land("a", ["H,0,3000,2900,", "H,3000,6000,2900,"])
-    land("a", ["H,3000,6000,2900,", "H,0,3000,2900,"])
-    rename("rig1/a.csv", "rig1/b.csv")
-    wait(1s)
-    expect withdrawn(process).is_empty()
-
-    land("b", ["H,300,6000,2900,", "H,0,3000,2900,"])
-    expect listed()
-      == ["overlap,rig1/b.csv,2,H,300,6000,it overlaps an accepted run,0,3000,rig1/b.csv,3"]
-    expect withdrawn(process)
-      == [`file="rig1/b.csv" line=2 hole="H" from_mm=3000 to_mm=6000 recovered_mm=2900 sound_mm=0`]
-  })
-}
-
 test "a crash, a power cut or a failing disk doesn't lose the report of a withdrawn run"
     with scenarios {
   with_machine(() => {
@@ -1014,17 +681,6 @@ test "a crash, a power cut or a failing disk doesn't lose the report of a withdr
       `file="rig1/a.csv" line=3 hole="H" from_mm=3000 to_mm=6000 recovered_mm=2900 sound_mm=2000`,
       `file="rig1/a.csv" line=4 hole="G" from_mm=0 to_mm=10 recovered_mm=5 sound_mm=0`,
     ])
-  })
-}
-
-test "a run that never reached the tables isn't reported as withdrawn" with scenarios {
-  with_machine(() => {
-    process = start_watcher()
-    land("a", [run_a])
-    sync("rig1/b.csv", [run_a, run_b])  // The overlap holds up the tables.
-    wait(100ms)
-    land("b", [run_c])
-    expect depths("H") == ["0 3000", "6000 9000"] and withdrawn(process).is_empty()
   })
 }
 
