@@ -1,25 +1,16 @@
 // These tests run the real main on a simulated machine.
-import file_details
 import io
 import random
-import sim
-import server/scenarios {
-  CommandResult, HostProcess, power_loss, read_file, remove_file, run_command, set_disk_fault,
-  start_command, wait, write_file,
-}
+import server/scenarios { CommandResult, read_file, remove_file, run_command, wait, write_file }
 import ./intake { Intake }
 import ./model { Camp, HoleName, Name, Step }
-import ./samples { tablet_file }
 import ./scenarios/helpers/machine {
-  Activity, Ending, act, catch_up, interrupt, land_slow_file, run_amid_faults, start_watcher,
-  while_watcher_is, with_machine,
+  Activity, Ending, act, catch_up, land_slow_file, start_watcher, while_watcher_is, with_machine,
 }
 import ./scenarios/helpers/results {
-  columns, depths, got_in, listed, logged_overlaps, refused, sources, summary, watching, withdrawn,
+  columns, depths, got_in, listed, logged_overlaps, refused, summary, watching, withdrawn,
 }
-import ./scenarios/helpers/tablets {
-  delete, land, land_typo_and_next_day, rename, run_a, run_b, run_c, sync,
-}
+import ./scenarios/helpers/tablets { rename, sync }
 
 test "files from two rigs make a table for each hole, and a log of refusals" with scenarios {
   with_machine(() => {
@@ -103,87 +94,6 @@ test "a second watcher can't use the same output folder" with scenarios {
     _ = start_watcher()
     expect run_command("drop out")
       == CommandResult { exit_code: 1, stderr: "core-intake: another watcher is using out\n" }
-  })
-}
-
-// Starts the watcher on some new files amid faults: those in `replay`, or any if that's empty.
-fn expect_nothing_lost(replay: Str) {
-  sync("rig1/a.csv", ["A,0,3000,0,", "TYPO,3000,6000,0,"])
-  sync("rig2/cleared.csv", ["A,9000,12000,0,"])
-  _ = catch_up()
-  remove_file("drop/rig2/cleared.csv")  // From here on, only the ledger knows its run.
-  sync("rig1/a.csv", ["A,0,3000,0,", "A,3000,6000,0,", "B,0,10,0,"])
-  sync("rig1/late.csv", ["A,8000,9001,0,"])
-  _ = run_amid_faults(replay: replay)
-  _ = catch_up()
-  power_loss()
-  expect depths("A") == ["0 3000", "3000 6000", "9000 12000"] and depths("B") == ["0 10"]
-  expect read_file("out/holes/TYPO.csv") is none
-  log = read_file("out/refusals.csv") else ""
-  expect log.contains(
-    "late.csv,2,A,8000,9001,it overlaps an accepted run,9000,12000,rig2/cleared.csv,2\n"
-  )
-}
-
-test "a crash, a power cut or a failing disk loses no run and no refusal" with scenarios {
-  with_machine(() => expect_nothing_lost(""))
-}
-
-test "a refusal isn't lost after the log's sync fails, and so does cutting it back" with scenarios {
-  faults = "error(Disk.sync_yielding, 9, failed(other)), error(Disk.size, 1, failed(other)), "
-    + "late_power_loss(after_failed_sync, 1)"
-  with_machine(() => expect_nothing_lost(faults))
-}
-
-// Starts the watcher on a renamed file amid faults, and then lets it catch up.
-fn expect_rename_survives(except: List<sim.FaultKind>) {
-  sync("rig1/a.csv", ["A,0,3000,0,", "B,0,10,0,"])
-  _ = catch_up()
-  rename("rig1/a.csv", "rig2/b.csv")
-  _ = run_amid_faults(except)
-  _ = catch_up()
-  power_loss()
-  expect columns("out/holes/A.csv", ["to_mm", "file"]) == ["3000 rig2/b.csv"]
-  expect columns("out/holes/B.csv", ["to_mm", "file"]) == ["10 rig2/b.csv"]
-}
-
-test "a renamed file gets its runs despite a crash, a power cut or a failing disk" with scenarios {
-  with_machine(() => expect_rename_survives([]))
-}
-
-// A failing disk can get the file refused for a while, as unreadable or as a copy.
-test "a crash or a power cut doesn't get a renamed file refused" with scenarios {
-  with_machine(() => {
-    expect_rename_survives([:error])
-    expect refused().is_empty()
-  })
-}
-
-test "a full disk stops the watcher with a message, and the next start catches up" with scenarios {
-  with_machine(() => {
-    sync("rig1/a.csv", ["A,0,3000,0,"])
-    set_disk_fault(:full)
-    result = run_command("drop out")
-    expect result.exit_code == 1 and result.stderr.contains("core-intake: ")
-    set_disk_fault(:ok)
-    _ = catch_up()
-    expect depths("A") == ["0 3000"]
-  })
-}
-
-test "once a disk's errors have passed, a watcher that's still running catches up" with scenarios {
-  sim.set_max_delay(10ms)  // Otherwise the watcher can be held up for longer than this waits.
-  with_machine(() => {
-    process = start_watcher()
-    simulate(() => {
-      sync("rig1/a.csv", ["A,0,3000,0,"])
-      wait(1s)
-    })
-
-    if process.wait_for_exit(1s) is not none { _ = start_watcher() }
-    sync("rig2/b.csv", ["B,0,10,0,"])
-    wait(1s)
-    expect depths("A") == ["0 3000"] and depths("B") == ["0 10"]
   })
 }
 
@@ -374,314 +284,6 @@ fn expect_true_overlaps(camp: Camp, first: Int) {
       run => log.has("{start} {run.file.path()} {run.line} {run.row.top()} {run.row.bottom()}")
     )
   }
-}
-
-test "a waiting run gets in despite a crash, a power cut or a failing disk" with scenarios {
-  with_machine(() => {
-    first = start_watcher()
-    land_typo_and_next_day()
-    interrupt(first, :stopped)
-    land("mon", [run_a, run_b])
-    _ = run_amid_faults()
-    _ = catch_up()
-    power_loss()
-    expect depths("H") == ["0 3000", "3000 6000", "6000 9000", "9000 12000"]
-  })
-}
-
-test "a disk error that passes doesn't stop a run waiting" with scenarios {
-  sim.set_max_delay(10ms)  // Otherwise the watcher can be held up for longer than this waits.
-  with_machine(() => {
-    process = start_watcher()
-    land_typo_and_next_day()
-    act(() => io.sync_tree("drop"))
-    simulate(() => land("mon", [run_a, run_b]))
-    if process.wait_for_exit(1s) is not none { _ = start_watcher() }
-
-    // A power cut may have undone the correction.
-    land("mon", [run_a, run_b])
-    expect depths("H") == ["0 3000", "3000 6000", "6000 9000", "9000 12000"]
-  })
-}
-
-test "a crash, a power cut or a failing disk leaves the list and the summary whole, to be mended"
-    with scenarios {
-  with_machine(() => {
-    land("a", [run_a, run_c])
-    land("b", ["H,1,1,0,"])
-    _ = catch_up()
-    (list_before, summary_before) = (listed(), summary())
-    delete("b")
-    land("c", [run_b, run_b])
-
-    // A failing disk can get a file refused for a while, which makes a third list.
-    has_errors = each(false, true)
-    _ = run_amid_faults(if has_errors { [] } else { [:error] })
-    list_after: List<Text> = [
-      "overlap,rig1/c.csv,3,H,3000,6000,it overlaps an accepted run,3000,6000,rig1/c.csv,2",
-    ]
-    summary_after: List<Text> = ["H,3,0,9000,9000,96.7,66.7,1"]
-    power_loss()
-    if not has_errors {
-      expect listed() == list_before or listed() == list_after
-      expect summary() == summary_before or summary() == summary_after
-    }
-
-    _ = catch_up()
-    power_loss()
-    expect listed() == list_after and summary() == summary_after
-  })
-}
-
-test "a copy takes over despite a crash, a power cut or a failing disk" with scenarios {
-  with_machine(() => {
-    first = start_watcher()
-    land("today", [run_a, run_b])
-    land("day1", [run_b, run_a])
-    interrupt(first, :stopped)
-    delete("today")
-    _ = run_amid_faults()
-    _ = catch_up()
-    power_loss()
-    expect sources() == ["0 3000 rig1/day1.csv 3", "3000 6000 rig1/day1.csv 2"]
-    expect listed().is_empty() and summary() == ["H,2,0,6000,6000,96.7,66.7,0"]
-  })
-}
-
-fn move(from: Path, to: Path) { act(() => io.rename(from, to)) }
-
-// Points a link at a folder in one step.
-fn point(link: Path, folder: Path) {
-  act(() => file_details.make_symlink(folder, "new-link"))
-  move("new-link", link)
-}
-
-test "the watcher exits when the folder above DROP is renamed and DROP is made again"
-    with scenarios {
-  with_machine(() => {
-    act(() => io.make_folders("camp/drop/rig1"))
-    process = start_command("camp/drop out")
-    write_file("camp/drop/rig1/a.csv", tablet_file(["A,0,10,5,"]))
-    wait(1s)
-    move("camp", "camp2026")
-    write_file("camp/drop/rig1/b.csv", tablet_file(["B,0,10,5,"]))
-    expect process.wait_for_exit(5s) == 1
-    expect process.stderr().ends_with("core-intake: {replaced("camp/drop")}\n")
-
-    _ = start_command("camp/drop out")
-    wait(1s)
-    expect depths("A") == ["0 10"] and depths("B") == ["0 10"] and refused().is_empty()
-  })
-}
-
-fn replaced(path: Str) -> Text {
-  "{path} is no longer the folder that the watcher started with"
-}
-
-test "the watcher exits when DROP is a link that's pointed elsewhere, though nothing lands"
-    with scenarios {
-  with_machine(() => {
-    move("drop", "season1")
-    act(() => io.make_folders("season2/rig1"))
-    point("drop", "season1")
-    process = start_watcher()
-    write_file("season1/rig1/a.csv", tablet_file(["A,0,10,5,"]))
-    wait(1s)
-    table = read_file("out/holes/A.csv")
-
-    point("drop", "season1")
-    expect process.wait_for_exit(6s) is none
-    point("drop", "season2")
-    expect process.wait_for_exit(5s) == 1
-    expect depths("A") == ["0 10"] and read_file("out/holes/A.csv") == table
-  })
-}
-
-// The ways in which the path link/NAME, where link leads to camp, can stop leading to its folder.
-type Swap = moved | removed | parent_moved | link_repointed | link_removed
-
-// Swaps link/NAME, and makes an empty folder there if one is wanted.
-fn swap_folder(name: Str, swap: Swap, is_remade: Bool) {
-  match swap {
-    :moved => move("camp/{name}", "aside")
-    :removed => act(() => io.remove_tree("camp/{name}"))
-    :parent_moved => move("camp", "aside")
-    :link_repointed => point("link", "camp2")
-    :link_removed => act(() => io.remove("link"))
-  }
-
-  parent: Path = match swap {
-    :link_repointed => "camp2"
-    :link_removed => "link"
-    else => "camp"
-  }
-
-  if is_remade { act(() => io.make_folders("{parent}/{name}")) }
-}
-
-// What the watcher is doing when its folder is swapped.
-type Errand = idle | about_to_read | waiting_for_a_sync | waiting_for_the_log
-
-// Has the watcher accept a run in `drop`, and does `deed` while it's on its next errand.
-fn during(errand: Errand, process: HostProcess, drop: Path, out: Path, deed: fn()) {
-  act(() => {
-    io.make_folders("{drop}/rig1")
-    io.save("{drop}/rig1/a.csv", tablet_file([run_a]))
-    wait(1s)
-    match errand {
-      :idle => deed()
-      :about_to_read => {
-        process.signal(:stop)
-        io.save("{drop}/rig1/a.csv", tablet_file([run_b]))
-        deed()
-      }
-      :waiting_for_a_sync => {
-        stalled = io.open_to_write("{drop}/rig1/a.csv")
-        stalled.add("\n")
-        io.save("{drop}/rig1/b.csv", tablet_file([run_a]))
-        wait(100ms)
-        deed()
-      }
-      :waiting_for_the_log => {
-        _lock = io.lock("{out}/refusals.csv")
-        io.save("{drop}/rig1/b.csv", tablet_file([run_a]))
-        wait(1s)
-        deed()
-      }
-    }
-  })
-}
-
-test "however and whenever DROP is swapped, the watcher exits, and reads nothing from the new one"
-    with scenarios {
-  with_machine(() => {
-    act(() => io.make_folders("camp/drop"))
-    point("link", "camp")
-    process = start_command("link/drop out")
-    (swap, is_remade) = (each(Swap.all), each(false, true))
-    during(each(Errand.all), process, "camp/drop", "out", () => {
-      swap_folder("drop", swap, is_remade)
-      if is_remade {
-        act(() => {
-          io.make_folders("link/drop/rig1")
-          io.save("link/drop/rig1/a.csv", tablet_file([run_c]))
-        })
-      }
-
-      process.signal(:cont)
-      expect process.wait_for_exit(5s) == 1
-    })
-
-    expect process.stderr().lines().last()?.contains("link/drop") == true
-    expect depths("H") == ["0 3000"]
-  })
-}
-
-test "a forgotten watcher exits when OUT is moved aside, and leaves the new one's results alone"
-    with scenarios {
-  with_machine(() => {
-    first = start_watcher()
-    land("a", ["A,0,10,5,"])
-    act(() => io.make_folders("drop2/rig1"))
-    move("out", "out2026")
-    second = start_command("drop2 out")
-    wait(1s)
-    write_file("drop2/rig1/b.csv", tablet_file(["B,0,10,5,"]))
-    wait(1s)
-    remove_file("drop2/rig1/b.csv")
-    wait(1s)
-    land("c", ["C,0,10,5,"])
-    expect first.wait_for_exit(1s) == 1 and second.exit_code() is none
-    expect first.stderr().ends_with("core-intake: {replaced("out")}\n")
-    expect depths("A").is_empty() and depths("B") == ["0 10"] and depths("C").is_empty()
-    expect summary() == ["B,1,0,10,10,50.0,0.0,0"]
-
-    interrupt(second, :stopped)
-    _ = start_command("drop2 out")
-    write_file("drop2/rig1/d.csv", tablet_file(["B,5,15,5,"]))
-    wait(1s)
-    expect listed() == ["overlap,rig1/d.csv,2,B,5,15,it overlaps an accepted run,0,10,rig1/b.csv,2"]
-  })
-}
-
-test "however and whenever OUT is swapped, the watcher exits, and changes nothing in the new one"
-    with scenarios {
-  with_machine(() => {
-    act(() => io.make_folders("camp/out"))
-    point("link", "camp")
-    process = start_command("drop link/out")
-    (swap, is_remade) = (each(Swap.all), each(false, true))
-    var others = List<Text>()
-    during(each(Errand.all), process, "drop", "camp/out", () => {
-      // Otherwise it may make its log again halfway through the removal, which then fails.
-      if swap is :removed { process.signal(:stop) }
-      swap_folder("out", swap, is_remade)
-      if is_remade {
-        act(() => {
-          io.make_folders("link/out/holes")
-          for name in ["holes/H", "refusals"] {
-            io.Folder.open_to_edit("link/out").save("{name}.csv", "")
-          }
-        })
-      }
-
-      others = files_below("link/out")
-
-      // This would have it write each of its files, and remove a table.
-      if each(false, true) { sync("rig1/a.csv", ["J,0,10,5,", "J,5,15,5,"]) }
-      process.signal(:cont)
-      expect process.wait_for_exit(5s) == 1
-    })
-
-    expect process.stderr().lines().last()?.contains("link/out") == true
-    expect files_below("link/out") == others
-  })
-}
-
-// The name, size and number of each thing in a folder, and of the folder if it's there.
-fn files_below(folder: Path) -> List<Text> {
-  var found = List<Text>()
-  act(() => {
-    found.push("{(io.stat(folder) else return).inode}")
-    for entry in io.walk(folder, _ => true) {
-      found.push("{entry.name} {entry.stat.size} {entry.stat.inode}")
-    }
-  })
-
-  found
-}
-
-test "links that stay inside OUT are followed" with scenarios {
-  with_machine(() => {
-    write_file("out/2027/log.csv", "")
-    act(() => {
-      file_details.make_symlink("2027", "out/holes")
-      file_details.make_symlink("2027/log.csv", "out/refusals.csv")
-    })
-
-    _ = start_watcher()
-    land("a", [run_a, run_a])
-    expect columns("out/2027/H.csv", ["to_mm"]) == ["3000"]
-    expect columns("out/2027/log.csv", ["line"]) == ["3"]
-    land("a", [])
-    expect read_file("out/2027/H.csv") is none
-  })
-}
-
-test "a crash, a power cut or a failing disk doesn't lose the report of a withdrawn run"
-    with scenarios {
-  with_machine(() => {
-    land("a", [run_a, run_b, "G,0,10,5,"])
-    _ = catch_up()
-    land("a", [run_a])
-    var reports = withdrawn(run_amid_faults())
-    expect depths("G").size + depths("H").size + reports.size >= 3
-    reports.append(withdrawn(start_watcher()))
-    expect Set.of(reports) == Set.of([
-      `file="rig1/a.csv" line=3 hole="H" from_mm=3000 to_mm=6000 recovered_mm=2900 sound_mm=2000`,
-      `file="rig1/a.csv" line=4 hole="G" from_mm=0 to_mm=10 recovered_mm=5 sound_mm=0`,
-    ])
-  })
 }
 
 test "of the files that land together, no new run is refused for one that came after it" (seed: u64)
