@@ -1,6 +1,12 @@
 #!/bin/sh
-# Lands a large camp's season at once: 500 holes of 200 runs, in 20,000 files. The watcher is paused
-# meanwhile, so that Linux's queue of changes overflows. It runs in an empty folder.
+# Tests the built program, $PROGRAM, at a large camp's size. It runs in an empty folder.
+#
+# First a season lands at once: 500 holes of 200 runs, in 20,000 files. The watcher is paused
+# meanwhile, so that Linux's queue of changes overflows. A quarter of those files are then renamed,
+# restored from a backup, and moved by copying.
+#
+# The tests of order come next, since they need a watcher with that much to do. In each, a good run
+# has to beat a typo that lands after it. Last, a file of 100,000 runs is cleared.
 set -eu
 
 # wait_for TEST...: waits up to two minutes for the test to pass.
@@ -14,8 +20,19 @@ wait_for() {
   exit 1
 }
 
-has_taken_in() { test "$(grep -c 'file taken in' log)" = "$1"; }
+# This doesn't wait until it's watching, since one test has to pause it at that very moment.
+start() {
+  : > log
+  "$PROGRAM" drop out 2>> log &
+  watcher=$!
+}
 
+stop() {
+  kill -TERM $watcher
+  wait $watcher || test $? = 143
+}
+
+has_taken_in() { test "$(grep -c 'file taken in' log)" = "$1"; }
 has_got_in() { test "$(grep -c 'run got in' log)" = "$1"; }
 has_no_run_from() { ! grep -q ",$1/" out/holes/*.csv; }
 lists() { test "$(sed 1d out/problems.csv | wc -l)" = "$1"; }
@@ -23,9 +40,14 @@ lists() { test "$(sed 1d out/problems.csv | wc -l)" = "$1"; }
 # summarizes COUNT PROBLEMS: whether so many holes are whole, and have that many problems each.
 summarizes() { test "$(grep -c ",200,0,600000,600000,95.0,70.0,$2$" out/summary.csv)" = "$1"; }
 
+# lands FILE ROW
+lands() {
+  sleep 0.05
+  printf 'hole,from_mm,to_mm,recovered_mm,pieces_mm\n%s\n' "$2" > "drop/$1"
+}
+
 mkdir -p drop/rig0 drop/rig1 drop/rig2 drop/rig3
-"$PROGRAM" drop out 2> log &
-watcher=$!
+start
 trap 'kill -KILL $watcher' EXIT
 wait_for grep -qs watching log
 
@@ -55,16 +77,13 @@ grep -q ',H7,599999,603000,.*,597000,600000,rig3/7-39.csv,6$' out/refusals.csv
 
 # A restart reads all that back, and finds a rig's 5,000 files under a new name, though a link has
 # been left at the old one.
-kill -TERM $watcher
-wait $watcher || test $? = 143
+stop
 cat out/holes/*.csv | sed 's,rig3/,north/,' > tables.expected
 cp out/refusals.csv refusals.expected
 rm -r out/holes
 mv drop/rig3 drop/north
 ln -s north drop/rig3
-: > log
-"$PROGRAM" drop out 2>> log &
-watcher=$!
+start
 wait_for has_taken_in 5000
 cat out/holes/*.csv | cmp - tables.expected
 cmp out/refusals.csv refusals.expected
@@ -76,13 +95,10 @@ mv backup drop
 wait_for has_taken_in 10000
 wait_for summarizes 125 200
 lists 25000
-kill -TERM $watcher
-wait $watcher || test $? = 143
+stop
 cp out/refusals.csv refusals.expected
 for file in drop/north/*.csv; do echo hole,from_mm,to_mm,recovered_mm,pieces_mm > "$file"; done
-: > log
-"$PROGRAM" drop out 2>> log &
-watcher=$!
+start
 wait_for has_taken_in 5000
 has_got_in 25000
 cat out/holes/*.csv | sed 's,backup/,north/,' | cmp - tables.expected
@@ -101,12 +117,6 @@ lists 0
 cat out/holes/*.csv | sed 's,moved/,north/,' | cmp - tables.expected
 cmp out/refusals.csv refusals.expected
 
-# lands FILE ROW
-lands() {
-  sleep 0.05
-  printf 'hole,from_mm,to_mm,recovered_mm,pieces_mm\n%s\n' "$2" > "drop/$1"
-}
-
 # A good run beats a later typo in a new folder, even if the queue of changes is long or overflows.
 for others in 0 3000 20000; do
   kill -STOP $watcher
@@ -121,11 +131,8 @@ done
 
 # It also beats one that's saved over an old file, which a start has listed but not yet read.
 lands rig0/last.csv L,0,10,0,
-kill -TERM $watcher
-wait $watcher || test $? = 143
-: > log
-"$PROGRAM" drop out 2>> log &
-watcher=$!
+stop
+start
 until grep -q watching log; do kill -0 $watcher; done
 kill -STOP $watcher
 lands rig0/good.csv S,0,3000,0,
