@@ -1,9 +1,11 @@
 // The main job from end to end, the command line and what stops a start. The other subjects that
 // run the whole program each have a file in scenarios/.
-import server/scenarios { CommandResult, read_file, remove_file, run_command, wait, write_file }
+import server/scenarios {
+  CommandResult, read_file, remove_file, run_command, start_command, wait, write_file,
+}
 import ./scenarios/helpers/machine { catch_up, start_watcher, with_machine }
 import ./scenarios/helpers/results { depths, refused, watching }
-import ./scenarios/helpers/tablets { sync }
+import ./scenarios/helpers/tablets { land, sync }
 
 test "files from two rigs make a table for each hole, and a log of refusals" with scenarios {
   with_machine(() => {
@@ -53,6 +55,26 @@ test "a restart remembers which run came first, and doesn't log a refusal again"
     remove_file("out/holes/A.csv")
     expect catch_up() == watching
     expect depths("A") == ["0 3000", "3000 6000"] and refused() == ["rig1/a.csv 2000 rig2/b.csv"]
+  })
+}
+
+test "DROP may be inside OUT, and each CSV file there has one byte-order mark" with scenarios {
+  with_machine(() => {
+    _ = start_command("drop .")
+    wait(1s)
+    for _ in 0..2 { land("a", ["ñu 1,0,10,5,", "ÑU 1,5,15,5,"]) }
+    for (path, rows) in [
+      ("holes/%C3%91U%201.csv", 1),
+      ("refusals.csv", 2),
+      ("problems.csv", 1),
+      ("summary.csv", 1),
+    ] {
+      text = read_file(path) else ""
+      expect text.starts_with("\u{feff}") and text.count("\u{feff}") == 1
+      expect text.lines().size == 1 + rows
+    }
+
+    expect read_file("summary.csv")?.ends_with("\nÑU 1,1,0,10,10,50.0,0.0,1\n") == true
   })
 }
 

@@ -3,7 +3,9 @@ import io
 import server/scenarios { read_file, remove_file, wait, write_file }
 import ../samples { file_with_excuses, tablet_file }
 import ./helpers/machine { act, listening_or_off, start_watcher, while_watcher_is, with_machine }
-import ./helpers/results { columns, got_in, kinds, listed, refused, sources }
+import ./helpers/results {
+  columns, got_in, kinds, listed, listed_overlaps, logged_overlaps, refused, sources, withdrawn,
+}
 import ./helpers/tablets {
   delete, land, land_with_excuses, rename, run_a, run_b, run_c, set_mode, sync,
 }
@@ -157,5 +159,28 @@ test "a move by copying ends well however soon the original is deleted" with sce
     delete("today")
     expect sources() == ["0 3000 rig1/day1.csv 2"] and listed().is_empty()
     expect refused().size == Int(pause > 200ms)
+  })
+}
+
+test "a file that comes back is refused for the runs that a copy and a new file took over"
+    with scenarios {
+  with_machine(() => {
+    process = start_watcher()
+    land("old", ["H,0,3000,2900,", "J,0,3000,2900,"])
+    land("copy", ["H,0,3000,2900,"])
+    expect logged_overlaps() == ["rig1/copy.csv 2 rig1/old.csv 2"]
+    act(() => io.rename("drop/rig1/old.csv", "old.csv"))
+    wait(1s)
+    land("new", ["J,0,3000,2900,"])
+    expect sources() == ["0 3000 rig1/copy.csv 2"] and sources("J") == ["0 3000 rig1/new.csv 2"]
+    expect got_in(process) == [`file="rig1/copy.csv" line=2 hole="H" from_mm=0 to_mm=3000`]
+    expect listed().is_empty() and withdrawn(process).is_empty()
+
+    tables = (read_file("out/holes/H.csv"), read_file("out/holes/J.csv"))
+    act(() => io.rename("old.csv", "drop/rig1/old.csv"))
+    wait(1s)
+    expect (read_file("out/holes/H.csv"), read_file("out/holes/J.csv")) == tables
+    expect listed_overlaps() == ["rig1/old.csv 2 rig1/copy.csv 2", "rig1/old.csv 3 rig1/new.csv 2"]
+    expect logged_overlaps()[1..] == listed_overlaps()
   })
 }

@@ -7,7 +7,7 @@ import tasks
 import server/scenarios { wait }
 import ../samples { tablet_file }
 import ./helpers/machine { act, catch_up, start_watcher, while_watcher_is, with_machine }
-import ./helpers/results { columns, depths, listed_overlaps, logged_overlaps, refused }
+import ./helpers/results { columns, depths, listed_overlaps, logged_overlaps, refused, sources }
 import ./helpers/tablets { rename, run_a, set_mode, sync, write_in_turn }
 
 test "files that landed while the watcher was off are judged oldest first" with scenarios {
@@ -96,6 +96,30 @@ test "a file that's closed after a folder is moved in goes behind it, though it 
     })
 
     expect logged_overlaps() == ["rig1/slow.csv 2 rig3/quick.csv 2"]
+  })
+}
+
+test "a file that's saved twice keeps its first turn, unless the watcher is off" with scenarios {
+  with_machine(() => {
+    var process = start_watcher()
+    is_off = each(false, true)
+    while_watcher_is(if is_off { :off(:stopped) } else { :paused }, edit process, () => {
+      act(() => {
+        io.save("drop/rig1/a.csv", tablet_file(["H,0,3000,2900,"]))
+        wait(1s)
+        io.save("drop/rig1/b.csv", tablet_file(["H,3000,6000,2900,"]))
+        wait(1s)
+        io.save("drop/rig1/a.csv", tablet_file(["H,0,3000,2900,", "H,5000,8000,2900,"]))
+      })
+    })
+
+    if is_off {
+      expect sources() == ["0 3000 rig1/a.csv 2", "3000 6000 rig1/b.csv 2"]
+      expect logged_overlaps() == ["rig1/a.csv 3 rig1/b.csv 2"]
+    } else {
+      expect sources() == ["0 3000 rig1/a.csv 2", "5000 8000 rig1/a.csv 3"]
+      expect logged_overlaps() == ["rig1/b.csv 2 rig1/a.csv 3"]
+    }
   })
 }
 

@@ -2,7 +2,9 @@
 import io
 import server/scenarios { HostProcess, wait }
 import ./helpers/machine { Activity, act, catch_up, start_watcher, while_watcher_is, with_machine }
-import ./helpers/results { depths, listed_overlaps, logged_overlaps, refused, sources }
+import ./helpers/results {
+  depths, got_in, listed, listed_overlaps, logged_overlaps, refused, sources, withdrawn,
+}
 import ./helpers/tablets { land, run_a, run_c, sync }
 
 // Saves some files 50 ms apart, and has the watcher take them in.
@@ -101,5 +103,26 @@ test "a renamed file's run isn't lost to another file's typo when its old name i
     save_in_turn(each(:off(:stopped), :listening), edit process, saves)
     expect sources() == ["0 3000 rig1/day1.csv 2", "6000 9000 rig1/today.csv 2"]
     expect logged_overlaps() == ["rig1/z.csv 2 rig1/day1.csv 2"]
+  })
+}
+
+test "a run that gives way to an earlier one waits, and was never in the tables" with scenarios {
+  with_machine(() => {
+    var process = start_watcher()
+    land("y", ["H,0,3000,900,"])
+    save_in_turn(:off(:stopped), edit process, [
+      ("x", ["H,0,3000,2900,"]),
+      ("y", []),
+      ("z", ["H,2000,6000,2900,"]),
+    ])
+
+    expect sources() == ["0 3000 rig1/x.csv 2"]
+    land("x", [])
+    expect sources() == ["2000 6000 rig1/z.csv 2"] and refused().size == 1 and listed().is_empty()
+    expect got_in(process) == [`file="rig1/z.csv" line=2 hole="H" from_mm=2000 to_mm=6000`]
+    expect withdrawn(process) == [
+      `file="rig1/y.csv" line=2 hole="H" from_mm=0 to_mm=3000 recovered_mm=900 sound_mm=0`,
+      `file="rig1/x.csv" line=2 hole="H" from_mm=0 to_mm=3000 recovered_mm=2900 sound_mm=0`,
+    ]
   })
 }

@@ -3,7 +3,7 @@ import file_details
 import io
 import server/scenarios { read_file, remove_file, start_command, wait, write_file }
 import ./helpers/machine { act, catch_up, interrupt, start_watcher, while_watcher_is, with_machine }
-import ./helpers/results { columns, depths, kinds, listed, refused, summary, watching }
+import ./helpers/results { columns, depths, kinds, listed, refused, sources, summary, watching }
 import ./helpers/tablets {
   delete, land, land_with_excuses, rename, run_a, run_b, run_c, set_mode, set_modified,
 }
@@ -146,6 +146,25 @@ test "a file's rows leave the list however it goes, and come back with it" with 
     rename(".away", moved)
     wait(1s)
     expect kinds() == ["excess 2", "overlap 3", "row 4"]
+  })
+}
+
+test "ditto marks in two rows hide the second, which only shows as a gap" with scenarios {
+  with_machine(() => {
+    _ = start_watcher()
+    write_file(
+      "drop/rig1/a.csv",
+      """
+        hole,from_mm,to_mm,recovered_mm,pieces_mm,note
+        H,0,3000,2900,,"
+        H,3000,6000,2900,,"
+        H,6000,9000,2900,,
+        """,
+    )
+    wait(1s)
+    expect sources() == ["0 3000 rig1/a.csv 2", "6000 9000 rig1/a.csv 4"] and refused().is_empty()
+    expect listed()
+      == ["gap,rig1/a.csv,4,H,3000,6000,no run covers these depths,0,3000,rig1/a.csv,2"]
   })
 }
 

@@ -5,7 +5,7 @@ import ../samples { tablet_file }
 import ./helpers/machine {
   act, catch_up, interrupt, listening_or_off, start_watcher, while_watcher_is, with_machine,
 }
-import ./helpers/results { columns, depths, got_in, refused, sources, watching }
+import ./helpers/results { columns, depths, got_in, listed, refused, sources, watching, withdrawn }
 import ./helpers/tablets {
   land, land_typo_and_next_day, rename, run_a, run_b, run_c, set_mode, set_modified, sync,
 }
@@ -164,6 +164,23 @@ test "a file that's held open doesn't keep its waiting runs out" with scenarios 
       land("mon", [run_a, run_b])
       expect depths("H").size == 4
     })
+  })
+}
+
+test "a slip in a good run lets a waiting typo in, which then keeps its place" with scenarios {
+  with_machine(() => {
+    process = start_watcher()
+    land("a", ["H,0,3000,2900,"])
+    land("b", ["H,300,6000,2900,"])
+    land("a", ["H,0,3000,29oo,"])
+    expect withdrawn(process)
+      == [`file="rig1/a.csv" line=2 hole="H" from_mm=0 to_mm=3000 recovered_mm=2900 sound_mm=0`]
+    expect got_in(process) == [`file="rig1/b.csv" line=2 hole="H" from_mm=300 to_mm=6000`]
+
+    land("a", ["H,0,3000,2900,"])
+    expect depths("H") == ["300 6000"] and refused().size == 3
+    expect listed()
+      == ["overlap,rig1/a.csv,2,H,0,3000,it overlaps an accepted run,300,6000,rig1/b.csv,2"]
   })
 }
 

@@ -1,7 +1,7 @@
 // A run that leaves the tables is reported.
 import server/scenarios { read_file, wait }
 import ./helpers/machine { catch_up, interrupt, start_watcher, with_machine }
-import ./helpers/results { depths, listed, refused, watching, withdrawn }
+import ./helpers/results { depths, listed, refused, table_rows, watching, withdrawn }
 import ./helpers/tablets { delete, land, rename, run_a, run_b, run_c, sync }
 
 test "the runs that a reused name replaces are reported as withdrawn, once" with scenarios {
@@ -49,5 +49,20 @@ test "a run that never reached the tables isn't reported as withdrawn" with scen
     wait(100ms)
     land("b", [run_c])
     expect depths("H") == ["0 3000", "6000 9000"] and withdrawn(process).is_empty()
+  })
+}
+
+test "an edit of a run's pieces only withdraws it if its sound length changes" with scenarios {
+  with_machine(() => {
+    process = start_watcher()
+    land("a", ["H,0,3000,2900,1200 1200"])
+    land("a", ["H,0,3000,2900,2400 80"])
+    expect withdrawn(process).is_empty()
+
+    land("a", ["H,0,3000,2900,2301 99"])
+    expect withdrawn(process)
+      == [`file="rig1/a.csv" line=2 hole="H" from_mm=0 to_mm=3000 recovered_mm=2900 sound_mm=2400`]
+    expect table_rows() == ["0,3000,2900,2301,96.7,76.7,96.7,76.7,rig1/a.csv,2"]
+    expect refused().is_empty()
   })
 }

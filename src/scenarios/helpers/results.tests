@@ -15,9 +15,9 @@ pub fn columns(path: Str, names: [Str]) -> List<Text> {
 
 pub fn depths(hole: Str) -> List<Text> { columns("out/holes/{hole}.csv", ["from_mm", "to_mm"]) }
 
-// Hole H's runs, and where each came from.
-pub fn sources() -> List<Text> {
-  columns("out/holes/H.csv", ["from_mm", "to_mm", "file", "line"])
+// A hole's runs, and where each came from.
+pub fn sources(hole: Str = "H") -> List<Text> {
+  columns("out/holes/{hole}.csv", ["from_mm", "to_mm", "file", "line"])
 }
 
 pub fn refused() -> List<Text> {
