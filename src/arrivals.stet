@@ -4,7 +4,7 @@
 // closes.
 
 // How long to wait for a close that may never come, as when a file is only linked into place.
-const quiet_time = 1m
+const time_to_close = 1m
 
 // A file's turn comes when it lands, and not when its sync begins or its mode is changed. Saving it
 // again doesn't lose it that turn.
@@ -47,7 +47,7 @@ pub fn Arrivals.drain(edit self, now: MonotonicTime, is_done: fn(Str, Bool, Bool
   files = replace(edit @files, Map())
   for file in files.keys().sorted_by(name => files[name].turn) {
     arrival = files[file]
-    seems_finished = if arrival.last_write is some(time) { now - time >= quiet_time } else { true }
+    seems_finished = arrival.last_write.map(time => now - time >= time_to_close) else true
     if not is_done(file, seems_finished, arrival.has_landed) {
       @files[file] = Arrival { ..arrival, has_landed: false }
     }

@@ -126,11 +126,11 @@ pub fn Intake.receive(
   edit outcome: Outcome,
   is_gone: fn(Str) -> Bool,
 ) {
-  spec is_new = not (old self).has_judged(file, version)
+  spec was_judged = (old self).has_judged(file, version)
 
   // A version is judged once. Reading it again can only give its accepted runs their excuses.
   claim @has_judged(file, version)
-  claim if not is_new {
+  claim if was_judged {
     @ledger.has_same_rows(old @ledger)
       and @stamps == old @stamps
       and outcome.refused == (old outcome).refused
@@ -158,13 +158,13 @@ pub fn Intake.receive(
   claim if tablet.parse(file, version.contents) returns sheet { @has_faults(file, sheet.bad_rows) }
 
   // A file that makes no sense is refused, and changes no run.
-  claim if is_new and tablet.parse(file, version.contents) fails BadFile(bad) {
+  claim if not was_judged and tablet.parse(file, version.contents) fails BadFile(bad) {
     identical(@ledger, old @ledger)
       and outcome.refused == (old outcome).refused + [:bad_file(file, bad.reason)]
   }
 
   // Otherwise its runs replace its earlier ones, and each of its rows is accepted or refused.
-  claim if is_new and tablet.parse(file, version.contents) returns sheet {
+  claim if not was_judged and tablet.parse(file, version.contents) returns sheet {
     @ledger.has_only(file, sheet.entries)
       and (every entry in sheet.entries { @ledger.has(entry) or outcome.refuses(entry, @ledger) })
       and every row in sheet.bad_rows { outcome.refused.has(:bad_row(file, row)) }
@@ -180,7 +180,7 @@ pub fn Intake.receive(
   }
 
   // A run that it lists only stays with another file if that one wasn't found to be gone.
-  claim if is_new and tablet.parse(file, version.contents) returns sheet {
+  claim if not was_judged and tablet.parse(file, version.contents) returns sheet {
     every entry: Entry {
       if entry.file != file and @ledger.has(entry) and is_listed(entry.run, sheet.entries) {
         has_left(entry.file, _) returned false
@@ -201,18 +201,18 @@ pub fn Intake.receive(
 
   @revision += 1
   stamp = Stamp.of(version)
-  has_landed = @stamps.get(file) != stamp
+  is_new = @stamps.get(file) != stamp
   @stamps[file] = stamp
 
   sheet = tablet.parse(file, version.contents) catch e {
-    if has_landed { outcome.refused.push(:bad_file(file, e.reason)) }
+    if is_new { outcome.refused.push(:bad_file(file, e.reason)) }
     @refuse_whole(file, e.reason)
     return
   }
 
   // Replacing a file's runs can make room. So can the time since an old version was judged.
-  if @ledger.has_file(file) or not has_landed { @may_have_room = true }
-  if has_landed {
+  if @ledger.has_file(file) or not is_new { @may_have_room = true }
+  if is_new {
     known = Set.of(sheet.entries.filter_map(entry => @ledger.find(entry.run)?.run))
     retyped = @ledger.own_runs_under(sheet.entries)
     overlaps = @take_runs(file, sheet.entries, edit outcome.holes, is_gone)

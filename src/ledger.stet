@@ -38,7 +38,7 @@ pub spec fn Ledger.has_run(self, file: Str, run: Run) -> Bool {
 }
 
 // Whether a run is accepted, from any file.
-pub spec fn Ledger.is_taken(self, run: Run) -> Bool {
+pub spec fn Ledger.has_anywhere(self, run: Run) -> Bool {
   any entry: Entry { @has(entry) and entry.run == run }
 }
 
@@ -119,9 +119,9 @@ pub fn Ledger.is_accepted(self, entry: Entry) -> Bool {
   @find(entry.run) == entry
 }
 
-// A quick form of `is_taken`.
-pub fn Ledger.has_taken(self, run: Run) -> Bool {
-  claim result == @is_taken(run)
+// A quick form of `has_anywhere`.
+pub fn Ledger.is_accepted_anywhere(self, run: Run) -> Bool {
+  claim result == @has_anywhere(run)
 
   @find(run) is not none
 }

@@ -155,12 +155,14 @@ pub fn Output.publish(edit self, state: Intake, outcome: Outcome) {
 
 // Reading the files can take a while, and the list and the summary have to exist meanwhile. If both
 // are there they're left, since they know more than the ledger does.
-pub fn Output.report_if_missing(edit self, state: Intake) {
-  if @folder.stat(list_path) is none or @folder.stat(summary_path) is none { @report(state) }
+pub fn Output.save_list_and_summary_if_missing(edit self, state: Intake) {
+  if @folder.stat(list_path) is none or @folder.stat(summary_path) is none {
+    @save_list_and_summary(state)
+  }
 }
 
 // Brings the list of problems and the summary up to date.
-pub fn Output.report(edit self, state: Intake) {
+pub fn Output.save_list_and_summary(edit self, state: Intake) {
   // Both are made from the same problems and the same ledger.
   claim if succeeds and old @saved_revision != state.revision {
     listed = problems.list(state.ledger, state.standing())

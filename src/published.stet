@@ -26,7 +26,7 @@ pub spec fn Published.matches(self, book: Ledger) -> Bool {
 
 // Whether one of these holes had a run that's no longer accepted, under any file or line.
 pub spec fn Published.loses(self, entry: Entry, book: Ledger, names: Set<Text>) -> Bool {
-  @has(entry) and names.has(entry.run.hole) and not book.is_taken(entry.run)
+  @has(entry) and names.has(entry.run.hole) and not book.has_anywhere(entry.run)
 }
 
 // Brings these holes up to date, and returns the runs that they lose.
@@ -43,11 +43,11 @@ pub fn Published.update(edit self, book: Ledger, names: Set<Text>) -> List<Entry
       is_done = names.has(entry.run.hole) and not _rest.has(entry.run.hole)
       @has(entry) == (if is_done { book.has(entry) } else { (old self).has(entry) })
         and withdrawn.has(entry)
-          == ((old self).has(entry) and is_done and not book.is_taken(entry.run))
+          == ((old self).has(entry) and is_done and not book.has_anywhere(entry.run))
     }
 
     if @holes.get(name) is some(hole) {
-      withdrawn.append(hole.entries.filter(entry => not book.has_taken(entry.run)))
+      withdrawn.append(hole.entries.filter(entry => not book.is_accepted_anywhere(entry.run)))
     }
 
     @holes[name] = book.holes[name]

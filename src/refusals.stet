@@ -62,7 +62,7 @@ fn Refusal.details(self) -> Map<Detail, Value> {
       (:hole, :text(row.hole)),
       (:top, :text(row.top)),
       (:bottom, :text(row.bottom)),
-      (:reason, :text("{row.problem.message}")),
+      (:reason, :text("{row.error.message}")),
     ]
     :bad_file(file, reason) => [(:file, :text(file)), (:reason, :text(reason))]
   }

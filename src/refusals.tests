@@ -18,7 +18,7 @@ test "an overlap's line has the hole, the depths and the other run" with Log = F
 }
 
 test "each kind of refusal fills its own columns" {
-  row = BadRow { line: 3, hole: "a", top: "9", bottom: "8", problem: :no_length }
+  row = BadRow { line: 3, hole: "a", top: "9", bottom: "8", error: :no_length }
   refused: List<Refusal> = [overlap(), :bad_row("c.csv", row), :bad_file("d.csv", "it's empty")]
   expect csv_header() + csv_rows(refused, Moment.epoch()) == """
     \u{feff}time,file,line,hole,from_mm,to_mm,reason,overlaps_from_mm,overlaps_to_mm,overlaps_file,overlaps_line

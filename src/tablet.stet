@@ -13,18 +13,18 @@ const piece_separators = ascii_set(" ;")
 // A file as it landed.
 pub data Version { contents: List<u8>, modified: FileTime }
 
-pub table Problem | message: LogLine {
-  cell_count      | "the row doesn't have one cell for each column"
-  bad_hole        | "the hole's name is blank or too long, or has a hidden character"
-  bad_depth       | "a depth isn't a whole number of millimetres"
-  no_length       | "to_mm isn't deeper than from_mm"
-  bad_recovered   | "recovered_mm isn't a whole number of millimetres"
-  bad_piece       | "a piece isn't a whole number of millimetres"
-  too_much_core   | "the pieces add up to more than the recovered length"
+pub table RowError | message: LogLine {
+  cell_count       | "the row doesn't have one cell for each column"
+  bad_hole         | "the hole's name is blank or too long, or has a hidden character"
+  bad_depth        | "a depth isn't a whole number of millimetres"
+  no_length        | "to_mm isn't deeper than from_mm"
+  bad_recovered    | "recovered_mm isn't a whole number of millimetres"
+  bad_piece        | "a piece isn't a whole number of millimetres"
+  too_much_core    | "the pieces add up to more than the recovered length"
 }
 
 // A row that isn't a valid run. Its cells are as they were typed.
-pub data BadRow { line: Size, hole: Text, top: Text, bottom: Text, problem: Problem }
+pub data BadRow { line: Size, hole: Text, top: Text, bottom: Text, error: RowError }
 
 pub data Sheet { entries: List<Entry> = [], bad_rows: List<BadRow> = [] }
 
@@ -111,8 +111,8 @@ pub fn Grid.to_sheet(self, file: Str) -> Sheet {
   var sheet = Sheet {}
   for row in @rows {
     if row.is_blank() { continue }
-    run = @columns.parse_run(row.cells) catch problem {
-      sheet.bad_rows.push(@columns.bad_row(row.cells, row.line, problem))
+    run = @columns.parse_run(row.cells) catch error {
+      sheet.bad_rows.push(@columns.bad_row(row.cells, row.line, error))
       continue
     }
 
@@ -155,29 +155,29 @@ fn sole_position(names: [Text], wanted: Str) -> Int? {
 fn excuse(cells: [Text], column: Int?) -> Millimetres? { millimetres(try cells.get(try column)) }
 
 fn Columns.parse_run(self, cells: [Text]) -> Run {
-  if cells.size != @count { fail Problem.cell_count }
-  hole = hole_name(cells[@hole]) else fail Problem.bad_hole
-  top = millimetres(cells[@top]) else fail Problem.bad_depth
-  bottom = millimetres(cells[@bottom]) else fail Problem.bad_depth
-  if bottom <= top { fail Problem.no_length }
-  recovered = millimetres(cells[@recovered]) else fail Problem.bad_recovered
+  if cells.size != @count { fail RowError.cell_count }
+  hole = hole_name(cells[@hole]) else fail RowError.bad_hole
+  top = millimetres(cells[@top]) else fail RowError.bad_depth
+  bottom = millimetres(cells[@bottom]) else fail RowError.bad_depth
+  if bottom <= top { fail RowError.no_length }
+  recovered = millimetres(cells[@recovered]) else fail RowError.bad_recovered
 
   var pieces = List<Millimetres>()
   for piece in cells[@pieces].split_in(piece_separators) {
-    if not piece.is_empty() { pieces.push(millimetres(piece) else fail Problem.bad_piece) }
+    if not piece.is_empty() { pieces.push(millimetres(piece) else fail RowError.bad_piece) }
   }
 
-  Run.measure(hole, Interval { top, bottom }, recovered, pieces) else fail Problem.too_much_core
+  Run.measure(hole, Interval { top, bottom }, recovered, pieces) else fail RowError.too_much_core
 }
 
 // The row may be too short to have these cells.
-fn Columns.bad_row(self, cells: [Text], line: Size, problem: Problem) -> BadRow {
+fn Columns.bad_row(self, cells: [Text], line: Size, error: RowError) -> BadRow {
   BadRow {
     line,
     hole: cells.get(@hole) else "",
     top: cells.get(@top) else "",
     bottom: cells.get(@bottom) else "",
-    problem,
+    error,
   }
 }
 

@@ -1,6 +1,6 @@
 import ./samples { file_with_excuses, logged, tablet_file }
 
-fn problem_in(row: Str) -> Problem? { parse("f", tablet_file([row])).bad_rows.first()?.problem }
+fn error_in(row: Str) -> RowError? { parse("f", tablet_file([row])).bad_rows.first()?.error }
 
 test "pieces are separated by spaces or semicolons, and there may be none" {
   sheet = parse("f", tablet_file(["A,0,3000,2900,400 99; 100", "A,3000,6000,0,"]))
@@ -25,23 +25,23 @@ test "a blank row above the header is ignored, as it is below" {
 test "a bad row is set aside with its cells, and the rows after it are read" {
   expect parse("f", tablet_file(["a,3.5,6000,0,", "A,0,10,10,10"])) == Sheet {
     entries: [logged("f", "A", 0, 10, line: 3)],
-    bad_rows: [BadRow { line: 2, hole: "a", top: "3.5", bottom: "6000", problem: :bad_depth }],
+    bad_rows: [BadRow { line: 2, hole: "a", top: "3.5", bottom: "6000", error: :bad_depth }],
   }
 }
 
 test "each kind of bad row" {
-  expect problem_in(each("A", "A,0,3000,2900,400,500")) == :cell_count
-  expect problem_in("{each("", "A\u{1b}B", "A".repeat(81))},0,10,10,") == :bad_hole
-  expect problem_in(each("A,-1,10,10,", "A,0,,10,", "A,0,9223372036854775808,10,")) == :bad_depth
-  expect problem_in(each("A,10,10,0,", "A,11,10,0,")) == :no_length
-  expect problem_in("A,0,10,ten,") == :bad_recovered
-  expect problem_in("A,0,3000,200,400 -300") == :bad_piece
-  expect problem_in("A,0,3000,500,450 51") == :too_much_core
+  expect error_in(each("A", "A,0,3000,2900,400,500")) == :cell_count
+  expect error_in("{each("", "A\u{1b}B", "A".repeat(81))},0,10,10,") == :bad_hole
+  expect error_in(each("A,-1,10,10,", "A,0,,10,", "A,0,9223372036854775808,10,")) == :bad_depth
+  expect error_in(each("A,10,10,0,", "A,11,10,0,")) == :no_length
+  expect error_in("A,0,10,ten,") == :bad_recovered
+  expect error_in("A,0,3000,200,400 -300") == :bad_piece
+  expect error_in("A,0,3000,500,450 51") == :too_much_core
 }
 
 test "a character that can't be seen doesn't make a second hole of the same name" {
   name = each("\u{feff}DDH 1", "DDH\u{200b} 1", "DDH 1\u{ad}", "DDH\u{a0}1")
-  expect problem_in("{name},0,10,10,") == :bad_hole
+  expect error_in("{name},0,10,10,") == :bad_hole
 }
 
 test "no invisible character or kind of space tells two holes apart" {
@@ -59,7 +59,7 @@ test "a hole's name may have spaces, signs, accents and letters of any script" {
   expect hole_name(name) == name
 }
 
-test "a run may recover more than its length" { expect problem_in("A,0,3000,3050,3050") is none }
+test "a run may recover more than its length" { expect error_in("A,0,3000,3050,3050") is none }
 
 test "an excuse is a whole number of millimetres, and anything else is as good as blank" {
   plain = logged("f", "A", 0, 10)
@@ -100,7 +100,7 @@ test "damage never causes a panic" (position: u16, new_byte: u8?) {
 
 test "a row that stops before the hole's column is still reported" {
   expect parse("f", "from_mm,to_mm,recovered_mm,pieces_mm,hole\n5\n").bad_rows
-    == [BadRow { line: 2, hole: "", top: "5", bottom: "", problem: :cell_count }]
+    == [BadRow { line: 2, hole: "", top: "5", bottom: "", error: :cell_count }]
 }
 
 // Lengths around the 100 mm that makes a piece count.
@@ -125,7 +125,7 @@ test "each row is a run with its own numbers, or a bad row, under its own line n
 ) {
   var lines = blanks_above.map(blank => copy blank.typed)
   lines.push(rotated(["hole", "from_mm", "to_mm", "recovered_mm", "pieces_mm", "note"], shift))
-  var good = List<(Int, Int, Int, Int, Int)>(), bad = List<(Int, Problem)>()
+  var good = List<(Int, Int, Int, Int, Int)>(), bad = List<(Int, RowError)>()
   for row in rows {
     line = lines.size + 1
     match row {
@@ -145,7 +145,7 @@ test "each row is a run with its own numbers, or a bad row, under its own line n
   }
 
   sheet = parse("f", lines.join(if is_crlf { "\r\n" } else { "\n" }))
-  expect sheet.bad_rows.map(row => (Int(row.line), row.problem)) == bad
+  expect sheet.bad_rows.map(row => (Int(row.line), row.error)) == bad
   expect sheet.entries.map(numbers) == good
 }
 

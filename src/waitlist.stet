@@ -206,7 +206,7 @@ pub fn Waitlist.take_over(
   is_current: fn(Str, Version) -> Bool,
 ) -> List<Entry> {
   // The same runs stay accepted, and only a gone file loses one.
-  claim every run: Run { book.is_taken(run) == (old book).is_taken(run) }
+  claim every run: Run { book.has_anywhere(run) == (old book).has_anywhere(run) }
   claim every entry: Entry {
     if (old book).has(entry) and not book.has(entry) { gone.has(entry.file) }
   }
@@ -237,7 +237,7 @@ pub fn Waitlist.take_over(
   in_turn = @in_turn(@file_names())
   var taken = List<Entry>()
   for at, file in in_turn {
-    invariant every run: Run { book.is_taken(run) == (old book).is_taken(run) }
+    invariant every run: Run { book.has_anywhere(run) == (old book).has_anywhere(run) }
     invariant every entry: Entry {
       if (old book).has(entry) and not book.has(entry) { gone.has(entry.file) }
     }
@@ -288,7 +288,7 @@ fn take_over_each(
 ) -> (List<Entry>, List<Entry>) {
   proved require every entry in entries { not gone.has(entry.file) }
 
-  claim every run: Run { book.is_taken(run) == (old book).is_taken(run) }
+  claim every run: Run { book.has_anywhere(run) == (old book).has_anywhere(run) }
   claim every entry: Entry {
     if (old book).has(entry) and not book.has(entry) { gone.has(entry.file) }
   }

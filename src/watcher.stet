@@ -19,7 +19,7 @@ import ./tablet { Version }
 const retry_time = 200ms
 
 // How long to wait for a change that may be ready.
-const quiet_time = 20ms
+const poll_time = 20ms
 
 // How long an overlap waits to be logged, in case the file in its way is being replaced. It waits
 // longer if that file is known to be unfinished.
@@ -52,7 +52,7 @@ pub fn run(drop: Pin, take out: Output) {
     noted_at: Clock.now(),
   }
 
-  watcher.out.report_if_missing(watcher.state)
+  watcher.out.save_list_and_summary_if_missing(watcher.state)
   watcher.look_at_all()
   logging.info("watching", [("folder", "{drop.path.display()}")])
 
@@ -66,13 +66,13 @@ pub fn run(drop: Pin, take out: Output) {
 
 fn Watcher.wait_for_changes(edit self, patience: Duration) {
   // If the process was held up, the time can run out although some changes are ready.
-  var changes = @next_changes(patience) else @next_changes(quiet_time) else []
+  var changes = @next_changes(patience) else @next_changes(poll_time) else []
   @heard_at = Clock.monotonic()
   @noted_at = Clock.now()
   if changes.any(change => change.was_listed) {
     // What landed before a new folder was listed may be further down the queue.
     while Clock.monotonic() - @heard_at < retry_time {
-      changes.append(@next_changes(quiet_time) else break)
+      changes.append(@next_changes(poll_time) else break)
       @noted_at = Clock.now()
     }
 
@@ -123,7 +123,7 @@ fn Watcher.take_in(edit self) {
   claim if succeeds { @out.published.matches(@state.ledger) }
   claim if succeeds {
     every entry: Entry {
-      if (old @state.ledger).has(entry) and not @state.ledger.is_taken(entry.run) {
+      if (old @state.ledger).has(entry) and not @state.ledger.has_anywhere(entry.run) {
         output.log_withdrawn(entry) returned _
       }
     }
@@ -137,7 +137,7 @@ fn Watcher.take_in(edit self) {
   }
 
   claim if succeeds {
-    any Output.report(_, state) returned _ { identical(state, @state) }
+    any Output.save_list_and_summary(_, state) returned _ { identical(state, @state) }
   }
 
   var outcome = @judge_arrivals()
@@ -156,7 +156,7 @@ fn Watcher.take_in(edit self) {
   outcome.merge(@let_waiting_runs_in())
   @state.end_round()
   @out.publish(@state, outcome)
-  @out.report(@state)
+  @out.save_list_and_summary(@state)
 }
 
 fn Watcher.let_waiting_runs_in(edit self) -> Outcome {
