@@ -36,14 +36,18 @@ pub proof fn depth_is_in_one_run(hole: Hole, depth: Int, i: Size, j: Size) {
   claim i == j
 }
 
+// The position of the first run that ends below a depth, or the number of runs if none does.
+fn Hole.first_ending_below(self, depth: Int) -> Size {
+  @entries.partition_point(entry => entry.run.depths.bottom <= depth)
+}
+
 // Finds an accepted run, whichever file and line it came from.
 pub fn Hole.find(self, run: Run) -> read Entry? {
   claim every entry: Entry {
     (result == entry) == (@entries.has(entry) and entry.run == run)
   }
 
-  top = run.depths.top
-  entry = try @entries.get(@entries.partition_point(other => other.run.depths.bottom <= top))
+  entry = try @entries.get(@first_ending_below(run.depths.top))
   if entry.run == run { entry } else { none }
 }
 
@@ -56,13 +60,13 @@ pub fn Hole.in_the_way_of(self, depths: Interval) -> read Entry? {
     }
   }
 
-  next = try @entries.get(@entries.partition_point(other => other.run.depths.bottom <= depths.top))
+  next = try @entries.get(@first_ending_below(depths.top))
   if next.run.depths.overlaps(depths) { next } else { none }
 }
 
 // All the runs that overlap these depths.
 pub fn Hole.overlapping(self, depths: Interval) -> [Entry] {
-  below = @entries[@entries.partition_point(other => other.run.depths.bottom <= depths.top)..]
+  below = @entries[@first_ending_below(depths.top)..]
   below[..below.partition_point(other => other.run.depths.top < depths.bottom)]
 }
 
@@ -84,10 +88,8 @@ pub fn Hole.offer(edit self, entry: Entry) -> Entry? {
     }
   }
 
-  depths = entry.run.depths
-  at = @entries.partition_point(earlier => earlier.run.depths.bottom <= depths.top)
-  if @entries.get(at) is some(next) and next.run.depths.overlaps(depths) { return next }
-  @entries.insert(at, entry)
+  if @in_the_way_of(entry.run.depths) is some(earlier) { return earlier }
+  @entries.insert(@first_ending_below(entry.run.depths.top), entry)
   none
 }
 
@@ -99,8 +101,7 @@ pub fn Hole.restate(edit self, entry: Entry) {
       == if other.run == entry.run { other == entry } else { (old @entries).has(other) }
   }
 
-  top = entry.run.depths.top
-  @entries[@entries.partition_point(other => other.run.depths.bottom <= top)] = entry
+  @entries[@first_ending_below(entry.run.depths.top)] = entry
 }
 
 // Takes out the runs that came from a file.

@@ -1,9 +1,9 @@
 // What needs fixing now, and the CSV file that lists it.
-import csv
 import ./holes { Entry, Hole }
 import ./ledger { Ledger }
 import ./refusals { Refusal }
 import ./runs { Interval }
+import ./spreadsheet
 import ./tablet
 
 pub type Problem = refused(Refusal) | gap(above: Entry, below: Entry) | excess(Entry)
@@ -213,7 +213,7 @@ fn Problem.cells(self) -> List<Text> {
 }
 
 pub fn render(listed: [Problem]) -> Text {
-  var table = csv.Writer.for_people(',', line_ending: :lf)
+  var table = spreadsheet.writer()
   table.write_row(header)
   for problem in listed {
     table.write_cell(problem.kind())
@@ -221,5 +221,5 @@ pub fn render(listed: [Problem]) -> Text {
     table.end_row()
   }
 
-  "\u{feff}{table.take_text()}"
+  spreadsheet.with_mark(table.take_text())
 }

@@ -1,8 +1,8 @@
 // The log of refusals, which goes both to standard error and to a CSV file.
-import csv
 import logging
 import time
 import ./ledger { Overlap }
+import ./spreadsheet
 import ./tablet { BadRow }
 
 pub type Refusal =
@@ -93,11 +93,11 @@ pub fn Refusal.log(self) {
 }
 
 pub fn csv_header() -> Text {
-  "\u{feff}time,{Detail.all.map(detail => "{detail.label}").join(",")}\n"
+  spreadsheet.with_mark("time,{Detail.all.map(detail => "{detail.label}").join(",")}\n")
 }
 
 pub fn csv_rows(refused: [Refusal], now: Moment) -> Text {
-  var rows = csv.Writer.for_people(',', line_ending: :lf)
+  var rows = spreadsheet.writer()
   for refusal in refused {
     rows.write_cell(time.format(now))
     for cell in refusal.cells() { rows.write_cell(cell) }

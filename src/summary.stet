@@ -1,9 +1,9 @@
 // The summary of the holes, as a CSV file for a spreadsheet.
-import csv
 import ./figures { Figures, are_in_bounds, counted, is_percentage, is_total, percent }
 import ./holes { Entry }
 import ./ledger { Ledger }
 import ./problems { Problem }
+import ./spreadsheet
 
 const header: List<Text> = [
   "hole", "runs", "from_mm", "to_mm", "drilled_mm", "recovery_pct", "rqd_pct", "problems",
@@ -12,13 +12,13 @@ const header: List<Text> = [
 // A row for each hole that has runs, in order of name.
 pub fn render(book: Ledger, listed: [Problem]) -> Text {
   counts = count_by_hole(listed)
-  var table = csv.Writer.for_people(',', line_ending: :lf)
+  var table = spreadsheet.writer()
   table.write_row(header)
   for name in names_with_runs(book) {
     table.write_row(cells(name, book.holes[name].entries, counts.get(name) else 0))
   }
 
-  "\u{feff}{table.take_text()}"
+  spreadsheet.with_mark(table.take_text())
 }
 
 fn names_with_runs(book: Ledger) -> List<Text> {

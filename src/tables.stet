@@ -2,6 +2,7 @@
 import csv
 import ./figures { Figures, are_in_bounds, counted, is_percentage, is_total, percent }
 import ./holes { Entry, Hole }
+import ./spreadsheet
 
 const header: List<Text> = [
   "from_mm", "to_mm", "recovered_mm", "sound_mm", "recovery_pct", "rqd_pct",
@@ -43,7 +44,7 @@ pub fn render(hole: Hole) -> Text {
   claim before csv.Writer.take_text(_) { write_run.calls.size == hole.entries.size }
   claim any csv.Writer.take_text(_) returned text { result == "\u{feff}{text}" }
 
-  var table = csv.Writer.for_people(',', line_ending: :lf)
+  var table = spreadsheet.writer()
   table.write_row(header)
   var above: Figures? = none
   for at, entry in hole.entries {
@@ -55,7 +56,7 @@ pub fn render(hole: Hole) -> Text {
     write_run(edit table, entry, so_far)
   }
 
-  "\u{feff}{table.take_text()}"  // Without this mark, Excel garbles accented letters.
+  spreadsheet.with_mark(table.take_text())
 }
 
 fn write_run(edit table: csv.Writer, entry: Entry, so_far: Figures) {
