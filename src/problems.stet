@@ -1,4 +1,5 @@
 // What needs fixing now, and the CSV file that lists it.
+import ./details { Column, Details }
 import ./holes { Entry, Hole }
 import ./ledger { Ledger }
 import ./refusals { Refusal }
@@ -176,48 +177,25 @@ fn Problem.kind(self) -> Str {
   }
 }
 
-const header: List<Text> = [
-  "kind", "file", "line", "hole", "from_mm", "to_mm", "reason",
-  "other_from_mm", "other_to_mm", "other_file", "other_line",
-]
-
-// The cells that follow the kind.
-fn Problem.cells(self) -> List<Text> {
+fn Problem.details(self) -> Details {
   match self {
-    :refused(refusal) => refusal.cells()
-    :gap(above, below) => [
-      below.file,
-      "{below.line}",
-      below.run.hole,
-      "{above.run.depths.bottom}",
-      "{below.run.depths.top}",
-      "no run covers these depths",
-      "{above.run.depths.top}",
-      "{above.run.depths.bottom}",
-      above.file,
-      "{above.line}",
-    ]
-    :excess(Entry { run, file, line, .. }) => [
-      file,
-      "{line}",
-      run.hole,
-      "{run.depths.top}",
-      "{run.depths.bottom}",
-      "more was recovered than was drilled",
-      "",
-      "",
-      "",
-      "",
-    ]
+    :refused(refusal) => refusal.details()
+    :gap(above, below) => Details {
+      ..Details.of_run(below, "no run covers these depths"),
+      top: :number(above.run.depths.bottom),
+      bottom: :number(below.run.depths.top),
+      other: above,
+    }
+    :excess(entry) => Details.of_run(entry, "more was recovered than was drilled")
   }
 }
 
 pub fn render(listed: [Problem]) -> Text {
   var table = spreadsheet.writer()
-  table.write_row(header)
+  table.write_row(["kind"] + Column.all.map(column => copy column.in_list))
   for problem in listed {
     table.write_cell(problem.kind())
-    for cell in problem.cells() { table.write_cell(cell) }
+    problem.details().write_cells(edit table)
     table.end_row()
   }
 

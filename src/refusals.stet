@@ -1,6 +1,7 @@
 // The log of refusals, which goes both to standard error and to a CSV file.
 import logging
 import time
+import ./details { Column, Details }
 import ./ledger { Overlap }
 import ./spreadsheet
 import ./tablet { BadRow }
@@ -26,66 +27,32 @@ pub fn Refusal.line(self) -> Size? {
   }
 }
 
-// Each is a column of the file, and a field of the line on standard error.
-table Detail   | label: LogLine {
-  file         | "file"
-  line         | "line"
-  hole         | "hole"
-  top          | "from_mm"
-  bottom       | "to_mm"
-  reason       | "reason"
-  other_top    | "overlaps_from_mm"
-  other_bottom | "overlaps_to_mm"
-  other_file   | "overlaps_file"
-  other_line   | "overlaps_line"
-}
-
-type Value = text(Text) | number(Int)
-
-fn Refusal.details(self) -> Map<Detail, Value> {
-  pairs: List<(Detail, Value)> = match self {
-    :overlap(Overlap { refused, earlier }) => [
-      (:file, :text(refused.file)),
-      (:line, :number(refused.line)),
-      (:hole, :text(refused.run.hole)),
-      (:top, :number(refused.run.depths.top)),
-      (:bottom, :number(refused.run.depths.bottom)),
-      (:reason, :text("it overlaps an accepted run")),
-      (:other_top, :number(earlier.run.depths.top)),
-      (:other_bottom, :number(earlier.run.depths.bottom)),
-      (:other_file, :text(earlier.file)),
-      (:other_line, :number(earlier.line)),
-    ]
-    :bad_row(file, row) => [
-      (:file, :text(file)),
-      (:line, :number(row.line)),
-      (:hole, :text(row.hole)),
-      (:top, :text(row.top)),
-      (:bottom, :text(row.bottom)),
-      (:reason, :text("{row.error.message}")),
-    ]
-    :bad_file(file, reason) => [(:file, :text(file)), (:reason, :text(reason))]
+pub fn Refusal.details(self) -> Details {
+  match self {
+    :overlap(Overlap { refused, earlier }) => Details {
+      ..Details.of_run(refused, "it overlaps an accepted run"),
+      other: earlier,
+    }
+    :bad_row(file, row) => Details {
+      file,
+      line: row.line,
+      hole: row.hole,
+      top: :text(row.top),
+      bottom: :text(row.bottom),
+      reason: "{row.error.message}",
+    }
+    :bad_file(file, reason) => Details { file, reason }
   }
-
-  Map.of_pairs(pairs)
-}
-
-// What the log's columns say, apart from the time.
-pub fn Refusal.cells(self) -> List<Text> {
-  details = @details()
-  Detail.all.map(detail => match details.get(detail) {
-    some(:text(text)) => copy text
-    some(:number(number)) => "{number}"
-    none => ""
-  })
 }
 
 pub fn Refusal.log(self) {
+  found = @details()
   var fields = List<(LogLine, LogLine)>()
-  for detail, value in @details() {
-    match value {
-      :text(text) => fields.push((detail.label, "{text}"))
-      :number(number) => fields.push((detail.label, "{number}"))
+  for column in Column.all {
+    match found.get(column) {
+      some(:text(text)) => fields.push((column.in_log, "{text}"))
+      some(:number(number)) => fields.push((column.in_log, "{number}"))
+      none => {}
     }
   }
 
@@ -93,14 +60,14 @@ pub fn Refusal.log(self) {
 }
 
 pub fn csv_header() -> Text {
-  spreadsheet.with_mark("time,{Detail.all.map(detail => "{detail.label}").join(",")}\n")
+  spreadsheet.with_mark("time,{Column.all.map(column => "{column.in_log}").join(",")}\n")
 }
 
 pub fn csv_rows(refused: [Refusal], now: Moment) -> Text {
   var rows = spreadsheet.writer()
   for refusal in refused {
     rows.write_cell(time.format(now))
-    for cell in refusal.cells() { rows.write_cell(cell) }
+    refusal.details().write_cells(edit rows)
     rows.end_row()
   }
 
