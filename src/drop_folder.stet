@@ -4,7 +4,7 @@ import file_details
 import io
 import logging
 import system { FileTime }
-import ./landings { Times }
+import ./change_order { Times }
 import ./tablet { Version }
 
 // Sync tools and editors keep their unfinished files and old versions under such names.

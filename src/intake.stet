@@ -8,7 +8,7 @@ import ./ledger { Ledger, Overlap }
 import ./refusals { Refusal }
 import ./runs { Run }
 import ./tablet { BadFile, BadRow, Version }
-import ./turns { Turns }
+import ./run_turns { Turns }
 import ./waitlist { Waitlist }
 
 // Tells one version from another. The time is included so that saving a file again, even with the

@@ -269,26 +269,26 @@ pub fn Ledger.replace_file(edit self, file: Str, entries: [Entry]) -> List<Overl
     if (old self).has_run(file, entry.run) { @has_run(file, entry.run) }
   }
 
-  in_turn = @unchanged_first(file, entries)
+  ordered = @unchanged_first(file, entries)
   @withdraw(file)
   var overlaps = List<Overlap>()
-  for at, entry in in_turn {
+  for at, entry in ordered {
     invariant every other: Entry {
       if other.file != file { @has(other) == (old self).has(other) }
     }
 
     invariant every other: Entry {
-      if other.file == file and @has(other) { in_turn[..at].has(other) }
+      if other.file == file and @has(other) { ordered[..at].has(other) }
     }
 
     invariant every other: Entry {
       if other.file == file {
         Int(@has(other)) + overlaps.count(overlap => overlap.refused == other)
-          == in_turn[..at].count_of(other)
+          == ordered[..at].count_of(other)
       }
     }
 
-    invariant every done in in_turn[..at] {
+    invariant every done in ordered[..at] {
       if (old self).has_run(file, done.run) { @has_run(file, done.run) }
     }
 

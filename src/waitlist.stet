@@ -129,9 +129,9 @@ pub fn Waitlist.let_in(
     if @has(entry) { (old self).has(entry) and book.blocks(entry.run) }
   }
 
-  in_turn = @files_with_room(book)
+  files = @files_with_room(book)
   var got_in = List<Entry>()
-  for at, file in in_turn {
+  for at, file in files {
     invariant every entry: Entry {
       book.has(entry) == ((old book).has(entry) or got_in.has(entry))
     }
@@ -148,7 +148,7 @@ pub fn Waitlist.let_in(
 
     invariant every entry: Entry {
       if @has(entry) {
-        (old self).has(entry) and (book.blocks(entry.run) or in_turn[at..].has(entry.file))
+        (old self).has(entry) and (book.blocks(entry.run) or files[at..].has(entry.file))
       }
     }
 
@@ -234,9 +234,9 @@ pub fn Waitlist.take_over(
     }
   }
 
-  in_turn = @in_turn(@file_names())
+  files = @oldest_first(@file_names())
   var taken = List<Entry>()
-  for at, file in in_turn {
+  for at, file in files {
     invariant every run: Run { book.has_anywhere(run) == (old book).has_anywhere(run) }
     invariant every entry: Entry {
       if (old book).has(entry) and not book.has(entry) { gone.has(entry.file) }
@@ -264,7 +264,7 @@ pub fn Waitlist.take_over(
         (old self).has(entry)
           and (gone.has(entry.file)
             or not book.is_held_by(entry.run, gone)
-            or in_turn[at..].has(entry.file))
+            or files[at..].has(entry.file))
       }
     }
 
@@ -330,8 +330,8 @@ fn gone_holder(entry: Entry, book: Ledger, gone: Set<Text>) -> Text? {
   if gone.has(held.file) { held.file } else { none }
 }
 
-// The oldest file comes first, and then they go by path.
-fn Waitlist.in_turn(self, files: [Text]) -> List<Text> {
+// The waiting order, which has nothing to do with when the files landed. Ties go by path.
+fn Waitlist.oldest_first(self, files: [Text]) -> List<Text> {
   files.sorted_by(file => (@files[file].version.modified, file[..]))
 }
 
@@ -349,7 +349,7 @@ fn Waitlist.files_with_room(self, book: Ledger) -> List<Text> {
     if has_room(listing.entries, book) { files.push(file) }
   }
 
-  @in_turn(files)
+  @oldest_first(files)
 }
 
 fn has_room(entries: [Entry], book: Ledger) -> Bool {

@@ -1,4 +1,11 @@
 // The event loop. It takes in the files as they land, and writes out what they do.
+//
+// The earlier of two overlapping runs wins, and three modules carry that order along:
+// - change_order sorts the changes that Linux reports.
+// - file_queue gives each changed file a place, and the files are read in that order.
+// - run_turns gives each new run a turn as it's read, in case the round has to be judged again.
+//
+// A run that's still refused when its round ends goes by the waiting order, which is waitlist's.
 import file_watch
 import io
 import logging
@@ -6,11 +13,11 @@ import system
 import tasks
 import unix
 import ./absences { Absences }
-import ./arrivals { Arrivals }
+import ./file_queue { FileQueue }
 import ./drop_folder
 import ./holes { Entry }
 import ./intake { Intake, Outcome }
-import ./landings
+import ./change_order
 import ./output { Output }
 import ./pins { Pin }
 import ./tablet { Version }
@@ -31,11 +38,11 @@ type Watcher {
   watch: file_watch.TreeWatch,
   out: Output,
   state: Intake,
-  arrivals: Arrivals = Arrivals.new(),
+  queue: FileQueue = FileQueue.new(),
   unreadable: Set<Text> = Set(),  // these have been refused, and wait until they can be read
   absences: Absences = Absences.new(),  // just of the files that a copy could take over from
   heard_at: MonotonicTime,  // a file may have been back since then, without its being known
-  noted_at: Moment,  // `arrivals` doesn't know of the changes since then
+  noted_at: Moment,  // `queue` doesn't know of the changes since then
 }
 
 // Runs until the task is canceled.
@@ -59,7 +66,7 @@ pub fn run(drop: Pin, take out: Output) {
   while not tasks.is_canceled() {
     // A stop waits for this, or the next start could log the same refusals again.
     tasks.uncanceled(forever, () => watcher.take_in())
-    is_idle = watcher.arrivals.is_empty() and watcher.absences.is_empty()
+    is_idle = watcher.queue.is_empty() and watcher.absences.is_empty()
     watcher.wait_for_changes(if is_idle { forever } else { retry_time })
   }
 }
@@ -78,7 +85,7 @@ fn Watcher.wait_for_changes(edit self, patience: Duration) {
 
     top = @drop.open_to_read()
     changes =
-      landings.in_order(changes, name => drop_folder.times(top, system.decode_file_name(name)))
+      change_order.sorted(changes, name => drop_folder.times(top, system.decode_file_name(name)))
   }
 
   for change in changes { @note(change) }
@@ -95,7 +102,7 @@ fn is_skipped(path: [u8], is_folder: Bool) -> Bool {
 
 fn Watcher.look_at_all(edit self) {
   @absences = Absences.new()
-  for file in drop_folder.list(@drop.open_to_read()) { @arrivals.add(file) }
+  for file in drop_folder.list(@drop.open_to_read()) { @queue.add(file) }
 }
 
 fn Watcher.note(edit self, change: unix.Change) {
@@ -106,10 +113,10 @@ fn Watcher.note(edit self, change: unix.Change) {
     :events_lost => @look_at_all()
     :watch_ended => fail io.error(@drop.path, :missing)
     :unreadable => drop_folder.log_unreadable(name, :denied)
-    :created | :written => if is_file { @arrivals.add_written(name, Clock.monotonic()) }
-    :closed_after_write | :moved_here => if is_file { @arrivals.add_closed(name) }
+    :created | :written => if is_file { @queue.add_written(name, Clock.monotonic()) }
+    :closed_after_write | :moved_here => if is_file { @queue.add_closed(name) }
     // It may have a new time, or have become readable.
-    :metadata_changed => if is_file { @arrivals.add(name) }
+    :metadata_changed => if is_file { @queue.add(name) }
     // Each round looks for the files that have gone.
     :moved_away | :removed => {}
   }
@@ -140,7 +147,7 @@ fn Watcher.take_in(edit self) {
     any Output.save_list_and_summary(_, state) returned _ { identical(state, @state) }
   }
 
-  var outcome = @judge_arrivals()
+  var outcome = @judge_queue()
   start = Clock.monotonic()
   loop {
     invariant outcome.covers(old @state.ledger, @state.ledger)
@@ -150,7 +157,7 @@ fn Watcher.take_in(edit self) {
     @state.settle(edit outcome)
     if Clock.monotonic() - start >= @grace_for(outcome) { break }
     @wait_for_changes(retry_time)
-    outcome.merge(@judge_arrivals())
+    outcome.merge(@judge_queue())
   }
 
   outcome.merge(@let_waiting_runs_in())
@@ -163,7 +170,7 @@ fn Watcher.let_waiting_runs_in(edit self) -> Outcome {
   claim if succeeds { result.covers(old @state.ledger, @state.ledger) }
 
   top = @drop.open_to_read()
-  @state.let_waiting_runs_in((file, version) => check_current(top, file, version, edit @arrivals))
+  @state.let_waiting_runs_in((file, version) => check_current(top, file, version, edit @queue))
 }
 
 fn Watcher.let_copies_take_over(edit self) -> Outcome {
@@ -174,25 +181,25 @@ fn Watcher.let_copies_take_over(edit self) -> Outcome {
   @absences.set(missing.keys(), Clock.monotonic())
   @state.let_copies_take_over(
     @absences.gone_by(@heard_at),
-    (file, version) => check_current(top, file, version, edit @arrivals),
+    (file, version) => check_current(top, file, version, edit @queue),
   )
 }
 
 // A file may have gone, or have changed before the watcher has heard of it. It's then read again,
 // so that its runs go on waiting if this was only a passing error.
-fn check_current(top: io.Folder, file: Str, version: Version, edit arrivals: Arrivals) -> Bool {
+fn check_current(top: io.Folder, file: Str, version: Version, edit queue: FileQueue) -> Bool {
   is_current = drop_folder.has_version(top, file, version)
-  if not is_current { arrivals.add(file) }
+  if not is_current { queue.add(file) }
   is_current
 }
 
 fn Watcher.grace_for(self, outcome: Outcome) -> Duration {
   in_the_way = outcome.files_in_the_way()
   if in_the_way.is_empty() { return 0s }
-  if in_the_way.any(file => @arrivals.has(file)) { unfinished_grace_time } else { grace_time }
+  if in_the_way.any(file => @queue.has(file)) { unfinished_grace_time } else { grace_time }
 }
 
-fn Watcher.judge_arrivals(edit self) -> Outcome {
+fn Watcher.judge_queue(edit self) -> Outcome {
   claim if succeeds { result.covers(old @state.ledger, @state.ledger) }
 
   top = @drop.open_to_read()
@@ -201,11 +208,11 @@ fn Watcher.judge_arrivals(edit self) -> Outcome {
   // Nothing is reported about a file when its folder is mended, or a disk's error passes.
   for file in replace(edit @unreadable, Set()) {
     is_unreadable = drop_folder.read(top, file, seems_finished: true) is :unreadable(_)
-    if is_unreadable { _ = @unreadable.add(file) } else { @arrivals.add(file) }
+    if is_unreadable { _ = @unreadable.add(file) } else { @queue.add(file) }
   }
 
   var outcome = Outcome {}
-  @arrivals.drain(Clock.monotonic(), (file, seems_finished, has_landed) => {
+  @queue.drain(Clock.monotonic(), (file, seems_finished, has_landed) => {
     _ = tasks.yield_now()  // A long round mustn't hold up the check on the folders' paths.
     match drop_folder.read(top, file, seems_finished) {
       :whole(version) => {

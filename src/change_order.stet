@@ -9,7 +9,7 @@ pub data Times { changed: FileTime, modified: FileTime }
 
 // `look_up` gives the times that a name has now, if it can. Listed files that have no other change
 // between them go by their modification times.
-pub fn in_order(changes: [Change], look_up: fn([u8]) -> Times?) -> List<Change> {
+pub fn sorted(changes: [Change], look_up: fn([u8]) -> Times?) -> List<Change> {
   times = changes.map(change => look_up(change.name))
   latest = latest_times(changes, times)
   has_lost_some = changes.any(change => change.kind is :events_lost)

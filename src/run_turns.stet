@@ -1,5 +1,6 @@
-// The order in which a round's new runs landed. Until the round is written out, a file may still
-// withdraw the run that one of them was refused for, and they're then judged again in this order.
+// The turns of a round's new runs, which go by the order that their files were read in, and then by
+// line. Until the round is written out, a file may still withdraw the run that one of them was
+// refused for, and they're then judged again in turn.
 import ./holes { Entry }
 import ./ledger { Ledger, Overlap }
 import ./runs { Run }
