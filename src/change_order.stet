@@ -7,31 +7,46 @@ import unix { Change }
 
 pub data Times { changed: FileTime, modified: FileTime }
 
+// A file that was found by listing a new folder. `at` is its position among the changes.
+data Listed { at: Int, modified: FileTime }
+
+// A listed file that can't be looked up is taken to be this old, so it goes ahead of the rest.
+const unknown_time = FileTime.from_seconds(0)
+
 // `look_up` gives the times that a name has now, if it can. Listed files that have no other change
 // between them go by their modification times.
 pub fn sorted(changes: [Change], look_up: fn([u8]) -> Times?) -> List<Change> {
-  times = changes.map(change => look_up(change.name))
+  var ordered = List<Change>()
+  for at, listed in listed_behind(changes, changes.map(change => look_up(change.name))) {
+    if changes.get(at) is some(change) and not change.was_listed { ordered.push(change) }
+    for file in listed.sorted_by(file => file.modified) { ordered.push(changes[file.at]) }
+  }
+
+  ordered
+}
+
+// For each change, the listed files that go just behind it. One more group goes behind them all.
+fn listed_behind(changes: [Change], times: [Times?]) -> List<List<Listed>> {
   latest = latest_times(changes, times)
   has_lost_some = changes.any(change => change.kind is :events_lost)
-
-  // Each change is keyed by the reported one that it is or that it follows.
-  var keyed = List<(Int, Bool, FileTime, Int)>(), reported = 0
+  var groups = List.filled(changes.size + 1, List<Listed>()), reported = 0
   for at, change in changes {
-    if not change.was_listed { reported = at }
-    own = times[at]
-    if change.was_listed and own is some(time) {
+    if not change.was_listed {
+      reported = at
+    } else if times[at] is some(time) {
       earlier = latest.partition_point(bound => bound is some(end) and end < time.changed)
       follows = max(reported, earlier - 1)
 
       // If nothing is known to be later, one of the changes that were lost may be earlier.
       is_unsure = has_lost_some and (latest.get(follows + 1) else none) is none
-      keyed.push((if is_unsure { changes.size } else { follows }, true, time.modified, at))
+      group = if is_unsure { changes.size } else { follows }
+      groups[group].push(Listed { at, modified: time.modified })
     } else {
-      keyed.push((reported, change.was_listed, FileTime.from_seconds(0), at))
+      groups[reported].push(Listed { at, modified: unknown_time })
     }
   }
 
-  keyed.sorted().map(key => changes[key.3])
+  groups
 }
 
 // For each change, the latest that it can have happened, going by it and those that follow.

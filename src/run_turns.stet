@@ -60,21 +60,25 @@ fn Turns.set(edit self, entry: Entry, turn: Int, book: Ledger) {
   }
 }
 
-// The second number puts the copies of a corrected run in order.
-fn Turns.of_refused(self, entry: Entry) -> (Int, Int)? {
-  own = try (try @refused.get(entry.file)).get(entry.run)
-  (max(own, @corrected.get(entry.run) else own), own)
+// Where a run comes when the round is judged again. The copies of a corrected run have all been put
+// back to the same turn, so they go by the turns that they first had.
+data Rank { turn: Int, first_turn: Int }
+Rank is Ordered
+
+fn Turns.rank_of_refused(self, entry: Entry) -> Rank? {
+  first_turn = try (try @refused.get(entry.file)).get(entry.run)
+  Rank { turn: max(first_turn, @corrected.get(entry.run) else first_turn), first_turn }
 }
 
 // Whether a run was refused for one that's still accepted, and that didn't land after it.
 pub fn Turns.is_fair(self, overlap: Overlap, book: Ledger) -> Bool {
   if not book.is_accepted(overlap.earlier) { return false }
   winner = @accepted.get(overlap.earlier.run) else return true
-  loser = @of_refused(overlap.refused) else return true
-  winner <= loser.0
+  loser = @rank_of_refused(overlap.refused) else return true
+  winner <= loser.turn
 }
 
-data Queued { turn: (Int, Int), entry: Entry }
+data Queued { rank: Rank, entry: Entry }
 
 // The new runs that are accepted or waiting, in turn.
 pub fn Turns.queue(self, book: Ledger, waiting: Waitlist) -> List<Entry> {
@@ -90,7 +94,9 @@ pub fn Turns.queue(self, book: Ledger, waiting: Waitlist) -> List<Entry> {
   for run, turn in @accepted {
     invariant every queued in found { book.has(queued.entry) and @is_new(queued.entry.run) }
 
-    if book.find(run) is some(entry) { found.push(Queued { turn: (turn, turn), entry }) }
+    if book.find(run) is some(entry) {
+      found.push(Queued { rank: Rank { turn, first_turn: turn }, entry })
+    }
   }
 
   refused = waiting.entries_of(@refused.keys())
@@ -103,9 +109,9 @@ pub fn Turns.queue(self, book: Ledger, waiting: Waitlist) -> List<Entry> {
       if @has_refused(done) { found.any(queued => queued.entry == done) }
     }
 
-    if @of_refused(entry) is some(turn) { found.push(Queued { turn, entry }) }
+    if @rank_of_refused(entry) is some(rank) { found.push(Queued { rank, entry }) }
   }
 
-  found.sort_by(queued => (queued.turn, queued.entry.line))
+  found.sort_by(queued => (queued.rank, queued.entry.line))
   found.map(queued => queued.entry)
 }
