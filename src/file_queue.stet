@@ -8,10 +8,16 @@ const time_to_close = 1m
 
 // A file gets its place when it lands, and not when its sync begins or its mode is changed. Saving
 // it again doesn't lose it that place.
-data Arrival {
+pub type Arrival {
+  pub readonly file: Text,
+  pub readonly has_landed: Bool,  // whether it's known to have
   place: Int,
-  has_landed: Bool,
   last_write: MonotonicTime?,  // none if it has been closed since
+}
+
+pub fn Arrival.seems_finished(self, now: MonotonicTime) -> Bool {
+  last_write = @last_write else return true
+  now - last_write >= time_to_close
 }
 
 pub type FileQueue { files: Map<Text, Arrival> = Map(), next_place: Int = 0 }
@@ -37,19 +43,18 @@ fn FileQueue.note(edit self, file: Str, last_write: MonotonicTime?, has_landed: 
     return
   }
 
-  @files[file] = Arrival { place: @next_place, has_landed, last_write }
+  @files[file] = Arrival { file, has_landed, place: @next_place, last_write }
   @next_place += 1
 }
 
-// Calls `is_done` with each file in turn, whether it seems finished and whether it's known to have
-// landed. Keeps those that aren't done.
-pub fn FileQueue.drain(edit self, now: MonotonicTime, is_done: fn(Str, Bool, Bool) -> Bool) {
-  files = replace(edit @files, Map())
-  for file in files.keys().sorted_by(name => files[name].place) {
-    arrival = files[file]
-    seems_finished = arrival.last_write.map(time => now - time >= time_to_close) else true
-    if not is_done(file, seems_finished, arrival.has_landed) {
-      @files[file] = Arrival { ..arrival, has_landed: false }
-    }
-  }
+// Empties the queue, and returns its files in order.
+pub fn FileQueue.take_all(edit self) -> List<Arrival> {
+  var arrivals = replace(edit @files, Map()).values()
+  arrivals.sort_by(arrival => arrival.place)
+  arrivals
+}
+
+// Keeps a file that couldn't be read yet. It gets a new place when it next lands.
+pub fn FileQueue.put_back(edit self, arrival: Arrival) {
+  @files[arrival.file] = Arrival { ..arrival, has_landed: false }
 }

@@ -1,9 +1,8 @@
 fn FileQueue.take_finished(edit self, now: MonotonicTime) -> List<Text> {
   var files = List<Text>()
-  @drain(now, (file, seems_finished, _) => {
-    if seems_finished { files.push(file) }
-    seems_finished
-  })
+  for arrival in @take_all() {
+    if arrival.seems_finished(now) { files.push(arrival.file) } else { @put_back(arrival) }
+  }
 
   files
 }

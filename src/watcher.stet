@@ -13,7 +13,7 @@ import system
 import tasks
 import unix
 import ./absences { Absences }
-import ./file_queue { FileQueue }
+import ./file_queue { Arrival, FileQueue }
 import ./drop_folder
 import ./holes { Entry }
 import ./intake { Intake, Outcome }
@@ -212,36 +212,48 @@ fn Watcher.judge_queue(edit self) -> Outcome {
   }
 
   var outcome = Outcome {}
-  @queue.drain(Clock.monotonic(), (file, seems_finished, has_landed) => {
+  now = Clock.monotonic()
+  for arrival in @queue.take_all() {
     _ = tasks.yield_now()  // A long round mustn't hold up the check on the folders' paths.
-    match drop_folder.read(top, file, seems_finished) {
-      :whole(version) => {
-        // If it landed while the watcher was busy, others may have landed before it.
-        if not has_landed and drop_folder.has_changed_since(top, file, @noted_at) { return false }
-
-        var is_sure = true
-        @state.receive(file, version, edit outcome, other => {
-          answer = drop_folder.is_gone(top, other)
-          if answer is none { is_sure = false }
-          answer == true
-        })
-
-        // It may have been renamed, and so been refused for overlapping itself.
-        if not is_sure { @state.reopen(file) }
-      }
-      :unreadable(reason) => {
-        outcome.refused.push(:bad_file(file, reason))
-        _ = @unreadable.add(file)
-
-        // A link may have taken its folder's place.
-        if drop_folder.is_gone(top, file) != true { @state.refuse_whole(file, reason) }
-      }
+    match drop_folder.read(top, arrival.file, arrival.seems_finished(now)) {
+      :whole(_) if @may_be_out_of_order(top, arrival) => @queue.put_back(arrival)
+      :whole(version) => @judge(top, arrival.file, version, edit outcome)
+      :unreadable(reason) => @refuse_unreadable(top, arrival.file, reason, edit outcome)
+      :unfinished => @queue.put_back(arrival)
       :gone => {}
-      :unfinished => return false
     }
-
-    true
-  })
+  }
 
   outcome
+}
+
+// If a file landed while the watcher was busy, others may have landed before it.
+fn Watcher.may_be_out_of_order(self, top: io.Folder, arrival: Arrival) -> Bool {
+  not arrival.has_landed and drop_folder.has_changed_since(top, arrival.file, @noted_at)
+}
+
+fn Watcher.judge(edit self, top: io.Folder, file: Str, version: Version, edit outcome: Outcome) {
+  var is_sure = true
+  @state.receive(file, version, edit outcome, other => {
+    answer = drop_folder.is_gone(top, other)
+    if answer is none { is_sure = false }
+    answer == true
+  })
+
+  // It may have been renamed, and so been refused for overlapping itself.
+  if not is_sure { @state.reopen(file) }
+}
+
+fn Watcher.refuse_unreadable(
+  edit self,
+  top: io.Folder,
+  file: Str,
+  reason: Str,
+  edit outcome: Outcome,
+) {
+  outcome.refused.push(:bad_file(file, reason))
+  _ = @unreadable.add(file)
+
+  // A link may have taken its folder's place.
+  if drop_folder.is_gone(top, file) != true { @state.refuse_whole(file, reason) }
 }
