@@ -5,10 +5,11 @@ import sha256
 import system { FileTime }
 import ./holes { Entry }
 import ./ledger { Ledger, Overlap }
+import ./outcomes { Outcome }
 import ./refusals { Refusal }
+import ./run_turns { Turns }
 import ./runs { Run }
 import ./tablet { BadFile, BadRow, Version }
-import ./run_turns { Turns }
 import ./waitlist { Waitlist }
 
 // Tells one version from another. The time is included so that saving a file again, even with the
@@ -40,70 +41,7 @@ pub type Intake {
         and identical(@faults, old @faults))
   }
 
-// What some files did, which hasn't been written out yet.
-pub data Outcome {
-  files: List<Text> = [],    // the files whose runs were replaced
-  holes: Set<Text> = Set(),  // the holes whose tables may have changed
-  refused: List<Refusal> = [],
-  got_in: List<Entry> = [],  // the waiting runs that were accepted
-}
-
-pub fn Outcome.is_empty(self) -> Bool {
-  @files.is_empty() and @refused.is_empty() and @got_in.is_empty()
-}
-
-// The files whose runs got another file's refused.
-pub fn Outcome.files_in_the_way(self) -> Set<Text> {
-  var files = Set<Text>()
-  for refusal in @refused {
-    :overlap(Overlap { refused, earlier }) = refusal else continue
-    if earlier.file != refused.file { _ = files.add(earlier.file) }
-  }
-
-  files
-}
-
-// Adds what some more files did. If one's runs were judged again, only its new refusals count.
-pub fn Outcome.merge(edit self, later: Outcome) {
-  claim @files == old @files + later.files and @got_in == old @got_in + later.got_in
-  claim @holes.has_all(old @holes) and @holes.has_all(later.holes)
-  claim every refusal: Refusal {
-    is_kept = (old @refused).has(refusal) and not later.files.has(refusal.file())
-    @refused.has(refusal) == (is_kept or later.refused.has(refusal))
-  }
-
-  judged_again = Set.of(later.files)
-  @refused.retain(refusal => not judged_again.has(refusal.file()))
-  @refused.extend(later.refused)
-  @files.extend(later.files)
-  @got_in.extend(later.got_in)
-  @holes.add_all(later.holes)
-}
-
 pub fn Intake.new() -> Intake { Intake {} }
-
-// Whether writing this out shows all that has changed from one ledger to the other.
-pub spec fn Outcome.covers(self, before: Ledger, after: Ledger) -> Bool {
-  every entry: Entry {
-    if before.has(entry) != after.has(entry) {
-      @holes.has(entry.run.hole) and @files.size + @got_in.size > 0
-    }
-  }
-}
-
-// Whether this still has the tables, the bad rows and the bad files of an earlier outcome written.
-pub spec fn Outcome.extends(self, earlier: Outcome) -> Bool {
-  @holes.has_all(earlier.holes)
-    and (earlier.files.size + earlier.got_in.size == 0 or @files.size + @got_in.size > 0)
-    and every refusal in earlier.refused { refusal is :overlap(_) or @refused.has(refusal) }
-}
-
-// Whether a run is among the refusals, with an accepted run that it really overlaps.
-pub spec fn Outcome.refuses(self, entry: Entry, book: Ledger) -> Bool {
-  @refused.any(
-    refusal => refusal is :overlap(overlap) and overlap.refused == entry and book.bears_out(overlap)
-  )
-}
 
 pub spec fn Intake.has_judged(self, file: Str, version: Version) -> Bool {
   @stamps.get(file) == Stamp.of(version)
@@ -306,35 +244,6 @@ pub fn Intake.settle(edit self, edit outcome: Outcome) {
   outcome.revise(Set.of(queue), changed, overlaps, @ledger)
 }
 
-// Replaces the verdicts on the runs that were judged again, or that have taken over.
-fn Outcome.revise(
-  edit self,
-  judged: Set<Entry>,
-  changed: [Entry],
-  overlaps: [Overlap],
-  book: Ledger,
-) {
-  claim @extends(old self)
-  claim every entry in changed { @holes.has(entry.run.hole) and @files.size > 0 }
-  claim every overlap in overlaps { @refused.has(:overlap(overlap)) }
-  claim every refusal in @refused {
-    if refusal is :overlap(overlap) { overlaps.has(overlap) or not judged.has(overlap.refused) }
-  }
-
-  @refused.retain(refusal => {
-    :overlap(overlap) = refusal else return true
-    not judged.has(overlap.refused) and not book.is_accepted(overlap.refused)
-  })
-
-  for overlap in overlaps { @refused.push(:overlap(overlap)) }
-  if changed.is_empty() { return }
-  @got_in.retain(entry => not judged.has(entry) or book.is_accepted(entry))
-  for entry in changed {
-    @files.push(entry.file)
-    _ = @holes.add(entry.run.hole)
-  }
-}
-
 // Makes the round's verdicts final, so that no later file can displace one of its runs.
 pub fn Intake.end_round(edit self) {
   claim identical(@ledger, old @ledger)
@@ -523,17 +432,6 @@ fn Intake.take_over(edit self, file: Str, runs: Set<Run>, is_gone: fn(Str) -> Bo
     // If it comes back, it has to be judged afresh for the loss of these runs to be logged.
     _ = @stamps.swap_remove(other)
   }
-}
-
-fn Outcome.add(edit self, file: Str, bad_rows: [BadRow], overlaps: [Overlap]) {
-  claim identical(@holes, old @holes) and @files == old @files + [file]
-  claim (old @refused).is_prefix_of(@refused)
-  claim every row in bad_rows { @refused.has(:bad_row(file, row)) }
-  claim every overlap in overlaps { @refused.has(:overlap(overlap)) }
-
-  @files.push(file)
-  for row in bad_rows { @refused.push(:bad_row(file, row)) }
-  for overlap in overlaps { @refused.push(:overlap(overlap)) }
 }
 
 // Has a file judged again when it's next read, even if it hasn't changed.

@@ -3,7 +3,8 @@
 import io
 import logging
 import ./holes { Entry, Hole }
-import ./intake { Intake, Outcome }
+import ./intake { Intake }
+import ./outcomes { Outcome }
 import ./pins { Pin }
 import ./problems
 import ./published { Published }

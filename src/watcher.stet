@@ -13,11 +13,12 @@ import system
 import tasks
 import unix
 import ./absences { Absences }
-import ./file_queue { Arrival, FileQueue }
-import ./drop_folder
-import ./holes { Entry }
-import ./intake { Intake, Outcome }
 import ./change_order
+import ./drop_folder
+import ./file_queue { Arrival, FileQueue }
+import ./holes { Entry }
+import ./intake { Intake }
+import ./outcomes { Outcome }
 import ./output { Output }
 import ./pins { Pin }
 import ./tablet { Version }
