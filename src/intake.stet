@@ -134,7 +134,7 @@ pub fn Intake.receive(
   // No table goes stale, and nothing that an earlier file put in the outcome is dropped.
   claim outcome.covers(old @ledger, @ledger)
   claim outcome.holes.has_all((old outcome).holes)
-  claim (old outcome).files.is_prefix_of(outcome.files)
+  claim (old outcome).taken_in.is_prefix_of(outcome.taken_in)
   claim (old outcome).refused.is_prefix_of(outcome.refused)
 
   @revision += 1
@@ -160,7 +160,7 @@ pub fn Intake.receive(
 
     @turns.add_file(file, sheet.entries, known, @ledger)
     @turns.add_corrections(retyped, @ledger)
-    outcome.add(file, sheet.bad_rows, overlaps)
+    outcome.add_judged(file, sheet.bad_rows, overlaps)
   } else {
     @learn_excuses(file, sheet.entries, edit outcome)
   }
@@ -185,15 +185,14 @@ fn Intake.learn_excuses(edit self, file: Str, entries: [Entry], edit outcome: Ou
 
   claim outcome.covers(old @ledger, @ledger)
   claim outcome.holes.has_all((old outcome).holes)
-    and (old outcome).files.is_prefix_of(outcome.files)
+    and (old outcome).taken_in.is_prefix_of(outcome.taken_in)
   claim outcome.refused == (old outcome).refused and outcome.got_in == (old outcome).got_in
 
   for entry in entries {
     held = @ledger.find(entry.run) else continue
     if held == entry or not held.is_same_row(entry) { continue }
     @ledger.restate(entry)
-    _ = outcome.holes.add(entry.run.hole)
-    outcome.files.push(file)
+    outcome.add_changed(entry)
   }
 }
 
@@ -302,7 +301,7 @@ pub fn Intake.let_waiting_runs_in(edit self, is_current: fn(Str, Version) -> Boo
   @revision += 1
   got_in = @waiting.let_in(edit @ledger, is_current)
   @may_have_room = false
-  Outcome { holes: Set.of(got_in.map(entry => entry.run.hole)), got_in }
+  Outcome.of_got_in(got_in)
 }
 
 // The files whose going would let a waiting run take over.
@@ -342,7 +341,7 @@ pub fn Intake.let_copies_take_over(
     _ = @stamps.swap_remove(file)
   }
 
-  Outcome { holes: Set.of(got_in.map(entry => entry.run.hole)), got_in }
+  Outcome.of_got_in(got_in)
 }
 
 // Replaces a file's runs, and adds the holes that this touches to `holes`.

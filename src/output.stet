@@ -127,7 +127,9 @@ pub fn Output.publish(edit self, state: Intake, outcome: Outcome) {
   // No table shows a run that a crash could still take back.
   claim before Output.write_table(_, _, _) { Output.save_ledger returned _ }
 
-  claim if succeeds and outcome.files.size + outcome.refused.size + outcome.got_in.size > 0 {
+  spec count =
+    outcome.taken_in.size + outcome.holes.size + outcome.refused.size + outcome.got_in.size
+  claim if succeeds and count > 0 {
     Output.save_ledger returned _ and every name in outcome.holes {
       if state.ledger.holes.get(name) is some(hole) and not hole.entries.is_empty() {
         Output.write_table(_, name, hole) returned _
@@ -151,7 +153,7 @@ pub fn Output.publish(edit self, state: Intake, outcome: Outcome) {
     if not hole.entries.is_empty() { @write_table(name, hole) }
   }
 
-  for file in Set.of(outcome.files) { logging.info("file taken in", [("file", "{file}")]) }
+  for file in Set.of(outcome.taken_in) { logging.info("file taken in", [("file", "{file}")]) }
 }
 
 // Reading the files can take a while, and the list and the summary have to exist meanwhile. If both
