@@ -1,6 +1,5 @@
 // What the watcher knows, and what each file that lands does to it. Nothing here uses the system.
 import codec
-import json { Json }
 import sha256
 import system { FileTime }
 import ./holes { Entry }
@@ -14,7 +13,7 @@ import ./waitlist { Waitlist }
 
 // Tells one version from another. The time is included so that saving a file again, even with the
 // same contents, counts as a landing. It's none if the file has to be judged again.
-data Stamp { sha256: Text, modified: FileTime? }
+pub data Stamp { sha256: Text, modified: FileTime? }
 
 fn Stamp.of(version: Version) -> Stamp {
   Stamp { sha256: codec.hex(sha256.sha256(version.contents)), modified: version.modified }
@@ -22,7 +21,7 @@ fn Stamp.of(version: Version) -> Stamp {
 
 pub type Intake {
   pub readonly ledger: Ledger = Ledger.new(),
-  stamps: Map<Text, Stamp> = Map(),  // the latest version of each file that has been judged
+  pub readonly stamps: Map<Text, Stamp> = Map(),  // the latest version judged of each file
   waiting: Waitlist = Waitlist.new(),
   turns: Turns = Turns.new(),
   // What's wrong with each file in the drop folder, apart from overlaps. Each start finds it again.
@@ -42,6 +41,11 @@ pub type Intake {
   }
 
 pub fn Intake.new() -> Intake { Intake {} }
+
+// Carries on from what was saved. The rest is found again as the files are read.
+pub fn Intake.resume(take book: Ledger, take stamps: Map<Text, Stamp>) -> Intake {
+  Intake { ledger: book, stamps }
+}
 
 pub spec fn Intake.has_judged(self, file: Str, version: Version) -> Bool {
   @stamps.get(file) == Stamp.of(version)
@@ -458,43 +462,4 @@ pub fn Intake.forget_gone(edit self, is_gone: fn(Str) -> Bool) {
     _ = @faults.swap_remove(file)
     @waiting.remove(file)
   }
-}
-
-data Saved { accepted: List<Entry>, stamps: Map<Text, Stamp> }
-Saved is Json { is_saved = true }
-
-pub data Damaged { reason: Text }
-
-// Whether what's saved has just this intake's runs and stamps.
-spec fn Saved.is_of(self, state: Intake) -> Bool {
-  @stamps == state.stamps and every entry: Entry { @accepted.has(entry) == state.ledger.has(entry) }
-}
-
-pub fn Intake.encode(self) -> Text {
-  claim any json.encode<Saved>(saved) returned text { saved.is_of(self) and result == text }
-
-  var accepted = List<Entry>()
-  for _, hole in @ledger.holes {
-    invariant every entry: Entry {
-      accepted.has(entry) == (@ledger.has(entry) and not _rest.has(entry.run.hole))
-    }
-
-    accepted.extend(hole.entries)
-  }
-
-  json.encode(Saved { accepted, stamps: @stamps })
-}
-
-pub fn Intake.decode(source: [u8]) -> Intake {
-  claim if succeeds {
-    json.decode_saved<Saved>(source) returns saved and saved.is_of(result)
-  }
-
-  saved = json.decode_saved<Saved>(source) catch e { fail Damaged { reason: "{e}" } }
-  var book = Ledger.new()
-  for entry in saved.accepted {
-    if book.offer(entry) is not none { fail Damaged { reason: "runs overlap in {entry.run.hole}" } }
-  }
-
-  Intake { ledger: book, stamps: saved.stamps }
 }

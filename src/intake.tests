@@ -1,4 +1,5 @@
 import system
+import ./ledger_file
 import ./model { Camp, HoleName, Name, Step }
 import ./problems
 import ./samples { file_with_excuses, tablet_file }
@@ -104,10 +105,10 @@ test "a file that comes back as it left is refused for a run that was taken over
 test "what's saved reads back, unless it has been edited to break a rule" {
   var state = Intake.new()
   _ = state.land("a", tablet_file(["A,0,1000,900,700", "A,1000,2000,0,"]))
-  saved = state.encode()
-  expect Intake.decode(saved).encode() == saved
+  saved = ledger_file.encode(state)
+  expect ledger_file.encode(ledger_file.decode(saved)) == saved
   for (was, now) in [(`"top":1000`, `"top":999`), (`"sound":700`, `"sound":901`), ("]", "")] {
-    expect Intake.decode(saved.replace(was, now)) fails Damaged { .. }
+    expect ledger_file.decode(saved.replace(was, now)) fails ledger_file.Damaged { .. }
   }
 }
 
@@ -118,9 +119,10 @@ test "a run doesn't learn its excuses from a copy, or from a repeat further down
   _ = state.land("a", original)
   _ = state.land("b", duplicate)
 
-  var restarted = Intake.decode(state.encode().replace(`,"excess":5`, ""))
+  var restarted = ledger_file.decode(ledger_file.encode(state).replace(`,"excess":5`, ""))
   expect restarted.land("a", original).holes.has("A") and restarted.land("b", duplicate).is_empty()
-  expect restarted.encode() == state.encode() and restarted.standing() == state.standing()
+  expect ledger_file.encode(restarted) == ledger_file.encode(state)
+    and restarted.standing() == state.standing()
 }
 
 test "a few landings, renames, deletions and restarts agree with the model" (steps: List<Step>) {
@@ -139,7 +141,7 @@ fn expect_agreement(steps: [Step]) {
     landed = camp.apply(step)
     state.read(camp, Name.all.filter(name => landed == name), edit outcome)
     if step is :restart {
-      state = Intake.decode(state.encode())
+      state = ledger_file.decode(ledger_file.encode(state))
       state.read(camp, camp.files.keys(), edit outcome)
       expect outcome.is_empty()
     }
@@ -202,7 +204,7 @@ test "the largest numbers, odd names and times far from now survive a restart" {
   var state = Intake.new()
   _ = state.land(name, contents, second)
 
-  var restarted = Intake.decode(state.encode())
+  var restarted = ledger_file.decode(ledger_file.encode(state))
   expect restarted.ledger.holes == state.ledger.holes and restarted.files_in("É/..") == [name]
   expect restarted.land(name, contents, second).is_empty()
 }

@@ -6,7 +6,7 @@ import cli
 import io
 import sockets
 import tasks
-import ./intake
+import ./ledger_file
 import ./output { Output }
 import ./pins { Pin, Replaced }
 import ./watcher
@@ -73,7 +73,7 @@ fn main() -> u8 {
   (exit_code, received) = sockets.until_signal([:int, :term, :hup], 30s, () => {
     serve(options.drop.path(), options.out.path()) catch e {
       match e {
-        intake.Damaged(damage) =>
+        ledger_file.Damaged(damage) =>
           io.report(1, "core-intake: ledger.json is damaged: {damage.reason}")
         Replaced(replaced) => report_replaced(replaced)
         // A signal also makes file calls fail, which isn't worth reporting.

@@ -4,6 +4,7 @@ import io
 import logging
 import ./holes { Entry, Hole }
 import ./intake { Intake }
+import ./ledger_file
 import ./outcomes { Outcome }
 import ./pins { Pin }
 import ./problems
@@ -45,10 +46,9 @@ pub fn Output.load(edit self) -> Intake {
   claim if succeeds {
     Pin.read(_, ledger_path) failed io.Error { reason: :missing, .. }
       or any Pin.read(_, path) returned contents {
-        path == ledger_path
-          and any Intake.decode(source) returned decoded {
-            source == contents and identical(result, decoded)
-          }
+        path == ledger_path and any ledger_file.decode(source) returned decoded {
+          source == contents and identical(result, decoded)
+        }
       }
   }
 
@@ -58,7 +58,7 @@ pub fn Output.load(edit self) -> Intake {
     return Intake.new()
   }
 
-  state = Intake.decode(saved)
+  state = ledger_file.decode(saved)
   @folder.sync()
   @published = Published.of(state.ledger)
   for name, hole in state.ledger.holes { @write_table(name, hole) }
@@ -231,9 +231,11 @@ fn fields_of(entry: Entry) -> List<(LogLine, LogLine)> {
 }
 
 fn Output.save_ledger(self, state: Intake) {
-  claim if succeeds { Pin.save(_, ledger_path, state.encode()) returned _ }
+  claim if succeeds {
+    Pin.save(_, ledger_path, ledger_file.encode(state)) returned _
+  }
 
-  @folder.save(ledger_path, state.encode())
+  @folder.save(ledger_path, ledger_file.encode(state))
 }
 
 fn Output.write_table(self, name: Str, hole: Hole) {

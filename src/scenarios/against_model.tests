@@ -2,7 +2,7 @@
 import io
 import random
 import server/scenarios { read_file, remove_file, wait, write_file }
-import ../intake { Intake }
+import ../ledger_file
 import ../model { Camp, HoleName, Name, Step }
 import ./helpers/machine {
   Activity, Ending, act, land_slow_file, start_watcher, while_watcher_is, with_machine,
@@ -180,7 +180,7 @@ fn withdrawals(runs: [model.Logged]) -> List<Text> {
 
 // The accepted runs, in the model's terms.
 fn runs_in_ledger() -> List<model.Logged> {
-  state = Intake.decode(read_file("out/ledger.json") else return [])
+  state = ledger_file.decode(read_file("out/ledger.json") else return [])
   state.ledger.holes.values().flat_map(hole => hole.entries).map(entry => {
     run = entry.run
     model.Logged {
