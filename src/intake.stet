@@ -6,7 +6,7 @@ import ./holes { Entry }
 import ./ledger { Ledger, Overlap }
 import ./outcomes { Outcome }
 import ./refusals { Refusal }
-import ./run_turns { Turns }
+import ./run_turns { Prior, Turns }
 import ./runs { Run }
 import ./tablet { BadFile, BadRow, Version }
 import ./waitlist { Waitlist }
@@ -155,15 +155,11 @@ pub fn Intake.receive(
   // Replacing a file's runs can make room. So can the time since an old version was judged.
   if @ledger.has_file(file) or not is_new { @may_have_room = true }
   if is_new {
-    known = Set.of(sheet.entries.filter_map(entry => @ledger.find(entry.run)?.run))
-    retyped = @ledger.own_runs_under(sheet.entries)
     overlaps = @take_runs(file, sheet.entries, edit outcome.holes, is_gone)
     prove every run: Run {
       if not (old @ledger).has_file(file) and (old @ledger).blocks(run) { @ledger.blocks(run) }
     }
 
-    @turns.add_file(file, sheet.entries, known, @ledger)
-    @turns.add_corrections(retyped, @ledger)
     outcome.add_judged(file, sheet.bad_rows, overlaps)
   } else {
     @learn_excuses(file, sheet.entries, edit outcome)
@@ -386,10 +382,12 @@ fn Intake.take_runs(
     if @ledger.has(entry) != (old @ledger).has(entry) { holes.has(entry.run.hole) }
   }
 
+  prior = Prior.of(entries, @ledger)
   @take_over(file, Set.of(entries.map(entry => entry.run)), is_gone)
   holes.extend(@ledger.holes_of(file))
   overlaps = @ledger.replace_file(file, entries)
   holes.extend(@ledger.holes_of(file))
+  @turns.add_file(file, entries, prior, @ledger)
   overlaps
 }
 

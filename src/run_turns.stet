@@ -30,21 +30,36 @@ pub fn Turns.of(entries: [Entry], book: Ledger) -> Turns {
   turns
 }
 
-// Gives turns to the runs of a file that has just been judged. `known` has those that were already
-// accepted, from any file. One that the file's last version had refused keeps its turn.
-pub fn Turns.add_file(edit self, file: Str, entries: [Entry], known: Set<Run>, book: Ledger) {
+// The accepted runs that a new version of a file meets, noted before it's judged.
+pub type Prior {
+  listed: Set<Run>,        // those that it lists unchanged, whichever file they're from
+  written_over: Set<Run>,  // those of its own that it has other rows over
+}
+
+pub fn Prior.of(entries: [Entry], book: Ledger) -> Prior {
+  Prior {
+    listed: Set.of(entries.filter_map(entry => book.find(entry.run)?.run)),
+    written_over: book.own_runs_under(entries),
+  }
+}
+
+// Gives turns to the new runs of a file that has just been judged. One that the file's last version
+// had refused keeps its turn.
+pub fn Turns.add_file(edit self, file: Str, entries: [Entry], prior: Prior, book: Ledger) {
   earlier = @refused.swap_remove(file) else Map()
   for entry in entries {
-    if known.has(entry.run) and book.is_accepted(entry) { continue }
+    if prior.listed.has(entry.run) and book.is_accepted(entry) { continue }
     @set(entry, earlier.get(entry.run) else @next, book)
     @next += 1
   }
+
+  @add_corrections(prior.written_over, book)
 }
 
 // Notes that the latest file has rows over these runs of its own. If it has dropped one that was in
 // the tables, a copy of that run isn't new, and goes behind the correction. Otherwise making a
 // backup just before mending a typo would keep the typo.
-pub fn Turns.add_corrections(edit self, runs: Set<Run>, book: Ledger) {
+fn Turns.add_corrections(edit self, runs: Set<Run>, book: Ledger) {
   for run in runs {
     if book.find(run) is none and not @accepted.has(run) { @corrected[run] = @next }
   }
