@@ -237,9 +237,7 @@ pub fn Intake.settle(edit self, edit outcome: Outcome) {
   @turns = Turns.of(queue, @ledger)
 
   changed = queue.filter(entry => @ledger.is_accepted(entry) != held.has(entry))
-  displaced = changed.filter(entry => held.has(entry))
-  @waiting.revise(displaced, @ledger)
-  for file in Set.of(displaced.map(entry => entry.file)) { @ledger.forget_if_empty(file) }
+  @waiting.revise(changed.filter(entry => held.has(entry)), @ledger)
   outcome.revise(Set.of(queue), changed, overlaps, @ledger)
 }
 
@@ -331,12 +329,8 @@ pub fn Intake.let_copies_take_over(
   @revision += 1
   var losers = Set<Text>()
   got_in = @waiting.take_over(edit @ledger, gone, edit losers, is_current)
-  spec after = @ledger
+  @ledger.reindex(losers)
   for file in losers {
-    invariant identical(@ledger.holes, after.holes)
-
-    @ledger.forget_if_empty(file)
-
     // If it comes back, it has to be judged afresh for the loss of these runs to be logged.
     _ = @stamps.swap_remove(file)
   }

@@ -213,11 +213,20 @@ pub fn Ledger.restate(edit self, entry: Entry) {
   @holes_by_file.get_or_insert(entry.file, []).push_unique(entry.run.hole)
 }
 
-// Drops a file from the index if it has lost all its runs.
-pub fn Ledger.forget_if_empty(edit self, file: Str) {
+// Brings the index up to date for files that have lost runs. It searches all of their holes, so
+// it's done once for many runs.
+pub fn Ledger.reindex(edit self, files: Set<Text>) {
   claim identical(@holes, old @holes)
 
-  if @entries_of(file).is_empty() { _ = @holes_by_file.swap_remove(file) }
+  for file in files {
+    var names = @entries_of(file).map(entry => entry.run.hole)
+    names.dedup()
+    if names.is_empty() {
+      _ = @holes_by_file.swap_remove(file)
+    } else {
+      @holes_by_file[file] = names
+    }
+  }
 }
 
 fn Ledger.withdraw(edit self, file: Str) {
@@ -322,7 +331,8 @@ pub fn Ledger.offer_again(edit self, entries: [Entry]) -> List<Overlap> {
   // A run is never refused for one that comes after it.
   claim every overlap in result { @bears_out(overlap) and overlap.is_in_turn(entries) }
 
-  @remove(entries)
+  held = Set.of(entries.filter(entry => @is_accepted(entry)))
+  @remove(held)
   var overlaps = List<Overlap>()
   for at, entry in entries {
     invariant every other: Entry {
@@ -336,6 +346,8 @@ pub fn Ledger.offer_again(edit self, entries: [Entry]) -> List<Overlap> {
     if @offer(entry) is some(overlap) { overlaps.push(overlap) }
   }
 
+  displaced = overlaps.filter(overlap => held.has(overlap.refused))
+  @reindex(Set.of(displaced.map(overlap => overlap.refused.file)))
   overlaps
 }
 
@@ -346,17 +358,16 @@ spec fn Overlap.is_in_turn(self, entries: [Entry]) -> Bool {
   }
 }
 
-fn Ledger.remove(edit self, entries: [Entry]) {
+fn Ledger.remove(edit self, leaving: Set<Entry>) {
   claim every entry: Entry {
-    @has(entry) == ((old self).has(entry) and not entries.has(entry))
+    @has(entry) == ((old self).has(entry) and not leaving.has(entry))
   }
 
-  leaving = Set.of(entries)
-  names = Set.of(entries.map(entry => entry.run.hole))
+  names = Set.of(leaving.map(entry => entry.run.hole))
   for name in names {
     invariant every entry: Entry {
       @has(entry)
-        == ((old self).has(entry) and (not entries.has(entry) or _rest.has(entry.run.hole)))
+        == ((old self).has(entry) and (not leaving.has(entry) or _rest.has(entry.run.hole)))
     }
 
     if edit @holes.get(name) is some(hole) { hole.remove(leaving) }

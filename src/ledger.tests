@@ -75,3 +75,11 @@ test "runs are handed over in every hole, and join those that the new name has" 
   expect book.all().map(entry => entry.file) == ["b", "b", "c", "b"]
   expect book.holes_of("a").is_empty() and book.holes_of("b") == ["A", "B"]
 }
+
+test "a file leaves the index when its last run gives way to an earlier one" {
+  var book = Ledger.new()
+  (early, late) = (logged("a", "A", 0, 10), logged("b", "A", 5, 15))
+  _ = book.replace_file("b", [late])
+  expect book.offer_again([early, late]) == [Overlap { refused: late, earlier: early }]
+  expect book.has_file("a") and not book.has_file("b")
+}
