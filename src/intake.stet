@@ -9,7 +9,7 @@ import ./refusals { Refusal }
 import ./run_turns { Prior, Turns }
 import ./runs { Run }
 import ./tablet { BadFile, BadRow, Version }
-import ./waitlist { Waitlist }
+import ./waitlist { Waitlist, is_unchanged }
 
 // Tells one version from another. The time is included so that saving a file again, even with the
 // same contents, counts as a landing. It's none if the file has to be judged again.
@@ -191,7 +191,7 @@ fn Intake.learn_excuses(edit self, file: Str, entries: [Entry], edit outcome: Ou
   for entry in entries {
     held = @ledger.find(entry.run) else continue
     if held == entry or not held.is_same_row(entry) { continue }
-    @ledger.restate(entry)
+    @ledger.set_excuses(entry)
     outcome.add_changed(entry)
   }
 }
@@ -317,7 +317,8 @@ pub fn Intake.let_copies_take_over(
     if @ledger.has(entry) { (old @ledger).has(entry) or result.got_in.has(entry) }
   }
 
-  // No run is lost, and a file that hasn't gone keeps its own.
+  // The same runs stay accepted, and a file that hasn't gone keeps its own.
+  claim every run: Run { @ledger.has_anywhere(run) == (old @ledger).has_anywhere(run) }
   claim every entry: Entry {
     if (old @ledger).has(entry) and not @ledger.has(entry) {
       gone.has(entry.file)
@@ -325,17 +326,33 @@ pub fn Intake.let_copies_take_over(
     }
   }
 
-  if gone.is_empty() { return Outcome {} }
-  @revision += 1
-  var losers = Set<Text>()
-  got_in = @waiting.take_over(edit @ledger, gone, edit losers, is_current)
-  @ledger.reindex(losers)
-  for file in losers {
-    // If it comes back, it has to be judged afresh for the loss of these runs to be logged.
-    _ = @stamps.swap_remove(file)
+  // A run only takes over if it was waiting and its file was found unchanged.
+  claim every entry in result.got_in {
+    @ledger.has(entry)
+      and (old @waiting).has(entry)
+      and is_unchanged(entry.file, _, _) returned true
   }
 
-  Outcome.of_got_in(got_in)
+  // Each other run goes on waiting, unless its file has changed.
+  claim every entry: Entry {
+    if (old @waiting).has(entry) {
+      @ledger.has(entry) or @waiting.has(entry) or is_unchanged(entry.file, _, _) returned false
+    }
+  }
+
+  // No run is left waiting if it could take over.
+  claim every entry: Entry {
+    if @waiting.has(entry) {
+      (old @waiting).has(entry)
+        and (gone.has(entry.file) or not @ledger.is_held_by(entry.run, gone))
+    }
+  }
+
+  if gone.is_empty() { return Outcome {} }
+  @revision += 1
+  heirs = @waiting.take_heirs(@ledger, gone, is_current)
+  @take_over(heirs, gone)
+  Outcome.of_got_in(heirs)
 }
 
 // Replaces a file's runs, and adds the holes that this touches to `holes`.
@@ -377,7 +394,11 @@ fn Intake.take_runs(
   }
 
   prior = Prior.of(entries, @ledger)
-  @take_over(file, Set.of(entries.map(entry => entry.run)), is_gone)
+
+  // Without this, a renamed file would be refused for overlapping itself under its old name.
+  gone = @ledger.holders(entries).filter(other => other != file and has_left(other, is_gone))
+  @take_over(entries, gone)
+
   holes.extend(@ledger.holes_of(file))
   overlaps = @ledger.replace_file(file, entries)
   holes.extend(@ledger.holes_of(file))
@@ -390,42 +411,13 @@ spec fn is_listed(run: Run, entries: [Entry]) -> Bool { entries.any(entry => ent
 // A claim can't speak of a callback's answers, so it speaks of this function's.
 fn has_left(file: Str, is_gone: fn(Str) -> Bool) -> Bool { is_gone(file) }
 
-// Gives a file those of these runs whose own files have gone. Without this, a renamed file would be
-// refused for overlapping itself under its old name.
-fn Intake.take_over(edit self, file: Str, runs: Set<Run>, is_gone: fn(Str) -> Bool) {
-  claim @stamps.get(file) == (old @stamps).get(file)
-  claim every entry: Entry {
-    if (old @ledger).has(entry) and not @ledger.has(entry) {
-      entry.file != file
-        and runs.has(entry.run)
-        and @ledger.has(Entry { ..entry, file })
-        and has_left(entry.file, _) returned true
-    }
-  }
+// Has these rows take over the runs that they list unchanged from the files that have gone.
+fn Intake.take_over(edit self, rows: [Entry], gone: Set<Text>) {
+  proved require every row in rows { not gone.has(row.file) }
 
-  claim every entry: Entry {
-    if entry.file != file and @ledger.has(entry) {
-      (old @ledger).has(entry)
-        and (not runs.has(entry.run) or has_left(entry.file, _) returned false)
-    }
-  }
-
-  holders = @ledger.files_with(runs)
-  for other in holders {
-    invariant every entry: Entry {
-      if entry.file != file and @ledger.has(entry) {
-        (old @ledger).has(entry)
-          and (not runs.has(entry.run)
-            or _rest.has(entry.file)
-            or has_left(entry.file, _) returned false)
-      }
-    }
-
-    if other == file or not has_left(other, is_gone) { continue }
-    @ledger.hand_over(other, file, runs)
-
+  for loser in @ledger.take_over(rows, gone) {
     // If it comes back, it has to be judged afresh for the loss of these runs to be logged.
-    _ = @stamps.swap_remove(other)
+    _ = @stamps.swap_remove(loser)
   }
 }
 

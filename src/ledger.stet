@@ -134,19 +134,23 @@ pub fn Ledger.find(self, run: Run) -> read Entry? {
   hole.find(run)
 }
 
-// The files that any of these runs were accepted from.
-pub fn Ledger.files_with(self, runs: Set<Run>) -> Set<Text> {
+// The file that a run was accepted from, if it's one of these.
+pub fn Ledger.holder_among(self, run: Run, files: Set<Text>) -> Str? {
+  claim (result is not none) == @is_held_by(run, files)
+
+  held = try @find(run)
+  if files.has(held.file) { held.file } else { none }
+}
+
+// The files that have an accepted run which one of these rows lists unchanged.
+pub fn Ledger.holders(self, rows: [Entry]) -> Set<Text> {
   claim every entry: Entry {
-    if @has(entry) and runs.has(entry.run) { result.has(entry.file) }
+    if @has(entry) and rows.any(row => row.run == entry.run) { result.has(entry.file) }
   }
 
   var files = Set<Text>()
-  for run in runs {
-    invariant every entry: Entry {
-      if @has(entry) and runs.has(entry.run) { _rest.has(entry.run) or files.has(entry.file) }
-    }
-
-    if @find(run) is some(entry) { _ = files.add(entry.file) }
+  for row in rows {
+    if @find(row.run) is some(entry) { _ = files.add(entry.file) }
   }
 
   files
@@ -201,8 +205,15 @@ pub fn Ledger.offer(edit self, entry: Entry) -> Overlap? {
   none
 }
 
+// Gives an accepted run the excuses that its row has now.
+pub fn Ledger.set_excuses(edit self, entry: Entry) {
+  require @find(entry.run) is some(held) and held.is_same_row(entry)
+
+  @restate(entry)
+}
+
 // Has an accepted run come from another row, which lists it unchanged.
-pub fn Ledger.restate(edit self, entry: Entry) {
+fn Ledger.restate(edit self, entry: Entry) {
   require @find(entry.run) is not none
   claim every other: Entry {
     @has(other) == if other.run == entry.run { other == entry } else { (old self).has(other) }
@@ -215,7 +226,7 @@ pub fn Ledger.restate(edit self, entry: Entry) {
 
 // Brings the index up to date for files that have lost runs. It searches all of their holes, so
 // it's done once for many runs.
-pub fn Ledger.reindex(edit self, files: Set<Text>) {
+fn Ledger.reindex(edit self, files: Set<Text>) {
   claim identical(@holes, old @holes)
 
   for file in files {
@@ -389,37 +400,36 @@ fn Ledger.unchanged_first(self, file: Str, entries: [Entry]) -> List<Entry> {
   entries.sorted_by(entry => not accepted.has(entry.run))
 }
 
-// Gives one file's accepted runs to another, if they're among `runs`.
-pub fn Ledger.hand_over(edit self, old_name: Str, new_name: Str, runs: Set<Run>) {
-  // No run is lost.
-  claim every entry: Entry {
-    if (old self).has(entry) {
-      if entry.file == old_name and runs.has(entry.run) {
-        @has(Entry { ..entry, file: new_name })
-      } else {
-        @has(entry)
-      }
-    }
-  }
+// Has each row take over the accepted run that it lists unchanged, if that run's file has gone. Of
+// two rows with the same run, the first does. Returns the files that lose a run.
+pub fn Ledger.take_over(edit self, rows: [Entry], gone: Set<Text>) -> Set<Text> {
+  proved require every row in rows { not gone.has(row.file) }
 
-  // No run is added, and the old name keeps none of those.
+  // The same runs stay accepted. Only a gone file loses one, and only one of these rows gains one.
+  claim every run: Run { @has_anywhere(run) == (old self).has_anywhere(run) }
   claim every entry: Entry {
-    if @has(entry) {
-      (old self).has(entry)
-        or (entry.file == new_name and (old self).has(Entry { ..entry, file: old_name }))
+    if (old self).has(entry) and not @has(entry) {
+      gone.has(entry.file) and rows.any(row => row.run == entry.run and @has(row))
     }
   }
 
   claim every entry: Entry {
-    if @has(entry) and old_name != new_name and runs.has(entry.run) { entry.file != old_name }
+    if @has(entry) { (old self).has(entry) or rows.has(entry) }
   }
 
-  held = @entries_of(old_name)
-  @withdraw(old_name)
-  for entry in held {
-    file = if runs.has(entry.run) { new_name } else { old_name }
-    if @offer(Entry { ..entry, file }) is not none { panic("its depths were just freed") }
+  // No gone file keeps a run that one of them lists.
+  claim every row in rows { not @is_held_by(row.run, gone) }
+  claim gone.has_all(result)
+
+  var losers = Set<Text>()
+  for row in rows {
+    loser = @holder_among(row.run, gone) else continue
+    _ = losers.add(loser)
+    @restate(row)
   }
+
+  @reindex(losers)
+  losers
 }
 
 fn Ledger.entries_of(self, file: Str) -> List<Entry> {

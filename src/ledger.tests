@@ -66,14 +66,17 @@ test "matches a model that marks each millimetre" (landings: List<(Name, List<Ro
   }
 }
 
-test "runs are handed over in every hole, and join those that the new name has" {
+test "runs are taken over in every hole, and join those that the new name has" {
   var book = Ledger.new()
   _ = book.replace_file("a", [logged("a", "A", 0, 10), logged("a", "B", 0, 10)])
   _ = book.replace_file("b", [logged("b", "A", 10, 20)])
   _ = book.replace_file("c", [logged("c", "A", 20, 30)])
-  book.hand_over("a", "b", Set.of(book.all().map(entry => entry.run)))
+  rows = book.all().map(entry => Entry { ..entry, file: "b" })
+  expect book.take_over(rows, gone: Set.of(["a"])) == Set.of(["a"])
   expect book.all().map(entry => entry.file) == ["b", "b", "c", "b"]
-  expect book.holes_of("a").is_empty() and book.holes_of("b") == ["A", "B"]
+  expect not book.has_file("a")
+    and book.holes_of("a").is_empty()
+    and book.holes_of("b") == ["A", "B"]
 }
 
 test "a file leaves the index when its last run gives way to an earlier one" {
