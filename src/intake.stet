@@ -396,8 +396,7 @@ fn Intake.take_runs(
   prior = Prior.of(entries, @ledger)
 
   // Without this, a renamed file would be refused for overlapping itself under its old name.
-  gone = @ledger.holders(entries).filter(other => other != file and has_left(other, is_gone))
-  @take_over(entries, gone)
+  @take_over(entries, gone_among(@ledger.holders(entries), file, is_gone))
 
   holes.extend(@ledger.holes_of(file))
   overlaps = @ledger.replace_file(file, entries)
@@ -408,12 +407,33 @@ fn Intake.take_runs(
 
 spec fn is_listed(run: Run, entries: [Entry]) -> Bool { entries.any(entry => entry.run == run) }
 
+// Those of these files that have gone. `present` has just been read, so it isn't asked about.
+fn gone_among(files: Set<Text>, present: Str, is_gone: fn(Str) -> Bool) -> Set<Text> {
+  claim every file in result { file != present and has_left(file, _) returned true }
+  claim every file in files {
+    file == present or result.has(file) or has_left(file, _) returned false
+  }
+
+  var gone = Set<Text>()
+  for file in files {
+    if file != present and has_left(file, is_gone) { _ = gone.add(file) }
+  }
+
+  gone
+}
+
 // A claim can't speak of a callback's answers, so it speaks of this function's.
 fn has_left(file: Str, is_gone: fn(Str) -> Bool) -> Bool { is_gone(file) }
 
 // Has these rows take over the runs that they list unchanged from the files that have gone.
 fn Intake.take_over(edit self, rows: [Entry], gone: Set<Text>) {
   proved require every row in rows { not gone.has(row.file) }
+
+  claim identical(self, Intake { ..old self, ledger: @ledger, stamps: @stamps })
+  claim @ledger.is_taken_over(old @ledger, rows, gone)
+  claim every file: Text {
+    gone.has(file) or @stamps.get(file) == (old @stamps).get(file)
+  }
 
   for loser in @ledger.take_over(rows, gone) {
     // If it comes back, it has to be judged afresh for the loss of these runs to be logged.

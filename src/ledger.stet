@@ -101,6 +101,22 @@ pub spec fn Ledger.has_row(self, entry: Entry) -> Bool {
   any held: Entry { @has(held) and held.is_same_row(entry) }
 }
 
+// Whether these rows have taken over what they can from the files that have gone, and no more has
+// changed. No run is added or lost, and no gone file keeps a run that one of the rows lists.
+pub spec fn Ledger.is_taken_over(self, before: Ledger, rows: [Entry], gone: Set<Text>) -> Bool {
+  (every entry: Entry {
+    if before.has(entry) and not @has(entry) {
+      gone.has(entry.file) and rows.any(row => row.run == entry.run and @has(row))
+    }
+  })
+    and (every entry: Entry {
+      if @has(entry) and not before.has(entry) {
+        rows.has(entry) and before.is_held_by(entry.run, gone)
+      }
+    })
+    and every row in rows { not @is_held_by(row.run, gone) }
+}
+
 // The holes in which a file has accepted runs.
 pub fn Ledger.holes_of(self, file: Str) -> List<Text> {
   claim every entry: Entry {
@@ -405,20 +421,7 @@ fn Ledger.unchanged_first(self, file: Str, entries: [Entry]) -> List<Entry> {
 pub fn Ledger.take_over(edit self, rows: [Entry], gone: Set<Text>) -> Set<Text> {
   proved require every row in rows { not gone.has(row.file) }
 
-  // The same runs stay accepted. Only a gone file loses one, and only one of these rows gains one.
-  claim every run: Run { @has_anywhere(run) == (old self).has_anywhere(run) }
-  claim every entry: Entry {
-    if (old self).has(entry) and not @has(entry) {
-      gone.has(entry.file) and rows.any(row => row.run == entry.run and @has(row))
-    }
-  }
-
-  claim every entry: Entry {
-    if @has(entry) { (old self).has(entry) or rows.has(entry) }
-  }
-
-  // No gone file keeps a run that one of them lists.
-  claim every row in rows { not @is_held_by(row.run, gone) }
+  claim @is_taken_over(old self, rows, gone)
   claim gone.has_all(result)
 
   var losers = Set<Text>()

@@ -9,11 +9,18 @@ pub trait Opening {
 
   // Takes a run if it fits, and returns whether it did.
   admit(edit self, entry: Entry) -> Bool
+
+  // Whether all that has happened to it since `before` is that it has taken these runs.
+  spec has_admitted(self, entries: [Entry], before: Self) -> Bool
 }
 
 Ledger is Opening {
   fn fits(self, entry: Entry) -> Bool { @has_room_for(entry.run) }
   fn admit(edit self, entry: Entry) -> Bool { @offer(entry) is none }
+
+  spec fn has_admitted(self, entries: [Entry], before: Ledger) -> Bool {
+    every entry: Entry { @has(entry) == (before.has(entry) or entries.has(entry)) }
+  }
 }
 
 // Picks one heir for each run of the files that have gone. The ledger isn't changed, so that all
@@ -30,4 +37,15 @@ pub Heirs is Opening {
   }
 
   fn admit(edit self, entry: Entry) -> Bool { @fits(entry) and @spoken_for.add(entry.run) }
+
+  spec fn has_admitted(self, entries: [Entry], before: Heirs) -> Bool {
+    identical(@book, before.book)
+      and identical(@gone, before.gone)
+      and (every run: Run {
+        @spoken_for.has(run) == (before.spoken_for.has(run) or entries.any(heir => heir.run == run))
+      })
+      and every heir in entries {
+        before.fits(heir) and every other in entries { other.run != heir.run or other == heir }
+      }
+  }
 }

@@ -152,6 +152,32 @@ pub fn Waitlist.take_heirs(
   gone: Set<Text>,
   is_current: fn(Str, Version) -> Bool,
 ) -> List<Entry> {
+  // Each was waiting, in a file that was found unchanged, and is the only heir to its run.
+  claim every heir in result {
+    (old self).has(heir)
+      and is_unchanged(heir.file, _, _) returned true
+      and not gone.has(heir.file)
+      and book.is_held_by(heir.run, gone)
+      and every other in result { other.run != heir.run or other == heir }
+  }
+
+  // Each other run goes on waiting, unless its file has changed.
+  claim every entry: Entry {
+    if (old self).has(entry) {
+      result.has(entry) or @has(entry) or is_unchanged(entry.file, _, _) returned false
+    }
+  }
+
+  // A run that could take over is only left waiting if another heir has its run.
+  claim every entry: Entry {
+    if @has(entry) {
+      (old self).has(entry)
+        and (gone.has(entry.file)
+          or not book.is_held_by(entry.run, gone)
+          or result.any(heir => heir.run == entry.run))
+    }
+  }
+
   var heirs = Heirs.new(book, gone)
   @admit(edit heirs, is_current)
 }
@@ -162,22 +188,70 @@ fn Waitlist.admit<O: Opening>(
   edit opening: O,
   is_current: fn(Str, Version) -> Bool,
 ) -> List<Entry> {
+  claim opening.has_admitted(result, old opening)
+  claim every entry in result {
+    (old self).has(entry) and is_unchanged(entry.file, _, _) returned true
+  }
+
+  claim every entry: Entry {
+    if (old self).has(entry) {
+      result.has(entry) or @has(entry) or is_unchanged(entry.file, _, _) returned false
+    }
+  }
+
+  claim every entry: Entry {
+    if @has(entry) { (old self).has(entry) and not opening.fits(entry) }
+  }
+
   files = @oldest_first(@files_that_fit(opening))
   var admitted = List<Entry>()
-  for file in files {
+  for at, file in files {
+    invariant opening.has_admitted(admitted, old opening)
+    invariant every entry in admitted {
+      (old self).has(entry) and is_unchanged(entry.file, _, _) returned true
+    }
+
+    invariant every entry: Entry {
+      if (old self).has(entry) {
+        admitted.has(entry) or @has(entry) or is_unchanged(entry.file, _, _) returned false
+      }
+    }
+
+    invariant every entry: Entry {
+      if @has(entry) {
+        (old self).has(entry) and (not opening.fits(entry) or files[at..].has(entry.file))
+      }
+    }
+
     // An older file may have filled the opening, which saves reading this one.
     if not any_fits(@files[file].entries, opening) { continue }
     Listing { version, entries } = @files.swap_remove(file) else panic("it was just looked at")
     if not is_unchanged(file, version, is_current) { continue }
-    var left = List<Entry>()
-    for entry in entries {
-      if opening.admit(entry) { admitted.push(entry) } else { left.push(entry) }
-    }
-
+    (taken, left) = admit_each(entries, edit opening)
+    admitted.append(taken)
     @set(file, version, left)
   }
 
   admitted
+}
+
+// Offers each run from the first line down, and returns those that are admitted and the rest.
+fn admit_each<O: Opening>(entries: [Entry], edit opening: O) -> (List<Entry>, List<Entry>) {
+  claim opening.has_admitted(result.0, old opening)
+  claim every entry: Entry {
+    entries.has(entry) == (result.0.has(entry) or result.1.has(entry))
+  }
+
+  claim every entry in result.1 { not opening.fits(entry) }
+
+  var taken = List<Entry>(), left = List<Entry>()
+  for entry in entries {
+    invariant opening.has_admitted(taken, old opening)
+
+    if opening.admit(entry) { taken.push(entry) } else { left.push(entry) }
+  }
+
+  (taken, left)
 }
 
 // The waiting order, which has nothing to do with when the files landed. Ties go by path.
@@ -186,8 +260,16 @@ fn Waitlist.oldest_first(self, files: [Text]) -> List<Text> {
 }
 
 fn Waitlist.files_that_fit(self, opening: any Opening) -> List<Text> {
+  claim every entry: Entry {
+    if @has(entry) and opening.fits(entry) { result.has(entry.file) }
+  }
+
   var files = List<Text>()
   for file, listing in @files {
+    invariant every name, other in @files {
+      _rest.has(name) or files.has(name) or every entry in other.entries { not opening.fits(entry) }
+    }
+
     if any_fits(listing.entries, opening) { files.push(file) }
   }
 
