@@ -63,6 +63,12 @@ If its sound pieces also add up to more than its length, they count for just tha
 Gaps and excesses are accepted, and aren't logged. If one is real, excuse it in the run's row, and it leaves the list. Put the length of the gap just above the run under `uncored_mm`, or the excess under `excess_mm`. Only the exact number of millimetres counts. Leave the cells blank in the other rows, but keep their commas.
 
 ### Limits
+- Splitting one large file into thousands holds the watcher up. For 20,000 runs it has taken from 6 to 11 s, against 0.3 s with an empty OUT.
+- A folder that's made inside one that's closed to the watcher stays unwatched until a restart, even once it can be entered.
+- A file that's kept open for writing isn't read, and nothing says so.
+- Ditto marks in two rows of a notes column hide the second row, since CSV reads everything from one `"` to the next as a single cell. That row is neither accepted nor refused. It shows as a gap only if the hole has runs above and below it.
+- The log can have a refusal too many. A run may be logged as refused just before it gets in, if it lands while the watcher is already waiting on another overlap. So may a correction that's saved under a temporary `.csv` name and then renamed.
+- The log can have a refusal too few. If a refused file leaves DROP and comes back while the watcher is off, it's listed again but isn't logged again.
 - A reused name can't be told from a correction. So a new file replaces the runs of an old one with the same path, even one that was deleted long ago. Their figures are then only in the `run withdrawn` lines, so keep standard error, and give each file a name of its own.
 - A backup can't be told from a tablet file, so it can bring back a run that a correction removed. Keep backups outside DROP, or under a name that's ignored, such as `day1.csv.bak` or anything in a folder named `.backup`.
 - A gone file's runs that weren't taken over stay in the tables, and still refuse what overlaps them. That includes a run that was corrected as its file was renamed. Saving just the header under the old name clears them.
@@ -70,6 +76,7 @@ Gaps and excesses are accepted, and aren't logged. If one is real, excuse it in 
 - The list is made whole after each change. With 4,000 files of five runs, one more shows in it within 20 ms, or 85 ms if it has 40,000 rows. A longer list takes longer, though the tables are written first.
 
 ### Limits on which run wins
+- A waiting typo can take a good run's place whenever that run is withdrawn for a moment. That can follow a slip in the good run's row, a sync that's cut short, or the daily rename of a file as a new one lands under its old name. The good run is then the one that's refused, and the list shows the overlap.
 - A copy of an accepted run isn't a new run. If a file is copied and then corrected, and the two land together, the correction wins although the copy landed first. For the same reason, a typo in a new `today.csv` can displace a run of the old one, if that's renamed in the same moment.
 - A file that's saved twice before the watcher reads it keeps its first turn. So a row from the second save can beat a run that landed between the two.
 - A correction only makes room for a run that's still being held up, which is for 0.2 s from the first overlap in a round, or 5 s if the file in its way is being written. A run that lands as that time ends gets less of it. It's then refused and waits, and a later run may take its place.
