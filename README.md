@@ -82,7 +82,7 @@ If DROP's or OUT's path stops leading to the folder that the watcher started wit
 - A file that's kept open for writing isn't read, and nothing says so.
 - Ditto marks in two rows of a notes column hide the second row, since CSV reads everything from one `"` to the next as a single cell. That row is neither accepted nor refused. It shows as a gap only if the hole has runs above and below it.
 - The log can have a refusal too many. A run may be logged as refused just before it gets in, if it lands while the watcher is already waiting on another overlap. So may a correction that's saved under a temporary `.csv` name and then renamed.
-- The log can have a refusal too few. If a refused file leaves DROP and comes back while the watcher is off, it's listed again but isn't logged again.
+- The log can have a refusal too few. If a file whose runs were all refused leaves DROP and comes back while the watcher is off, it's listed again but isn't logged again.
 - A reused name can't be told from a correction. So a new file replaces the runs of an old one with the same path, even one that was deleted long ago. Their figures are then only in the `run withdrawn` lines, so keep standard error, and give each file a name of its own.
 - A backup can't be told from a tablet file, so it can bring back a run that a correction removed. Keep backups outside DROP, or under a name that's ignored, such as `day1.csv.bak` or anything in a folder named `.backup`.
 - A gone file's runs that weren't taken over stay in the tables, and still refuse what overlaps them. That includes a run that was corrected as its file was renamed. Saving just the header under the old name clears them.

@@ -1,5 +1,5 @@
-// A slow, plain version of the rules in SPEC.md and NOTES.md, to compare the program with. It
-// shares no code with the program, and finds overlaps by marking each millimetre.
+// A slow, plain version of the rules in SPEC.md, README.md and NOTES.md, to compare the program
+// with. It shares no code with the program, and finds overlaps by marking each millimetre.
 import random
 import ./samples { file_with_excuses, tablet_file }
 
