@@ -1,7 +1,7 @@
 # Notes
 
 ## Rules that must always hold
-README.md's limits say where the program falls short of rules 5 and 7.
+README.md's limits say where the program is known to fall short of these.
 
 1. No millimetre of a hole is counted twice. A run that overlaps an accepted run of its hole is refused, and changes no accepted run.
 2. A good run is never turned away. Runs that only touch, or are in different holes, don't overlap.

@@ -10,7 +10,7 @@ const time_to_close = 1m
 // it again doesn't lose it that place.
 pub type Arrival {
   pub readonly file: Text,
-  pub readonly has_landed: Bool,  // whether it's known to have
+  pub readonly has_landed: Bool,  // false if it has only been listed, begun or given a new mode
   place: Int,
   last_write: MonotonicTime?,  // none if it has been closed since
 }
